@@ -1,0 +1,49 @@
+// The recruiters' lists: each division's places and ranking, and each graduate's choices.
+import json { Json }
+
+pub type Name = Text where not it.is_blank(), "can't be blank"
+pub type Places = Int where it >= 0, "can't be negative"
+pub type Days = Int where it >= 1, "must be at least 1"
+
+// Rankings and choices both put the best first.
+pub data Division is Json { name: Name, places: Places, ranking: List<Name> }
+data Graduate is Json { id: Name, choices: List<Name> }
+data ListsFile is Json { reply_days: Days, divisions: List<Division>, graduates: List<Graduate> }
+
+pub data Lists { reply_days: Days, divisions: List<Division>, choices: Map<Text, List<Name>> }
+
+pub data Mistake { message: Text }
+
+// Reads the lists, and refuses any name that's repeated or unknown, since a slip there would cost
+// someone their turn.
+pub fn parse(source: [u8]) -> Lists {
+  file = json.decode_strict<ListsFile>(source) catch e { fail Mistake { message: "{e}" } }
+  division_names = distinct(file.divisions.map(division => division.name), "the divisions")
+  graduate_ids = distinct(file.graduates.map(graduate => graduate.id), "the graduates")
+  for division in file.divisions {
+    check_names(division.ranking, graduate_ids, "the ranking of {division.name}")
+  }
+
+  var choices = Map<Text, List<Name>>()
+  for graduate in file.graduates {
+    check_names(graduate.choices, division_names, "the choices of {graduate.id}")
+    choices[graduate.id] = graduate.choices
+  }
+
+  Lists { reply_days: file.reply_days, divisions: file.divisions, choices }
+}
+
+fn distinct(names: [Name], list: Str) -> Set<Text> {
+  var seen = Set<Text>()
+  for name in names {
+    if not seen.add(name) { fail Mistake { message: "{name} appears twice in {list}" } }
+  }
+
+  seen
+}
+
+fn check_names(names: [Name], known: Set<Text>, list: Str) {
+  for name in distinct(names, list) {
+    if not known.has(name) { fail Mistake { message: "{name}, in {list}, is unknown" } }
+  }
+}
