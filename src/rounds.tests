@@ -1,0 +1,58 @@
+import ./examples { deadline, ledger_of, lists_of }
+import ./ledger { Status }
+
+fn new_offers(lists: Lists, before: Ledger) -> List<Text> {
+  plan(lists, before).offers
+    .filter((id, _) => not before.offers.has(id))
+    .map((id, _) => "{id.division} {id.graduate}")
+    .sorted()
+}
+
+fn one_division() -> Lists {
+  lists_of(
+    [("Risk", 2, "ann bob cy di")],
+    [("ann", "Risk"), ("bob", ""), ("cy", "Risk"), ("di", "Risk")],
+  )
+}
+
+fn two_divisions() -> Lists {
+  lists_of(
+    [("Risk", 1, "ann bob"), ("Tech", 1, "ann bob")],
+    [("ann", "Tech Risk"), ("bob", "Tech Risk")],
+  )
+}
+
+test "places go down the ranking, to those who chose the division" {
+  expect new_offers(one_division(), Ledger {}) == ["Risk ann", "Risk cy"]
+}
+
+test "an accepted, open or uncertain offer keeps its place" {
+  status = each(Status.accepted, Status.open(deadline), Status.uncertain)
+  expect new_offers(one_division(), ledger_of([("Risk", "ann", status)])) == ["Risk cy"]
+}
+
+test "any other offer's place is passed down, and isn't offered to them again" {
+  status = each(Status.declined, Status.withdrawn, Status.released)
+  expect new_offers(one_division(), ledger_of([("Risk", "ann", status)])) == ["Risk cy", "Risk di"]
+}
+
+test "a graduate whom two divisions want gets only the one they prefer" {
+  expect new_offers(two_divisions(), Ledger {}) == ["Risk bob", "Tech ann"]
+}
+
+test "someone who has accepted is offered a better choice, and keeps their place meanwhile" {
+  expect new_offers(two_divisions(), ledger_of([("Risk", "ann", :accepted)])) == ["Tech ann"]
+}
+
+test "someone who turns down their first choice is still eligible for their second" {
+  expect new_offers(two_divisions(), ledger_of([("Tech", "ann", :declined)]))
+    == ["Risk ann", "Tech bob"]
+}
+
+test "a division whose places were cut makes no offers" {
+  before = ledger_of([("Risk", "ann", :accepted), ("Risk", "bob", :accepted)])
+  lists = lists_of([("Risk", 1, "ann bob cy")], [("ann", "Risk"), ("bob", "Risk"), ("cy", "Risk")])
+  expect new_offers(lists, before).is_empty()
+}
+
+expect new_offers(lists_of([], []), Ledger {}).is_empty()
