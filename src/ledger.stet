@@ -37,3 +37,83 @@ pub fn Ledger.next_round(self) -> Int {
 
   (@offers.map((_, offer) => offer.round).max() else 0) + 1
 }
+
+// ## Recording what the service says
+
+// The service has gone back on what it said earlier, so its word can't be used to free a place.
+pub data Contradiction { id: OfferId, recorded: Status, reported: Status? }
+
+table may_become(recorded: Status, reported: Status) -> Bool {
+  _                      | :uncertain                          => false
+  :uncertain or :open(_) | _                                   => true
+  :accepted              | :accepted or :declined or :released => true
+  :declined              | :declined                           => true
+  :withdrawn             | :withdrawn                          => true
+  :released              | :released                           => true
+  _                      | _                                   => false
+}
+
+// Records the status that the service has reported for one of our offers.
+pub fn Ledger.record(edit self, id: OfferId, reported: Status) {
+  require @offers.has(id)
+
+  recorded = @offers[id].status
+  if not may_become(recorded, reported) { fail Contradiction { id, recorded, reported } }
+  @offers[id].status = reported
+}
+
+// Catches up with the service's list of all its offers. An uncertain offer that isn't listed keeps
+// its place, because it may still be on its way. A listed offer that's new to us is adopted, so
+// that a lost or restored ledger can't promise its place again.
+pub fn Ledger.catch_up(edit self, listed: Map<OfferId, Offer>) {
+  for id, offer in @offers {
+    if offer.status is not :uncertain and not listed.has(id) {
+      fail Contradiction { id, recorded: offer.status, reported: none }
+    }
+  }
+
+  for id, offer in listed {
+    if @offers.has(id) { @record(id, offer.status) } else { @offers[id] = offer }
+  }
+}
+
+// ## What to ask of the service
+
+// Returns whether the graduate has accepted a later offer. They preferred that one when it was
+// made. Going by rounds and not by today's lists means that editing their choices can't make two
+// runs release one acceptance each.
+pub fn Ledger.is_superseded(self, id: OfferId) -> Bool {
+  require @offers.has(id)
+
+  round = @offers[id].round
+  @offers.any((other, offer) => {
+    offer.round > round and offer.status is :accepted and other.graduate == id.graduate
+  })
+}
+
+pub fn Ledger.should_withdraw(self, id: OfferId, now: Moment) -> Bool {
+  require @offers.has(id)
+
+  @offers[id].status is :open(deadline) and (now > deadline or @is_superseded(id))
+}
+
+pub fn Ledger.should_release(self, id: OfferId) -> Bool {
+  require @offers.has(id)
+
+  @offers[id].status is :accepted and @is_superseded(id)
+}
+
+// Returns whether the graduate has an earlier offer that's uncertain. That one has to be delivered
+// first, or they could get it after they had accepted this better one.
+pub fn Ledger.waits_for_earlier(self, id: OfferId) -> Bool {
+  require @offers.has(id)
+
+  round = @offers[id].round
+  @offers.any((other, offer) => {
+    offer.round < round and offer.status is :uncertain and other.graduate == id.graduate
+  })
+}
+
+pub fn Ledger.oldest_first(self) -> List<OfferId> {
+  @offers.keys().sorted_by(id => @offers[id].round)
+}

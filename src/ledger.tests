@@ -1,0 +1,71 @@
+import ./examples { deadline, ledger_of }
+
+fn ann(division: Str) -> OfferId { OfferId { division, graduate: "ann" } }
+
+test "an uncertain offer that the service doesn't list keeps its place" {
+  var ledger = ledger_of([("Risk", "ann", :uncertain)])
+  ledger.catch_up(Map())
+  expect ledger.promised("Risk") == 1
+}
+
+test "replies are recorded, and offers that only the service knows are adopted" {
+  var ledger = ledger_of([("Risk", "ann", :open(deadline))])
+  listed = ledger_of([("Risk", "ann", :declined), ("Risk", "bob", :accepted)])
+  ledger.catch_up(listed.offers)
+  expect ledger == listed
+}
+
+test "a confirmed offer can't vanish" {
+  var ledger = ledger_of([("Risk", "ann", :open(deadline))])
+  expect ledger.catch_up(Map()) fails Contradiction { reported: none, .. }
+}
+
+test "an acceptance can be given up or released, but can't be withdrawn or reopened" {
+  var ledger = ledger_of([("Risk", "ann", :accepted)])
+  expect ledger.record(
+    ann("Risk"),
+    each(Status.withdrawn, Status.open(deadline)),
+  ) fails Contradiction { .. }
+  ledger.record(ann("Risk"), each(Status.declined, Status.released))
+  expect ledger.promised("Risk") == 0
+}
+
+test "a place that was freed can't be claimed back" {
+  closed = each(Status.declined, Status.withdrawn, Status.released)
+  var ledger = ledger_of([("Risk", "ann", closed)])
+  expect ledger.record(ann("Risk"), :accepted) fails Contradiction { .. }
+}
+
+test "an open offer is withdrawn once its deadline has passed" {
+  ledger = ledger_of([("Risk", "ann", :open(deadline))])
+  expect not ledger.should_withdraw(ann("Risk"), deadline)
+  expect ledger.should_withdraw(ann("Risk"), deadline + 1ms)
+}
+
+test "accepting a later offer ends the earlier ones, and leaves a still later one open" {
+  ledger = ledger_of([
+    ("Audit", "ann", :accepted),
+    ("Risk", "ann", :open(deadline)),
+    ("Tech", "ann", :accepted),
+    ("Markets", "ann", :open(deadline)),
+  ])
+  expect ledger.should_release(ann("Audit"))
+  expect ledger.should_withdraw(ann("Risk"), deadline)
+  expect not ledger.should_release(ann("Tech"))
+  expect not ledger.should_withdraw(ann("Markets"), deadline)
+}
+
+test "someone else's acceptance, or an unanswered offer, releases nothing" {
+  ledger = ledger_of([
+    ("Risk", "ann", :accepted),
+    ("Tech", "bob", :accepted),
+    ("Tech", "ann", :open(deadline)),
+  ])
+  expect not ledger.should_release(ann("Risk"))
+}
+
+test "a graduate's offers are delivered in order" {
+  ledger = ledger_of([("Risk", "ann", :uncertain), ("Tech", "ann", :uncertain)])
+  expect ledger.waits_for_earlier(ann("Tech"))
+  expect not ledger.waits_for_earlier(ann("Risk"))
+}
