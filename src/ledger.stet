@@ -1,8 +1,13 @@
 // The record of every offer that has been made, and of what has become of it.
 import json { Json }
+import time
 
 // A division makes a graduate at most one offer, so the two names identify it.
-pub data OfferId { division: Text, graduate: Text }
+pub data OfferId is Json { division: Text, graduate: Text }
+
+pub OfferId is Shown {
+  fn text(self) -> Text { "{@division}'s offer to {@graduate}" }
+}
 
 pub type Status =
   | uncertain     // saved here, but the service hasn't confirmed that it has it
@@ -11,6 +16,17 @@ pub type Status =
   | declined   // turned down, or given up after it was accepted
   | withdrawn  // taken back before any reply
   | released   // accepted, and then exchanged for another offer
+
+pub fn Status.words(self) -> Text {
+  match self {
+    :uncertain => "uncertain"
+    :open(deadline) => "open until {time.format(deadline)}"
+    :accepted => "accepted"
+    :declined => "declined"
+    :withdrawn => "withdrawn"
+    :released => "released"
+  }
+}
 
 // Each run that makes offers is a round, and gives a graduate at most one.
 pub data Offer { round: Int, status: Status }
@@ -42,6 +58,16 @@ pub fn Ledger.next_round(self) -> Int {
 
 // The service has gone back on what it said earlier, so its word can't be used to free a place.
 pub data Contradiction { id: OfferId, recorded: Status, reported: Status? }
+
+pub fn Contradiction.message(self) -> Text {
+  now = if @reported is some(status) {
+    "says that it's {status.words()}"
+  } else {
+    "doesn't have it"
+  }
+
+  "{@id} was {@recorded.words()}, but the service now {now}"
+}
 
 table may_become(recorded: Status, reported: Status) -> Bool {
   _                      | :uncertain                          => false

@@ -12,6 +12,10 @@ data ListsFile is Json { reply_days: Days, divisions: List<Division>, graduates:
 
 pub data Lists { reply_days: Days, divisions: List<Division>, choices: Map<Text, List<Name>> }
 
+pub fn Lists.division(self, name: Str) -> read Division? {
+  @divisions.first_where(division => division.name == name)
+}
+
 pub data Mistake { message: Text }
 
 // Reads the lists, and refuses any name that's repeated or unknown, since a slip there would cost

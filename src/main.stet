@@ -1,26 +1,53 @@
+// offer-rounds run FOLDER
 // offer-rounds status FOLDER
 //
-// Issues a bank's graduate job offers from the ranked lists in FOLDER/lists.json.
+// Issues a bank's graduate job offers from the ranked lists in FOLDER/lists.json, through the
+// service at OFFER_SERVICE_URL, and keeps its record of them in FOLDER/ledger.json.
 import cli
+import client
+import error
 import io
 import system
-import ./lists { Lists }
+import ./daily
+import ./folder
+import ./ledger
+import ./report
+import ./service
 
-// Issues graduate job offers from the ranked lists in FOLDER/lists.json.
+// Issues graduate job offers from the ranked lists in FOLDER/lists.json. To run, it needs
+// OFFER_SERVICE_URL and OFFER_SERVICE_TOKEN.
 data Options { command: Command }
 
 type Command =
-  | status(folder: cli.File)  // show the places
+  | run(folder: cli.File)     // read the replies, withdraw expired offers and send new ones
+  | status(folder: cli.File)  // show the offers and places as the last run left them
 
 Options is cli.Cli { command as "COMMAND" }
 
-fn read_lists(folder: Path) -> Lists { lists.parse(io.read("{folder}/lists.json")) }
+const exit_unfinished: u8 = 1
+const exit_unusable: u8 = 2
 
-fn status(folder: Path) -> u8 {
-  for division in read_lists(folder).divisions {
-    Console.print("{division.name}: {division.places.with_noun("place", "places")}")
+fn run(path: Path) -> u8 {
+  offer_service = service.from_env() catch e { return complain(exit_unusable, "{e}") }
+  _lock = io.lock("{path}/", 0s) catch io.Error { reason: :busy, .. } {
+    return complain(exit_unfinished, "another run is using this folder")
   }
 
+  lists = folder.read_lists(path)
+  before = folder.load(path)
+  today = with Http = client.new_pool(quiet: true) { daily.run(offer_service, path, lists, before) }
+  for problem in today.problems { _ = complain(exit_unfinished, problem) }
+
+  io.write_stdout(report.places(lists, today.ledger))
+  folder.save(path, today.ledger)
+  if today.problems.is_empty() { 0 } else { exit_unfinished }
+}
+
+fn status(path: Path) -> u8 {
+  lists = folder.read_lists(path)
+  saved = folder.load(path)
+  folder.check_names(lists, saved)
+  io.write_stdout(report.places(lists, saved))
   0
 }
 
@@ -31,11 +58,14 @@ fn complain(exit_code: u8, message: Str) -> u8 {
 fn main() -> u8 {
   options = cli.read<Options>("offer-rounds") catch e { return cli.report(e) }
   match options.command {
-    :status(folder) => status(folder.path())
+    :run(named) => run(named.path())
+    :status(named) => status(named.path())
   } catch failure {
     match failure {
-      lists.Mistake(mistake) => complain(2, "lists.json: {mistake.message}")
-      io.Error(e) => complain(2, e.unquoted())
+      folder.Unusable(e) => complain(exit_unusable, e.message)
+      io.Error(e) => complain(exit_unusable, e.unquoted())
+      ledger.Contradiction(e) => complain(exit_unfinished, e.message())
+      error.Error(e) => complain(exit_unfinished, "can't read the replies: {e.operator_message()}")
     }
   }
 }

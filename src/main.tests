@@ -1,22 +1,80 @@
-// These tests run the real main on a simulated machine.
-import server/scenarios { CommandResult, run_command }
+// These tests run the real main against a fake offer service, on a simulated machine whose clock
+// starts on 2027-03-01 at 09:00 UTC.
+import server/scenarios {
+  CommandResult, Peers, peer_address, read_file, run_command, set_peer, write_file,
+}
 import ./examples { lists_json }
+import ./fake_service { FakeService }
 
-with scenarios
+with scenarios, Peers = FakeService {}
 
-fn with_lists(source: Str, story: fn()) {
-  scenarios.run(main, autostart: false, files: [("intake/lists.json", source)], story)
+fn with_intake(divisions: [(Str, Int, Str)], graduates: [(Str, Str)], story: fn()) {
+  for (name, places, _) in divisions { Peers.places[name] = places }
+  settings: [Str] = [
+    "OFFER_SERVICE_URL={peer_address("offers")}",
+    "OFFER_SERVICE_TOKEN=placeholder-token",
+  ]
+  source = lists_json(divisions, graduates)
+  scenarios.run(
+    main,
+    autostart: false,
+    settings: settings,
+    files: [("intake/lists.json", source)],
+    story,
+  )
 }
 
-test "status shows each division's places" {
-  with_lists(lists_json([("Risk", 2, "")], []), () => {
-    expect run_command("status intake") == CommandResult { stdout: "Risk: 2 places\n" }
+// Both divisions have one place and rank the graduates alike. Only cy prefers Risk.
+fn with_two_divisions(story: fn()) {
+  with_intake(
+    [("Risk", 1, "ann bob cy"), ("Tech", 1, "ann bob cy")],
+    [("ann", "Tech Risk"), ("bob", "Tech Risk"), ("cy", "Risk Tech")],
+    story,
+  )
+}
+
+// Makes a run that has to finish with no problems, and returns what it printed.
+fn run_cleanly() -> Text {
+  outcome = run_command("run intake")
+  expect outcome.stderr == "" and outcome.exit_code == 0
+  outcome.stdout
+}
+
+fn edit_lists(from: Str, to: Str) {
+  source = read_file("intake/lists.json") else panic("the lists are missing")
+  expect source.contains(from)
+  write_file("intake/lists.json", source.replace(from, to))
+}
+
+// ## Ordinary days
+
+test "the first run fills the places, and a second sends nothing more" {
+  with_two_divisions(() => {
+    _ = run_cleanly()
+    expect run_cleanly() == """
+      Division  Places  Accepted  Open  Uncertain  Free  Waiting
+      Risk           1         0     1          0     0        1
+      Tech           1         0     1          0     0        2
+
+      """
+    expect Peers.summary() == "Risk bob open, Tech ann open"
   })
 }
 
+test "a declined place is passed down" {
+  with_two_divisions(() => {
+    _ = run_cleanly()
+    Peers.reply("bob", "declined", "Risk")
+    _ = run_cleanly()
+    expect Peers.summary() == "Risk bob declined, Risk cy open, Tech ann open"
+  })
+}
+
+// ## Mistakes in the files and settings
+
 test "lists that are missing or wrong are reported" {
-  with_lists(lists_json([("Risk", 1, "zed")], []), () => {
-    expect run_command("status intake") == CommandResult {
+  with_intake([("Risk", 1, "zed")], [], () => {
+    expect run_command("run intake") == CommandResult {
       exit_code: 2,
       stderr: "offer-rounds: lists.json: zed, in the ranking of Risk, is unknown\n",
     }
@@ -25,5 +83,36 @@ test "lists that are missing or wrong are reported" {
       exit_code: 2,
       stderr: "offer-rounds: nowhere/lists.json: no such file or folder\n",
     }
+  })
+}
+
+test "a division or graduate can't be renamed after an offer" {
+  with_two_divisions(() => {
+    _ = run_cleanly()
+    (name, message) = each(
+      ("Risk", "Risk has made offers, so it has to be listed"),
+      ("ann", "ann has had an offer, so has to be listed"),
+    )
+    edit_lists(name, "Other")
+    expect run_command("run intake")
+      == CommandResult { exit_code: 2, stderr: "offer-rounds: lists.json: {message}\n" }
+  })
+}
+
+test "a damaged ledger is left alone, and nothing is sent" {
+  with_two_divisions(() => {
+    write_file("intake/ledger.json", "nonsense")
+    outcome = run_command("run intake")
+    expect outcome.exit_code == 2 and outcome.stderr.starts_with("offer-rounds: ledger.json: ")
+    expect read_file("intake/ledger.json") == "nonsense" and Peers.offers.is_empty()
+  })
+}
+
+test "nothing is sent if the replies can't be read" {
+  with_two_divisions(() => {
+    set_peer("offers", :status(401))
+    outcome = run_command("run intake")
+    expect outcome.exit_code == 1 and outcome.stderr.contains("can't read the replies")
+    expect read_file("intake/ledger.json") is none
   })
 }

@@ -1,0 +1,66 @@
+// A fake of the service in SERVICE.md, which also checks the rules at every call.
+import json
+import time
+import server/scenarios { FakeResponse, PeerRequest, Peers }
+
+pub data FakeOffer { division: Text, graduate: Text, round: Int, status: Text, expires_at: Moment }
+pub FakeOffer is json.Json
+
+pub shared type FakeService { pub places: Map<Text, Int> = Map(), pub offers: List<FakeOffer> = [] }
+
+pub FakeService is Peers {
+  fn respond(edit self, request: PeerRequest) -> FakeResponse {
+    if request.header("authorization") != "Bearer placeholder-token" {
+      return FakeResponse { status: 401 }
+    }
+
+    match request.route {
+      ["GET", "offers"] => {
+        listing = json.object().put("now", time.format(request.at)).put("offers", @offers)
+        FakeResponse { body: listing.finish() }
+      }
+      ["POST", "offers"] => @create(request)
+      else => FakeResponse { status: 404 }
+    }
+  }
+}
+
+fn FakeService.find(self, division: Str, graduate: Str) -> Int? {
+  @offers.find_where(offer => offer.division == division and offer.graduate == graduate)
+}
+
+fn FakeService.create(edit self, request: PeerRequest) -> FakeResponse {
+  division = request.text_at("division")
+  graduate = request.text_at("graduate")
+  if @find(division, graduate) is some(at) {
+    return FakeResponse { body: json.encode(@offers[at]) }
+  }
+
+  // No division promises more jobs than it has.
+  promised =
+    @offers.count(offer => offer.division == division and offer.status is "open" | "accepted")
+  expect promised < @places[division]
+
+  expires_at = request.at + 24h * request.int_at("reply_days")
+  offer = FakeOffer {
+    division,
+    graduate,
+    round: request.int_at("round"),
+    status: "open",
+    expires_at,
+  }
+
+  @offers.push(offer)
+  FakeResponse { status: 201, body: json.encode(offer) }
+}
+
+// Gives a graduate's reply, which is "accepted" or "declined".
+pub fn FakeService.reply(edit self, graduate: Str, status: Str, division: Str) {
+  at = @find(division, graduate) else panic("{graduate} has no offer from {division}")
+  expect @offers[at].status is "open" | "accepted"
+  @offers[at].status = status
+}
+
+pub fn FakeService.summary(self) -> Text {
+  @offers.map(offer => "{offer.division} {offer.graduate} {offer.status}").sorted().join(", ")
+}

@@ -1,0 +1,36 @@
+// The files in an intake's folder.
+import io
+import json
+import ./ledger { Ledger }
+import ./lists { Lists }
+
+pub data Unusable { message: Text }
+
+pub fn read_lists(folder: Path) -> Lists {
+  source = io.read("{folder}/lists.json")
+  lists.parse(source) catch e { fail Unusable { message: "lists.json: {e.message}" } }
+}
+
+pub fn load(folder: Path) -> Ledger {
+  saved = io.read("{folder}/ledger.json") catch io.Error { reason: :missing, .. } {
+    return Ledger {}
+  }
+
+  json.decode_saved<Ledger>(saved) catch e { fail Unusable { message: "ledger.json: {e}" } }
+}
+
+pub fn save(folder: Path, ledger: Ledger) { io.save("{folder}/ledger.json", json.encode(ledger)) }
+
+// Refuses lists that have dropped or renamed someone who has had an offer. A renamed division would
+// give out all its places again, and a renamed graduate could get two jobs.
+pub fn check_names(lists: Lists, ledger: Ledger) {
+  for id, _ in ledger.offers {
+    if lists.division(id.division) is none {
+      fail Unusable { message: "lists.json: {id.division} has made offers, so it has to be listed" }
+    }
+
+    if not lists.choices.has(id.graduate) {
+      fail Unusable { message: "lists.json: {id.graduate} has had an offer, so has to be listed" }
+    }
+  }
+}

@@ -1,0 +1,65 @@
+// The client for the offer service, whose API is in SERVICE.md.
+import error
+import json { Json }
+import system
+import web
+import ./ledger { Offer, OfferId, Status }
+
+pub type Service { api: web.Client }
+
+pub fn from_env() -> Service {
+  api = web.from_env(url: "OFFER_SERVICE_URL", bearer: "OFFER_SERVICE_TOKEN")
+  Service { api: web.Client { ..api, retry: web.Retry { max_attempts: 3 } } }
+}
+
+type WireStatus = open | accepted | declined | withdrawn | released
+
+data WireOffer is Json {
+  division: Text,
+  graduate: Text,
+  round: u32,
+  status: WireStatus,
+  expires_at: Moment,
+}
+
+data WireListing is Json { now: Moment, offers: List<WireOffer> }
+data NewOffer is Json { division: Text, graduate: Text, round: Int, reply_days: Int }
+
+fn WireOffer.id(self) -> OfferId { OfferId { division: @division, graduate: @graduate } }
+
+fn WireOffer.offer(self) -> Offer {
+  status: Status = match @status {
+    :open => :open(@expires_at)
+    :accepted => :accepted
+    :declined => :declined
+    :withdrawn => :withdrawn
+    :released => :released
+  }
+
+  Offer { round: @round, status }
+}
+
+// `now` is by the service's clock, which set the deadlines.
+pub data Listing { now: Moment, offers: Map<OfferId, Offer> }
+
+pub fn Service.list(self) -> Listing {
+  call = web.Request { max_body: system.no_limit }
+  listing = @api.request("/offers", call).parse_json<WireListing>()
+  offers = Map.of(listing.offers, wire => (wire.id(), wire.offer()))
+  if offers.size != listing.offers.size { fail error.other("the service listed an offer twice") }
+  Listing { now: listing.now, offers }
+}
+
+// Sends an offer, unless the service has it already, and returns its status.
+pub fn Service.send(self, id: OfferId, round: Int, reply_days: Int) -> Status {
+  offer = NewOffer { division: id.division, graduate: id.graduate, round, reply_days }
+  @post("/offers", json.encode(offer), id)
+}
+
+// Every write names its offer and can only take effect once, so it's safe to retry.
+fn Service.post(self, path: Url, body: Str, id: OfferId) -> Status {
+  call = web.Request { method: "POST", body: :json(body), effect: :repeatable }
+  wire = @api.request(path, call).parse_json<WireOffer>()
+  if wire.id() != id { fail error.other("the service responded with another offer") }
+  wire.offer().status
+}
