@@ -6,7 +6,12 @@ import server/scenarios { FakeResponse, PeerRequest, Peers }
 pub data FakeOffer { division: Text, graduate: Text, round: Int, status: Text, expires_at: Moment }
 pub FakeOffer is json.Json
 
-pub shared type FakeService { pub places: Map<Text, Int> = Map(), pub offers: List<FakeOffer> = [] }
+pub shared type FakeService {
+  pub places: Map<Text, Int> = Map(),
+  pub offers: List<FakeOffer> = [],
+  // These graduates accept an offer just before its withdrawal arrives.
+  pub accepts_at_last_moment: List<Text> = [],
+}
 
 pub FakeService is Peers {
   fn respond(edit self, request: PeerRequest) -> FakeResponse {
@@ -20,6 +25,8 @@ pub FakeService is Peers {
         FakeResponse { body: listing.finish() }
       }
       ["POST", "offers"] => @create(request)
+      ["POST", "withdrawals"] => @withdraw(request)
+      ["POST", "releases"] => @release(request)
       else => FakeResponse { status: 404 }
     }
   }
@@ -52,6 +59,43 @@ fn FakeService.create(edit self, request: PeerRequest) -> FakeResponse {
 
   @offers.push(offer)
   FakeResponse { status: 201, body: json.encode(offer) }
+}
+
+fn FakeService.withdraw(edit self, request: PeerRequest) -> FakeResponse {
+  at = @named_by(request)
+  if @accepts_at_last_moment.has(@offers[at].graduate) and @offers[at].status == "open" {
+    @offers[at].status = "accepted"
+  }
+
+  if @offers[at].status == "open" {
+    // Nobody's time to reply is cut short, unless they've accepted another job.
+    expect request.at > @offers[at].expires_at or @has_another_job(@offers[at])
+    @offers[at].status = "withdrawn"
+  }
+
+  FakeResponse { body: json.encode(@offers[at]) }
+}
+
+fn FakeService.release(edit self, request: PeerRequest) -> FakeResponse {
+  at = @named_by(request)
+  if @offers[at].status == "accepted" {
+    expect @has_another_job(@offers[at])  // Nobody is left without a job.
+    @offers[at].status = "released"
+  }
+
+  FakeResponse { body: json.encode(@offers[at]) }
+}
+
+fn FakeService.named_by(self, request: PeerRequest) -> Int {
+  @find(request.text_at("division"), request.text_at("graduate")) else panic("no such offer")
+}
+
+fn FakeService.has_another_job(self, offer: FakeOffer) -> Bool {
+  @offers.any(other => {
+    other.graduate == offer.graduate
+      and other.division != offer.division
+      and other.status == "accepted"
+  })
 }
 
 // Gives a graduate's reply, which is "accepted" or "declined".

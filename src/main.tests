@@ -1,7 +1,8 @@
 // These tests run the real main against a fake offer service, on a simulated machine whose clock
 // starts on 2027-03-01 at 09:00 UTC.
 import server/scenarios {
-  CommandResult, Peers, peer_address, read_file, run_command, set_peer, write_file,
+  Behavior, CommandResult, Peers, day, move_clock, peer_address, read_file, run_command, set_peer,
+  set_peer_behavior, wait, write_file,
 }
 import ./examples { lists_json }
 import ./fake_service { FakeService }
@@ -67,6 +68,99 @@ test "a declined place is passed down" {
     Peers.reply("bob", "declined", "Risk")
     _ = run_cleanly()
     expect Peers.summary() == "Risk bob declined, Risk cy open, Tech ann open"
+  })
+}
+
+test "an offer is withdrawn and passed down only once it has expired" {
+  with_two_divisions(() => {
+    _ = run_cleanly()
+    Peers.reply("ann", "accepted", "Tech")
+    wait(6 * day)
+    _ = run_cleanly()
+    expect Peers.summary() == "Risk bob open, Tech ann accepted"
+
+    wait(2 * day)
+    _ = run_cleanly()
+    expect Peers.summary() == "Risk bob withdrawn, Risk cy open, Tech ann accepted"
+  })
+}
+
+test "an acceptance after the deadline is honored, even just ahead of the withdrawal" {
+  with_two_divisions(() => {
+    _ = run_cleanly()
+    wait(8 * day)
+    Peers.reply("ann", "accepted", "Tech")
+    Peers.accepts_at_last_moment = ["bob"]
+    _ = run_cleanly()
+    expect Peers.summary() == "Risk bob accepted, Tech ann accepted"
+  })
+}
+
+// ## Upgrades
+
+// Bob has accepted Risk, and has an open offer from Tech, which he prefers.
+fn with_upgrade_offered(story: fn()) {
+  with_two_divisions(() => {
+    _ = run_cleanly()
+    Peers.reply("bob", "accepted", "Risk")
+    Peers.reply("ann", "declined", "Tech")
+    _ = run_cleanly()
+    expect Peers.summary() == "Risk bob accepted, Tech ann declined, Tech bob open"
+    story()
+  })
+}
+
+test "taking an upgrade frees the old place, for whoever ranks highest" {
+  with_upgrade_offered(() => {
+    Peers.reply("bob", "accepted", "Tech")
+    _ = run_cleanly()
+    expect Peers.summary()
+      == "Risk ann open, Risk bob released, Tech ann declined, Tech bob accepted"
+  })
+}
+
+test "so does taking it just ahead of its withdrawal" {
+  with_upgrade_offered(() => {
+    wait(8 * day)
+    Peers.accepts_at_last_moment = ["bob"]
+    _ = run_cleanly()
+    expect Peers.summary()
+      == "Risk ann open, Risk bob released, Tech ann declined, Tech bob accepted"
+  })
+}
+
+test "someone who declines or ignores an upgrade keeps their place" {
+  with_upgrade_offered(() => {
+    ending = each("declined", "withdrawn")
+    if ending == "declined" { Peers.reply("bob", "declined", "Tech") } else { wait(8 * day) }
+    _ = run_cleanly()
+    expect Peers.summary()
+      == "Risk bob accepted, Tech ann declined, Tech bob {ending}, Tech cy open"
+  })
+}
+
+test "accepting a better offer ends an earlier one, even if that's accepted too" {
+  with_two_divisions(() => {
+    _ = run_cleanly()
+    Peers.reply("ann", "declined", "Tech")
+    _ = run_cleanly()
+    Peers.reply("bob", "accepted", "Tech")
+    ending = each("withdrawn", "released")
+    if ending == "released" { Peers.accepts_at_last_moment = ["bob"] }
+    _ = run_cleanly()
+    expect Peers.summary()
+      == "Risk ann open, Risk bob {ending}, Tech ann declined, Tech bob accepted"
+  })
+}
+
+test "the old place stays taken until the service confirms its release" {
+  with_upgrade_offered(() => {
+    Peers.reply("bob", "accepted", "Tech")
+    set_peer_behavior("offers", Behavior { path: "/releases", response: :status(500) })
+    outcome = run_command("run intake")
+    expect outcome.exit_code == 1
+      and outcome.stderr.contains("couldn't release Risk's offer to bob")
+    expect Peers.summary() == "Risk bob accepted, Tech ann declined, Tech bob accepted"
   })
 }
 

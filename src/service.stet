@@ -56,6 +56,13 @@ pub fn Service.send(self, id: OfferId, round: Int, reply_days: Int) -> Status {
   @post("/offers", json.encode(offer), id)
 }
 
+// Withdraws an offer if it's still open, and returns its status, which shows any reply that got
+// there first.
+pub fn Service.withdraw(self, id: OfferId) -> Status { @post("/withdrawals", json.encode(id), id) }
+
+// Frees an accepted place, and returns the offer's status.
+pub fn Service.release(self, id: OfferId) -> Status { @post("/releases", json.encode(id), id) }
+
 // Every write names its offer and can only take effect once, so it's safe to retry.
 fn Service.post(self, path: Url, body: Str, id: OfferId) -> Status {
   call = web.Request { method: "POST", body: :json(body), effect: :repeatable }
