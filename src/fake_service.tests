@@ -11,6 +11,10 @@ pub shared type FakeService {
   pub offers: List<FakeOffer> = [],
   // These graduates accept an offer just before its withdrawal arrives.
   pub accepts_at_last_moment: List<Text> = [],
+  // Offers to these graduates get a 422.
+  pub unreachable: List<Text> = [],
+  // After it has taken this many offers, every call gets a 503.
+  pub fails_after: Int? = none,
 }
 
 pub FakeService is Peers {
@@ -18,6 +22,8 @@ pub FakeService is Peers {
     if request.header("authorization") != "Bearer placeholder-token" {
       return FakeResponse { status: 401 }
     }
+
+    if @fails_after == @offers.size { return FakeResponse { status: 503 } }
 
     match request.route {
       ["GET", "offers"] => {
@@ -42,6 +48,8 @@ fn FakeService.create(edit self, request: PeerRequest) -> FakeResponse {
   if @find(division, graduate) is some(at) {
     return FakeResponse { body: json.encode(@offers[at]) }
   }
+
+  if @unreachable.has(graduate) { return FakeResponse { status: 422 } }
 
   // No division promises more jobs than it has.
   promised =

@@ -1,11 +1,13 @@
 // These tests run the real main against a fake offer service, on a simulated machine whose clock
 // starts on 2027-03-01 at 09:00 UTC.
+import json
+import tasks
 import server/scenarios {
-  Behavior, CommandResult, Peers, day, move_clock, peer_address, read_file, run_command, set_peer,
-  set_peer_behavior, wait, write_file,
+  Behavior, CommandResult, Peers, checkpoint, day, start_command, remove_file, move_clock,
+  peer_address, read_file, run_command, set_peer, set_peer_behavior, wait, write_file,
 }
 import ./examples { lists_json }
-import ./fake_service { FakeService }
+import ./fake_service { FakeOffer, FakeService }
 
 with scenarios, Peers = FakeService {}
 
@@ -161,6 +163,142 @@ test "the old place stays taken until the service confirms its release" {
     expect outcome.exit_code == 1
       and outcome.stderr.contains("couldn't release Risk's offer to bob")
     expect Peers.summary() == "Risk bob accepted, Tech ann declined, Tech bob accepted"
+  })
+}
+
+// ## Failures
+
+fn with_three_places(story: fn()) {
+  with_intake(
+    [("Risk", 3, "ann bob cy di")],
+    [("ann", "Risk"), ("bob", "Risk"), ("cy", "Risk"), ("di", "Risk")],
+    story,
+  )
+}
+
+test "an offer that's refused keeps its place, and doesn't hold up the others" {
+  with_three_places(() => {
+    Peers.unreachable = ["ann"]
+    for _ in 0..2 {
+      outcome = run_command("run intake")
+      expect outcome.exit_code == 1 and outcome.stderr.contains("couldn't send Risk's offer to ann")
+      expect Peers.summary() == "Risk bob open, Risk cy open"
+    }
+
+    Peers.unreachable = []
+    _ = run_cleanly()
+    expect Peers.summary() == "Risk ann open, Risk bob open, Risk cy open"
+  })
+}
+
+test "an outage ends the run, and the next one carries on" {
+  with_three_places(() => {
+    Peers.fails_after = 1
+    since = checkpoint()
+    outcome = run_command("run intake")
+    expect outcome.exit_code == 1 and outcome.stderr.contains("has stopped responding")
+    expect not since.outgoing_calls("POST").any(call => call.contains(`"cy"`))
+
+    Peers.fails_after = none
+    _ = run_cleanly()
+    expect Peers.summary() == "Risk ann open, Risk bob open, Risk cy open"
+  })
+}
+
+test "after a cut in places, nothing is sent until the division is back within them" {
+  with_three_places(() => {
+    Peers.unreachable = ["cy"]
+    expect run_command("run intake").exit_code == 1
+    Peers.unreachable = []
+    Peers.places["Risk"] = 2
+    edit_lists(`"places":3`, `"places":2`)
+    outcome = run_command("run intake")
+    expect outcome.exit_code == 1
+    expect outcome.stderr
+      == "offer-rounds: Risk has 2 places but has promised 3, so it sends no offers\n"
+
+    Peers.reply("ann", "declined", "Risk")
+    _ = run_cleanly()
+    expect Peers.summary() == "Risk ann declined, Risk bob open, Risk cy open"
+  })
+}
+
+test "a lost ledger is rebuilt from the service" {
+  with_upgrade_offered(() => {
+    remove_file("intake/ledger.json")
+    Peers.reply("bob", "accepted", "Tech")
+    _ = run_cleanly()
+    expect Peers.summary()
+      == "Risk ann open, Risk bob released, Tech ann declined, Tech bob accepted"
+  })
+}
+
+test "a service that has lost its offers gets no more" {
+  with_three_places(() => {
+    _ = run_cleanly()
+    Peers.offers = []
+    outcome = run_command("run intake")
+    expect outcome.exit_code == 1 and outcome.stderr.contains("the service now doesn't have it")
+    expect Peers.offers.is_empty()
+  })
+}
+
+test "a response that's garbled, unchanged or about another offer frees no place" {
+  with_three_places(() => {
+    _ = run_cleanly()
+    wait(8 * day)
+    ann = Peers.offers[0]
+    body: Text = each(
+      "<html>",
+      json.encode(ann),
+      json.encode(FakeOffer { ..ann, graduate: "zed", status: "withdrawn" }),
+    )
+    set_peer_behavior("offers", Behavior { path: "/withdrawals", body })
+    since = checkpoint()
+    outcome = run_command("run intake")
+    expect outcome.exit_code == 1
+      and outcome.stderr.contains("couldn't withdraw Risk's offer to ann")
+    expect since.outgoing_calls("POST /offers").is_empty()
+  })
+}
+
+// The fake checks the rules at every call, including those that arrive late.
+test "whatever fails in a run, the next one reaches the same offers" {
+  with_two_divisions(() => {
+    _ = simulate(() => run_command("run intake"))
+    _ = run_cleanly()
+    expect Peers.summary() == "Risk bob open, Tech ann open"
+  })
+}
+
+test "whatever fails, a last-moment upgrade is honored and the old place is passed down once" {
+  with_upgrade_offered(() => {
+    wait(8 * day)
+    Peers.accepts_at_last_moment = ["bob"]
+    _ = simulate(() => run_command("run intake"))
+    _ = run_cleanly()
+    expect Peers.summary()
+      == "Risk ann open, Risk bob released, Tech ann declined, Tech bob accepted"
+  })
+}
+
+test "a run that starts during another stops and says so" {
+  with_two_divisions(() => {
+    set_peer("offers", :slow(2s))
+    first = start_command("run intake")
+    wait(1s)
+    expect run_command("run intake")
+      == CommandResult { exit_code: 1, stderr: "offer-rounds: another run is using this folder\n" }
+    expect first.wait_for_exit(1m) == 0
+  })
+}
+
+test "two runs at once send each offer once" {
+  with_two_divisions(() => {
+    since = checkpoint()
+    _ = simulate(only: [], () => tasks.map_index(2, _ => run_command("run intake")))
+    expect since.outgoing_calls("POST /offers").size == 2
+    expect Peers.summary() == "Risk bob open, Tech ann open"
   })
 }
 

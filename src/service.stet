@@ -58,10 +58,18 @@ pub fn Service.send(self, id: OfferId, round: Int, reply_days: Int) -> Status {
 
 // Withdraws an offer if it's still open, and returns its status, which shows any reply that got
 // there first.
-pub fn Service.withdraw(self, id: OfferId) -> Status { @post("/withdrawals", json.encode(id), id) }
+pub fn Service.withdraw(self, id: OfferId) -> Status {
+  status = @post("/withdrawals", json.encode(id), id)
+  if status is :open(_) { fail error.other("the service left it open") }
+  status
+}
 
 // Frees an accepted place, and returns the offer's status.
-pub fn Service.release(self, id: OfferId) -> Status { @post("/releases", json.encode(id), id) }
+pub fn Service.release(self, id: OfferId) -> Status {
+  status = @post("/releases", json.encode(id), id)
+  if status is :accepted { fail error.other("the service left it accepted") }
+  status
+}
 
 // Every write names its offer and can only take effect once, so it's safe to retry.
 fn Service.post(self, path: Url, body: Str, id: OfferId) -> Status {
