@@ -12,7 +12,7 @@ An offer is identified by its division and graduate, and looks like this:
 |-|-|-|-|
 | `GET /offers` | | Nothing | `{"now": TIME, "offers": [OFFER, …]}`, with every offer ever made |
 | `POST /offers` | `division`, `graduate`, `round`, `reply_days` | Makes an `open` offer that expires `reply_days` from now, unless the offer exists | The offer |
-| `POST /withdrawals` | `division`, `graduate` | Changes an `open` offer to `withdrawn`, and leaves any other alone | The offer |
+| `POST /withdrawals` | `division`, `graduate`, `round` | Changes an `open` offer to `withdrawn`, and leaves any other alone. If there's no such offer, records one as `withdrawn` and expiring now, so that it can't arrive late | The offer |
 | `POST /releases` | `division`, `graduate` | Changes an `accepted` offer to `released`, and leaves any other alone | The offer |
 
 A graduate can change an `open` offer to `accepted` or `declined`, and an `accepted` one to

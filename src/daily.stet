@@ -17,7 +17,7 @@ pub fn run(service: Service, path: Path, lists: Lists, before: Ledger) -> Run {
   today.ledger.catch_up(listing.offers)
   folder.check_names(lists, today.ledger)
   {
-    today.close_offers(service, listing.now)
+    today.close_offers(service, lists, listing.now)
 
     // The offers are saved before any is sent, so that each holds its place whatever happens next.
     today.ledger = rounds.plan(lists, today.ledger)
@@ -31,10 +31,11 @@ pub fn run(service: Service, path: Path, lists: Lists, before: Ledger) -> Run {
 }
 
 // The newest go first, because a withdrawal may find an acceptance that supersedes an older offer.
-fn Run.close_offers(edit self, service: Service, now: Moment) {
+fn Run.close_offers(edit self, service: Service, lists: Lists, now: Moment) {
   for id in @ledger.oldest_first().reversed() {
-    if @ledger.should_withdraw(id, now) {
-      @attempt(service, "withdraw", id, () => service.withdraw(id))
+    if @ledger.should_withdraw(id, now, lists.list_each_other(id.division, id.graduate)) {
+      round = @ledger.offers[id].round
+      @attempt(service, "withdraw", id, () => service.withdraw(id, round))
     }
 
     if @ledger.should_release(id) { @attempt(service, "release", id, () => service.release(id)) }
@@ -56,6 +57,10 @@ fn Run.send_offers(edit self, service: Service, lists: Lists) {
     for graduate in division.ranking {
       id = OfferId { division: division.name, graduate }
       some(Offer { round, status: :uncertain }) = @ledger.offers.get(id) else continue
+      if @ledger.is_superseded(id) or not lists.list_each_other(id.division, graduate) {
+        continue  // Its withdrawal has just failed.
+      }
+
       @attempt(service, "send", id, () => service.send(id, round, lists.reply_days))
     }
   }

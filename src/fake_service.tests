@@ -42,6 +42,12 @@ fn FakeService.find(self, division: Str, graduate: Str) -> Int? {
   @offers.find_where(offer => offer.division == division and offer.graduate == graduate)
 }
 
+fn offer_in(request: PeerRequest, status: Str, expires_at: Moment) -> FakeOffer {
+  division = request.text_at("division")
+  graduate = request.text_at("graduate")
+  FakeOffer { division, graduate, round: request.int_at("round"), status, expires_at }
+}
+
 fn FakeService.create(edit self, request: PeerRequest) -> FakeResponse {
   division = request.text_at("division")
   graduate = request.text_at("graduate")
@@ -56,20 +62,16 @@ fn FakeService.create(edit self, request: PeerRequest) -> FakeResponse {
     @offers.count(offer => offer.division == division and offer.status is "open" | "accepted")
   expect promised < @places[division]
 
-  expires_at = request.at + 24h * request.int_at("reply_days")
-  offer = FakeOffer {
-    division,
-    graduate,
-    round: request.int_at("round"),
-    status: "open",
-    expires_at,
-  }
-
+  offer = offer_in(request, "open", request.at + 24h * request.int_at("reply_days"))
   @offers.push(offer)
   FakeResponse { status: 201, body: json.encode(offer) }
 }
 
 fn FakeService.withdraw(edit self, request: PeerRequest) -> FakeResponse {
+  if @find(request.text_at("division"), request.text_at("graduate")) is none {
+    @offers.push(offer_in(request, "withdrawn", request.at))
+  }
+
   at = @named_by(request)
   if @accepts_at_last_moment.has(@offers[at].graduate) and @offers[at].status == "open" {
     @offers[at].status = "accepted"

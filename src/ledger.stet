@@ -117,27 +117,22 @@ pub fn Ledger.is_superseded(self, id: OfferId) -> Bool {
   })
 }
 
-pub fn Ledger.should_withdraw(self, id: OfferId, now: Moment) -> Bool {
+// `is_on_lists` says whether the division and the graduate still list each other. An uncertain
+// offer can't just be forgotten when they don't, because it may still arrive.
+pub fn Ledger.should_withdraw(self, id: OfferId, now: Moment, is_on_lists: Bool) -> Bool {
   require @offers.has(id)
 
-  @offers[id].status is :open(deadline) and (now > deadline or @is_superseded(id))
+  match @offers[id].status {
+    :uncertain => not is_on_lists or @is_superseded(id)
+    :open(deadline) => now > deadline or @is_superseded(id)
+    :accepted | :declined | :withdrawn | :released => false
+  }
 }
 
 pub fn Ledger.should_release(self, id: OfferId) -> Bool {
   require @offers.has(id)
 
   @offers[id].status is :accepted and @is_superseded(id)
-}
-
-// Returns whether the graduate has an earlier offer that's uncertain. That one has to be delivered
-// first, or they could get it after they had accepted this better one.
-pub fn Ledger.waits_for_earlier(self, id: OfferId) -> Bool {
-  require @offers.has(id)
-
-  round = @offers[id].round
-  @offers.any((other, offer) => {
-    offer.round < round and offer.status is :uncertain and other.graduate == id.graduate
-  })
 }
 
 pub fn Ledger.oldest_first(self) -> List<OfferId> {

@@ -38,8 +38,8 @@ test "a place that was freed can't be claimed back" {
 
 test "an open offer is withdrawn once its deadline has passed" {
   ledger = ledger_of([("Risk", "ann", :open(deadline))])
-  expect not ledger.should_withdraw(ann("Risk"), deadline)
-  expect ledger.should_withdraw(ann("Risk"), deadline + 1ms)
+  expect not ledger.should_withdraw(ann("Risk"), deadline, is_on_lists: true)
+  expect ledger.should_withdraw(ann("Risk"), deadline + 1ms, is_on_lists: true)
 }
 
 test "accepting a later offer ends the earlier ones, and leaves a still later one open" {
@@ -50,9 +50,9 @@ test "accepting a later offer ends the earlier ones, and leaves a still later on
     ("Markets", "ann", :open(deadline)),
   ])
   expect ledger.should_release(ann("Audit"))
-  expect ledger.should_withdraw(ann("Risk"), deadline)
+  expect ledger.should_withdraw(ann("Risk"), deadline, is_on_lists: true)
   expect not ledger.should_release(ann("Tech"))
-  expect not ledger.should_withdraw(ann("Markets"), deadline)
+  expect not ledger.should_withdraw(ann("Markets"), deadline, is_on_lists: true)
 }
 
 test "someone else's acceptance, or an unanswered offer, releases nothing" {
@@ -64,8 +64,18 @@ test "someone else's acceptance, or an unanswered offer, releases nothing" {
   expect not ledger.should_release(ann("Risk"))
 }
 
-test "a graduate's offers are delivered in order" {
-  ledger = ledger_of([("Risk", "ann", :uncertain), ("Tech", "ann", :uncertain)])
-  expect ledger.waits_for_earlier(ann("Tech"))
-  expect not ledger.waits_for_earlier(ann("Risk"))
+test "an uncertain offer is withdrawn if it's superseded or off the lists, but never expires" {
+  ledger = ledger_of([
+    ("Risk", "ann", :uncertain),
+    ("Tech", "ann", :accepted),
+    ("Markets", "ann", :uncertain),
+  ])
+  expect ledger.should_withdraw(ann("Risk"), deadline, is_on_lists: true)
+  expect ledger.should_withdraw(ann("Markets"), deadline, is_on_lists: false)
+  expect not ledger.should_withdraw(ann("Markets"), deadline + 9000h, is_on_lists: true)
+}
+
+test "an offer that has been delivered stands, even off the lists" {
+  ledger = ledger_of([("Risk", "ann", each(Status.open(deadline), Status.accepted))])
+  expect not ledger.should_withdraw(ann("Risk"), deadline, is_on_lists: false)
 }

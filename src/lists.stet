@@ -16,6 +16,13 @@ pub fn Lists.division(self, name: Str) -> read Division? {
   @divisions.first_where(division => division.name == name)
 }
 
+pub fn Lists.list_each_other(self, division: Str, graduate: Str) -> Bool {
+  @division(division) is some(listed)
+    and listed.ranking.has(graduate)
+    and @choices.get(graduate) is some(choices)
+    and choices.has(division)
+}
+
 pub data Mistake { message: Text }
 
 // Reads the lists, and refuses any name that's repeated or unknown, since a slip there would cost

@@ -191,6 +191,25 @@ test "an offer that's refused keeps its place, and doesn't hold up the others" {
   })
 }
 
+test "taking an unreachable graduate off the lists passes their place down" {
+  with_three_places(() => {
+    Peers.unreachable = ["ann"]
+    expect run_command("run intake").exit_code == 1
+    (from, to) = each((`["ann",`, "["), (`"ann","choices":["Risk"]`, `"ann","choices":[]`))
+    edit_lists(from, to)
+
+    // Until the withdrawal is confirmed, the offer is neither sent nor passed down.
+    Peers.unreachable = []
+    set_peer_behavior("offers", Behavior { path: "/withdrawals", response: :status(500) })
+    expect run_command("run intake").exit_code == 1
+    expect Peers.summary() == "Risk bob open, Risk cy open"
+
+    set_peer_behavior("offers", Behavior { path: "/withdrawals" })
+    _ = run_cleanly()
+    expect Peers.summary() == "Risk ann withdrawn, Risk bob open, Risk cy open, Risk di open"
+  })
+}
+
 test "an outage ends the run, and the next one carries on" {
   with_three_places(() => {
     Peers.fails_after = 1

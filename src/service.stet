@@ -24,6 +24,7 @@ data WireOffer is Json {
 
 data WireListing is Json { now: Moment, offers: List<WireOffer> }
 data NewOffer is Json { division: Text, graduate: Text, round: Int, reply_days: Int }
+data Withdrawal is Json { division: Text, graduate: Text, round: Int }
 
 fn WireOffer.id(self) -> OfferId { OfferId { division: @division, graduate: @graduate } }
 
@@ -56,10 +57,11 @@ pub fn Service.send(self, id: OfferId, round: Int, reply_days: Int) -> Status {
   @post("/offers", json.encode(offer), id)
 }
 
-// Withdraws an offer if it's still open, and returns its status, which shows any reply that got
-// there first.
-pub fn Service.withdraw(self, id: OfferId) -> Status {
-  status = @post("/withdrawals", json.encode(id), id)
+// Withdraws an offer if it's still open or hasn't arrived, and returns its status, which shows any
+// reply that got there first.
+pub fn Service.withdraw(self, id: OfferId, round: Int) -> Status {
+  withdrawal = Withdrawal { division: id.division, graduate: id.graduate, round }
+  status = @post("/withdrawals", json.encode(withdrawal), id)
   if status is :open(_) { fail error.other("the service left it open") }
   status
 }
