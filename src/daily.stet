@@ -3,6 +3,7 @@ import error
 import ./folder
 import ./ledger { Ledger, Offer, OfferId, Status }
 import ./lists { Lists }
+import ./reasons
 import ./rounds
 import ./service { Service }
 
@@ -19,8 +20,11 @@ pub fn run(service: Service, path: Path, lists: Lists, before: Ledger) -> Run {
   {
     today.close_offers(service, lists, listing.now)
 
+    var planned = rounds.plan(lists, today.ledger)
+    reasons.explain(lists, today.ledger, edit planned)
+    today.ledger = planned
+
     // The offers are saved before any is sent, so that each holds its place whatever happens next.
-    today.ledger = rounds.plan(lists, today.ledger)
     folder.save(path, today.ledger)
     today.send_offers(service, lists)
   } catch Outage(_) {

@@ -1,6 +1,7 @@
 // The record of every offer that has been made, and of what has become of it.
 import json { Json }
 import time
+import ./reasons { Reason }
 
 // A division makes a graduate at most one offer, so the two names identify it.
 pub data OfferId is Json { division: Text, graduate: Text }
@@ -31,7 +32,8 @@ pub fn Status.words(self) -> Text {
 // Each run that makes offers is a round, and gives a graduate at most one.
 pub data Offer { round: Int, status: Status }
 
-pub data Ledger { offers: Map<OfferId, Offer> = Map() }
+// An offer that was adopted from the service has no reason.
+pub data Ledger { offers: Map<OfferId, Offer> = Map(), reasons: Map<OfferId, Reason> = Map() }
 pub Ledger is Json { is_saved = true }
 
 pub table holds_place(status: Status) -> Bool {

@@ -1,7 +1,10 @@
 // The recruiters' lists: each division's places and ranking, and each graduate's choices.
 import json { Json }
 
-pub type Name = Text where not it.is_blank(), "can't be blank"
+pub type Name = Text
+  where not it.is_blank(), "can't be blank",
+    not it.chars.any(c => c.is_unsafe_to_print()), "can't have control characters"
+
 pub type Places = Int where it >= 0, "can't be negative"
 pub type Days = Int where it >= 1, "must be at least 1"
 

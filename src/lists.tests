@@ -35,6 +35,7 @@ test "an unknown name is refused" {
 test "a value that's out of range, or a misspelled field, is refused" {
   expect mistake_in(lists_json([("Risk", -1, "")], [])).contains("divisions[0].places")
   expect mistake_in(lists_json([(" ", 1, "")], [])).contains("can't be blank")
+  expect mistake_in(lists_json([], [("ann\nbob", "")])).contains("control characters")
   expect mistake_in(lists_json([], []).replace("7", "0")).contains("reply_days")
   expect mistake_in(lists_json([], []).replace("reply_days", "reply_day")).contains("reply_day")
 }

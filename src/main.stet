@@ -38,7 +38,8 @@ fn run(path: Path) -> u8 {
   today = with Http = client.new_pool(quiet: true) { daily.run(offer_service, path, lists, before) }
   for problem in today.problems { _ = complain(exit_unfinished, problem) }
 
-  io.write_stdout(report.places(lists, today.ledger))
+  // Printing comes first, so that if it fails the next run reports these offers as new.
+  io.write_stdout(report.of_run(lists, before, today.ledger))
   folder.save(path, today.ledger)
   if today.problems.is_empty() { 0 } else { exit_unfinished }
 }
@@ -47,7 +48,7 @@ fn status(path: Path) -> u8 {
   lists = folder.read_lists(path)
   saved = folder.load(path)
   folder.check_names(lists, saved)
-  io.write_stdout(report.places(lists, saved))
+  io.write_stdout(report.of_status(lists, saved))
   0
 }
 

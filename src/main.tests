@@ -166,6 +166,96 @@ test "the old place stays taken until the service confirms its release" {
   })
 }
 
+// ## What's printed
+
+// Deadlines depend on how long the simulated calls take, so this leaves out their seconds.
+fn without_seconds(output: Str) -> Text {
+  output.lines()
+    .map(line => if line.contains("open until") { "{line.cut_last(':').0}" } else { "{line}" })
+    .join("\n")
+}
+
+test "a run says what changed, and why each new offer went out" {
+  with_two_divisions(() => {
+    expect without_seconds(run_cleanly()) == """
+      New offers
+        Risk, bob: open until 2027-03-08T09:00
+          Ranked 2, and their choice 2. Takes an unfilled place.
+          Of those ranked higher, 1 held one they prefer.
+        Tech, ann: open until 2027-03-08T09:00
+          Ranked 1, and their choice 1. Takes an unfilled place.
+
+      Division  Places  Accepted  Open  Uncertain  Free  Waiting
+      Risk           1         0     1          0     0        1
+      Tech           1         0     1          0     0        2
+      """
+
+    Peers.reply("bob", "accepted", "Risk")
+    Peers.reply("ann", "declined", "Tech")
+    expect without_seconds(run_cleanly()) == """
+      Replies and withdrawals
+        Risk, bob: accepted
+        Tech, ann: declined
+
+      New offers
+        Tech, bob: open until 2027-03-08T09:00
+          Ranked 2, and their choice 1. Takes the place freed when the offer to ann was declined.
+          Of those ranked higher, 1 had this offer.
+          An upgrade from Risk, whose place is freed only if they accept.
+
+      Division  Places  Accepted  Open  Uncertain  Free  Waiting
+      Risk           1         1     0          0     0        2
+      Tech           1         0     1          0     0        1
+      """
+
+    Peers.reply("bob", "accepted", "Tech")
+    Peers.unreachable = ["ann"]
+    expect run_command("run intake").stdout == """
+      Replies and withdrawals
+        Risk, bob: released, having accepted a division they prefer
+        Tech, bob: accepted
+
+      Uncertain offers, which keep their places
+        Risk, ann: uncertain
+          Ranked 1, and their choice 2. Takes the place freed when the offer to bob was released.
+
+      Division  Places  Accepted  Open  Uncertain  Free  Waiting
+      Risk           1         0     0          1     0        1
+      Tech           1         1     0          0     0        1
+
+      """
+  })
+}
+
+test "status has every offer's reason, and each freed place is passed on once" {
+  with_intake(
+    [("Risk", 1, "ann bob cy di")],
+    [("ann", "Risk"), ("bob", ""), ("cy", "Risk"), ("di", "Risk")],
+    () => {
+      _ = run_cleanly()
+      wait(8 * day)
+      _ = run_cleanly()
+      Peers.reply("cy", "declined", "Risk")
+      _ = run_cleanly()
+      set_peer("offers", :down, optional: true)
+      expect without_seconds(run_command("status intake").stdout) == """
+        Offers
+          Risk, ann: withdrawn
+            Ranked 1, and their choice 1. Takes an unfilled place.
+          Risk, cy: declined
+            Ranked 3, and their choice 1. Takes the place freed when the offer to ann was withdrawn.
+            Of those ranked higher, 1 had this offer, 1 didn't choose this division.
+          Risk, di: open until 2027-03-16T09:00
+            Ranked 4, and their choice 1. Takes the place freed when the offer to cy was declined.
+            Of those ranked higher, 2 had this offer, 1 didn't choose this division.
+
+        Division  Places  Accepted  Open  Uncertain  Free  Waiting
+        Risk           1         0     1          0     0        0
+        """
+    },
+  )
+}
+
 // ## Failures
 
 fn with_three_places(story: fn()) {

@@ -2,10 +2,92 @@
 import unicode
 import ./ledger { Ledger, OfferId, Status }
 import ./lists { Division, Lists }
+import ./reasons { Above }
 import ./rounds
 
+// Returns what a run has learned and done, and how the places stand.
+pub fn of_run(lists: Lists, before: Ledger, after: Ledger) -> Text {
+  var changes = "", sent = "", uncertain = ""
+  for id in in_order(after) {
+    was = before.offers.get(id)?.status else :uncertain
+    status = after.offers[id].status
+    if status is :uncertain {
+      uncertain += explained_line(after, id)
+    } else if was is :uncertain {
+      sent += explained_line(after, id)
+    } else if status != was {
+      changes += status_line(after, id)
+    }
+  }
+
+  section("Replies and withdrawals", changes)
+    + section("New offers", sent)
+    + section("Uncertain offers, which keep their places", uncertain)
+    + places(lists, after)
+}
+
+// Returns every offer that has been made, and how the places stand.
+pub fn of_status(lists: Lists, ledger: Ledger) -> Text {
+  offers = in_order(ledger).map(id => explained_line(ledger, id)).join("")
+  section("Offers", offers) + places(lists, ledger)
+}
+
+fn in_order(ledger: Ledger) -> List<OfferId> {
+  ledger.oldest_first().sorted_by(id => id.division[..])
+}
+
+fn section(title: Str, lines: Str) -> Text {
+  if lines.is_empty() { "" } else { "{title}\n{lines}\n" }
+}
+
+fn status_line(ledger: Ledger, id: OfferId) -> Text {
+  status = ledger.offers[id].status
+  cause = if status is :withdrawn | :released and ledger.is_superseded(id) {
+    ", having accepted a division they prefer"
+  } else {
+    ""
+  }
+
+  "  {id.division}, {id.graduate}: {status.words()}{cause}\n"
+}
+
+fn explained_line(ledger: Ledger, id: OfferId) -> Text {
+  var lines = status_line(ledger, id)
+  for sentence in why(ledger, id) { lines += "    {sentence}\n" }
+  lines
+}
+
+fn why(ledger: Ledger, id: OfferId) -> List<Text> {
+  reason = ledger.reasons.get(id) else return ["Found on the service, with no reason on record."]
+  source: Text = if reason.freed_by is some(graduate) {
+    earlier = ledger.offers[OfferId { division: id.division, graduate }]
+    "Takes the place freed when the offer to {graduate} was {earlier.status.words()}."
+  } else {
+    "Takes an unfilled place."
+  }
+
+  var sentences: List<Text> = ["Ranked {reason.rank}, and their choice {reason.choice}. {source}"]
+  if reason.rank > 1 {
+    sentences.push("Of those ranked higher, {causes(reason.above)}.")
+  }
+
+  if reason.upgrade_from is some(division) {
+    sentences.push("An upgrade from {division}, whose place is freed only if they accept.")
+  }
+
+  sentences
+}
+
+fn causes(above: Above) -> Text {
+  var parts = List<Text>()
+  if above.already_offered > 0 { parts.push("{above.already_offered} had this offer") }
+  if above.holds_better > 0 { parts.push("{above.holds_better} held one they prefer") }
+  if above.not_chosen > 0 { parts.push("{above.not_chosen} didn't choose this division") }
+  parts.join(", ")
+}
+
 // Returns a table of each division's places. Waiting counts those who are eligible for an offer.
-pub fn places(lists: Lists, ledger: Ledger) -> Text {
+fn places(lists: Lists, ledger: Ledger) -> Text {
   var rows: List<List<Text>> = [
     ["Division", "Places", "Accepted", "Open", "Uncertain", "Free", "Waiting"],
   ]

@@ -1,0 +1,72 @@
+// Works out why each of a round's offers is made. Nothing here affects who gets one.
+import json { Json }
+import ./ledger { Ledger, OfferId, holds_place }
+import ./lists { Division, Lists }
+import ./rounds
+
+// The facts when an offer was made. Ranks and choices count from 1.
+pub data Reason is Json {
+  rank: Int,
+  choice: Int,
+  freed_by: Text?,      // the graduate who last had the place
+  upgrade_from: Text?,  // the division whose offer this graduate had accepted
+  above: Above,
+}
+
+// How many of those who rank higher weren't eligible, by cause.
+pub data Above is Json { already_offered: Int = 0, holds_better: Int = 0, not_chosen: Int = 0 }
+
+// Adds a reason for each offer that `rounds.plan` added to `before`.
+pub fn explain(lists: Lists, before: Ledger, edit planned: Ledger) {
+  for division in lists.divisions {
+    var freed = Deque<Text>(), above = Above {}
+    for graduate in freed_places(before, division) { freed.push_back(graduate) }
+
+    for index, graduate in division.ranking {
+      id = OfferId { division: division.name, graduate }
+      if planned.offers.has(id) and not before.offers.has(id) {
+        position = lists.choices[graduate].find(division.name)
+          else panic("an offer only goes to someone who chose the division")
+        planned.reasons[id] = Reason {
+          rank: index + 1,
+          choice: position + 1,
+          freed_by: freed.pop_front(),
+          upgrade_from: accepted_division(before, graduate),
+          above,
+        }
+      }
+
+      match rounds.obstacle(lists, planned, id) else break {
+        :already_offered => above.already_offered += 1
+        :holds_better => above.holds_better += 1
+        :not_chosen => above.not_chosen += 1
+      }
+    }
+  }
+}
+
+// Returns the graduates whose places in the division are free and haven't been passed on.
+fn freed_places(ledger: Ledger, division: Division) -> List<Text> {
+  var passed_on = Set<Text>()
+  for id, reason in ledger.reasons {
+    if id.division == division.name and reason.freed_by is some(graduate) {
+      passed_on.add(graduate)
+    }
+  }
+
+  var freed = List<Text>()
+  for id, offer in ledger.offers {
+    if id.division != division.name or holds_place(offer.status) { continue }
+    if not passed_on.has(id.graduate) { freed.push(id.graduate) }
+  }
+
+  // Older ones may have been cut since, or passed on in a ledger that was lost.
+  free = max(division.places - ledger.promised(division.name), 0)
+  copy freed.last_items(free)
+}
+
+fn accepted_division(ledger: Ledger, graduate: Str) -> Text? {
+  accepted =
+    ledger.offers.filter((id, offer) => offer.status is :accepted and id.graduate == graduate)
+  accepted.keys().max_by(id => accepted[id].round)?.division
+}
