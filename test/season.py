@@ -1,0 +1,77 @@
+#!/usr/bin/env python3
+# Runs the built program daily on a large intake, against the demo's service over a real socket, and
+# checks the rules against the service's own record after each run.
+import json
+import os
+import random
+import subprocess
+import sys
+import threading
+import time
+from collections import Counter
+from pathlib import Path
+
+sys.dont_write_bytecode = True
+sys.path.insert(0, str(Path(__file__).resolve().parent.parent / "demo"))
+from service import Service
+
+GRADUATES, DIVISIONS, PLACES, DAYS = 10_000, 20, 100, 6
+
+# The divisions mostly agree about who's best, which makes them compete for the same people.
+rng = random.Random(1)
+names = [f"Division {n}" for n in range(DIVISIONS)]
+choices = {f"g{n}": rng.sample(names, rng.randint(1, DIVISIONS)) for n in range(GRADUATES)}
+rankings = {name: sorted(choices, key=lambda id: int(id[1:]) + rng.gauss(0, 200)) for name in names}
+Path("lists.json").write_text(json.dumps({
+    "reply_days": 2,
+    "divisions": [{"name": name, "places": PLACES, "ranking": rankings[name]} for name in names],
+    "graduates": [{"id": id, "choices": chosen} for id, chosen in choices.items()],
+}))
+
+service = Service(int(os.environ["PORT"]))
+threading.Thread(target=service.serve_forever, daemon=True).start()
+settings = {**os.environ, "OFFER_SERVICE_URL": os.environ["URL"], "OFFER_SERVICE_TOKEN": "placeholder"}
+
+
+def having(*statuses):
+    return {key for key, offer in service.offers.items() if offer["status"] in statuses}
+
+
+def is_eligible(division, id, held):
+    if division not in choices[id] or (division, id) in service.offers:
+        return False
+    return not any((better, id) in held for better in choices[id][:choices[id].index(division)])
+
+
+def best_acceptances():
+    best = {}
+    for division, id in having("accepted"):
+        best[id] = min(best.get(id, division), division, key=choices[id].index)
+    return {(division, id) for id, division in best.items()}
+
+
+for day in range(DAYS):
+    service.days_ahead = day
+    earlier, jobs = set(service.offers), best_acceptances()
+    started = time.monotonic()
+    output = subprocess.run(
+        [os.environ["PROGRAM"], "run", "."], env=settings, check=True, text=True, stdout=subprocess.PIPE
+    ).stdout
+    new = set(service.offers) - earlier
+    print(f"day {day}: {len(new)} new offers in {time.monotonic() - started:.1f} s")
+
+    held = having("open", "accepted")
+    assert Counter(division for division, _ in held) == {name: PLACES for name in names}
+    assert having("accepted") == jobs
+    assert output.count("    Ranked ") == len(new)
+    for division in names:
+        ranking = rankings[division]
+        first = next(at for at, id in enumerate(ranking) if is_eligible(division, id, held))
+        assert not any((division, id) in new for id in ranking[first:]), "someone was passed over"
+
+    for key in sorted(having("open")):
+        service.offers[key]["status"] = rng.choice(["accepted", "declined", "open", "open"])
+
+assert having("withdrawn") and having("released")
+status = subprocess.run([os.environ["PROGRAM"], "status", "."], check=True, text=True, stdout=subprocess.PIPE)
+assert status.stdout.count("    Ranked ") == len(service.offers)
