@@ -47,19 +47,17 @@ fn Run.close_offers(edit self, service: Service, lists: Lists, now: Moment) {
 }
 
 fn Run.send_offers(edit self, service: Service, lists: Lists) {
-  for division in lists.divisions {
+  for name, division in lists.divisions {
     // The places were cut after these offers were made, so sending one could promise too many.
-    promised = @ledger.promised(division.name)
+    promised = @ledger.promised(name)
     if promised > division.places {
       places = division.places.with_noun("place", "places")
-      @problems.push(
-        "{division.name} has {places} but has promised {promised}, so it sends no offers"
-      )
+      @problems.push("{name} has {places} but has promised {promised}, so it sends no offers")
       continue
     }
 
     for graduate in division.ranking {
-      id = OfferId { division: division.name, graduate }
+      id = OfferId { division: name, graduate }
       some(Offer { round, status: :uncertain }) = @ledger.offers.get(id) else continue
       if @ledger.is_superseded(id) or not lists.list_each_other(id.division, graduate) {
         continue  // Its withdrawal has just failed.

@@ -25,7 +25,7 @@ pub fn save(folder: Path, ledger: Ledger) { io.save("{folder}/ledger.json", json
 // give out all its places again, and a renamed graduate could get two jobs.
 pub fn check_names(lists: Lists, ledger: Ledger) {
   for id, _ in ledger.offers {
-    if lists.division(id.division) is none {
+    if not lists.divisions.has(id.division) {
       fail Unusable { message: "lists.json: {id.division} has made offers, so it has to be listed" }
     }
 

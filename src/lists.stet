@@ -9,18 +9,20 @@ pub type Places = Int where it >= 0, "can't be negative"
 pub type Days = Int where it >= 1, "must be at least 1"
 
 // Rankings and choices both put the best first.
-pub data Division is Json { name: Name, places: Places, ranking: List<Name> }
-data Graduate is Json { id: Name, choices: List<Name> }
-data ListsFile is Json { reply_days: Days, divisions: List<Division>, graduates: List<Graduate> }
+pub data Division { places: Places, ranking: List<Name> }
+pub data Lists { reply_days: Days, divisions: Map<Text, Division>, choices: Map<Text, List<Name>> }
 
-pub data Lists { reply_days: Days, divisions: List<Division>, choices: Map<Text, List<Name>> }
+data DivisionEntry is Json { name: Name, places: Places, ranking: List<Name> }
+data GraduateEntry is Json { id: Name, choices: List<Name> }
 
-pub fn Lists.division(self, name: Str) -> read Division? {
-  @divisions.first_where(division => division.name == name)
+data ListsFile is Json {
+  reply_days: Days,
+  divisions: List<DivisionEntry>,
+  graduates: List<GraduateEntry>,
 }
 
 pub fn Lists.list_each_other(self, division: Str, graduate: Str) -> Bool {
-  @division(division) is some(listed)
+  @divisions.get(division) is some(listed)
     and listed.ranking.has(graduate)
     and @choices.get(graduate) is some(choices)
     and choices.has(division)
@@ -34,8 +36,11 @@ pub fn parse(source: [u8]) -> Lists {
   file = json.decode_strict<ListsFile>(source) catch e { fail Mistake { message: "{e}" } }
   division_names = distinct(file.divisions.map(division => division.name), "the divisions")
   graduate_ids = distinct(file.graduates.map(graduate => graduate.id), "the graduates")
+
+  var divisions = Map<Text, Division>()
   for division in file.divisions {
     check_names(division.ranking, graduate_ids, "the ranking of {division.name}")
+    divisions[division.name] = Division { places: division.places, ranking: division.ranking }
   }
 
   var choices = Map<Text, List<Name>>()
@@ -44,7 +49,7 @@ pub fn parse(source: [u8]) -> Lists {
     choices[graduate.id] = graduate.choices
   }
 
-  Lists { reply_days: file.reply_days, divisions: file.divisions, choices }
+  Lists { reply_days: file.reply_days, divisions, choices }
 }
 
 fn distinct(names: [Name], list: Str) -> Set<Text> {

@@ -10,7 +10,7 @@ test "rankings and choices keep their order" {
     lists_json([("Risk", 2, "bob ann"), ("Tech", 0, "")], [("ann", "Tech Risk"), ("bob", "")])
   )
   expect lists.reply_days == 7
-  expect lists.divisions[0] == Division { name: "Risk", places: 2, ranking: ["bob", "ann"] }
+  expect lists.divisions["Risk"] == Division { places: 2, ranking: ["bob", "ann"] }
   expect lists.choices["ann"] == ["Tech", "Risk"]
 }
 

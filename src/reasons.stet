@@ -1,7 +1,7 @@
 // Works out why each of a round's offers is made. Nothing here affects who gets one.
 import json { Json }
 import ./ledger { Ledger, OfferId, holds_place }
-import ./lists { Division, Lists }
+import ./lists { Lists }
 import ./rounds
 
 // The facts when an offer was made. Ranks and choices count from 1.
@@ -18,14 +18,14 @@ pub data Above is Json { already_offered: Int = 0, holds_better: Int = 0, not_ch
 
 // Adds a reason for each offer that `rounds.plan` added to `before`.
 pub fn explain(lists: Lists, before: Ledger, edit planned: Ledger) {
-  for division in lists.divisions {
+  for name, division in lists.divisions {
     var freed = Deque<Text>(), above = Above {}
-    for graduate in freed_places(before, division) { freed.push_back(graduate) }
+    for graduate in freed_places(before, name, division.places) { freed.push_back(graduate) }
 
     for index, graduate in division.ranking {
-      id = OfferId { division: division.name, graduate }
+      id = OfferId { division: name, graduate }
       if planned.offers.has(id) and not before.offers.has(id) {
-        position = lists.choices[graduate].find(division.name)
+        position = lists.choices[graduate].find(name)
           else panic("an offer only goes to someone who chose the division")
         planned.reasons[id] = Reason {
           rank: index + 1,
@@ -46,22 +46,20 @@ pub fn explain(lists: Lists, before: Ledger, edit planned: Ledger) {
 }
 
 // Returns the graduates whose places in the division are free and haven't been passed on.
-fn freed_places(ledger: Ledger, division: Division) -> List<Text> {
+fn freed_places(ledger: Ledger, name: Str, places: Int) -> List<Text> {
   var passed_on = Set<Text>()
   for id, reason in ledger.reasons {
-    if id.division == division.name and reason.freed_by is some(graduate) {
-      passed_on.add(graduate)
-    }
+    if id.division == name and reason.freed_by is some(graduate) { passed_on.add(graduate) }
   }
 
   var freed = List<Text>()
   for id, offer in ledger.offers {
-    if id.division != division.name or holds_place(offer.status) { continue }
+    if id.division != name or holds_place(offer.status) { continue }
     if not passed_on.has(id.graduate) { freed.push(id.graduate) }
   }
 
   // Older ones may have been cut since, or passed on in a ledger that was lost.
-  free = max(division.places - ledger.promised(division.name), 0)
+  free = max(places - ledger.promised(name), 0)
   copy freed.last_items(free)
 }
 

@@ -1,7 +1,7 @@
 // What the commands print.
 import unicode
 import ./ledger { Ledger, OfferId, Status }
-import ./lists { Division, Lists }
+import ./lists { Lists }
 import ./reasons { Above }
 import ./rounds
 
@@ -91,18 +91,17 @@ fn places(lists: Lists, ledger: Ledger) -> Text {
   var rows: List<List<Text>> = [
     ["Division", "Places", "Accepted", "Open", "Uncertain", "Free", "Waiting"],
   ]
-  for division in lists.divisions {
-    statuses =
-      ledger.offers.filter((id, _) => id.division == division.name).map((_, offer) => offer.status)
+  for name, division in lists.divisions {
+    statuses = ledger.offers.filter((id, _) => id.division == name).map((_, offer) => offer.status)
     counts = [
       division.places,
       statuses.count(status => status is :accepted),
       statuses.count(status => status is :open(_)),
       statuses.count(status => status is :uncertain),
-      division.places - ledger.promised(division.name),
-      waiting(lists, ledger, division),
+      division.places - ledger.promised(name),
+      waiting(lists, ledger, name),
     ]
-    var row: List<Text> = [division.name]
+    var row: List<Text> = [name]
     for count in counts { row.push("{count}") }
     rows.push(row)
   }
@@ -110,8 +109,8 @@ fn places(lists: Lists, ledger: Ledger) -> Text {
   unicode.format_table(rows, [:left, :right, :right, :right, :right, :right, :right])
 }
 
-fn waiting(lists: Lists, ledger: Ledger, division: Division) -> Int {
-  division.ranking.count(graduate => {
-    rounds.obstacle(lists, ledger, OfferId { division: division.name, graduate }) is none
+fn waiting(lists: Lists, ledger: Ledger, name: Str) -> Int {
+  lists.divisions[name].ranking.count(graduate => {
+    rounds.obstacle(lists, ledger, OfferId { division: name, graduate }) is none
   })
 }

@@ -1,6 +1,6 @@
 // Decides who gets the free places.
 import ./ledger { Ledger, Offer, OfferId }
-import ./lists { Division, Lists }
+import ./lists { Lists }
 
 // Why a division can't make an offer to a graduate whom it has ranked.
 pub type Obstacle = not_chosen | already_offered | holds_better
@@ -29,8 +29,8 @@ pub fn plan(lists: Lists, before: Ledger) -> Ledger {
   var ledger = copy before
   loop {
     var is_settled = true
-    for division in lists.divisions {
-      if fill(lists, edit ledger, division, round) { is_settled = false }
+    for name, _ in lists.divisions {
+      if fill(lists, edit ledger, name, round) { is_settled = false }
     }
 
     if is_settled { return ledger }
@@ -38,11 +38,12 @@ pub fn plan(lists: Lists, before: Ledger) -> Ledger {
 }
 
 // Drafts an offer for each of the division's free places, and returns whether it drafted any.
-fn fill(lists: Lists, edit ledger: Ledger, division: Division, round: Int) -> Bool {
-  var free = division.places - ledger.promised(division.name), has_drafted = false
+fn fill(lists: Lists, edit ledger: Ledger, name: Str, round: Int) -> Bool {
+  division = lists.divisions[name]
+  var free = division.places - ledger.promised(name), has_drafted = false
   for graduate in division.ranking {
     if free <= 0 { break }
-    id = OfferId { division: division.name, graduate }
+    id = OfferId { division: name, graduate }
     if obstacle(lists, ledger, id) is not none { continue }
     draft(edit ledger, id, round)
     free -= 1
