@@ -41,6 +41,10 @@ pub table holds_place(status: Status) -> Bool {
   :declined or :withdrawn or :released => false
 }
 
+claim every status: Status {
+  holds_place(status) == (status is :accepted | :open(_) | :uncertain)
+}
+
 pub fn Ledger.holds(self, id: OfferId) -> Bool {
   @offers.get(id) is some(offer) and holds_place(offer.status)
 }

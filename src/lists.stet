@@ -1,7 +1,7 @@
 // The recruiters' lists: each division's places and ranking, and each graduate's choices.
 import json { Json }
 
-pub type Name = Text
+type Name = Text
   where not it.is_blank(), "can't be blank",
     not it.chars.any(c => c.is_unsafe_to_print()), "can't have control characters"
 
@@ -9,11 +9,11 @@ pub type Places = Int where it >= 0, "can't be negative"
 pub type Days = Int where it >= 1, "must be at least 1"
 
 // Rankings and choices both put the best first.
-pub data Division { places: Places, ranking: List<Name> }
-pub data Lists { reply_days: Days, divisions: Map<Text, Division>, choices: Map<Text, List<Name>> }
+pub data Division { places: Places, ranking: List<Text> }
+pub data Lists { reply_days: Days, divisions: Map<Text, Division>, choices: Map<Text, List<Text>> }
 
-data DivisionEntry is Json { name: Name, places: Places, ranking: List<Name> }
-data GraduateEntry is Json { id: Name, choices: List<Name> }
+data DivisionEntry is Json { name: Name, places: Places, ranking: List<Text> }
+data GraduateEntry is Json { id: Name, choices: List<Text> }
 
 data ListsFile is Json {
   reply_days: Days,
@@ -34,8 +34,8 @@ pub data Mistake { message: Text }
 // someone their turn.
 pub fn parse(source: [u8]) -> Lists {
   file = json.decode_strict<ListsFile>(source) catch e { fail Mistake { message: "{e}" } }
-  division_names = distinct(file.divisions.map(division => division.name), "the divisions")
-  graduate_ids = distinct(file.graduates.map(graduate => graduate.id), "the graduates")
+  division_names = distinct(file.divisions.map(division => "{division.name}"), "the divisions")
+  graduate_ids = distinct(file.graduates.map(graduate => "{graduate.id}"), "the graduates")
 
   var divisions = Map<Text, Division>()
   for division in file.divisions {
@@ -43,7 +43,7 @@ pub fn parse(source: [u8]) -> Lists {
     divisions[division.name] = Division { places: division.places, ranking: division.ranking }
   }
 
-  var choices = Map<Text, List<Name>>()
+  var choices = Map<Text, List<Text>>()
   for graduate in file.graduates {
     check_names(graduate.choices, division_names, "the choices of {graduate.id}")
     choices[graduate.id] = graduate.choices
@@ -52,7 +52,7 @@ pub fn parse(source: [u8]) -> Lists {
   Lists { reply_days: file.reply_days, divisions, choices }
 }
 
-fn distinct(names: [Name], list: Str) -> Set<Text> {
+fn distinct(names: [Text], list: Str) -> Set<Text> {
   var seen = Set<Text>()
   for name in names {
     if not seen.add(name) { fail Mistake { message: "{name} appears twice in {list}" } }
@@ -61,7 +61,7 @@ fn distinct(names: [Name], list: Str) -> Set<Text> {
   seen
 }
 
-fn check_names(names: [Name], known: Set<Text>, list: Str) {
+fn check_names(names: [Text], known: Set<Text>, list: Str) {
   for name in distinct(names, list) {
     if not known.has(name) { fail Mistake { message: "{name}, in {list}, is unknown" } }
   }

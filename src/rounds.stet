@@ -2,19 +2,73 @@
 import ./ledger { Ledger, Offer, OfferId }
 import ./lists { Lists }
 
+// ## The rules
+
+// A graduate is eligible if they chose the division, haven't had its offer, and hold no accepted,
+// open or uncertain offer from one that they prefer.
+pub spec fn is_eligible(lists: Lists, ledger: Ledger, id: OfferId) -> Bool {
+  not ledger.offers.has(id)
+    and lists.choices.get(id.graduate) is some(choices)
+    and choices.find(id.division) is some(position)
+    and every better in 0..position {
+      not ledger.holds(OfferId { division: choices[better], graduate: id.graduate })
+    }
+}
+
+// The division has ranked this graduate, and nobody whom it ranked higher is eligible.
+pub spec fn passes_nobody_over(lists: Lists, ledger: Ledger, id: OfferId) -> Bool {
+  lists.divisions.get(id.division) is some(division)
+    and division.ranking.find(id.graduate) is some(rank)
+    and every higher in 0..rank {
+      not is_eligible(lists, ledger, OfferId {
+        division: id.division,
+        graduate: division.ranking[higher],
+      })
+    }
+}
+
+// The division has no free place, or nobody eligible for one.
+pub spec fn is_exhausted(lists: Lists, ledger: Ledger, name: Text) -> Bool {
+  lists.divisions.get(name) is some(division)
+    and (ledger.promised(name) >= division.places or every graduate in division.ranking {
+      not is_eligible(lists, ledger, OfferId { division: name, graduate })
+    })
+}
+
+// `after` is `before` with some offers added in `round`, each of which keeps the rules.
+spec fn is_fair_round(lists: Lists, before: Ledger, after: Ledger, round: Int) -> Bool {
+  (every id, offer in before.offers { offer.round < round and after.offers.get(id) == offer })
+    and (every id, offer in after.offers {
+      before.offers.has(id)
+        or (offer == Offer { round, status: :uncertain }
+          and is_eligible(lists, before, id)
+          and passes_nobody_over(lists, after, id))
+    })
+    and (every id, offer in after.offers {
+      offer.round != round or every other_id, other in after.offers {
+        other_id == id or other_id.graduate != id.graduate or other.round < round
+      }
+    })
+    and (every name, division in lists.divisions {
+      after.promised(name) <= max(division.places, before.promised(name))
+    })
+}
+
+// ## Planning a round
+
 // Why a division can't make an offer to a graduate whom it has ranked.
 pub type Obstacle = not_chosen | already_offered | holds_better
 
-// Returns none if the graduate is eligible for this offer.
 pub fn obstacle(lists: Lists, ledger: Ledger, id: OfferId) -> Obstacle? {
+  claim (result is none) == is_eligible(lists, ledger, id)
+
   if ledger.offers.has(id) { return :already_offered }
   choices = lists.choices.get(id.graduate) else return :not_chosen
   position = choices.find(id.division) else return :not_chosen
-  if choices[..position].any(division => ledger.holds(OfferId {
-    division,
-    graduate: id.graduate,
-  })) {
-    return :holds_better
+  for better in 0..position {
+    if ledger.holds(OfferId { division: choices[better], graduate: id.graduate }) {
+      return :holds_better
+    }
   }
 
   none
@@ -25,12 +79,46 @@ pub fn obstacle(lists: Lists, ledger: Ledger, id: OfferId) -> Obstacle? {
 // This is deferred acceptance. Each division drafts offers down its ranking, and a graduate keeps
 // only the draft that they prefer, which frees the other place for the next in line.
 pub fn plan(lists: Lists, before: Ledger) -> Ledger {
+  // No earlier offer is touched, so an upgrade leaves the old place as it is.
+  claim every id, offer in before.offers { result.offers.get(id) == offer }
+
+  // No division goes over its places, or further over them if they were cut.
+  claim every name, division in lists.divisions {
+    result.promised(name) <= max(division.places, before.promised(name))
+  }
+
+  // Each new offer goes to someone eligible, and passes nobody over.
+  claim every id, offer in result.offers {
+    if not before.offers.has(id) {
+      offer.status is :uncertain
+        and is_eligible(lists, before, id)
+        and passes_nobody_over(lists, result, id)
+    }
+  }
+
+  // A graduate gets at most one new offer, and it's later than every earlier one.
+  claim every id, offer in result.offers {
+    before.offers.has(id) or every other_id, other in result.offers {
+      other_id == id or other_id.graduate != id.graduate or other.round < offer.round
+    }
+  }
+
+  // No place stays empty while someone is eligible for it.
+  claim every name, _ in lists.divisions { is_exhausted(lists, result, name) }
+
   round = before.next_round()
   var ledger = copy before
   loop {
+    invariant is_fair_round(lists, before, ledger, round)
+
     var is_settled = true
     for name, _ in lists.divisions {
-      if fill(lists, edit ledger, name, round) { is_settled = false }
+      invariant is_fair_round(lists, before, ledger, round)
+      invariant if is_settled {
+        every done, _ in lists.divisions { _rest.has(done) or is_exhausted(lists, ledger, done) }
+      }
+
+      if fill(lists, edit ledger, name, round, proof_only(before)) { is_settled = false }
     }
 
     if is_settled { return ledger }
@@ -38,14 +126,33 @@ pub fn plan(lists: Lists, before: Ledger) -> Ledger {
 }
 
 // Drafts an offer for each of the division's free places, and returns whether it drafted any.
-fn fill(lists: Lists, edit ledger: Ledger, name: Str, round: Int) -> Bool {
+fn fill(
+  lists: Lists,
+  edit ledger: Ledger,
+  name: Text,
+  round: Int,
+  before: ProofOnly<Ledger>,
+) -> Bool {
+  require lists.divisions.has(name)
+  proved require is_fair_round(lists, before, ledger, round)
+  claim is_fair_round(lists, before, ledger, round)
+  claim result or (identical(ledger, old ledger) and is_exhausted(lists, ledger, name))
+
   division = lists.divisions[name]
   var free = division.places - ledger.promised(name), has_drafted = false
-  for graduate in division.ranking {
+  for rank, graduate in division.ranking {
+    invariant is_fair_round(lists, before, ledger, round)
+    invariant free <= division.places - ledger.promised(name)
+    invariant has_drafted
+      or (identical(ledger, old ledger) and free == division.places - ledger.promised(name))
+    invariant every higher in 0..rank {
+      not is_eligible(lists, ledger, OfferId { division: name, graduate: division.ranking[higher] })
+    }
+
     if free <= 0 { break }
     id = OfferId { division: name, graduate }
     if obstacle(lists, ledger, id) is not none { continue }
-    draft(edit ledger, id, round)
+    draft(edit ledger, id, round, proof_only(lists), before)
     free -= 1
     has_drafted = true
   }
@@ -54,7 +161,24 @@ fn fill(lists: Lists, edit ledger: Ledger, name: Str, round: Int) -> Bool {
 }
 
 // The graduate is eligible, so they prefer this draft to any that it replaces.
-fn draft(edit ledger: Ledger, id: OfferId, round: Int) {
+fn draft(
+  edit ledger: Ledger,
+  id: OfferId,
+  round: Int,
+  lists: ProofOnly<Lists>,
+  before: ProofOnly<Ledger>,
+) {
+  proved require is_fair_round(lists, before, ledger, round)
+  proved require is_eligible(lists, ledger, id) and passes_nobody_over(lists, ledger, id)
+  proved require ledger.promised(id.division) < lists.divisions[id.division].places
+  claim ledger.offers.has(id)
+  claim ledger.promised(id.division) <= (old ledger).promised(id.division) + 1
+  claim every other: OfferId {
+    if is_eligible(lists, ledger, other) { is_eligible(lists, old ledger, other) }
+  }
+
+  claim is_fair_round(lists, before, ledger, round)
+
   ledger.offers.retain((other, offer) => offer.round != round or other.graduate != id.graduate)
   ledger.offers[id] = Offer { round, status: :uncertain }
 }
