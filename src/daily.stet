@@ -13,6 +13,15 @@ pub data Run { ledger: Ledger, problems: List<Text> = [] }
 data Outage {}
 
 pub fn run(service: Service, path: Path, lists: Lists, before: Ledger) -> Run {
+  // An offer is only sent if it's in the ledger on disk.
+  claim before Service.send(_, id, _, _) {
+    last folder.save(_, saved) returned _ and saved.offers.has(id)
+  }
+
+  // An offer is only taken back if the ledger's rules have just said so.
+  claim before Service.withdraw(_, id, _) { last Ledger.should_withdraw(_, id, _, _) returned true }
+  claim before Service.release(_, id) { last Ledger.should_release(_, id) returned true }
+
   var today = Run { ledger: before }
   listing = service.list()
   today.ledger.catch_up(listing.offers)

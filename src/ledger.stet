@@ -88,6 +88,18 @@ table may_become(recorded: Status, reported: Status) -> Bool {
 // Records the status that the service has reported for one of our offers.
 pub fn Ledger.record(edit self, id: OfferId, reported: Status) {
   require @offers.has(id)
+  claim @offers.has(id) and @offers[id].round == (old self).offers[id].round
+  claim @offers[id].status == if succeeds { reported } else { (old self).offers[id].status }
+  claim every other: OfferId {
+    other == id or @offers.get(other) == (old self).offers.get(other)
+  }
+
+  // An acceptance is recorded for any offer that holds a place, however late it is.
+  claim if reported is :accepted and (old self).holds(id) { succeeds }
+
+  // An acceptance never turns into a withdrawal, and a freed place is never claimed back.
+  claim if (old self).offers[id].status is :accepted { @offers[id].status is not :withdrawn }
+  claim if @holds(id) { (old self).holds(id) }
 
   recorded = @offers[id].status
   if not may_become(recorded, reported) { fail Contradiction { id, recorded, reported } }
@@ -98,6 +110,16 @@ pub fn Ledger.record(edit self, id: OfferId, reported: Status) {
 // its place, because it may still be on its way. A listed offer that's new to us is adopted, so
 // that a lost or restored ledger can't promise its place again.
 pub fn Ledger.catch_up(edit self, listed: Map<OfferId, Offer>) {
+  claim if succeeds {
+    every id, offer in listed {
+      @offers.get(id) is some(ours) and ours.status == offer.status
+    }
+  }
+
+  claim every id: OfferId {
+    listed.has(id) or @offers.get(id) == (old self).offers.get(id)
+  }
+
   for id, offer in @offers {
     if offer.status is not :uncertain and not listed.has(id) {
       fail Contradiction { id, recorded: offer.status, reported: none }
@@ -123,10 +145,23 @@ pub fn Ledger.is_superseded(self, id: OfferId) -> Bool {
   })
 }
 
+// The graduate has accepted a later offer. So whatever is released, their latest acceptance stays.
+pub spec fn Ledger.keeps_another_job(self, id: OfferId) -> Bool {
+  @offers.get(id) is some(this) and any other_id, other in @offers {
+    other_id.graduate == id.graduate and other.status is :accepted and other.round > this.round
+  }
+}
+
 // `is_on_lists` says whether the division and the graduate still list each other. An uncertain
 // offer can't just be forgotten when they don't, because it may still arrive.
 pub fn Ledger.should_withdraw(self, id: OfferId, now: Moment, is_on_lists: Bool) -> Bool {
   require @offers.has(id)
+  claim if result { @offers[id].status is :open(_) | :uncertain }
+
+  // Nobody's time to reply is cut short, unless they have a job.
+  claim if result and @offers[id].status is :open(deadline) and now <= deadline {
+    @keeps_another_job(id)
+  }
 
   match @offers[id].status {
     :uncertain => not is_on_lists or @is_superseded(id)
@@ -137,6 +172,7 @@ pub fn Ledger.should_withdraw(self, id: OfferId, now: Moment, is_on_lists: Bool)
 
 pub fn Ledger.should_release(self, id: OfferId) -> Bool {
   require @offers.has(id)
+  claim if result { @keeps_another_job(id) }
 
   @offers[id].status is :accepted and @is_superseded(id)
 }

@@ -24,6 +24,9 @@ type Command =
 
 Options is cli.Cli { command as "COMMAND" }
 
+// The claims on daily.run cover every call to the service.
+claim never uses network except [daily.run]
+
 const exit_unfinished: u8 = 1
 const exit_unusable: u8 = 2
 
