@@ -29,9 +29,14 @@ pub fn run(service: Service, path: Path, lists: Lists, before: Ledger) -> Run {
   {
     today.close_offers(service, lists, listing.now)
 
-    var planned = rounds.plan(lists, today.ledger)
-    reasons.explain(lists, today.ledger, edit planned)
-    today.ledger = planned
+    // Someone whose offer is in doubt would seem to hold it, and so be passed over elsewhere.
+    if today.problems.is_empty() {
+      var planned = rounds.plan(lists, today.ledger)
+      reasons.explain(lists, today.ledger, edit planned)
+      today.ledger = planned
+    } else {
+      today.problems.push("no new offers are made until those calls are confirmed")
+    }
 
     // The offers are saved before any is sent, so that each holds its place whatever happens next.
     folder.save(path, today.ledger)

@@ -300,6 +300,21 @@ test "taking an unreachable graduate off the lists passes their place down" {
   })
 }
 
+test "nobody is passed over for holding an offer whose withdrawal is in doubt" {
+  with_two_divisions(() => {
+    _ = run_cleanly()
+    Peers.reply("bob", "declined", "Risk")
+    wait(8 * day)
+    set_peer_behavior("offers", Behavior { path: "/withdrawals", response: :late(20s) })
+    expect run_command("run intake").exit_code == 1
+    wait(1m)
+    expect Peers.summary() == "Risk bob declined, Tech ann withdrawn"
+
+    _ = run_cleanly()
+    expect Peers.summary() == "Risk ann open, Risk bob declined, Tech ann withdrawn, Tech bob open"
+  })
+}
+
 test "an outage ends the run, and the next one carries on" {
   with_three_places(() => {
     Peers.fails_after = 1
