@@ -472,3 +472,64 @@ test "nothing is sent if the replies can't be read" {
     expect read_file("intake/ledger.json") is none
   })
 }
+
+// ## Generated seasons
+
+type Step = run | flaky_run | wait_days(Few) | accept(Few) | decline(Few)
+type Few = Int where 0 <= it <= 8
+
+// Replies to one of the open offers, if there are any, and returns it.
+fn reply_to_one(pick: Few, status: Str) -> FakeOffer? {
+  open = Peers.offers.filter(offer => offer.status == "open")
+  if open.is_empty() { return none }
+  offer = open[pick % open.size]
+  Peers.reply(offer.graduate, status, offer.division)
+  offer
+}
+
+type Season = List<Step> where it.size <= 16
+
+test "after any season, each graduate has just the best job that they accepted" (steps: Season) {
+  set_time_limit(120s)
+  divisions: [(Str, Int, Str)] = [
+    ("Audit", 2, "di cy bob ann eve"),
+    ("Risk", 1, "ann bob cy di eve"),
+    ("Tech", 1, "eve ann di bob"),
+  ]
+  graduates: [(Str, Str)] = [
+    ("ann", "Tech Risk Audit"),
+    ("bob", "Risk Tech Audit"),
+    ("cy", "Tech Risk Audit"),
+    ("di", "Tech Risk Audit"),
+    ("eve", "Audit Tech"),
+  ]
+  with_intake(divisions, graduates, () => {
+    var accepted = List<(Text, Text)>()
+    _ = run_cleanly()
+    for step in steps {
+      match step {
+        :run => _ = run_cleanly()
+        :flaky_run => {
+          set_peer("offers", :flaky(60))
+          expect run_command("run intake").exit_code <= 1
+          set_peer("offers", :ok)
+        }
+        :wait_days(days) => wait(days * day)
+        :accept(pick) => if reply_to_one(pick, "accepted") is some(offer) {
+          accepted.push((offer.graduate, offer.division))
+        }
+        :decline(pick) => _ = reply_to_one(pick, "declined")
+      }
+    }
+
+    _ = run_cleanly()
+    for (graduate, choices) in graduates {
+      best = choices.words()
+        .filter(division => accepted.has(("{graduate}", "{division}")))
+        .first_items(1)
+        .join(" ")
+      jobs = Peers.offers.filter(offer => offer.graduate == graduate and offer.status == "accepted")
+      expect jobs.map(job => job.division).join(" ") == best
+    }
+  })
+}
