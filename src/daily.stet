@@ -13,9 +13,12 @@ pub data Run { ledger: Ledger, problems: List<Text> = [] }
 data Outage {}
 
 pub fn run(service: Service, path: Path, lists: Lists, before: Ledger) -> Run {
-  // An offer is only sent if it's in the ledger on disk.
+  // An offer is only sent if the ledger on disk holds a place for it, within the division's limit.
   claim before Service.send(_, id, _, _) {
-    last folder.save(_, saved) returned _ and saved.offers.has(id)
+    last folder.save(_, saved) returned _
+      and saved.holds(id)
+      and lists.divisions.get(id.division) is some(division)
+      and saved.promised(id.division) <= division.places
   }
 
   // An offer is only taken back if the ledger's rules have just said so.
@@ -61,7 +64,22 @@ fn Run.close_offers(edit self, service: Service, lists: Lists, now: Moment) {
 }
 
 fn Run.send_offers(edit self, service: Service, lists: Lists) {
+  claim before Service.send(_, id, _, _) {
+    (old self).ledger.holds(id)
+      and lists.divisions.get(id.division) is some(division)
+      and (old self).ledger.promised(id.division) <= division.places
+  }
+
+  spec saved = @ledger
   for name, division in lists.divisions {
+    invariant every id: OfferId {
+      if @ledger.holds(id) { saved.holds(id) }
+    }
+
+    invariant every other, _ in lists.divisions {
+      if _rest.has(other) { @ledger.promised(other) == saved.promised(other) }
+    }
+
     // The places were cut after these offers were made, so sending one could promise too many.
     promised = @ledger.promised(name)
     if promised > division.places {
@@ -70,7 +88,16 @@ fn Run.send_offers(edit self, service: Service, lists: Lists) {
       continue
     }
 
+    spec at_start = @ledger
     for graduate in division.ranking {
+      invariant every id: OfferId {
+        if @ledger.holds(id) { saved.holds(id) }
+      }
+
+      invariant every other: Text {
+        other == name or @ledger.promised(other) == at_start.promised(other)
+      }
+
       id = OfferId { division: name, graduate }
       some(Offer { round, status: :uncertain }) = @ledger.offers.get(id) else continue
       if @ledger.is_superseded(id) or not lists.list_each_other(id.division, graduate) {

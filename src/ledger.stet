@@ -94,6 +94,10 @@ pub fn Ledger.record(edit self, id: OfferId, reported: Status) {
     other == id or @offers.get(other) == (old self).offers.get(other)
   }
 
+  claim every division: Text {
+    division == id.division or @promised(division) == (old self).promised(division)
+  }
+
   // An acceptance is recorded for any offer that holds a place, however late it is.
   claim if reported is :accepted and (old self).holds(id) { succeeds }
 
