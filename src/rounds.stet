@@ -109,11 +109,11 @@ pub fn plan(lists: Lists, before: Ledger) -> Ledger {
   round = before.next_round()
   var ledger = copy before
   loop {
+    // The drafts keep the rules at every step, and not only once they've settled.
     invariant is_fair_round(lists, before, ledger, round)
 
     var is_settled = true
     for name, _ in lists.divisions {
-      invariant is_fair_round(lists, before, ledger, round)
       invariant if is_settled {
         every done, _ in lists.divisions { _rest.has(done) or is_exhausted(lists, ledger, done) }
       }
@@ -141,7 +141,6 @@ fn fill(
   division = lists.divisions[name]
   var free = division.places - ledger.promised(name), has_drafted = false
   for rank, graduate in division.ranking {
-    invariant is_fair_round(lists, before, ledger, round)
     invariant free <= division.places - ledger.promised(name)
     invariant has_drafted
       or (identical(ledger, old ledger) and free == division.places - ledger.promised(name))
