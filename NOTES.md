@@ -9,7 +9,7 @@
    are back on their other lists at their own rank, but places that went out meanwhile stay out.
 3. **What if someone accepts two offers?** They keep the later offer, which is the one they
    preferred when it was made, whichever they accepted first. This is the only way in which the
-   program ever ends an acceptance.
+   program ever ends an acceptance, and the one exception to rule 3.
 
 ## Rules that must always hold
 1. **No division promises more jobs than it has.** Accepted, open and uncertain offers together
@@ -20,3 +20,23 @@
 4. **Nobody loses their job by being offered a better one.** The old place is freed only once they
    have accepted the new one.
 5. **No offer goes out unrecorded or twice,** whatever crashes or gets lost.
+
+## Other rules
+- The time to reply starts when the service gets the offer, and is judged by the service's clock. If
+  the service extends a deadline, the new one counts.
+- Someone with an unanswered offer can also be offered a division that they prefer. Accepting that
+  one withdraws the other.
+- Declining an offer, letting it expire or giving up an accepted one only rules out that division.
+- No new offers are made in a run where a withdrawal or a release goes unconfirmed.
+- A call that fails doesn't stop the others, unless the service's list can't be read either.
+- The lists can be edited between runs, but a division or graduate with any offer has to stay in the
+  file under the same name. To take a graduate out, empty their choices.
+- An uncertain offer is sent again at each run. If the two no longer list each other, it's withdrawn
+  instead, which is how to free the place of someone who can't be reached. A confirmed offer stands.
+- If a division's places are cut below what it has promised, nothing is taken back. It sends no
+  offers, even uncertain ones, and each run exits with 1 until it's within its places again.
+- If the service loses an offer or reverses a final status, the run stops with 1 and changes nothing
+  more. To take the service's word for it, move ledger.json away once no call can still be on its way.
+- Offers that only the service knows are adopted, so a missing or old ledger is rebuilt, without the
+  lost reasons.
+- A run that starts while another is using the folder exits with 1.
