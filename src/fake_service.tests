@@ -15,6 +15,10 @@ pub shared type FakeService {
   pub unreachable: List<Text> = [],
   // After it has taken this many offers, every call gets a 503.
   pub fails_after: Int? = none,
+  // A release gets a 200, but leaves the offer as it is.
+  pub ignores_releases: Bool = false,
+  // How far the service's clock is ahead of the program's.
+  pub clock_offset: Duration = 0s,
 }
 
 pub FakeService is Peers {
@@ -27,7 +31,7 @@ pub FakeService is Peers {
 
     match request.route {
       ["GET", "offers"] => {
-        listing = json.object().put("now", time.format(request.at)).put("offers", @offers)
+        listing = json.object().put("now", time.format(@now(request))).put("offers", @offers)
         FakeResponse { body: listing.finish() }
       }
       ["POST", "offers"] => @create(request)
@@ -37,6 +41,8 @@ pub FakeService is Peers {
     }
   }
 }
+
+fn FakeService.now(self, request: PeerRequest) -> Moment { request.at + @clock_offset }
 
 fn FakeService.find(self, division: Str, graduate: Str) -> Int? {
   @offers.find_where(offer => offer.division == division and offer.graduate == graduate)
@@ -62,14 +68,14 @@ fn FakeService.create(edit self, request: PeerRequest) -> FakeResponse {
     @offers.count(offer => offer.division == division and offer.status is "open" | "accepted")
   expect promised < @places[division]
 
-  offer = offer_in(request, "open", request.at + 24h * request.int_at("reply_days"))
+  offer = offer_in(request, "open", @now(request) + 24h * request.int_at("reply_days"))
   @offers.push(offer)
   FakeResponse { status: 201, body: json.encode(offer) }
 }
 
 fn FakeService.withdraw(edit self, request: PeerRequest) -> FakeResponse {
   if @find(request.text_at("division"), request.text_at("graduate")) is none {
-    @offers.push(offer_in(request, "withdrawn", request.at))
+    @offers.push(offer_in(request, "withdrawn", @now(request)))
   }
 
   at = @named_by(request)
@@ -79,7 +85,7 @@ fn FakeService.withdraw(edit self, request: PeerRequest) -> FakeResponse {
 
   if @offers[at].status == "open" {
     // Nobody's time to reply is cut short, unless they've accepted another job.
-    expect request.at > @offers[at].expires_at or @has_another_job(@offers[at])
+    expect @now(request) > @offers[at].expires_at or @has_another_job(@offers[at])
     @offers[at].status = "withdrawn"
   }
 
@@ -88,7 +94,7 @@ fn FakeService.withdraw(edit self, request: PeerRequest) -> FakeResponse {
 
 fn FakeService.release(edit self, request: PeerRequest) -> FakeResponse {
   at = @named_by(request)
-  if @offers[at].status == "accepted" {
+  if @offers[at].status == "accepted" and not @ignores_releases {
     expect @has_another_job(@offers[at])  // Nobody is left without a job.
     @offers[at].status = "released"
   }

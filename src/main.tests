@@ -95,6 +95,38 @@ test "an acceptance after the deadline is honored, even just ahead of the withdr
     Peers.accepts_at_last_moment = ["bob"]
     _ = run_cleanly()
     expect Peers.summary() == "Risk bob accepted, Tech ann accepted"
+    expect run_command("status intake").stdout.contains("Risk, bob: accepted")
+  })
+}
+
+test "the time to reply is judged by the service's clock, and not by this machine's" {
+  with_two_divisions(() => {
+    _ = run_cleanly()
+    Peers.clock_offset = -2 * day
+    wait(8 * day)
+    _ = run_cleanly()
+    expect Peers.summary() == "Risk bob open, Tech ann open"
+  })
+}
+
+test "an offer expires by the service's clock, even if this machine's is behind" {
+  with_two_divisions(() => {
+    _ = run_cleanly()
+    Peers.reply("ann", "accepted", "Tech")
+    Peers.clock_offset = 8 * day
+    _ = run_cleanly()
+    expect Peers.summary() == "Risk bob withdrawn, Risk cy open, Tech ann accepted"
+  })
+}
+
+test "a deadline that the service has extended counts" {
+  with_two_divisions(() => {
+    _ = run_cleanly()
+    Peers.reply("ann", "accepted", "Tech")
+    Peers.offers[0].expires_at += 3 * day
+    wait(8 * day)
+    _ = run_cleanly()
+    expect Peers.summary() == "Risk bob open, Tech ann accepted"
   })
 }
 
@@ -383,6 +415,60 @@ test "a response that's garbled, unchanged or about another offer frees no place
     expect outcome.exit_code == 1
       and outcome.stderr.contains("couldn't withdraw Risk's offer to ann")
     expect since.outgoing_calls("POST /offers").is_empty()
+  })
+}
+
+test "a release that the service leaves accepted isn't confirmed, and is tried again" {
+  with_upgrade_offered(() => {
+    Peers.reply("bob", "accepted", "Tech")
+    Peers.ignores_releases = true
+    outcome = run_command("run intake")
+    expect outcome.exit_code == 1
+    expect outcome.stderr == """
+      offer-rounds: couldn't release Risk's offer to bob: the service left it accepted
+      offer-rounds: no new offers are made until those calls are confirmed
+
+      """
+    expect Peers.summary() == "Risk bob accepted, Tech ann declined, Tech bob accepted"
+
+    Peers.ignores_releases = false
+    _ = run_cleanly()
+    expect Peers.summary()
+      == "Risk ann open, Risk bob released, Tech ann declined, Tech bob accepted"
+  })
+}
+
+test "a list that has one offer twice is refused, whichever entry comes last" {
+  with_two_divisions(() => {
+    _ = run_cleanly()
+    saved = read_file("intake/ledger.json")
+    again = FakeOffer { ..Peers.offers[0], status: each("open", "declined") }
+    Peers.offers.insert(each(0, 2), again)
+    since = checkpoint()
+    expect run_command("run intake") == CommandResult {
+      exit_code: 1,
+      stderr: "offer-rounds: can't read the replies: the service listed an offer twice\n",
+    }
+
+    expect since.outgoing_calls("POST").is_empty() and read_file("intake/ledger.json") == saved
+  })
+}
+
+test "a service that takes back an acceptance gets no more calls" {
+  with_two_divisions(() => {
+    _ = run_cleanly()
+    Peers.reply("bob", "accepted", "Risk")
+    _ = run_cleanly()
+    saved = read_file("intake/ledger.json")
+    Peers.offers[0].status = "withdrawn"
+    since = checkpoint()
+    expect run_command("run intake") == CommandResult {
+      exit_code: 1,
+      stderr: "offer-rounds: Risk's offer to bob was accepted, "
+        + "but the service now says that it's withdrawn\n",
+    }
+
+    expect since.outgoing_calls("POST").is_empty() and read_file("intake/ledger.json") == saved
   })
 }
 
