@@ -1,13 +1,17 @@
 // These tests run the real main against a fake offer service, on a simulated machine whose clock
 // starts on 2027-03-01 at 09:00 UTC.
 import json
+import random
 import tasks
 import server/scenarios {
   Behavior, CommandResult, Peers, checkpoint, day, start_command, remove_file, move_clock,
   peer_address, read_file, run_command, set_peer, set_peer_behavior, wait, write_file,
 }
-import ./examples { lists_json }
+import ./examples { lists_json, lists_of }
 import ./fake_service { FakeOffer, FakeService }
+import ./ledger { Ledger, OfferId }
+import ./lists { Lists }
+import ./model { Model }
 
 with scenarios, Peers = FakeService {}
 
@@ -561,6 +565,20 @@ test "nothing is sent if the replies can't be read" {
 
 // ## Generated seasons
 
+const season_divisions: [(Str, Int, Str)] = [
+  ("Audit", 2, "di cy bob ann eve"),
+  ("Risk", 1, "ann bob cy di eve"),
+  ("Tech", 1, "eve ann di bob"),
+]
+
+const season_graduates: [(Str, Str)] = [
+  ("ann", "Tech Risk Audit"),
+  ("bob", "Risk Tech Audit"),
+  ("cy", "Tech Risk Audit"),
+  ("di", "Tech Risk Audit"),
+  ("eve", "Audit Tech"),
+]
+
 type Step = run | flaky_run | wait_days(Few) | accept(Few) | decline(Few)
 type Few = Int where 0 <= it <= 8
 
@@ -577,19 +595,7 @@ type Season = List<Step> where it.size <= 16
 
 test "after any season, each graduate has just the best job that they accepted" (steps: Season) {
   set_time_limit(120s)
-  divisions: [(Str, Int, Str)] = [
-    ("Audit", 2, "di cy bob ann eve"),
-    ("Risk", 1, "ann bob cy di eve"),
-    ("Tech", 1, "eve ann di bob"),
-  ]
-  graduates: [(Str, Str)] = [
-    ("ann", "Tech Risk Audit"),
-    ("bob", "Risk Tech Audit"),
-    ("cy", "Tech Risk Audit"),
-    ("di", "Tech Risk Audit"),
-    ("eve", "Audit Tech"),
-  ]
-  with_intake(divisions, graduates, () => {
+  with_intake(season_divisions, season_graduates, () => {
     var accepted = List<(Text, Text)>()
     _ = run_cleanly()
     for step in steps {
@@ -609,13 +615,153 @@ test "after any season, each graduate has just the best job that they accepted" 
     }
 
     _ = run_cleanly()
-    for (graduate, choices) in graduates {
+    for (graduate, choices) in season_graduates {
       best = choices.words()
         .filter(division => accepted.has(("{graduate}", "{division}")))
         .first_items(1)
         .join(" ")
       jobs = Peers.offers.filter(offer => offer.graduate == graduate and offer.status == "accepted")
       expect jobs.map(job => job.division).join(" ") == best
+    }
+  })
+}
+
+// ## Generated seasons with edits, against a model
+
+fn write_lists(lists: Lists) {
+  divisions = lists.divisions.map((name, listed) => (name, listed.places, listed.ranking.join(" ")))
+  graduates = lists.choices.map((id, choices) => (id, choices.join(" ")))
+  write_file(
+    "intake/lists.json",
+    lists_json(
+      divisions.map(entry => (entry.0[..], Int(entry.1), entry.2[..])),
+      graduates.map(entry => (entry.0[..], entry.1[..])),
+    ),
+  )
+  for name, listed in lists.divisions { Peers.places[name] = listed.places }
+}
+
+// Moves a name to a random position in a list, or takes it off, or adds it.
+fn shake(edit names: List<Text>, name: Str, edit rng: random.Rng) {
+  names.retain(other => other != name)
+  if rng.below(3) > 0 { names.insert(rng.below(names.size + 1), name) }
+}
+
+// Does what graduates and recruiters may do between two runs.
+fn pass_some_days(edit lists: Lists, edit rng: random.Rng) {
+  for offer in copy Peers.offers {
+    match (offer.status[..], rng.below(8)) {
+      ("open", 0..=2) => Peers.reply(offer.graduate, "accepted", offer.division)
+      ("open" | "accepted", 3) => Peers.reply(offer.graduate, "declined", offer.division)
+      else => {}
+    }
+  }
+
+  for _ in 0..rng.below(4) {
+    division = season_divisions[rng.below(season_divisions.size)].0
+    graduate = season_graduates[rng.below(season_graduates.size)].0
+    match rng.below(3) {
+      0 => lists.divisions[division].places = rng.below(4)
+      1 => shake(edit lists.divisions[division].ranking, graduate, edit rng)
+      else => shake(edit lists.choices[graduate], division, edit rng)
+    }
+  }
+
+  write_lists(lists)
+  Peers.unreachable = lists.choices.keys().filter(_ => rng.below(4) == 0)
+  Peers.accepts_at_last_moment = lists.choices.keys().filter(_ => rng.below(4) == 0)
+  if rng.below(12) == 0 { remove_file("intake/ledger.json") }
+  wait([1, 1, 4, 8][rng.below(4)] * day)
+}
+
+fn saved_ledger() -> Ledger {
+  saved = read_file("intake/ledger.json") else return Ledger {}
+  json.decode_saved<Ledger>(saved) catch e { panic("the ledger can't be read: {e}") }
+}
+
+// Returns the offers that the service has, and the saved ones that haven't reached it.
+fn observe(lists: Lists) -> Model {
+  var seen = Model { lists, offers: Peers.offers }
+  for id, offer in saved_ledger().offers {
+    if seen.has(id.division, id.graduate) { continue }
+    expect offer.status is :uncertain
+    seen.offers.push(FakeOffer {
+      division: id.division,
+      graduate: id.graduate,
+      round: offer.round,
+      status: "uncertain",
+      expires_at: Clock.now(),
+    })
+  }
+
+  seen
+}
+
+// Makes a run in which calls go wrong or the program is killed, and lets its late calls arrive.
+fn run_badly(edit rng: random.Rng) {
+  if rng.below(2) == 0 {
+    set_peer("offers", :flaky(40), optional: true)
+    expect run_command("run intake").exit_code <= 1
+  } else {
+    set_peer("offers", :slow(1s), optional: true)
+    process = start_command("run intake")
+    wait(rng.below(12) * 500ms)
+    process.signal(:kill)
+  }
+
+  wait(1m)
+  set_peer("offers", :ok)
+}
+
+// These harms are checked without the model's rules, and however the run went.
+fn expect_no_harm(before: Model, after: Model) {
+  for name, division in after.lists.divisions {
+    expect after.promised(name) <= max(division.places, before.promised(name))
+  }
+
+  for graduate, _ in after.lists.choices {
+    expect after.has_a_job(graduate) or not before.has_a_job(graduate)
+  }
+
+  // No offer is forgotten, and none goes out unrecorded.
+  expect before.offers.all(offer => after.has(offer.division, offer.graduate))
+  saved = saved_ledger()
+  for offer in after.offers {
+    expect before.has(offer.division, offer.graduate)
+      or saved.offers.has(OfferId { division: offer.division, graduate: offer.graduate })
+  }
+}
+
+// A seed gives busier seasons than a generated list of steps does.
+test "through edits, refusals, kills and jobs given up, each run matches the model" (seed: u64) {
+  set_time_limit(120s)
+  with_intake(season_divisions, season_graduates, () => {
+    var rng = random.new(seed), lists = lists_of(season_divisions, season_graduates)
+    for _ in 0..10 {
+      pass_some_days(edit lists, edit rng)
+      before = observe(lists)
+      var model = copy before
+      model.run(Clock.now(), Peers.accepts_at_last_moment, Peers.unreachable)
+      if rng.below(4) == 0 {
+        // It saves the model's round whole, or saves no new offer.
+        run_badly(edit rng)
+        offers = observe(lists).offers
+        expect offers.size == before.offers.size or offers.size == model.offers.size
+        expect offers.all(offer => model.has(offer.division, offer.graduate))
+      } else {
+        exit_code = run_command("run intake").exit_code
+        expect observe(lists).summary() == model.summary()
+        expect exit_code == if model.has_work_left() { 1 } else { 0 }
+
+        // The saved ledger agrees with the service.
+        saved = saved_ledger().offers.map((id, offer) => {
+          "{id.division} {id.graduate} {offer.status.words().cut(' ').0}"
+        })
+
+        expect saved.sorted().join(", ") == model.summary()
+      }
+
+      expect_no_harm(before, observe(lists))
     }
   })
 }

@@ -1,0 +1,98 @@
+// A slow, plain model of one run, written from README.md and NOTES.md. It shares no logic with the
+// program, and has to stay that way.
+import ./fake_service { FakeOffer }
+import ./lists { Lists }
+
+// `offers` has the service's offers, and those that haven't reached it as "uncertain".
+pub data Model { lists: Lists, offers: List<FakeOffer> }
+
+// Makes a run at `now` in which every call arrives. The two lists are as in FakeService.
+pub fn Model.run(edit self, now: Moment, accepts_at_last_moment: [Text], unreachable: [Text]) {
+  while @close_one(now, accepts_at_last_moment) {}
+
+  round = (@offers.map(offer => offer.round).max() else 0) + 1
+  while @draft_one(round, now) {}
+
+  for at in 0..@offers.size {
+    offer = copy @offers[at]
+    can_go = not @is_over(offer.division) and not unreachable.has(offer.graduate)
+    if offer.status == "uncertain" and can_go { @offers[at].status = "open" }
+  }
+}
+
+pub fn Model.has_work_left(self) -> Bool {
+  @offers.any(offer => offer.status == "uncertain" or @is_over(offer.division))
+}
+
+pub fn Model.promised(self, division: Str) -> Int {
+  @offers.count(offer => offer.division == division and takes_a_place(offer))
+}
+
+pub fn Model.has(self, division: Str, graduate: Str) -> Bool {
+  @offers.any(offer => offer.division == division and offer.graduate == graduate)
+}
+
+pub fn Model.has_a_job(self, graduate: Str) -> Bool {
+  @offers.any(offer => offer.graduate == graduate and offer.status == "accepted")
+}
+
+pub fn Model.summary(self) -> Text {
+  @offers.map(offer => "{offer.division} {offer.graduate} {offer.status}").sorted().join(", ")
+}
+
+fn takes_a_place(offer: FakeOffer) -> Bool { offer.status is "accepted" | "open" | "uncertain" }
+
+fn Model.is_over(self, division: Str) -> Bool {
+  @promised(division) > @lists.divisions[division].places
+}
+
+fn Model.is_listed(self, division: Str, graduate: Str) -> Bool {
+  @lists.divisions[division].ranking.has(graduate) and @lists.choices[graduate].has(division)
+}
+
+// Ends one offer that's over, and returns false if there's none.
+fn Model.close_one(edit self, now: Moment, accepts_at_last_moment: [Text]) -> Bool {
+  for at in 0..@offers.size {
+    offer = copy @offers[at]
+    has_moved_on = @offers.any(other => {
+      other.graduate == offer.graduate and other.status == "accepted" and other.round > offer.round
+    })
+
+    @offers[at].status = match offer.status {
+      "accepted" if has_moved_on => "released"
+      "open" if has_moved_on or offer.expires_at < now => {
+        if accepts_at_last_moment.has(offer.graduate) { "accepted" } else { "withdrawn" }
+      }
+      "uncertain" if has_moved_on or not @is_listed(offer.division, offer.graduate) => "withdrawn"
+      else => continue
+    }
+
+    return true
+  }
+
+  false
+}
+
+fn Model.is_eligible(self, division: Str, graduate: Str) -> Bool {
+  if not @is_listed(division, graduate) or @has(division, graduate) { return false }
+  choices = @lists.choices[graduate]
+  preferred = choices[..choices.find(division) else panic("they list each other")]
+  not @offers.any(offer => {
+    offer.graduate == graduate and takes_a_place(offer) and preferred.has(offer.division)
+  })
+}
+
+// Gives one free place to the best eligible graduate, in place of any other offer that they have
+// in this round. Returns false if no place can be filled.
+fn Model.draft_one(edit self, round: Int, now: Moment) -> Bool {
+  for division in @lists.divisions.keys().reversed() {
+    listed = copy @lists.divisions[division]
+    if @promised(division) >= listed.places { continue }
+    graduate = listed.ranking.first_where(ranked => @is_eligible(division, ranked)) else continue
+    @offers.retain(offer => offer.graduate != graduate or offer.round != round)
+    @offers.push(FakeOffer { division, graduate, round, status: "uncertain", expires_at: now })
+    return true
+  }
+
+  false
+}
