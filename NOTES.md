@@ -10,15 +10,28 @@
 3. **What if someone accepts two offers?** They keep the later offer, which is the one they
    preferred when it was made, whichever they accepted first. This is the only way in which the
    program ever ends an acceptance, and the one exception to rule 3.
+4. **Can the service make a release depend on the new job?** Today it can't, so rule 4 has a gap.
+   Say that ann has accepted Risk and then Markets, and gives up Markets after a run has read the
+   replies but before its release of Risk arrives. She ends with no job, and Risk won't offer her
+   one again. The next run prints her Markets offer as declined, with no warning. An open offer
+   that's withdrawn for a later acceptance can be lost in the same way. Reading the replies again
+   would only shorten the gap. To close it, a release or an early withdrawal would have to name the
+   later offer, and do nothing unless that's still accepted.
+5. **Should an uncertain offer give way to someone higher who has since become eligible?** We say
+   no. Say that Risk's offer to bob is refused by the service, and by the next run ann, whom Risk
+   ranks higher, has declined Markets. Bob's offer still goes out, with the reason that it was saved
+   with, and ann is first for Risk's next place. It may still arrive, so its place could only be
+   freed by a withdrawal. That's final, and would rule bob out of Risk for an offer he never saw.
 
 ## Rules that must always hold
 1. **No division promises more jobs than it has.** Accepted, open and uncertain offers together
    never exceed its places.
-2. **Nobody eligible is passed over** for someone whom the division ranked lower.
+2. **Nobody eligible is passed over** for someone whom the division ranked lower. This is judged
+   when the offer is first saved, and not again if a later run has to send it (question 5).
 3. **An acceptance that reaches the server before a withdrawal is honored,** even after the
    deadline.
 4. **Nobody loses their job by being offered a better one.** The old place is freed only once they
-   have accepted the new one.
+   have accepted the new one. This is judged by the replies as the run read them (question 4).
 5. **No offer goes out unrecorded or twice,** whatever crashes or gets lost.
 
 ## Other rules

@@ -48,6 +48,15 @@ The second run prints this, with a deadline a week away:
     Markets        1         0     1          0     0        1
     Risk           2         1     1          0     0        1
 
+## Two limits
+- **Fairness is judged when an offer is first saved.** If it stays uncertain, a later run sends it
+  with its first reason, even if someone ranked higher has become eligible or the ranking has been
+  reordered since.
+- **An old job is released on the replies as the run read them.** Someone who gives up their new job
+  between that reading and the release ends with neither.
+
+NOTES.md has an open question on each.
+
 ## What's proved
 These are about the ledger and the lists as they were read. That the ledger matches the world rests
 on the promises in SERVICE.md.

@@ -11,6 +11,8 @@ pub shared type FakeService {
   pub offers: List<FakeOffer> = [],
   // These graduates accept an offer just before its withdrawal arrives.
   pub accepts_at_last_moment: List<Text> = [],
+  // These graduates give up their new job just before the release of their old one arrives.
+  pub gives_up_at_last_moment: List<Text> = [],
   // Offers to these graduates get a 422.
   pub unreachable: List<Text> = [],
   // After it has taken this many offers, every call gets a 503.
@@ -97,6 +99,14 @@ fn FakeService.release(edit self, request: PeerRequest) -> FakeResponse {
   if @offers[at].status == "accepted" and not @ignores_releases {
     expect @has_another_job(@offers[at])  // Nobody is left without a job.
     @offers[at].status = "released"
+
+    // The program can't have known of this, so it comes after the check.
+    graduate = copy @offers[at].graduate
+    if @gives_up_at_last_moment.has(graduate) {
+      for edit offer in @offers {
+        if offer.graduate == graduate and offer.status == "accepted" { offer.status = "declined" }
+      }
+    }
   }
 
   FakeResponse { body: json.encode(@offers[at]) }

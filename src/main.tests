@@ -202,6 +202,35 @@ test "the old place stays taken until the service confirms its release" {
   })
 }
 
+test "someone who gives up their new job before a run keeps the old one" {
+  with_upgrade_offered(() => {
+    Peers.reply("bob", "accepted", "Tech")
+    if each(false, true) {
+      // A run has recorded the acceptance, but its release didn't take effect.
+      set_peer_behavior("offers", Behavior { path: "/releases", response: :status(422) })
+      expect run_command("run intake").exit_code == 1
+      set_peer_behavior("offers", Behavior { path: "/releases" })
+    }
+
+    Peers.reply("bob", "declined", "Tech")
+    _ = run_cleanly()
+    expect Peers.summary()
+      == "Risk bob accepted, Tech ann declined, Tech bob declined, Tech cy open"
+  })
+}
+
+// This is the limit of rule 4 that NOTES.md gives. The service has no call that could prevent it.
+test "someone who gives it up during the run has neither, and the next run shows that" {
+  with_upgrade_offered(() => {
+    Peers.reply("bob", "accepted", "Tech")
+    Peers.gives_up_at_last_moment = ["bob"]
+    expect run_cleanly().contains("Risk, bob: released")
+    expect run_cleanly().contains("Tech, bob: declined")
+    expect Peers.summary()
+      == "Risk ann open, Risk bob released, Tech ann declined, Tech bob declined, Tech cy open"
+  })
+}
+
 // ## What's printed
 
 // Deadlines depend on how long the simulated calls take, so this leaves out their seconds.
@@ -348,6 +377,22 @@ test "nobody is passed over for holding an offer whose withdrawal is in doubt" {
 
     _ = run_cleanly()
     expect Peers.summary() == "Risk ann open, Risk bob declined, Tech ann withdrawn, Tech bob open"
+  })
+}
+
+// This is the limit of rule 2 that NOTES.md gives.
+test "an uncertain offer still goes out once someone higher is eligible, and they're next" {
+  with_two_divisions(() => {
+    Peers.unreachable = ["bob"]
+    expect run_command("run intake").exit_code == 1
+    Peers.unreachable = []
+    Peers.reply("ann", "declined", "Tech")
+    expect run_cleanly().contains("Of those ranked higher, 1 held one they prefer.")
+    expect Peers.summary() == "Risk bob open, Tech ann declined, Tech bob open"
+
+    Peers.reply("bob", "declined", "Risk")
+    _ = run_cleanly()
+    expect Peers.summary() == "Risk ann open, Risk bob declined, Tech ann declined, Tech bob open"
   })
 }
 
