@@ -1,9 +1,10 @@
 // The daily run, which reads the replies, closes the offers that are over and sends new ones.
 import error
 import ./folder
-import ./ledger { Ledger, Offer, OfferId, Status }
+import ./ledger { Contradiction, Ledger, Offer, OfferId, holds_place }
 import ./lists { Lists }
 import ./reasons
+import ./replies { has_closing_answers, is_current, round_in, status_in, was_closed }
 import ./rounds
 import ./service { Service }
 
@@ -21,9 +22,19 @@ pub fn run(service: Service, path: Path, lists: Lists, before: Ledger) -> Run {
       and saved.promised(id.division) <= division.places
   }
 
-  // An offer is only taken back if the ledger's rules have just said so.
-  claim before Service.withdraw(_, id, _) { last Ledger.should_withdraw(_, id, _, _) returned true }
-  claim before Service.release(_, id) { last Ledger.should_release(_, id) returned true }
+  // An offer is only taken back if the ledger's rules have just said so, going by today's replies,
+  // today's lists and the service's clock.
+  claim before Service.withdraw(_, id, _) {
+    last Ledger.should_withdraw(asked, id, now, is_on_lists) returned true
+      and is_current(asked, before)
+      and last Service.list returned listing
+      and now == listing.now
+      and is_on_lists == lists.list_each_other(id.division, id.graduate)
+  }
+
+  claim before Service.release(_, id) {
+    last Ledger.should_release(asked, id) returned true and is_current(asked, before)
+  }
 
   var today = Run { ledger: before }
   listing = service.list()
@@ -53,13 +64,19 @@ pub fn run(service: Service, path: Path, lists: Lists, before: Ledger) -> Run {
 
 // The newest go first, because a withdrawal may find an acceptance that supersedes an older offer.
 fn Run.close_offers(edit self, service: Service, lists: Lists, now: Moment) {
+  spec read = @ledger
   for id in @ledger.oldest_first().reversed() {
-    if @ledger.should_withdraw(id, now, lists.list_each_other(id.division, id.graduate)) {
-      round = @ledger.offers[id].round
-      @attempt(service, "withdraw", id, () => service.withdraw(id, round))
+    invariant has_closing_answers(@ledger)
+    invariant every other: OfferId { round_in(@ledger, other) == round_in(read, other) }
+    invariant every other: OfferId {
+      was_closed(other) or status_in(@ledger, other) == status_in(read, other)
     }
 
-    if @ledger.should_release(id) { @attempt(service, "release", id, () => service.release(id)) }
+    if @ledger.should_withdraw(id, now, lists.list_each_other(id.division, id.graduate)) {
+      @withdraw(service, id)
+    }
+
+    if @ledger.should_release(id) { @release(service, id) }
   }
 }
 
@@ -99,32 +116,68 @@ fn Run.send_offers(edit self, service: Service, lists: Lists) {
       }
 
       id = OfferId { division: name, graduate }
-      some(Offer { round, status: :uncertain }) = @ledger.offers.get(id) else continue
+      some(Offer { status: :uncertain, .. }) = @ledger.offers.get(id) else continue
       if @ledger.is_superseded(id) or not lists.list_each_other(id.division, graduate) {
         continue  // Its withdrawal has just failed.
       }
 
-      @attempt(service, "send", id, () => service.send(id, round, lists.reply_days))
+      @send(service, id, lists.reply_days)
     }
   }
 }
 
-// Makes a call about one offer, and records the answer. If there's none, the offer stays as it was
-// and keeps its place, since the call may or may not have taken effect.
-fn Run.attempt(
-  edit self,
-  service: Service,
-  verb: Str,
-  id: OfferId,
-  call: fn() -> Status fails error.Error,
-) {
-  status = call() catch e {
-    @problems.push("couldn't {verb} {id}: {e.operator_message()}")
+// ## One call
+// Each makes a call about one offer, and records the answer. If there's none, the offer stays as it
+// was and keeps its place, since the call may or may not have taken effect.
 
-    // One bad offer mustn't hold up the rest, but in an outage each would wait out its timeouts.
-    _ = service.list() catch _ { fail Outage {} }
-    return
+fn Run.withdraw(edit self, service: Service, id: OfferId) {
+  require @ledger.offers.has(id)
+  claim changes_only(id, (old self).ledger, @ledger)
+  claim Service.withdraw(_, id, _) returned _ or identical(@ledger, (old self).ledger)
+  claim every Service.withdraw(_, asked, _) returned answer {
+    asked == id
+      and (answer is :accepted or not holds_place(answer))
+      and (fails Contradiction or status_in(@ledger, id) == answer)
+  }
+
+  status = service.withdraw(id, @ledger.offers[id].round) catch e {
+    return @note_failure(service, "withdraw", id, e)
   }
 
   @ledger.record(id, status)
+}
+
+fn Run.release(edit self, service: Service, id: OfferId) {
+  require @ledger.offers.has(id) and @ledger.offers[id].status is :accepted
+  claim changes_only(id, (old self).ledger, @ledger)
+  claim Service.release(_, id) returned _ or identical(@ledger, (old self).ledger)
+  claim every Service.release(_, asked) returned answer {
+    asked == id
+      and (fails Contradiction or (not holds_place(answer) and status_in(@ledger, id) == answer))
+  }
+
+  status = service.release(id) catch e { return @note_failure(service, "release", id, e) }
+  @ledger.record(id, status)
+}
+
+fn Run.send(edit self, service: Service, id: OfferId, reply_days: Int) {
+  status = service.send(id, @ledger.offers[id].round, reply_days) catch e {
+    return @note_failure(service, "send", id, e)
+  }
+
+  @ledger.record(id, status)
+}
+
+fn Run.note_failure(edit self, service: Service, verb: Str, id: OfferId, e: error.Error) {
+  @problems.push("couldn't {verb} {id}: {e.operator_message()}")
+
+  // One bad offer mustn't hold up the rest, but in an outage each would wait out its timeouts.
+  if not service.is_responding() { fail Outage {} }
+}
+
+// At most the status of this one offer differs.
+spec fn changes_only(id: OfferId, before: Ledger, after: Ledger) -> Bool {
+  round_in(after, id) == round_in(before, id) and every other: OfferId {
+    other == id or after.offers.get(other) == before.offers.get(other)
+  }
 }

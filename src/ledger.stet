@@ -101,8 +101,11 @@ pub fn Ledger.record(edit self, id: OfferId, reported: Status) {
   // An acceptance is recorded for any offer that holds a place, however late it is.
   claim if reported is :accepted and (old self).holds(id) { succeeds }
 
-  // An acceptance never turns into a withdrawal, and a freed place is never claimed back.
-  claim if (old self).offers[id].status is :accepted { @offers[id].status is not :withdrawn }
+  // An acceptance is never withdrawn or reopened, and a freed place is never claimed back.
+  claim if (old self).offers[id].status is :accepted {
+    @offers[id].status is :accepted | :declined | :released
+  }
+
   claim if @holds(id) { (old self).holds(id) }
 
   recorded = @offers[id].status
@@ -116,7 +119,9 @@ pub fn Ledger.record(edit self, id: OfferId, reported: Status) {
 pub fn Ledger.catch_up(edit self, listed: Map<OfferId, Offer>) {
   claim if succeeds {
     every id, offer in listed {
-      @offers.get(id) is some(ours) and ours.status == offer.status
+      @offers.get(id) is some(ours)
+        and ours.status == offer.status
+        and ours.round == ((old self).offers.get(id) else offer).round
     }
   }
 

@@ -43,7 +43,15 @@ fn WireOffer.offer(self) -> Offer {
 // `now` is by the service's clock, which set the deadlines.
 pub data Listing { now: Moment, offers: Map<OfferId, Offer> }
 
-pub fn Service.list(self) -> Listing {
+pub fn Service.list(self) -> Listing { @get_offers() }
+
+// This doesn't call `list`, which the claims take to be a run's one reading of the replies.
+pub fn Service.is_responding(self) -> Bool {
+  _ = @get_offers() catch _ { return false }
+  true
+}
+
+fn Service.get_offers(self) -> Listing {
   call = web.Request { max_body: system.no_limit }
   listing = @api.request("/offers", call).parse_json<WireListing>()
   offers = Map.of(listing.offers, wire => (wire.id(), wire.offer()))
@@ -60,6 +68,8 @@ pub fn Service.send(self, id: OfferId, round: Int, reply_days: Int) -> Status {
 // Withdraws an offer if it's still open or hasn't arrived, and returns its status, which shows any
 // reply that got there first.
 pub fn Service.withdraw(self, id: OfferId, round: Int) -> Status {
+  claim if succeeds { result is :accepted | :declined | :withdrawn | :released }
+
   withdrawal = Withdrawal { division: id.division, graduate: id.graduate, round }
   status = @post("/withdrawals", json.encode(withdrawal), id)
   if status is :open(_) { fail error.other("the service left it open") }
@@ -68,6 +78,8 @@ pub fn Service.withdraw(self, id: OfferId, round: Int) -> Status {
 
 // Frees an accepted place, and returns the offer's status.
 pub fn Service.release(self, id: OfferId) -> Status {
+  claim if succeeds { result is not :accepted }
+
   status = @post("/releases", json.encode(id), id)
   if status is :accepted { fail error.other("the service left it accepted") }
   status

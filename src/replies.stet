@@ -1,0 +1,44 @@
+// What it means for a ledger to have what the service has said so far in a run. Only claims use
+// this.
+import ./ledger { Ledger, OfferId, Status, holds_place }
+import ./service { Service }
+
+pub spec fn status_in(ledger: Ledger, id: OfferId) -> Status? { ledger.offers.get(id)?.status }
+pub spec fn round_in(ledger: Ledger, id: OfferId) -> Int? { ledger.offers.get(id)?.round }
+
+// The service has answered a call to withdraw or release this offer.
+pub spec fn was_closed(id: OfferId) -> Bool {
+  Service.withdraw(_, id, _) returned _ or Service.release(_, id) returned _
+}
+
+// The ledger has the answer to each withdrawal and release. If a withdrawal found an acceptance,
+// only that offer's release can have replaced it.
+pub spec fn has_closing_answers(ledger: Ledger) -> Bool {
+  (every Service.withdraw(_, id, _) returned answer {
+    (answer is :accepted or not holds_place(answer))
+      and (status_in(ledger, id) == answer
+        or (answer is :accepted and Service.release(_, id) returned _))
+  })
+    and every Service.release(_, id) returned answer {
+      not holds_place(answer) and status_in(ledger, id) == answer
+    }
+}
+
+// The ledger is `before` with the service's latest word on each offer, and no other change.
+pub spec fn is_current(ledger: Ledger, before: Ledger) -> Bool {
+  last Service.list returned listing
+    and has_closing_answers(ledger)
+    and (every id: OfferId {
+      was_closed(id)
+        or status_in(ledger, id)
+          == if listing.offers.get(id) is some(listed) {
+            listed.status
+          } else {
+            status_in(before, id)
+          }
+    })
+    and every id: OfferId {
+      round_in(ledger, id)
+        == if before.offers.has(id) { round_in(before, id) } else { listing.offers.get(id)?.round }
+    }
+}
