@@ -4,7 +4,7 @@ import ./folder
 import ./ledger { Contradiction, Ledger, Offer, OfferId, holds_place }
 import ./lists { Lists }
 import ./reasons
-import ./replies { has_closing_answers, is_current, round_in, status_in, was_closed }
+import ./replies { has_closing_answers, is_current, is_sent_from, round_in, status_in, was_closed }
 import ./rounds
 import ./service { Service }
 
@@ -34,6 +34,28 @@ pub fn run(service: Service, path: Path, lists: Lists, before: Ledger) -> Run {
 
   claim before Service.release(_, id) {
     last Ledger.should_release(asked, id) returned true and is_current(asked, before)
+  }
+
+  // A round is planned from today's lists and replies, and only once no closing call is in doubt.
+  claim before rounds.plan(planned_for, planned_from) {
+    identical(planned_for, lists)
+      and is_current(planned_from, before)
+      and Service.withdraw never failed
+      and Service.release never failed
+  }
+
+  // What's saved is just the round that was planned, or else just the replies.
+  claim before folder.save(_, saved) {
+    (last rounds.plan returned planned and identical(saved.offers, planned.offers))
+      or (rounds.plan never called and is_current(saved, before))
+  }
+
+  // What's sent is an uncertain offer as it was saved, which is still on the lists.
+  claim before Service.send(_, id, round, reply_days) {
+    last folder.save(_, saved) returned _
+      and saved.offers.get(id) == Offer { round, status: :uncertain }
+      and lists.list_each_other(id.division, id.graduate)
+      and reply_days == lists.reply_days
   }
 
   var today = Run { ledger: before }
@@ -67,6 +89,10 @@ fn Run.close_offers(edit self, service: Service, lists: Lists, now: Moment) {
   spec read = @ledger
   for id in @ledger.oldest_first().reversed() {
     invariant has_closing_answers(@ledger)
+    invariant if @problems.is_empty() {
+      Service.withdraw never failed and Service.release never failed
+    }
+
     invariant every other: OfferId { round_in(@ledger, other) == round_in(read, other) }
     invariant every other: OfferId {
       was_closed(other) or status_in(@ledger, other) == status_in(read, other)
@@ -87,11 +113,15 @@ fn Run.send_offers(edit self, service: Service, lists: Lists) {
       and (old self).ledger.promised(id.division) <= division.places
   }
 
+  claim before Service.send(_, id, round, reply_days) {
+    (old self).ledger.offers.get(id) == Offer { round, status: :uncertain }
+      and lists.list_each_other(id.division, id.graduate)
+      and reply_days == lists.reply_days
+  }
+
   spec saved = @ledger
   for name, division in lists.divisions {
-    invariant every id: OfferId {
-      if @ledger.holds(id) { saved.holds(id) }
-    }
+    invariant is_sent_from(saved, @ledger)
 
     invariant every other, _ in lists.divisions {
       if _rest.has(other) { @ledger.promised(other) == saved.promised(other) }
@@ -107,9 +137,7 @@ fn Run.send_offers(edit self, service: Service, lists: Lists) {
 
     spec at_start = @ledger
     for graduate in division.ranking {
-      invariant every id: OfferId {
-        if @ledger.holds(id) { saved.holds(id) }
-      }
+      invariant is_sent_from(saved, @ledger)
 
       invariant every other: Text {
         other == name or @ledger.promised(other) == at_start.promised(other)
@@ -134,6 +162,10 @@ fn Run.withdraw(edit self, service: Service, id: OfferId) {
   require @ledger.offers.has(id)
   claim changes_only(id, (old self).ledger, @ledger)
   claim Service.withdraw(_, id, _) returned _ or identical(@ledger, (old self).ledger)
+  claim if @problems.is_empty() {
+    (old self).problems.is_empty() and Service.withdraw never failed
+  }
+
   claim every Service.withdraw(_, asked, _) returned answer {
     asked == id
       and (answer is :accepted or not holds_place(answer))
@@ -151,6 +183,10 @@ fn Run.release(edit self, service: Service, id: OfferId) {
   require @ledger.offers.has(id) and @ledger.offers[id].status is :accepted
   claim changes_only(id, (old self).ledger, @ledger)
   claim Service.release(_, id) returned _ or identical(@ledger, (old self).ledger)
+  claim if @problems.is_empty() {
+    (old self).problems.is_empty() and Service.release never failed
+  }
+
   claim every Service.release(_, asked) returned answer {
     asked == id
       and (fails Contradiction or (not holds_place(answer) and status_in(@ledger, id) == answer))
@@ -161,6 +197,19 @@ fn Run.release(edit self, service: Service, id: OfferId) {
 }
 
 fn Run.send(edit self, service: Service, id: OfferId, reply_days: Int) {
+  require @ledger.offers.has(id) and @ledger.offers[id].status is :uncertain
+  claim changes_only(id, (old self).ledger, @ledger)
+  claim every division: Text {
+    division == id.division or @ledger.promised(division) == (old self).ledger.promised(division)
+  }
+
+  claim Service.send(_, id, _, _) returned _ or identical(@ledger, (old self).ledger)
+  claim if @problems.is_empty() { (old self).problems.is_empty() and Service.send never failed }
+  claim every Service.send(_, asked, _, _) returned answer {
+    asked == id
+      and (fails Contradiction or (answer is not :uncertain and status_in(@ledger, id) == answer))
+  }
+
   status = service.send(id, @ledger.offers[id].round, reply_days) catch e {
     return @note_failure(service, "send", id, e)
   }

@@ -18,6 +18,8 @@ pub data Above is Json { already_offered: Int = 0, holds_better: Int = 0, not_ch
 
 // Adds a reason for each offer that `rounds.plan` added to `before`.
 pub fn explain(lists: Lists, before: Ledger, edit planned: Ledger) {
+  claim identical(planned.offers, (old planned).offers)
+
   for name, division in lists.divisions {
     var freed = Deque<Text>(), above = Above {}
     for graduate in freed_places(before, name, division.places) { freed.push_back(graduate) }

@@ -42,3 +42,16 @@ pub spec fn is_current(ledger: Ledger, before: Ledger) -> Bool {
         == if before.offers.has(id) { round_in(before, id) } else { listing.offers.get(id)?.round }
     }
 }
+
+// The ledger is `saved` with the answer to each offer that was sent, and no other change.
+pub spec fn is_sent_from(saved: Ledger, ledger: Ledger) -> Bool {
+  (every Service.send(_, id, _, _) returned answer {
+    status_in(saved, id) == Status.uncertain
+      and answer is not :uncertain
+      and status_in(ledger, id) == answer
+  })
+    and (every id: OfferId {
+      Service.send(_, id, _, _) returned _ or status_in(ledger, id) == status_in(saved, id)
+    })
+    and every id: OfferId { round_in(ledger, id) == round_in(saved, id) }
+}
