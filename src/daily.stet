@@ -1,10 +1,12 @@
 // The daily run, which reads the replies, closes the offers that are over and sends new ones.
 import error
 import ./folder
-import ./ledger { Contradiction, Ledger, Offer, OfferId, holds_place }
+import ./ledger { Contradiction, Ledger, Offer, OfferId, Status, holds_place }
 import ./lists { Lists }
 import ./reasons
-import ./replies { has_closing_answers, is_current, is_sent_from, round_in, status_in, was_closed }
+import ./replies {
+  has_closing_answers, is_closed_from, is_current, is_sent_from, round_in, status_in,
+}
 import ./rounds
 import ./service { Service }
 
@@ -58,6 +60,13 @@ pub fn run(service: Service, path: Path, lists: Lists, before: Ledger) -> Run {
       and reply_days == lists.reply_days
   }
 
+  // Even after an outage, the result has the answer to every call, and no other change.
+  claim if succeeds { has_closing_answers(result.ledger) }
+  claim if succeeds {
+    (last folder.save(_, saved) returned _ and is_sent_from(saved, result.ledger))
+      or (folder.save never called and is_current(result.ledger, before))
+  }
+
   var today = Run { ledger: before }
   listing = service.list()
   today.ledger.catch_up(listing.offers)
@@ -74,6 +83,8 @@ pub fn run(service: Service, path: Path, lists: Lists, before: Ledger) -> Run {
       today.problems.push("no new offers are made until those calls are confirmed")
     }
 
+    prove has_closing_answers(today.ledger)
+
     // The offers are saved before any is sent, so that each holds its place whatever happens next.
     folder.save(path, today.ledger)
     today.send_offers(service, lists)
@@ -86,16 +97,15 @@ pub fn run(service: Service, path: Path, lists: Lists, before: Ledger) -> Run {
 
 // The newest go first, because a withdrawal may find an acceptance that supersedes an older offer.
 fn Run.close_offers(edit self, service: Service, lists: Lists, now: Moment) {
-  spec read = @ledger
+  claim fails Contradiction or is_closed_from((old self).ledger, @ledger)
+  claim if @problems.is_empty() {
+    Service.withdraw never failed and Service.release never failed
+  }
+
   for id in @ledger.oldest_first().reversed() {
-    invariant has_closing_answers(@ledger)
+    invariant is_closed_from((old self).ledger, @ledger)
     invariant if @problems.is_empty() {
       Service.withdraw never failed and Service.release never failed
-    }
-
-    invariant every other: OfferId { round_in(@ledger, other) == round_in(read, other) }
-    invariant every other: OfferId {
-      was_closed(other) or status_in(@ledger, other) == status_in(read, other)
     }
 
     if @ledger.should_withdraw(id, now, lists.list_each_other(id.division, id.graduate)) {
@@ -117,6 +127,12 @@ fn Run.send_offers(edit self, service: Service, lists: Lists) {
     (old self).ledger.offers.get(id) == Offer { round, status: :uncertain }
       and lists.list_each_other(id.division, id.graduate)
       and reply_days == lists.reply_days
+  }
+
+  claim fails Contradiction or is_sent_from((old self).ledger, @ledger)
+  claim fails Contradiction or every id: OfferId {
+    status_in((old self).ledger, id) == Status.uncertain
+      or status_in(@ledger, id) == status_in((old self).ledger, id)
   }
 
   spec saved = @ledger

@@ -19,7 +19,13 @@ pub fn load(folder: Path) -> Ledger {
   json.decode_saved<Ledger>(saved) catch e { fail Unusable { message: "ledger.json: {e}" } }
 }
 
-pub fn save(folder: Path, ledger: Ledger) { io.save("{folder}/ledger.json", json.encode(ledger)) }
+pub fn save(folder: Path, ledger: Ledger) {
+  claim if succeeds {
+    any io.save(_, bytes, is_durable) returned _ { json.spells(bytes, ledger) and is_durable }
+  }
+
+  io.save("{folder}/ledger.json", json.encode(ledger))
+}
 
 // Refuses lists that have dropped or renamed someone who has had an offer. A renamed division would
 // give out all its places again, and a renamed graduate could get two jobs.

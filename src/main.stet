@@ -27,10 +27,36 @@ Options is cli.Cli { command as "COMMAND" }
 // The claims on daily.run cover every call to the service.
 claim never uses network except [daily.run]
 
+// Nothing is written but the ledger, and only by a run.
+claim never uses files except [files.read, io.lock, folder.save]
+claim never uses folder.save except [run]
+
 const exit_unfinished: u8 = 1
 const exit_unusable: u8 = 2
 
 fn run(path: Path) -> u8 {
+  // The day's work starts from this folder's files, and they're read once the lock is taken.
+  claim before folder.load(from) { from == path and io.lock returned _ }
+  claim before daily.run(_, worked_in, given_lists, given_ledger) {
+    worked_in == path
+      and last folder.read_lists(from) returned read
+      and from == path
+      and identical(given_lists, read)
+      and last folder.load returned loaded
+      and identical(given_ledger, loaded)
+  }
+
+  // The ledger that it ends with is saved there, unless the command fails, and nothing else is.
+  claim before folder.save(to, saved) {
+    to == path
+      and (daily.run never called
+        or (last daily.run returned done and identical(saved, done.ledger)))
+  }
+
+  claim if succeeds {
+    after daily.run returned _ { folder.save returned _ }
+  }
+
   offer_service = service.from_env() catch e { return complain(exit_unusable, "{e}") }
   _lock = io.lock("{path}/", 0s) catch io.Error { reason: :busy, .. } {
     return complain(exit_unfinished, "another run is using this folder")

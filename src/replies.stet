@@ -7,7 +7,7 @@ pub spec fn status_in(ledger: Ledger, id: OfferId) -> Status? { ledger.offers.ge
 pub spec fn round_in(ledger: Ledger, id: OfferId) -> Int? { ledger.offers.get(id)?.round }
 
 // The service has answered a call to withdraw or release this offer.
-pub spec fn was_closed(id: OfferId) -> Bool {
+spec fn was_closed(id: OfferId) -> Bool {
   Service.withdraw(_, id, _) returned _ or Service.release(_, id) returned _
 }
 
@@ -15,13 +15,25 @@ pub spec fn was_closed(id: OfferId) -> Bool {
 // only that offer's release can have replaced it.
 pub spec fn has_closing_answers(ledger: Ledger) -> Bool {
   (every Service.withdraw(_, id, _) returned answer {
-    (answer is :accepted or not holds_place(answer))
-      and (status_in(ledger, id) == answer
-        or (answer is :accepted and Service.release(_, id) returned _))
+    answer is :accepted or (not holds_place(answer) and status_in(ledger, id) == answer)
   })
+    and (every id: OfferId {
+      not Service.withdraw(_, id, _) returned :accepted
+        or status_in(ledger, id) == Status.accepted
+        or Service.release(_, id) returned _
+    })
     and every Service.release(_, id) returned answer {
       not holds_place(answer) and status_in(ledger, id) == answer
     }
+}
+
+// The ledger is `read` with those answers, and no other change.
+pub spec fn is_closed_from(read: Ledger, ledger: Ledger) -> Bool {
+  has_closing_answers(ledger)
+    and (every id: OfferId {
+      was_closed(id) or status_in(ledger, id) == status_in(read, id)
+    })
+    and every id: OfferId { round_in(ledger, id) == round_in(read, id) }
 }
 
 // The ledger is `before` with the service's latest word on each offer, and no other change.
