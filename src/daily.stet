@@ -46,6 +46,12 @@ pub fn run(service: Service, path: Path, lists: Lists, before: Ledger) -> Run {
       and Service.release never failed
   }
 
+  // By then, no expired offer is still holding a place.
+  claim before rounds.plan(_, planned_from) {
+    last Service.list returned listing
+      and every id: OfferId { not planned_from.has_expired(id, listing.now) }
+  }
+
   // What's saved is just the round that was planned, or else just the replies.
   claim before folder.save(_, saved) {
     (last rounds.plan returned planned and identical(saved.offers, planned.offers))
@@ -65,6 +71,14 @@ pub fn run(service: Service, path: Path, lists: Lists, before: Ledger) -> Run {
   claim if succeeds {
     (last folder.save(_, saved) returned _ and is_sent_from(saved, result.ledger))
       or (folder.save never called and is_current(result.ledger, before))
+  }
+
+  // A run that reports no problem has planned a round, and had each of its offers confirmed.
+  claim if succeeds and result.problems.is_empty() {
+    last rounds.plan(_, planned_from) returned planned and every id, _ in planned.offers {
+      planned_from.offers.has(id)
+        or (result.ledger.offers.get(id) is some(offer) and offer.status is not :uncertain)
+    }
   }
 
   var today = Run { ledger: before }
@@ -102,17 +116,36 @@ fn Run.close_offers(edit self, service: Service, lists: Lists, now: Moment) {
     Service.withdraw never failed and Service.release never failed
   }
 
-  for id in @ledger.oldest_first().reversed() {
+  claim if succeeds and @problems.is_empty() {
+    every id: OfferId { not @ledger.has_expired(id, now) }
+  }
+
+  newest_first = @ledger.oldest_first().reversed()
+  for at, id in newest_first {
+    invariant if @problems.is_empty() {
+      every other: OfferId {
+        if @ledger.has_expired(other, now) { newest_first[at..].has(other) }
+      }
+    }
+
     invariant is_closed_from((old self).ledger, @ledger)
     invariant if @problems.is_empty() {
       Service.withdraw never failed and Service.release never failed
     }
 
+    spec at_start = @ledger
     if @ledger.should_withdraw(id, now, lists.list_each_other(id.division, id.graduate)) {
       @withdraw(service, id)
     }
 
     if @ledger.should_release(id) { @release(service, id) }
+
+    // The proof is slow and unsteady without this step.
+    prove if @problems.is_empty() {
+      every other: OfferId {
+        if @ledger.has_expired(other, now) { other != id and at_start.has_expired(other, now) }
+      }
+    }
   }
 }
 
@@ -135,8 +168,19 @@ fn Run.send_offers(edit self, service: Service, lists: Lists) {
       or status_in(@ledger, id) == status_in((old self).ledger, id)
   }
 
+  claim if succeeds and @problems.is_empty() {
+    (old self).problems.is_empty()
+      and every id: OfferId { not is_waiting_to_go(lists, @ledger, id) }
+  }
+
   spec saved = @ledger
   for name, division in lists.divisions {
+    invariant if @problems.is_empty() {
+      (old self).problems.is_empty() and every id: OfferId {
+        if is_waiting_to_go(lists, @ledger, id) { _rest.has(id.division) }
+      }
+    }
+
     invariant is_sent_from(saved, @ledger)
 
     invariant every other, _ in lists.divisions {
@@ -152,7 +196,17 @@ fn Run.send_offers(edit self, service: Service, lists: Lists) {
     }
 
     spec at_start = @ledger
-    for graduate in division.ranking {
+    spec had_no_problems = @problems.is_empty()
+    for rank, graduate in division.ranking {
+      invariant if @problems.is_empty() {
+        had_no_problems and every id: OfferId {
+          if is_waiting_to_go(lists, @ledger, id) {
+            is_waiting_to_go(lists, at_start, id)
+              and (id.division != name or division.ranking[rank..].has(id.graduate))
+          }
+        }
+      }
+
       invariant is_sent_from(saved, @ledger)
 
       invariant every other: Text {
@@ -170,6 +224,16 @@ fn Run.send_offers(edit self, service: Service, lists: Lists) {
   }
 }
 
+// The offer is uncertain, still on the lists, and the graduate's latest.
+spec fn is_waiting_to_go(lists: Lists, ledger: Ledger, id: OfferId) -> Bool {
+  ledger.offers.get(id) is some(offer)
+    and offer.status is :uncertain
+    and lists.list_each_other(id.division, id.graduate)
+    and every other_id, other in ledger.offers {
+      other_id.graduate != id.graduate or other.round <= offer.round
+    }
+}
+
 // ## One call
 // Each makes a call about one offer, and records the answer. If there's none, the offer stays as it
 // was and keeps its place, since the call may or may not have taken effect.
@@ -178,6 +242,7 @@ fn Run.withdraw(edit self, service: Service, id: OfferId) {
   require @ledger.offers.has(id)
   claim changes_only(id, (old self).ledger, @ledger)
   claim Service.withdraw(_, id, _) returned _ or identical(@ledger, (old self).ledger)
+  claim Service.withdraw(_, id, _) returned _ or not @problems.is_empty()
   claim if @problems.is_empty() {
     (old self).problems.is_empty() and Service.withdraw never failed
   }
@@ -220,6 +285,7 @@ fn Run.send(edit self, service: Service, id: OfferId, reply_days: Int) {
   }
 
   claim Service.send(_, id, _, _) returned _ or identical(@ledger, (old self).ledger)
+  claim Service.send(_, id, _, _) returned _ or not @problems.is_empty()
   claim if @problems.is_empty() { (old self).problems.is_empty() and Service.send never failed }
   claim every Service.send(_, asked, _, _) returned answer {
     asked == id

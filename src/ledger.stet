@@ -161,6 +161,10 @@ pub spec fn Ledger.keeps_another_job(self, id: OfferId) -> Bool {
   }
 }
 
+pub spec fn Ledger.has_expired(self, id: OfferId, now: Moment) -> Bool {
+  @offers.get(id) is some(offer) and offer.status is :open(deadline) and now > deadline
+}
+
 // `is_on_lists` says whether the division and the graduate still list each other. An uncertain
 // offer can't just be forgotten when they don't, because it may still arrive.
 pub fn Ledger.should_withdraw(self, id: OfferId, now: Moment, is_on_lists: Bool) -> Bool {
@@ -172,6 +176,12 @@ pub fn Ledger.should_withdraw(self, id: OfferId, now: Moment, is_on_lists: Bool)
     @keeps_another_job(id)
   }
 
+  // An expired offer is always withdrawn. An uncertain one never expires.
+  claim if @has_expired(id, now) { result }
+  claim if @offers[id].status is :uncertain {
+    result == (not is_on_lists or @keeps_another_job(id))
+  }
+
   match @offers[id].status {
     :uncertain => not is_on_lists or @is_superseded(id)
     :open(deadline) => now > deadline or @is_superseded(id)
@@ -181,11 +191,13 @@ pub fn Ledger.should_withdraw(self, id: OfferId, now: Moment, is_on_lists: Bool)
 
 pub fn Ledger.should_release(self, id: OfferId) -> Bool {
   require @offers.has(id)
-  claim if result { @keeps_another_job(id) }
+  claim result == (@offers[id].status is :accepted and @keeps_another_job(id))
 
   @offers[id].status is :accepted and @is_superseded(id)
 }
 
 pub fn Ledger.oldest_first(self) -> List<OfferId> {
+  claim every id, _ in @offers { result.has(id) }
+
   @offers.keys().sorted_by(id => @offers[id].round)
 }
