@@ -16,6 +16,15 @@ pub data Run { ledger: Ledger, problems: List<Text> = [] }
 data Outage {}
 
 pub fn run(service: Service, path: Path, lists: Lists, before: Ledger) -> Run {
+  // The claims below cover every call that can change something on the service.
+  claim never uses network except [
+    Service.list,
+    Service.is_responding,
+    Service.send,
+    Service.withdraw,
+    Service.release,
+  ]
+
   // An offer is only sent if the ledger on disk holds a place for it, within the division's limit.
   claim before Service.send(_, id, _, _) {
     last folder.save(_, saved) returned _
@@ -26,9 +35,10 @@ pub fn run(service: Service, path: Path, lists: Lists, before: Ledger) -> Run {
 
   // An offer is only taken back if the ledger's rules have just said so, going by today's replies,
   // today's lists and the service's clock.
-  claim before Service.withdraw(_, id, _) {
+  claim before Service.withdraw(_, id, round) {
     last Ledger.should_withdraw(asked, id, now, is_on_lists) returned true
       and is_current(asked, before)
+      and round_in(asked, id) == round
       and last Service.list returned listing
       and now == listing.now
       and is_on_lists == lists.list_each_other(id.division, id.graduate)

@@ -54,6 +54,14 @@ pub fn Ledger.promised(self, division: Str) -> Int {
   @offers.count((id, offer) => id.division == division and holds_place(offer.status))
 }
 
+// The code and the claims on places both call `promised`, so rule 1's own words pin it down. As a
+// claim of that function, this would slow the other proofs.
+pub proof fn counts_every_promise(ledger: Ledger, division: Text) {
+  claim ledger.promised(division) == ledger.offers.count(
+    (id, offer) => id.division == division and offer.status is :accepted | :open(_) | :uncertain
+  )
+}
+
 pub fn Ledger.next_round(self) -> Int {
   claim every _, offer in @offers { offer.round < result }
 
