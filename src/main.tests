@@ -123,6 +123,13 @@ test "an offer expires by the service's clock, even if this machine's is behind"
   })
 }
 
+test "the lists set the time to reply" {
+  with_two_divisions(() => {
+    edit_lists(`"reply_days":7`, `"reply_days":10`)
+    expect run_cleanly().contains("Risk, bob: open until 2027-03-11T09:00")
+  })
+}
+
 test "a deadline that the service has extended counts" {
   with_two_divisions(() => {
     _ = run_cleanly()
@@ -365,6 +372,23 @@ test "taking an unreachable graduate off the lists passes their place down" {
   })
 }
 
+test "an uncertain offer isn't sent to someone who has since accepted a better one" {
+  with_two_divisions(() => {
+    Peers.unreachable = ["bob"]
+    expect run_command("run intake").exit_code == 1
+    Peers.reply("ann", "declined", "Tech")
+    expect run_command("run intake").exit_code == 1
+
+    // Of bob's two uncertain offers, only Tech's arrives.
+    tech = FakeOffer { ..Peers.offers[0], graduate: "bob", round: 2, status: "accepted" }
+    Peers.offers.push(tech)
+    Peers.unreachable = []
+    set_peer_behavior("offers", Behavior { path: "/withdrawals", response: :status(422) })
+    expect run_command("run intake").exit_code == 1
+    expect Peers.summary() == "Tech ann declined, Tech bob accepted"
+  })
+}
+
 test "nobody is passed over for holding an offer whose withdrawal is in doubt" {
   with_two_divisions(() => {
     _ = run_cleanly()
@@ -457,6 +481,7 @@ test "a response that's garbled, unchanged or about another offer frees no place
       "<html>",
       json.encode(ann),
       json.encode(FakeOffer { ..ann, graduate: "zed", status: "withdrawn" }),
+      json.encode(FakeOffer { ..ann, division: "Tech", status: "withdrawn" }),
     )
     set_peer_behavior("offers", Behavior { path: "/withdrawals", body })
     since = checkpoint()
@@ -574,6 +599,13 @@ test "lists that are missing or wrong are reported" {
       exit_code: 2,
       stderr: "offer-rounds: nowhere/lists.json: no such file or folder\n",
     }
+  })
+}
+
+test "a run without the service's settings is refused" {
+  scenarios.run(main, autostart: false, () => {
+    outcome = run_command("run intake")
+    expect outcome.exit_code == 2 and outcome.stderr.contains("OFFER_SERVICE_URL")
   })
 }
 
@@ -800,7 +832,7 @@ test "through edits, refusals, kills and jobs given up, each run matches the mod
 
         // The saved ledger agrees with the service.
         saved = saved_ledger().offers.map((id, offer) => {
-          "{id.division} {id.graduate} {offer.status.words().cut(' ').0}"
+          "{id.division} {id.graduate} {offer.round} {offer.status.words().cut(' ').0}"
         })
 
         expect saved.sorted().join(", ") == model.summary()

@@ -37,7 +37,10 @@ pub fn Model.has_a_job(self, graduate: Str) -> Bool {
 }
 
 pub fn Model.summary(self) -> Text {
-  @offers.map(offer => "{offer.division} {offer.graduate} {offer.status}").sorted().join(", ")
+  @offers
+    .map(offer => "{offer.division} {offer.graduate} {offer.round} {offer.status}")
+    .sorted()
+    .join(", ")
 }
 
 fn takes_a_place(offer: FakeOffer) -> Bool { offer.status is "accepted" | "open" | "uncertain" }
