@@ -58,21 +58,52 @@ The second run prints this, with a deadline a week away:
 NOTES.md has an open question on each.
 
 ## What's proved
-These are about the ledger and the lists as they were read. That the ledger matches the world rests
-on the promises in SERVICE.md.
+Here, **today's replies** are the saved ledger, brought up to date with the list that the run read
+from the service and with the answer to each withdrawal and release so far.
+
+**Places**
 - An offer is only sent if the saved ledger holds a place for it, and the division's accepted, open
   and uncertain offers there are within its places.
+
+**Fairness**
+- A round is planned from the folder's lists and today's replies. That only happens if no withdrawal
+  or release has failed in the run, and no offer is still open past its deadline.
 - A planned round gives offers only to eligible graduates, at most one each, and passes over nobody
   eligible. It changes no earlier offer, and leaves no place empty that someone is eligible for.
+- What's saved before sending is exactly that round, or just today's replies if none was planned.
+  Only the uncertain offers there are sent, and only if the two still list each other.
+- A run that finishes with no problem has had each of its new offers confirmed by the service.
+
+**Acceptances**
 - When the service reports an acceptance of an offer that holds a place, it's recorded, however late.
   A recorded acceptance never turns into a withdrawal.
-- A withdrawal is never sent for an offer that's recorded as accepted. One is sent for an open offer
-  before its deadline, or an accepted place is released, only if the graduate has accepted a later
-  offer.
+- A withdrawal is never sent for an offer that's accepted in today's replies. One is sent for an open
+  offer before its deadline, or an accepted place is released, only if those replies show that the
+  graduate has accepted a later offer. Deadlines are compared with the time in the service's list.
+- The answer to each withdrawal, release and new offer is in the ledger that the run saves at its
+  end, even after an outage. If a withdrawal finds an acceptance, only a release can replace it.
+  Apart from the planned round and what the service said, no offer is added, changed or dropped.
+
+### Where the proofs stop
+- They're about one run, and the lists, ledger and responses as they were read. That those match the
+  world rests on the promises in SERVICE.md, and has the two limits above.
+- A run that's killed, can't print or save, or finds that the service has contradicted itself
+  doesn't make that last save. That the next run recovers the answers is only tested.
+- What it means to hold an offer, and for two to list each other, is defined once for both the code
+  and the claims, so only the tests check those two definitions.
+
+## What's checked as it runs
+The run refuses a list that has an offer twice, lacks a confirmed one or reverses a final status. An
+answer about another offer, a withdrawal that leaves its offer open or a release that leaves it
+accepted counts as a failed call.
 
 ## What's only tested
-- Reading the lists, the ledger and the service's responses, and all that's printed.
-- That the run saves just the round that was planned, and does send, withdraw and release what's due.
+- Reading the lists and the ledger, the requests and responses on the wire, exit codes, and all that's
+  printed, including each offer's reason.
+- That the run releases every place and withdraws every unexpired offer that it should, and sends
+  earlier runs' uncertain offers again.
+- Whole seasons, with each run compared with a plain model. The lists are edited between runs, people
+  give up jobs, offers are refused, runs are killed and the ledger is lost.
 - Recovery from crashes, power cuts, disk errors, lost or late calls and overlapping runs, against a
   fake service that checks each offer, withdrawal and release as it arrives.
 - Size: 10,000 graduates, 20 divisions and 2,000 places, where a run takes under a second against a
