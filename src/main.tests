@@ -328,6 +328,34 @@ test "status has every offer's reason, and each freed place is passed on once" {
   )
 }
 
+test "an offer that expired isn't put down to a job that they took afterward" {
+  with_intake([("Risk", 1, "ann"), ("Tech", 1, "ann")], [("ann", "Tech Risk")], () => {
+    _ = run_cleanly()
+    wait(8 * day)
+    _ = run_cleanly()
+    Peers.reply("ann", "accepted", "Risk")
+    _ = run_cleanly()
+    expect run_command("status intake").stdout.lines().has("  Tech, ann: withdrawn")
+  })
+}
+
+test "an offer that gave way to a better job says so, even once that job is given up" {
+  with_two_divisions(() => {
+    _ = run_cleanly()
+    Peers.reply("ann", "declined", "Tech")
+    _ = run_cleanly()
+    Peers.reply("bob", "accepted", "Tech")
+    ending = each("withdrawn", "released")
+    if ending == "released" { Peers.reply("bob", "accepted", "Risk") }
+    line = "  Risk, bob: {ending}, having accepted a division they prefer\n"
+    expect run_cleanly().contains(line)
+
+    Peers.reply("bob", "declined", "Tech")
+    _ = run_cleanly()
+    expect run_command("status intake").stdout.contains(line)
+  })
+}
+
 // ## Failures
 
 fn with_three_places(story: fn()) {
