@@ -6,9 +6,14 @@ import server/scenarios { FakeResponse, PeerRequest, Peers }
 pub data FakeOffer { division: Text, graduate: Text, round: Int, status: Text, expires_at: Moment }
 pub FakeOffer is json.Json
 
+// Returns the offer's name as the program prints it.
+pub fn FakeOffer.label(self) -> Text { "{@division}, {@graduate}" }
+
 pub shared type FakeService {
   pub places: Map<Text, Int> = Map(),
   pub offers: List<FakeOffer> = [],
+  // The labels of the offers that were ended when the graduate had accepted a later one.
+  pub gave_way: List<Text> = [],
   // These graduates accept an offer just before its withdrawal arrives.
   pub accepts_at_last_moment: List<Text> = [],
   // These graduates give up their new job just before the release of their old one arrives.
@@ -77,7 +82,8 @@ fn FakeService.create(edit self, request: PeerRequest) -> FakeResponse {
 
 fn FakeService.withdraw(edit self, request: PeerRequest) -> FakeResponse {
   if @find(request.text_at("division"), request.text_at("graduate")) is none {
-    @offers.push(offer_in(request, "withdrawn", @now(request)))
+    @offers.push(offer_in(request, "uncertain", @now(request)))
+    @end(@offers.size - 1, "withdrawn")
   }
 
   at = @named_by(request)
@@ -88,7 +94,7 @@ fn FakeService.withdraw(edit self, request: PeerRequest) -> FakeResponse {
   if @offers[at].status == "open" {
     // Nobody's time to reply is cut short, unless they've accepted another job.
     expect @now(request) > @offers[at].expires_at or @has_another_job(@offers[at])
-    @offers[at].status = "withdrawn"
+    @end(at, "withdrawn")
   }
 
   FakeResponse { body: json.encode(@offers[at]) }
@@ -98,7 +104,7 @@ fn FakeService.release(edit self, request: PeerRequest) -> FakeResponse {
   at = @named_by(request)
   if @offers[at].status == "accepted" and not @ignores_releases {
     expect @has_another_job(@offers[at])  // Nobody is left without a job.
-    @offers[at].status = "released"
+    @end(at, "released")
 
     // The program can't have known of this, so it comes after the check.
     graduate = copy @offers[at].graduate
@@ -110,6 +116,16 @@ fn FakeService.release(edit self, request: PeerRequest) -> FakeResponse {
   }
 
   FakeResponse { body: json.encode(@offers[at]) }
+}
+
+fn FakeService.end(edit self, at: Int, status: Str) {
+  @offers[at].status = status
+  ended = copy @offers[at]
+  has_moved_on = @offers.any(other => {
+    other.graduate == ended.graduate and other.status == "accepted" and other.round > ended.round
+  })
+
+  if has_moved_on { @gave_way.push(ended.label()) }
 }
 
 fn FakeService.named_by(self, request: PeerRequest) -> Int {

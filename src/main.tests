@@ -837,13 +837,21 @@ fn expect_no_harm(before: Model, after: Model) {
   }
 }
 
+// Returns the labels of the offers that the output puts down to a better job.
+fn said_to_give_way(output: Str) -> Set<Text> {
+  lines = output.lines().filter(line => line.ends_with("having accepted a division they prefer"))
+  Set.of(lines.map(line => "{line.cut(':').0.trim()}"))
+}
+
 // A seed gives busier seasons than a generated list of steps does.
 test "through edits, refusals, kills and jobs given up, each run matches the model" (seed: u64) {
   set_time_limit(120s)
   with_intake(season_divisions, season_graduates, () => {
     var rng = random.new(seed), lists = lists_of(season_divisions, season_graduates)
+    var on_record = Set<Text>()  // the offers that this ledger has seen give way
     for _ in 0..10 {
       pass_some_days(edit lists, edit rng)
+      if read_file("intake/ledger.json") is none { on_record = Set() }
       before = observe(lists)
       var model = copy before
       model.run(Clock.now(), Peers.accepts_at_last_moment, Peers.unreachable)
@@ -854,9 +862,16 @@ test "through edits, refusals, kills and jobs given up, each run matches the mod
         expect offers.size == before.offers.size or offers.size == model.offers.size
         expect offers.all(offer => model.has(offer.division, offer.graduate))
       } else {
-        exit_code = run_command("run intake").exit_code
+        earlier = Peers.gave_way.size
+        outcome = run_command("run intake")
         expect observe(lists).summary() == model.summary()
-        expect exit_code == if model.has_work_left() { 1 } else { 0 }
+        expect outcome.exit_code == if model.has_work_left() { 1 } else { 0 }
+
+        // It says which offers gave way to a better job, and says that of no others.
+        gave_way = Set.of(Peers.gave_way[earlier..])
+        expect said_to_give_way(outcome.stdout).has_all(gave_way)
+        expect Set.of(Peers.gave_way).has_all(said_to_give_way(outcome.stdout))
+        on_record.add_all(gave_way)
 
         // The saved ledger agrees with the service.
         saved = saved_ledger().offers.map((id, offer) => {
@@ -867,6 +882,8 @@ test "through edits, refusals, kills and jobs given up, each run matches the mod
       }
 
       expect_no_harm(before, observe(lists))
+      in_status = said_to_give_way(run_command("status intake").stdout)
+      expect in_status.has_all(on_record) and Set.of(Peers.gave_way).has_all(in_status)
     }
   })
 }
