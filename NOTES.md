@@ -52,4 +52,6 @@
   more. To take the service's word for it, move ledger.json away once no call can still be on its way.
 - Offers that only the service knows are adopted, so a missing or old ledger is rebuilt, without the
   lost reasons.
+- An offer is shown as withdrawn for a division they prefer only if a run saved the answer to that
+  withdrawal. Any other is shown as just withdrawn.
 - A run that starts while another is using the folder exits with 1.

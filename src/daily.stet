@@ -268,6 +268,7 @@ fn Run.withdraw(edit self, service: Service, id: OfferId) {
   }
 
   @ledger.record(id, status)
+  if status is :withdrawn and @ledger.is_superseded(id) { @ledger.withdrawn_for_better.add(id) }
 }
 
 fn Run.release(edit self, service: Service, id: OfferId) {

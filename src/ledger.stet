@@ -32,8 +32,15 @@ pub fn Status.words(self) -> Text {
 // Each run that makes offers is a round, and gives a graduate at most one.
 pub data Offer { round: Int, status: Status }
 
-// An offer that was adopted from the service has no reason.
-pub data Ledger { offers: Map<OfferId, Offer> = Map(), reasons: Map<OfferId, Reason> = Map() }
+pub data Ledger {
+  offers: Map<OfferId, Offer> = Map(),
+  // An offer that was adopted from the service has no reason.
+  reasons: Map<OfferId, Reason> = Map(),
+  // The offers that were withdrawn once the graduate had accepted a later one. Their other offers
+  // can't show that afterward, since a job may be accepted or given up at any time.
+  withdrawn_for_better: Set<OfferId> = Set(),
+}
+
 pub Ledger is Json { is_saved = true }
 
 pub table holds_place(status: Status) -> Bool {

@@ -42,7 +42,7 @@ fn section(title: Str, lines: Str) -> Text {
 
 fn status_line(ledger: Ledger, id: OfferId) -> Text {
   status = ledger.offers[id].status
-  cause = if status is :withdrawn | :released and ledger.is_superseded(id) {
+  cause = if status is :released or ledger.withdrawn_for_better.has(id) {
     ", having accepted a division they prefer"
   } else {
     ""
