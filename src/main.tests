@@ -356,6 +356,48 @@ test "an offer that gave way to a better job says so, even once that job is give
   })
 }
 
+test "an offer that's withdrawn before it ever arrives isn't reported as new" {
+  with_intake([("Risk", 1, "ann bob")], [("ann", "Risk"), ("bob", "Risk")], () => {
+    Peers.unreachable = ["ann"]
+    expect run_command("run intake").exit_code == 1
+    edit_lists(`"ann","choices":["Risk"]`, `"ann","choices":[]`)
+    expect without_seconds(run_cleanly()) == """
+      Replies and withdrawals
+        Risk, ann: withdrawn
+          Ranked 1, and their choice 1. Takes an unfilled place.
+
+      New offers
+        Risk, bob: open until 2027-03-08T09:00
+          Ranked 2, and their choice 1. Takes the place freed when the offer to ann was withdrawn.
+          Of those ranked higher, 1 had this offer.
+
+      Division  Places  Accepted  Open  Uncertain  Free  Waiting
+      Risk           1         0     1          0     0        0
+      """
+  })
+}
+
+test "after the ledger is lost, earlier offers aren't reported as new" {
+  with_upgrade_offered(() => {
+    remove_file("intake/ledger.json")
+    Peers.reply("bob", "accepted", "Tech")
+    expect without_seconds(run_cleanly()) == """
+      Found on the service, but not in the ledger
+        Risk, bob: released, having accepted a division they prefer
+        Tech, ann: declined
+        Tech, bob: accepted
+
+      New offers
+        Risk, ann: open until 2027-03-08T09:00
+          Ranked 1, and their choice 2. Takes the place freed when the offer to bob was released.
+
+      Division  Places  Accepted  Open  Uncertain  Free  Waiting
+      Risk           1         0     1          0     0        1
+      Tech           1         1     0          0     0        1
+      """
+  })
+}
+
 // ## Failures
 
 fn with_three_places(story: fn()) {
