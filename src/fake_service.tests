@@ -12,6 +12,8 @@ pub fn FakeOffer.label(self) -> Text { "{@division}, {@graduate}" }
 pub shared type FakeService {
   pub places: Map<Text, Int> = Map(),
   pub offers: List<FakeOffer> = [],
+  // The labels of the offers that have reached their graduates.
+  pub delivered: List<Text> = [],
   // The labels of the offers that were ended when the graduate had accepted a later one.
   pub gave_way: List<Text> = [],
   // These graduates accept an offer just before its withdrawal arrives.
@@ -77,6 +79,7 @@ fn FakeService.create(edit self, request: PeerRequest) -> FakeResponse {
 
   offer = offer_in(request, "open", @now(request) + 24h * request.int_at("reply_days"))
   @offers.push(offer)
+  @delivered.push(offer.label())
   FakeResponse { status: 201, body: json.encode(offer) }
 }
 

@@ -879,10 +879,16 @@ fn expect_no_harm(before: Model, after: Model) {
   }
 }
 
+fn labels_in(lines: [Str]) -> Set<Text> { Set.of(lines.map(line => "{line.cut(':').0.trim()}")) }
+
 // Returns the labels of the offers that the output puts down to a better job.
 fn said_to_give_way(output: Str) -> Set<Text> {
-  lines = output.lines().filter(line => line.ends_with("having accepted a division they prefer"))
-  Set.of(lines.map(line => "{line.cut(':').0.trim()}"))
+  labels_in(output.lines().filter(line => line.ends_with("having accepted a division they prefer")))
+}
+
+fn said_to_be_new(output: Str) -> Set<Text> {
+  section = (output.cut_text("New offers\n").1 else "").cut_text("\n\n").0
+  labels_in(section.lines().filter(line => not line.starts_with("    ")))
 }
 
 // A seed gives busier seasons than a generated list of steps does.
@@ -891,6 +897,7 @@ test "through edits, refusals, kills and jobs given up, each run matches the mod
   with_intake(season_divisions, season_graduates, () => {
     var rng = random.new(seed), lists = lists_of(season_divisions, season_graduates)
     var on_record = Set<Text>()  // the offers that this ledger has seen give way
+    var announced = Set<Text>()  // the offers that a run has reported as new
     for _ in 0..10 {
       pass_some_days(edit lists, edit rng)
       if read_file("intake/ledger.json") is none { on_record = Set() }
@@ -904,16 +911,22 @@ test "through edits, refusals, kills and jobs given up, each run matches the mod
         expect offers.size == before.offers.size or offers.size == model.offers.size
         expect offers.all(offer => model.has(offer.division, offer.graduate))
       } else {
-        earlier = Peers.gave_way.size
+        (gave_way_before, delivered_before) = (Peers.gave_way.size, Peers.delivered.size)
         outcome = run_command("run intake")
         expect observe(lists).summary() == model.summary()
         expect outcome.exit_code == if model.has_work_left() { 1 } else { 0 }
 
         // It says which offers gave way to a better job, and says that of no others.
-        gave_way = Set.of(Peers.gave_way[earlier..])
+        gave_way = Set.of(Peers.gave_way[gave_way_before..])
         expect said_to_give_way(outcome.stdout).has_all(gave_way)
         expect Set.of(Peers.gave_way).has_all(said_to_give_way(outcome.stdout))
         on_record.add_all(gave_way)
+
+        // Each offer that goes out is reported as new just once, and no other offer ever is.
+        new = said_to_be_new(outcome.stdout)
+        expect new.has_all(Set.of(Peers.delivered[delivered_before..]))
+        expect Set.of(Peers.delivered).has_all(new) and not announced.has_any(new)
+        announced.add_all(new)
 
         // The saved ledger agrees with the service.
         saved = saved_ledger().offers.map((id, offer) => {
