@@ -51,7 +51,8 @@
 - If the service loses an offer or reverses a final status, the run stops with 1 and changes nothing
   more. To take the service's word for it, move ledger.json away once no call can still be on its way.
 - Offers that only the service knows are adopted, so a missing or old ledger is rebuilt, without the
-  lost reasons.
+  lost reasons. The run lists them apart from its new offers.
+- An uncertain offer is reported as new by the run that confirms it, unless it's withdrawn by then.
 - An offer is shown as withdrawn for a division they prefer only if a run saved the answer to that
   withdrawal. Any other is shown as just withdrawn.
 - A run that starts while another is using the folder exits with 1.

@@ -7,20 +7,26 @@ import ./rounds
 
 // Returns what a run has learned and done, and how the places stand.
 pub fn of_run(lists: Lists, before: Ledger, after: Ledger) -> Text {
-  var changes = "", sent = "", uncertain = ""
+  var adopted = "", changes = "", sent = "", uncertain = ""
   for id in in_order(after) {
+    if not before.offers.has(id) and not after.reasons.has(id) {
+      adopted += status_line(after, id)
+      continue
+    }
+
     was = before.offers.get(id)?.status else :uncertain
     status = after.offers[id].status
-    if status is :uncertain {
-      uncertain += explained_line(after, id)
-    } else if was is :uncertain {
-      sent += explained_line(after, id)
-    } else if status != was {
-      changes += status_line(after, id)
+    match (was, status) {
+      (_, :uncertain) => uncertain += explained_line(after, id)
+      // It may never have arrived. If it did, this is the last chance to say why it went out.
+      (:uncertain, :withdrawn) => changes += explained_line(after, id)
+      (:uncertain, _) => sent += explained_line(after, id)
+      else => if status != was { changes += status_line(after, id) }
     }
   }
 
-  section("Replies and withdrawals", changes)
+  section("Found on the service, but not in the ledger", adopted)
+    + section("Replies and withdrawals", changes)
     + section("New offers", sent)
     + section("Uncertain offers, which keep their places", uncertain)
     + places(lists, after)
