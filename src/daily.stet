@@ -1,7 +1,7 @@
 // The daily run, which reads the replies, closes the offers that are over and sends new ones.
 import error
 import ./folder
-import ./ledger { Contradiction, Ledger, Offer, OfferId, Status, holds_place }
+import ./ledger { Contradiction, Ledger, Offer, OfferId, Status, holds_place, keeps_acceptances }
 import ./lists { Lists }
 import ./reasons
 import ./replies {
@@ -83,6 +83,10 @@ pub fn run(service: Service, path: Path, lists: Lists, before: Ledger) -> Run {
       or (folder.save never called and is_current(result.ledger, before))
   }
 
+  // Whatever the service says, a saved acceptance never turns into a withdrawal.
+  claim if succeeds { keeps_acceptances(before, result.ledger) }
+  claim before folder.save(_, saved) { keeps_acceptances(before, saved) }
+
   // A run that reports no problem has planned a round, and had each of its offers confirmed.
   claim if succeeds and result.problems.is_empty() {
     last rounds.plan(_, planned_from) returned planned and every id, _ in planned.offers {
@@ -122,6 +126,14 @@ pub fn run(service: Service, path: Path, lists: Lists, before: Ledger) -> Run {
 // The newest go first, because a withdrawal may find an acceptance that supersedes an older offer.
 fn Run.close_offers(edit self, service: Service, lists: Lists, now: Moment) {
   claim fails Contradiction or is_closed_from((old self).ledger, @ledger)
+  claim every id: OfferId {
+    match status_in((old self).ledger, id) {
+      some(:accepted) => status_in(@ledger, id) is some(:accepted | :declined | :released)
+      some(:declined | :released) => status_in(@ledger, id) == status_in((old self).ledger, id)
+      else => true
+    }
+  }
+
   claim if @problems.is_empty() {
     Service.withdraw never failed and Service.release never failed
   }
@@ -251,6 +263,10 @@ spec fn is_waiting_to_go(lists: Lists, ledger: Ledger, id: OfferId) -> Bool {
 fn Run.withdraw(edit self, service: Service, id: OfferId) {
   require @ledger.offers.has(id)
   claim changes_only(id, (old self).ledger, @ledger)
+  claim if Service.withdraw(_, id, _) returned :accepted and (old self).ledger.holds(id) {
+    succeeds
+  }
+
   claim Service.withdraw(_, id, _) returned _ or identical(@ledger, (old self).ledger)
   claim Service.withdraw(_, id, _) returned _ or not @problems.is_empty()
   claim if @problems.is_empty() {
@@ -274,6 +290,7 @@ fn Run.withdraw(edit self, service: Service, id: OfferId) {
 fn Run.release(edit self, service: Service, id: OfferId) {
   require @ledger.offers.has(id) and @ledger.offers[id].status is :accepted
   claim changes_only(id, (old self).ledger, @ledger)
+  claim status_in(@ledger, id) is some(:accepted | :declined | :released)
   claim Service.release(_, id) returned _ or identical(@ledger, (old self).ledger)
   claim if @problems.is_empty() {
     (old self).problems.is_empty() and Service.release never failed
@@ -295,6 +312,7 @@ fn Run.send(edit self, service: Service, id: OfferId, reply_days: Int) {
     division == id.division or @ledger.promised(division) == (old self).ledger.promised(division)
   }
 
+  claim if Service.send(_, id, _, _) returned :accepted { succeeds }
   claim Service.send(_, id, _, _) returned _ or identical(@ledger, (old self).ledger)
   claim Service.send(_, id, _, _) returned _ or not @problems.is_empty()
   claim if @problems.is_empty() { (old self).problems.is_empty() and Service.send never failed }

@@ -100,6 +100,15 @@ table may_become(recorded: Status, reported: Status) -> Bool {
   _                      | _                                   => false
 }
 
+// Each acceptance still stands, or has been given up or released.
+pub spec fn keeps_acceptances(before: Ledger, after: Ledger) -> Bool {
+  every id: OfferId {
+    if before.offers.get(id)?.status == Status.accepted {
+      after.offers.get(id)?.status is some(:accepted | :declined | :released)
+    }
+  }
+}
+
 // Records the status that the service has reported for one of our offers.
 pub fn Ledger.record(edit self, id: OfferId, reported: Status) {
   require @offers.has(id)
@@ -122,6 +131,8 @@ pub fn Ledger.record(edit self, id: OfferId, reported: Status) {
   }
 
   claim if @holds(id) { (old self).holds(id) }
+  claim succeeds == may_become((old self).offers[id].status, reported)
+  claim if fails Contradiction(e) { e.id == id }
 
   recorded = @offers[id].status
   if not may_become(recorded, reported) { fail Contradiction { id, recorded, reported } }
@@ -142,6 +153,19 @@ pub fn Ledger.catch_up(edit self, listed: Map<OfferId, Offer>) {
 
   claim every id: OfferId {
     listed.has(id) or @offers.get(id) == (old self).offers.get(id)
+  }
+
+  claim keeps_acceptances(old self, self)
+
+  // The list is only refused for a confirmed offer that it lacks, or for an answer that it changes.
+  claim if fails Contradiction(e) {
+    (old self).offers.get(e.id) is some(ours)
+      and if listed.get(e.id) is some(theirs) {
+        theirs.status is :uncertain
+          or (ours.status is not :uncertain | :open(_) and theirs.status != ours.status)
+      } else {
+        ours.status is not :uncertain
+      }
   }
 
   for id, offer in @offers {
