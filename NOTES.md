@@ -22,6 +22,21 @@
    ranks higher, has declined Markets. Bob's offer still goes out, with the reason that it was saved
    with, and ann is first for Risk's next place. It may still arrive, so its place could only be
    freed by a withdrawal. That's final, and would rule bob out of Risk for an offer he never saw.
+   The same goes for the rest of a round that an outage cut short, and for an upgrade that the
+   graduate has since moved below their job. Offers that were never tried could be dropped and
+   planned again, but someone could then lose a place while those below them kept theirs.
+6. **Should a cut in places withdraw uncertain offers?** We say no, since a withdrawal is final and
+   the cut may be a typing mistake. But uncertain offers never expire, so waiting may not help. If
+   Risk has three and is cut to two places, none is ever sent, and the three graduates get no offer
+   from their lower choices either. Each run exits with 1 until a recruiter restores the place or
+   takes one of them off Risk's ranking. The alternative is to withdraw the lowest ranked.
+7. **Should one withdrawal or release that keeps failing stop every division's new offers?** We say
+   yes, since that graduate might otherwise be passed over. If the offer was delivered, no edit to
+   the lists gets around it. The alternative is to hold up only the divisions that they chose.
+8. **Should a run have limits on its time and memory?** It has none. If the service answers reads
+   but hangs on writes, each call takes up to 30 seconds, or up to 17 hours for 2,000 offers.
+   The folder stays locked meanwhile, and the replies that the run goes by grow old. The service's
+   list is held in memory, however much it sends. A limit could stop a large but healthy intake.
 
 ## Rules that must always hold
 1. **No division promises more jobs than it has.** Accepted, open and uncertain offers together
@@ -47,7 +62,8 @@
 - An uncertain offer is sent again at each run. If the two no longer list each other, it's withdrawn
   instead, which is how to free the place of someone who can't be reached. A confirmed offer stands.
 - If a division's places are cut below what it has promised, nothing is taken back. It sends no
-  offers, even uncertain ones, and each run exits with 1 until it's within its places again.
+  offers, even uncertain ones, and each run exits with 1 until it's within its places again
+  (question 6).
 - If the service loses an offer or reverses a final status, the run stops with 1 and changes nothing
   more. To take the service's word for it, move ledger.json away once no call can still be on its way.
 - Offers that only the service knows are adopted, so a missing or old ledger is rebuilt, without the
@@ -55,4 +71,6 @@
 - An uncertain offer is reported as new by the run that confirms it, unless it's withdrawn by then.
 - An offer is shown as withdrawn for a division they prefer only if a run saved the answer to that
   withdrawal. Any other is shown as just withdrawn.
+- If a run is killed or can't print, the replies that it had saved aren't reported by the next one.
+  `status` has them.
 - A run that starts while another is using the folder exits with 1.

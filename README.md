@@ -50,8 +50,8 @@ The second run prints this, with a deadline a week away:
 
 ## Two limits
 - **Fairness is judged when an offer is first saved.** If it stays uncertain, a later run sends it
-  with its first reason, even if someone ranked higher has become eligible or the ranking has been
-  reordered since.
+  with its first reason, even if someone ranked higher has become eligible, or the ranking or the
+  graduate's choices have been reordered since.
 - **An old job is released on the replies as the run read them.** Someone who gives up their new job
   between that reading and the release ends with neither.
 
@@ -75,8 +75,9 @@ from the service and with the answer to each withdrawal and release so far.
 - A run that finishes with no problem has had each of its new offers confirmed by the service.
 
 **Acceptances**
-- When the service reports an acceptance of an offer that holds a place, it's recorded, however late.
-  A recorded acceptance never turns into a withdrawal.
+- When the service reports an acceptance of an offer that holds a place, it's recorded, however late,
+  unless the same list lacks a confirmed offer or changes the outcome of another.
+- No run turns a saved acceptance into a withdrawal.
 - A withdrawal is never sent for an offer that's accepted in today's replies. One is sent for an open
   offer before its deadline, or an accepted place is released, only if those replies show that the
   graduate has accepted a later offer. Deadlines are compared with the time in the service's list.
@@ -99,12 +100,12 @@ accepted counts as a failed call.
 
 ## What's only tested
 - Reading the lists and the ledger, the requests and responses on the wire, exit codes, and all that's
-  printed, including each offer's reason.
+  printed, including each offer's reason, which offers are new, and why one was withdrawn.
 - That the run releases every place and withdraws every unexpired offer that it should, and sends
   earlier runs' uncertain offers again.
 - Whole seasons, with each run compared with a plain model. The lists are edited between runs, people
   give up jobs, offers are refused, runs are killed and the ledger is lost.
 - Recovery from crashes, power cuts, disk errors, lost or late calls and overlapping runs, against a
   fake service that checks each offer, withdrawal and release as it arrives.
-- Size: 10,000 graduates, 20 divisions and 2,000 places, where a run takes under a second against a
+- Size: 10,000 graduates, 20 divisions and 2,000 places, where a run takes a second or two against a
   local service.

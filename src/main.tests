@@ -490,6 +490,18 @@ test "an uncertain offer still goes out once someone higher is eligible, and the
   })
 }
 
+// So is this, though the service has never been sent cy's offer.
+test "a round that an outage cut short goes out as planned, even if the lists are reordered" {
+  with_three_places(() => {
+    Peers.fails_after = 1
+    expect run_command("run intake").exit_code == 1
+    Peers.fails_after = none
+    edit_lists(`["ann","bob","cy","di"]`, `["di","ann","bob","cy"]`)
+    _ = run_cleanly()
+    expect Peers.summary() == "Risk ann open, Risk bob open, Risk cy open"
+  })
+}
+
 test "an outage ends the run, and the next one carries on" {
   with_three_places(() => {
     Peers.fails_after = 1
@@ -519,6 +531,23 @@ test "after a cut in places, nothing is sent until the division is back within t
     Peers.reply("ann", "declined", "Risk")
     _ = run_cleanly()
     expect Peers.summary() == "Risk ann declined, Risk bob open, Risk cy open"
+  })
+}
+
+// This is question 6 in NOTES.md.
+test "after a cut, uncertain offers wait until someone is taken off the lists" {
+  with_three_places(() => {
+    Peers.unreachable = ["ann", "bob", "cy"]
+    expect run_command("run intake").exit_code == 1
+    Peers.unreachable = []
+    Peers.places["Risk"] = 2
+    edit_lists(`"places":3`, `"places":2`)
+    wait(100 * day)
+    expect run_command("run intake").exit_code == 1 and Peers.offers.is_empty()
+
+    edit_lists(`"bob","cy",`, `"bob",`)
+    _ = run_cleanly()
+    expect Peers.summary() == "Risk ann open, Risk bob open, Risk cy withdrawn"
   })
 }
 
