@@ -730,6 +730,21 @@ test "a damaged ledger is left alone, and nothing is sent" {
   })
 }
 
+test "so is one that's well formed but can't be right" {
+  with_upgrade_offered(() => {
+    saved = read_file("intake/ledger.json") else panic("the ledger is missing")
+    (from, to, message) = each(
+      (`"freed_by":"ann"`, `"freed_by":"cy"`, "Tech's offer to cy is mentioned, but is missing"),
+      (`"round":2`, `"round":9223372036854775807`, "Tech's offer to bob has an impossible round"),
+    )
+    damaged = saved.replace(from, to)
+    write_file("intake/ledger.json", damaged)
+    expect run_command(each("run intake", "status intake"))
+      == CommandResult { exit_code: 2, stderr: "offer-rounds: ledger.json: {message}\n" }
+    expect read_file("intake/ledger.json") == damaged
+  })
+}
+
 test "nothing is sent if the replies can't be read" {
   with_two_divisions(() => {
     set_peer("offers", :status(401))
