@@ -745,6 +745,34 @@ test "so is one that's well formed but can't be right" {
   })
 }
 
+type Damage = lose_offer(Few) | lose_reason(Few) | set_round(Few, Int) | set_freed_by(Few, Text)
+
+test "any damaged ledger is either refused before a call, or gives a report" (damage: Damage) {
+  with_upgrade_offered(() => {
+    var ledger = saved_ledger()
+    ids = ledger.offers.keys()
+    match damage {
+      :lose_offer(pick) => _ = ledger.offers.swap_remove(ids[pick % ids.size])
+      :lose_reason(pick) => _ = ledger.reasons.swap_remove(ids[pick % ids.size])
+      :set_round(pick, round) => ledger.offers[ids[pick % ids.size]].round = round
+      :set_freed_by(pick, graduate) => ledger.reasons[ids[pick % ids.size]].freed_by = graduate
+    }
+
+    write_file("intake/ledger.json", json.encode(ledger))
+    since = checkpoint()
+    for command in ["status intake", "run intake"] {
+      outcome = run_command(command)
+      if outcome.exit_code == 2 {
+        expect outcome.stderr.starts_with("offer-rounds: ledger.json: ")
+        expect since.outgoing_calls("POST").is_empty() and saved_ledger() == ledger
+      } else {
+        expect outcome.exit_code == 0 and outcome.stdout.contains("Division  Places")
+        expect said_to_be_new(outcome.stdout).size == since.outgoing_calls("POST /offers").size
+      }
+    }
+  })
+}
+
 test "nothing is sent if the replies can't be read" {
   with_two_divisions(() => {
     set_peer("offers", :status(401))
