@@ -73,4 +73,6 @@
   withdrawal. Any other is shown as just withdrawn.
 - If a run is killed or can't print, the replies that it had saved aren't reported by the next one.
   `status` has them.
+- A ledger that can't be read, has an impossible round, or has a reason that names a missing offer is
+  left alone, and the command exits with 2 before any call.
 - A run that starts while another is using the folder exits with 1.

@@ -16,7 +16,12 @@ pub fn load(folder: Path) -> Ledger {
     return Ledger {}
   }
 
-  json.decode_saved<Ledger>(saved) catch e { fail Unusable { message: "ledger.json: {e}" } }
+  ledger = json.decode_saved<Ledger>(saved) catch e {
+    fail Unusable { message: "ledger.json: {e}" }
+  }
+
+  if ledger.damage() is some(damage) { fail Unusable { message: "ledger.json: {damage}" } }
+  ledger
 }
 
 pub fn save(folder: Path, ledger: Ledger) {

@@ -43,6 +43,23 @@ pub data Ledger {
 
 pub Ledger is Json { is_saved = true }
 
+// Says what's wrong with a ledger that no run could have saved.
+pub fn Ledger.damage(self) -> Text? {
+  for id, offer in @offers {
+    // The service's rounds are read as u32s, so the next one has to fit too.
+    if not (0 <= offer.round < Int(u32.max_value())) { return "{id} has an impossible round" }
+  }
+
+  for id, reason in @reasons {
+    earlier = OfferId { ..id, graduate: reason.freed_by else id.graduate }
+    for mentioned in [id, earlier] {
+      if not @offers.has(mentioned) { return "{mentioned} is mentioned, but is missing" }
+    }
+  }
+
+  none
+}
+
 pub table holds_place(status: Status) -> Bool {
   :uncertain or :open(_) or :accepted  => true
   :declined or :withdrawn or :released => false

@@ -735,6 +735,7 @@ test "so is one that's well formed but can't be right" {
     saved = read_file("intake/ledger.json") else panic("the ledger is missing")
     (from, to, message) = each(
       (`"freed_by":"ann"`, `"freed_by":"cy"`, "Tech's offer to cy is mentioned, but is missing"),
+      (`"round":2`, `"round":4294967295`, "Tech's offer to bob has an impossible round"),
       (`"round":2`, `"round":9223372036854775807`, "Tech's offer to bob has an impossible round"),
     )
     damaged = saved.replace(from, to)
