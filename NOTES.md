@@ -1,30 +1,6 @@
 # Notes
 
 ## Open questions
-1. **What is the offer service's API?** The spec names none, so SERVICE.md defines one. If the
-   bank's differs, src/service.stet has to change, and the service must still keep the promises
-   that SERVICE.md lists.
-2. **Is someone eligible while they hold an unanswered offer that they prefer?** We say no, or the
-   best few graduates would tie up a place in every division. If they then let that offer go, they
-   are back on their other lists at their own rank, but places that went out meanwhile stay out.
-3. **What if someone accepts two offers?** They keep the later offer, which is the one they
-   preferred when it was made, whichever they accepted first. This is the only way in which the
-   program ever ends an acceptance, and the one exception to rule 3.
-4. **Can the service make a release depend on the new job?** Today it can't, so rule 4 has a gap.
-   Say that ann has accepted Risk and then Markets, and gives up Markets after a run has read the
-   replies but before its release of Risk arrives. She ends with no job, and Risk won't offer her
-   one again. The next run prints her Markets offer as declined, with no warning. An open offer
-   that's withdrawn for a later acceptance can be lost in the same way. Reading the replies again
-   would only shorten the gap. To close it, a release or an early withdrawal would have to name the
-   later offer, and do nothing unless that's still accepted.
-5. **Should an uncertain offer give way to someone higher who has since become eligible?** We say
-   no. Say that Risk's offer to bob is refused by the service, and by the next run ann, whom Risk
-   ranks higher, has declined Markets. Bob's offer still goes out, with the reason that it was saved
-   with, and ann is first for Risk's next place. It may still arrive, so its place could only be
-   freed by a withdrawal. That's final, and would rule bob out of Risk for an offer he never saw.
-   The same goes for the rest of a round that an outage cut short, and for an upgrade that the
-   graduate has since moved below their job. Offers that were never tried could be dropped and
-   planned again, but someone could then lose a place while those below them kept theirs.
 6. **Should a cut in places withdraw uncertain offers?** We say no, since a withdrawal is final and
    the cut may be a typing mistake. But uncertain offers never expire, so waiting may not help. If
    Risk has three and is cut to two places, none is ever sent, and the three graduates get no offer
@@ -42,14 +18,24 @@
 1. **No division promises more jobs than it has.** Accepted, open and uncertain offers together
    never exceed its places.
 2. **Nobody eligible is passed over** for someone whom the division ranked lower. This is judged
-   when the offer is first saved, and not again if a later run has to send it (question 5).
+   when the offer is first saved, and not again if a later run has to send it.
 3. **An acceptance that reaches the server before a withdrawal is honored,** even after the
-   deadline.
+   deadline. The one exception is someone who accepts two offers. They keep the later offer, which
+   they preferred when it was made, whichever they accepted first.
 4. **Nobody loses their job by being offered a better one.** The old place is freed only once they
-   have accepted the new one. This is judged by the replies as the run read them (question 4).
+   have accepted the new one. This is judged by the replies as the run read them.
 5. **No offer goes out unrecorded or twice,** whatever crashes or gets lost.
 
 ## Other rules
+- The service's API is the one in SERVICE.md.
+- Someone who holds an unanswered offer isn't eligible for their lower choices. If they let it go,
+  they're back on those lists at their own rank, but places that went out meanwhile stay out.
+- Taking the new job is what frees the old one, and a release doesn't depend on their keeping it.
+  Someone who gives up the new job after a run has read the replies still loses the old job or open
+  offer. The next run prints the new one as declined, with no warning.
+- An uncertain offer doesn't give way to someone higher who has since become eligible, and who is
+  first for the next place. That goes for the rest of a round that was cut short too, and for an
+  upgrade that the graduate has since moved below their job.
 - The time to reply starts when the service gets the offer, and is judged by the service's clock. If
   the service extends a deadline, the new one counts.
 - Someone with an unanswered offer can also be offered a division that they prefer. Accepting that

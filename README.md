@@ -55,8 +55,6 @@ The second run prints this, with a deadline a week away:
 - **An old job is released on the replies as the run read them.** Someone who gives up their new job
   between that reading and the release ends with neither.
 
-NOTES.md has an open question on each.
-
 ## What's proved
 Here, **today's replies** are the saved ledger, brought up to date with the list that the run read
 from the service and with the answer to each withdrawal and release so far.
