@@ -22,6 +22,8 @@ pub shared type FakeService {
   pub gives_up_at_last_moment: List<Text> = [],
   // Offers to these graduates get a 422.
   pub unreachable: List<Text> = [],
+  // The labels of the offers whose withdrawal or release gets a 422.
+  pub stuck: List<Text> = [],
   // After it has taken this many offers, every call gets a 503.
   pub fails_after: Int? = none,
   // A release gets a 200, but leaves the offer as it is.
@@ -44,6 +46,7 @@ pub FakeService is Peers {
         FakeResponse { body: listing.finish() }
       }
       ["POST", "offers"] => @create(request)
+      ["POST", _] if @stuck.has(label_in(request)) => FakeResponse { status: 422 }
       ["POST", "withdrawals"] => @withdraw(request)
       ["POST", "releases"] => @release(request)
       else => FakeResponse { status: 404 }
@@ -55,6 +58,10 @@ fn FakeService.now(self, request: PeerRequest) -> Moment { request.at + @clock_o
 
 fn FakeService.find(self, division: Str, graduate: Str) -> Int? {
   @offers.find_where(offer => offer.division == division and offer.graduate == graduate)
+}
+
+fn label_in(request: PeerRequest) -> Text {
+  "{request.text_at("division")}, {request.text_at("graduate")}"
 }
 
 fn offer_in(request: PeerRequest, status: Str, expires_at: Moment) -> FakeOffer {

@@ -3,15 +3,17 @@
 import json
 import random
 import tasks
+import time
 import server/scenarios {
   Behavior, CommandResult, Peers, checkpoint, day, start_command, remove_file, move_clock,
   peer_address, read_file, run_command, set_peer, set_peer_behavior, wait, write_file,
 }
 import ./examples { lists_json, lists_of }
 import ./fake_service { FakeOffer, FakeService }
-import ./ledger { Ledger, OfferId }
+import ./ledger { Ledger, Offer, OfferId, Status }
 import ./lists { Lists }
 import ./model { Model }
+import ./reasons { Above, Reason }
 
 with scenarios, Peers = FakeService {}
 
@@ -683,6 +685,150 @@ test "two runs at once send each offer once" {
     expect since.outgoing_calls("POST /offers").size == 2
     expect Peers.summary() == "Risk bob open, Tech ann open"
   })
+}
+
+// ## A withdrawal or release that's stuck
+
+// Writes a ledger of first choices from round 1. Each offer is (division, graduate, rank, status).
+fn write_first_round(offers: [(Str, Str, Int, Status)]) {
+  var ledger = Ledger {}
+  for (division, graduate, rank, status) in offers {
+    id = OfferId { division, graduate }
+    ledger.offers[id] = Offer { round: 1, status }
+    ledger.reasons[id] = Reason {
+      rank,
+      choice: 1,
+      freed_by: none,
+      upgrade_from: none,
+      above: Above { already_offered: rank - 1 },
+    }
+  }
+
+  write_file("intake/ledger.json", json.encode(ledger))
+}
+
+// Ann's Markets offer has expired, and the service refuses its withdrawal. Risk and Tech each have
+// a place that was declined.
+fn with_ann_stuck(anns_choices: Str, story: fn()) {
+  with_intake(
+    [("Markets", 1, "ann bob"), ("Risk", 1, "cy ann di"), ("Tech", 1, "ed di flo")],
+    [
+      ("ann", anns_choices),
+      ("bob", "Markets"),
+      ("cy", "Risk"),
+      ("di", "Risk Tech"),
+      ("ed", "Tech"),
+      ("flo", "Tech"),
+    ],
+    () => {
+      expires_at = time.parse("2027-01-14T09:00:00Z") else panic("that's a time")
+      write_first_round([
+        ("Markets", "ann", 1, :open(expires_at)),
+        ("Risk", "cy", 1, :declined),
+        ("Tech", "ed", 1, :declined),
+      ])
+      Peers.offers = [
+        FakeOffer { division: "Markets", graduate: "ann", round: 1, status: "open", expires_at },
+        FakeOffer { division: "Risk", graduate: "cy", round: 1, status: "declined", expires_at },
+        FakeOffer { division: "Tech", graduate: "ed", round: 1, status: "declined", expires_at },
+      ]
+      Peers.stuck = ["Markets, ann"]
+      story()
+    },
+  )
+}
+
+test "status shows a stuck offer as open, whatever the graduate's choices" {
+  with_ann_stuck(each("Markets Risk", ""), () => {
+    expect run_command("status intake") == CommandResult {
+      stdout: """
+        Offers
+          Markets, ann: open until 2027-01-14T09:00:00.000Z
+            Ranked 1, and their choice 1. Takes an unfilled place.
+          Risk, cy: declined
+            Ranked 1, and their choice 1. Takes an unfilled place.
+          Tech, ed: declined
+            Ranked 1, and their choice 1. Takes an unfilled place.
+
+        Division  Places  Accepted  Open  Uncertain  Free  Waiting
+        Markets        1         0     1          0     0        1
+        Risk           1         0     0          0     1        1
+        Tech           1         0     0          0     1        2
+
+        """,
+    }
+  })
+}
+
+test "a refused withdrawal only holds up the divisions that its graduate chose" {
+  with_ann_stuck("Markets Risk", () => {
+    outcome = run_command("run intake")
+    expect Peers.delivered == ["Tech, di"]
+    expect outcome.exit_code == 1 and outcome.stderr == """
+      offer-rounds: couldn't withdraw Markets's offer to ann: the peer refused it: 422
+      offer-rounds: Markets makes no new offers, and waits for ann
+      offer-rounds: Risk makes no new offers, and waits for ann
+
+      """
+
+    Peers.stuck = []
+    _ = run_cleanly()
+    expect Peers.summary()
+      == "Markets ann withdrawn, Markets bob open, Risk ann open, Risk cy declined, "
+        + "Tech di open, Tech ed declined"
+  })
+}
+
+test "emptying their choices lets every division go on, though the offer keeps its place" {
+  with_ann_stuck("", () => {
+    outcome = run_command("run intake")
+    expect Peers.delivered == ["Risk, di", "Tech, flo"]
+    expect outcome.exit_code == 1
+    expect outcome.stderr
+      == "offer-rounds: couldn't withdraw Markets's offer to ann: the peer refused it: 422\n"
+  })
+}
+
+test "someone who took a lower choice while a division waited is offered the upgrade" {
+  with_ann_stuck("Markets Risk", () => {
+    expect run_command("run intake").exit_code == 1
+    Peers.reply("di", "accepted", "Tech")
+    Peers.accepts_at_last_moment = ["ann"]
+    Peers.stuck = []
+    expect run_cleanly().contains("An upgrade from Tech")
+    expect Peers.delivered == ["Tech, di", "Risk, di"]
+  })
+}
+
+test "with several graduates stuck, all their choices wait, and uncertain offers still go" {
+  with_intake(
+    [("Audit", 1, "ann bob"), ("Risk", 2, "bob cy di"), ("Tech", 1, "ed flo")],
+    [
+      ("ann", "Audit"),
+      ("bob", "Risk Audit"),
+      ("cy", "Risk"),
+      ("di", "Risk"),
+      ("ed", "Tech"),
+      ("flo", "Tech"),
+    ],
+    () => {
+      Peers.unreachable = ["cy"]
+      expect run_command("run intake").exit_code == 1
+      Peers.unreachable = []
+      Peers.places["Risk"] = 3
+      edit_lists(`"places":2`, `"places":3`)
+      Peers.stuck = ["Audit, ann", "Risk, bob"]
+      wait(8 * day)
+      outcome = run_command("run intake")
+      expect Peers.summary()
+        == "Audit ann open, Risk bob open, Risk cy open, Tech ed withdrawn, Tech flo open"
+      expect outcome.exit_code == 1
+        and outcome.stderr.lines()[2..] == [
+          "offer-rounds: Audit makes no new offers, and waits for ann, bob",
+          "offer-rounds: Risk makes no new offers, and waits for bob",
+        ]
+    },
+  )
 }
 
 // ## Mistakes in the files and settings
