@@ -5,7 +5,7 @@ import ./ledger { Contradiction, Ledger, Offer, OfferId, Status, holds_place, ke
 import ./lists { Lists }
 import ./reasons
 import ./replies {
-  has_closing_answers, is_closed_from, is_current, is_sent_from, round_in, status_in,
+  has_closing_answers, is_closed_from, is_current, is_in_doubt, is_sent_from, round_in, status_in,
 }
 import ./rounds
 import ./service { Service }
@@ -60,6 +60,13 @@ pub fn run(service: Service, path: Path, lists: Lists, before: Ledger) -> Run {
   claim before rounds.plan(_, planned_from) {
     last Service.list returned listing
       and every id: OfferId { not planned_from.has_expired(id, listing.now) }
+  }
+
+  // A place only stays empty while someone is eligible if a graduate in doubt chose its division.
+  claim before folder.save(_, saved) {
+    every name, _ in lists.divisions {
+      has_to_wait(lists, name) or rounds.is_exhausted(lists, saved, name)
+    }
   }
 
   // What's saved is just the round that was planned, or else just the replies.
@@ -121,6 +128,13 @@ pub fn run(service: Service, path: Path, lists: Lists, before: Ledger) -> Run {
   }
 
   today
+}
+
+// The division is among the choices of someone whose withdrawal or release is in doubt.
+spec fn has_to_wait(lists: Lists, name: Text) -> Bool {
+  any id: OfferId {
+    is_in_doubt(id) and lists.choices.get(id.graduate) is some(choices) and choices.has(name)
+  }
 }
 
 // The newest go first, because a withdrawal may find an acceptance that supersedes an older offer.

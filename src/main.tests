@@ -1036,6 +1036,7 @@ fn pass_some_days(edit lists: Lists, edit rng: random.Rng) {
   write_lists(lists)
   Peers.unreachable = lists.choices.keys().filter(_ => rng.below(4) == 0)
   Peers.accepts_at_last_moment = lists.choices.keys().filter(_ => rng.below(4) == 0)
+  Peers.stuck = observe(lists).offers.map(offer => offer.label()).filter(_ => rng.below(4) == 0)
   if rng.below(12) == 0 { remove_file("intake/ledger.json") }
   wait([1, 1, 4, 8][rng.below(4)] * day)
 }
@@ -1110,6 +1111,12 @@ fn said_to_be_new(output: Str) -> Set<Text> {
   labels_in(section.lines().filter(line => not line.starts_with("    ")))
 }
 
+// Returns the names that follow `words` on their line, in order.
+fn names_after(output: Str, words: Str) -> List<Text> {
+  names = output.cut_text(words).1 else return []
+  names.cut('\n').0.split(',').map(name => "{name.trim()}")
+}
+
 // A seed gives busier seasons than a generated list of steps does.
 test "through edits, refusals, kills and jobs given up, each run matches the model" (seed: u64) {
   set_time_limit(120s)
@@ -1122,7 +1129,7 @@ test "through edits, refusals, kills and jobs given up, each run matches the mod
       if read_file("intake/ledger.json") is none { on_record = Set() }
       before = observe(lists)
       var model = copy before
-      model.run(Clock.now(), Peers.accepts_at_last_moment, Peers.unreachable)
+      model.run(Clock.now(), Peers.accepts_at_last_moment, Peers.unreachable, Peers.stuck)
       if rng.below(4) == 0 {
         // It saves the model's round whole, or saves no new offer.
         run_badly(edit rng)
@@ -1134,6 +1141,10 @@ test "through edits, refusals, kills and jobs given up, each run matches the mod
         outcome = run_command("run intake")
         expect observe(lists).summary() == model.summary()
         expect outcome.exit_code == if model.has_work_left() { 1 } else { 0 }
+        for name, _ in lists.divisions {
+          expect names_after(outcome.stderr, "{name} makes no new offers, and waits for ").sorted()
+            == model.waits_for(name).keys().sorted()
+        }
 
         // It says which offers gave way to a better job, and says that of no others.
         gave_way = Set.of(Peers.gave_way[gave_way_before..])

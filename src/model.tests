@@ -4,11 +4,18 @@ import ./fake_service { FakeOffer }
 import ./lists { Lists }
 
 // `offers` has the service's offers, and those that haven't reached it as "uncertain".
-pub data Model { lists: Lists, offers: List<FakeOffer> }
+// `in_doubt` has those that the run couldn't withdraw or release.
+pub data Model { lists: Lists, offers: List<FakeOffer>, in_doubt: List<FakeOffer> = [] }
 
-// Makes a run at `now` in which every call arrives. The two lists are as in FakeService.
-pub fn Model.run(edit self, now: Moment, accepts_at_last_moment: [Text], unreachable: [Text]) {
-  while @close_one(now, accepts_at_last_moment) {}
+// Makes a run at `now` in which every call arrives. The three lists are as in FakeService.
+pub fn Model.run(
+  edit self,
+  now: Moment,
+  accepts_at_last_moment: [Text],
+  unreachable: [Text],
+  stuck: [Text],
+) {
+  while @close_one(now, accepts_at_last_moment, stuck) {}
 
   round = (@offers.map(offer => offer.round).max() else 0) + 1
   while @draft_one(round, now) {}
@@ -16,12 +23,22 @@ pub fn Model.run(edit self, now: Moment, accepts_at_last_moment: [Text], unreach
   for at in 0..@offers.size {
     offer = copy @offers[at]
     can_go = not @is_over(offer.division) and not unreachable.has(offer.graduate)
-    if offer.status == "uncertain" and can_go { @offers[at].status = "open" }
+    if offer.status == "uncertain" and can_go and not @in_doubt.has(offer) {
+      @offers[at].status = "open"
+    }
   }
 }
 
 pub fn Model.has_work_left(self) -> Bool {
-  @offers.any(offer => offer.status == "uncertain" or @is_over(offer.division))
+  not @in_doubt.is_empty()
+    or @offers.any(offer => offer.status == "uncertain" or @is_over(offer.division))
+}
+
+// Returns the graduates whom the division has to wait for.
+pub fn Model.waits_for(self, division: Str) -> Set<Text> {
+  Set.of(
+    @in_doubt.map(offer => offer.graduate).filter(doubted => @lists.choices[doubted].has(division))
+  )
 }
 
 pub fn Model.promised(self, division: Str) -> Int {
@@ -54,14 +71,14 @@ fn Model.is_listed(self, division: Str, graduate: Str) -> Bool {
 }
 
 // Ends one offer that's over, and returns false if there's none.
-fn Model.close_one(edit self, now: Moment, accepts_at_last_moment: [Text]) -> Bool {
+fn Model.close_one(edit self, now: Moment, accepts_at_last_moment: [Text], stuck: [Text]) -> Bool {
   for at in 0..@offers.size {
     offer = copy @offers[at]
     has_moved_on = @offers.any(other => {
       other.graduate == offer.graduate and other.status == "accepted" and other.round > offer.round
     })
 
-    @offers[at].status = match offer.status {
+    ending = match offer.status {
       "accepted" if has_moved_on => "released"
       "open" if has_moved_on or offer.expires_at < now => {
         if accepts_at_last_moment.has(offer.graduate) { "accepted" } else { "withdrawn" }
@@ -70,6 +87,12 @@ fn Model.close_one(edit self, now: Moment, accepts_at_last_moment: [Text]) -> Bo
       else => continue
     }
 
+    if stuck.has(offer.label()) {
+      _ = @in_doubt.push_unique(offer)
+      continue
+    }
+
+    @offers[at].status = ending
     return true
   }
 
@@ -90,7 +113,7 @@ fn Model.is_eligible(self, division: Str, graduate: Str) -> Bool {
 fn Model.draft_one(edit self, round: Int, now: Moment) -> Bool {
   for division in @lists.divisions.keys().reversed() {
     listed = copy @lists.divisions[division]
-    if @promised(division) >= listed.places { continue }
+    if @promised(division) >= listed.places or not @waits_for(division).is_empty() { continue }
     graduate = listed.ranking.first_where(ranked => @is_eligible(division, ranked)) else continue
     @offers.retain(offer => offer.graduate != graduate or offer.round != round)
     @offers.push(FakeOffer { division, graduate, round, status: "uncertain", expires_at: now })

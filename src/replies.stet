@@ -11,6 +11,11 @@ spec fn was_closed(id: OfferId) -> Bool {
   Service.withdraw(_, id, _) returned _ or Service.release(_, id) returned _
 }
 
+// A call to withdraw or release this offer has gone unconfirmed.
+pub spec fn is_in_doubt(id: OfferId) -> Bool {
+  Service.withdraw(_, id, _) failed _ or Service.release(_, id) failed _
+}
+
 // The ledger has the answer to each withdrawal and release. If a withdrawal found an acceptance,
 // only that offer's release can have replaced it.
 pub spec fn has_closing_answers(ledger: Ledger) -> Bool {
