@@ -6,9 +6,6 @@
    Risk has three and is cut to two places, none is ever sent, and the three graduates get no offer
    from their lower choices either. Each run exits with 1 until a recruiter restores the place or
    takes one of them off Risk's ranking. The alternative is to withdraw the lowest ranked.
-7. **Should one withdrawal or release that keeps failing stop every division's new offers?** We say
-   yes, since that graduate might otherwise be passed over. If the offer was delivered, no edit to
-   the lists gets around it. The alternative is to hold up only the divisions that they chose.
 8. **Should a run have limits on its time and memory?** It has none. If the service answers reads
    but hangs on writes, each call takes up to 30 seconds, or up to 17 hours for 2,000 offers.
    The folder stays locked meanwhile, and the replies that the run goes by grow old. The service's
@@ -17,14 +14,17 @@
 ## Rules that must always hold
 1. **No division promises more jobs than it has.** Accepted, open and uncertain offers together
    never exceed its places.
-2. **Nobody eligible is passed over** for someone whom the division ranked lower. This is judged
-   when the offer is first saved, and not again if a later run has to send it.
+2. **Nobody eligible is passed over** for someone whom the division ranked lower. That includes a
+   graduate whose withdrawal or release is in doubt, whichever way it turns out. This is judged when
+   the offer is first saved, and not again if a later run has to send it.
 3. **An acceptance that reaches the server before a withdrawal is honored,** even after the
    deadline. The one exception is someone who accepts two offers. They keep the later offer, which
    they preferred when it was made, whichever they accepted first.
 4. **Nobody loses their job by being offered a better one.** The old place is freed only once they
    have accepted the new one. This is judged by the replies as the run read them.
 5. **No offer goes out unrecorded or twice,** whatever crashes or gets lost.
+6. **A stuck withdrawal or release never keeps a place empty in a division that its graduate didn't
+   choose,** unless the run has to stop. The offer in doubt keeps its own place.
 
 ## Other rules
 - The service's API is the one in SERVICE.md.
@@ -41,7 +41,12 @@
 - Someone with an unanswered offer can also be offered a division that they prefer. Accepting that
   one withdraws the other.
 - Declining an offer, letting it expire or giving up an accepted one only rules out that division.
-- No new offers are made in a run where a withdrawal or a release goes unconfirmed.
+- When a withdrawal or release goes unconfirmed, each division among that graduate's choices in
+  today's lists waits: it makes no new offers in that run, but sends its earlier uncertain ones.
+  Standard error names each, and for whom it waits, unless the run stopped before planning its round.
+  The run exits with 1. Emptying the graduate's choices lets every division go on.
+- The other divisions make their round as if the waiting ones had no free places. So someone may get
+  a lower choice today, and an upgrade later.
 - A call that fails doesn't stop the others, unless the service's list can't be read either.
 - The lists can be edited between runs, but a division or graduate with any offer has to stay in the
   file under the same name. To take a graduate out, empty their choices.

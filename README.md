@@ -64,13 +64,17 @@ from the service and with the answer to each withdrawal and release so far.
   and uncertain offers there are within its places.
 
 **Fairness**
-- A round is planned from the folder's lists and today's replies. That only happens if no withdrawal
-  or release has failed in the run, and no offer is still open past its deadline.
+- A round is planned from the folder's lists and today's replies. By then an offer is only open past
+  its deadline if its withdrawal has failed in this run.
+- A division waits exactly when it's among the choices of a graduate whose withdrawal or release has
+  failed in this run. The round gives it no new offer.
 - A planned round gives offers only to eligible graduates, at most one each, and passes over nobody
-  eligible. It changes no earlier offer, and leaves no place empty that someone is eligible for.
-- What's saved before sending is exactly that round, or just today's replies if none was planned.
-  Only the uncertain offers there are sent, and only if the two still list each other.
-- A run that finishes with no problem has had each of its new offers confirmed by the service.
+  eligible, whatever really became of the offers of such a graduate. It changes no earlier offer.
+  Outside the waiting divisions, it leaves no place empty that someone is eligible for.
+- What's saved before sending is exactly that round. Only the uncertain offers there are sent, and
+  only if the two still list each other.
+- A run that finishes with no problem has had each of its withdrawals, releases and new offers
+  confirmed by the service.
 
 **Acceptances**
 - When the service reports an acceptance of an offer that holds a place, it's recorded, however late,
@@ -102,7 +106,7 @@ accepted counts as a failed call.
 - That the run releases every place and withdraws every unexpired offer that it should, and sends
   earlier runs' uncertain offers again.
 - Whole seasons, with each run compared with a plain model. The lists are edited between runs, people
-  give up jobs, offers are refused, runs are killed and the ledger is lost.
+  give up jobs, calls of each kind are refused, runs are killed and the ledger is lost.
 - Recovery from crashes, power cuts, disk errors, lost or late calls and overlapping runs, against a
   fake service that checks each offer, withdrawal and release as it arrives.
 - Size: 10,000 graduates, 20 divisions and 2,000 places, where a run takes a second or two against a

@@ -10,8 +10,11 @@ import ./replies {
 import ./rounds
 import ./service { Service }
 
-// `problems` has a line for each thing that was left undone.
-pub data Run { ledger: Ledger, problems: List<Text> = [] }
+pub data Run {
+  ledger: Ledger,
+  problems: List<Text> = [],       // a line for each thing that was left undone
+  in_doubt: Set<OfferId> = Set(),  // the offers whose withdrawal or release went unconfirmed
+}
 
 data Outage {}
 
@@ -48,18 +51,28 @@ pub fn run(service: Service, path: Path, lists: Lists, before: Ledger) -> Run {
     last Ledger.should_release(asked, id) returned true and is_current(asked, before)
   }
 
-  // A round is planned from today's lists and replies, and only once no closing call is in doubt.
-  claim before rounds.plan(planned_for, planned_from) {
+  // A round is planned from today's lists and replies, without just the divisions that have to
+  // wait.
+  claim before rounds.plan(planned_for, planned_from, waiting) {
     identical(planned_for, lists)
       and is_current(planned_from, before)
-      and Service.withdraw never failed
-      and Service.release never failed
+      and every name, _ in lists.divisions { waiting.has(name) == has_to_wait(lists, name) }
   }
 
-  // By then, no expired offer is still holding a place.
-  claim before rounds.plan(_, planned_from) {
-    last Service.list returned listing
-      and every id: OfferId { not planned_from.has_expired(id, listing.now) }
+  // By then, an expired offer only holds a place if its withdrawal is in doubt.
+  claim before rounds.plan(_, planned_from, _) {
+    last Service.list returned listing and every id: OfferId {
+      is_in_doubt(id) or not planned_from.has_expired(id, listing.now)
+    }
+  }
+
+  // No new offer passes anyone over, whatever really became of the offers of those in doubt.
+  claim before folder.save(_, saved) {
+    last rounds.plan(_, planned_from, _) returned _ and every real: Ledger {
+      not may_really_be(saved, real) or every id, _ in saved.offers {
+        planned_from.offers.has(id) or rounds.passes_nobody_over(lists, real, id)
+      }
+    }
   }
 
   // A place only stays empty while someone is eligible if a graduate in doubt chose its division.
@@ -69,10 +82,9 @@ pub fn run(service: Service, path: Path, lists: Lists, before: Ledger) -> Run {
     }
   }
 
-  // What's saved is just the round that was planned, or else just the replies.
+  // What's saved is just the round that was planned.
   claim before folder.save(_, saved) {
-    (last rounds.plan returned planned and identical(saved.offers, planned.offers))
-      or (rounds.plan never called and is_current(saved, before))
+    last rounds.plan returned planned and identical(saved.offers, planned.offers)
   }
 
   // What's sent is an uncertain offer as it was saved, which is still on the lists.
@@ -96,10 +108,15 @@ pub fn run(service: Service, path: Path, lists: Lists, before: Ledger) -> Run {
 
   // A run that reports no problem has planned a round, and had each of its offers confirmed.
   claim if succeeds and result.problems.is_empty() {
-    last rounds.plan(_, planned_from) returned planned and every id, _ in planned.offers {
+    last rounds.plan(_, planned_from, _) returned planned and every id, _ in planned.offers {
       planned_from.offers.has(id)
         or (result.ledger.offers.get(id) is some(offer) and offer.status is not :uncertain)
     }
+  }
+
+  // It has had each withdrawal and release confirmed too.
+  claim if succeeds and result.problems.is_empty() {
+    Service.withdraw never failed and Service.release never failed
   }
 
   var today = Run { ledger: before }
@@ -108,17 +125,33 @@ pub fn run(service: Service, path: Path, lists: Lists, before: Ledger) -> Run {
   folder.check_names(lists, today.ledger)
   {
     today.close_offers(service, lists, listing.now)
-
-    // Someone whose offer is in doubt would seem to hold it, and so be passed over elsewhere.
-    if today.problems.is_empty() {
-      var planned = rounds.plan(lists, today.ledger)
-      reasons.explain(lists, today.ledger, edit planned)
-      today.ledger = planned
-    } else {
-      today.problems.push("no new offers are made until those calls are confirmed")
+    waiting = today.note_waiting_divisions(lists)
+    var planned = rounds.plan(lists, today.ledger, waiting)
+    spec unexplained = planned
+    reasons.explain(lists, today.ledger, edit planned)
+    prove every id: OfferId {
+      rounds.is_eligible(lists, planned, id) == rounds.is_eligible(lists, unexplained, id)
     }
 
+    prove every id, _ in planned.offers {
+      today.ledger.offers.has(id) or rounds.passes_nobody_over(lists, planned, id)
+    }
+
+    prove every id, _ in planned.offers {
+      today.ledger.offers.has(id) or not has_to_wait(lists, id.division)
+    }
+
+    today.ledger = planned
     prove has_closing_answers(today.ledger)
+    prove every real: Ledger, id: OfferId {
+      if may_really_be(today.ledger, real)
+          and not has_to_wait(lists, id.division)
+          and rounds.passes_nobody_over(lists, today.ledger, id) {
+        rounds.passes_nobody_over(lists, real, id)
+      }
+    } by {
+      rounds.others_make_no_difference(lists, today.ledger, real, id)
+    }
 
     // The offers are saved before any is sent, so that each holds its place whatever happens next.
     folder.save(path, today.ledger)
@@ -137,6 +170,35 @@ spec fn has_to_wait(lists: Lists, name: Text) -> Bool {
   }
 }
 
+// The two ledgers only differ in the offers of graduates who have one in doubt.
+spec fn may_really_be(ledger: Ledger, real: Ledger) -> Bool {
+  every id: OfferId {
+    real.offers.get(id) == ledger.offers.get(id)
+      or any doubted: OfferId { is_in_doubt(doubted) and doubted.graduate == id.graduate }
+  }
+}
+
+// Returns the divisions that make no new offers in this run, and says whom each waits for. Someone
+// whose offer is in doubt would seem to hold it, and so be passed over by their other choices.
+fn Run.note_waiting_divisions(edit self, lists: Lists) -> Set<Text> {
+  claim identical(@ledger, (old self).ledger)
+  claim if @problems.is_empty() { (old self).problems.is_empty() }
+  claim every name, _ in lists.divisions {
+    result.has(name) == any id in (old self).in_doubt { lists.has_chosen(id.graduate, name) }
+  }
+
+  var waiting = Set<Text>()
+  for name, _ in lists.divisions {
+    doubted = @in_doubt.keys().filter(id => lists.has_chosen(id.graduate, name))
+    if doubted.is_empty() { continue }
+    waiting.add(name)
+    graduates = Set.of(doubted.map(id => id.graduate)).keys().sorted()
+    @problems.push("{name} makes no new offers, and waits for {graduates.join(", ")}")
+  }
+
+  waiting
+}
+
 // The newest go first, because a withdrawal may find an acceptance that supersedes an older offer.
 fn Run.close_offers(edit self, service: Service, lists: Lists, now: Moment) {
   claim fails Contradiction or is_closed_from((old self).ledger, @ledger)
@@ -152,21 +214,27 @@ fn Run.close_offers(edit self, service: Service, lists: Lists, now: Moment) {
     Service.withdraw never failed and Service.release never failed
   }
 
-  claim if succeeds and @problems.is_empty() {
-    every id: OfferId { not @ledger.has_expired(id, now) }
+  claim every id: OfferId {
+    @in_doubt.has(id) == ((old self).in_doubt.has(id) or is_in_doubt(id))
+  }
+
+  claim if succeeds {
+    every id: OfferId { @in_doubt.has(id) or not @ledger.has_expired(id, now) }
   }
 
   newest_first = @ledger.oldest_first().reversed()
   for at, id in newest_first {
-    invariant if @problems.is_empty() {
-      every other: OfferId {
-        if @ledger.has_expired(other, now) { newest_first[at..].has(other) }
-      }
+    invariant every other: OfferId {
+      if @ledger.has_expired(other, now) { @in_doubt.has(other) or newest_first[at..].has(other) }
     }
 
     invariant is_closed_from((old self).ledger, @ledger)
     invariant if @problems.is_empty() {
       Service.withdraw never failed and Service.release never failed
+    }
+
+    invariant every other: OfferId {
+      @in_doubt.has(other) == ((old self).in_doubt.has(other) or is_in_doubt(other))
     }
 
     spec at_start = @ledger
@@ -177,9 +245,9 @@ fn Run.close_offers(edit self, service: Service, lists: Lists, now: Moment) {
     if @ledger.should_release(id) { @release(service, id) }
 
     // The proof is slow and unsteady without this step.
-    prove if @problems.is_empty() {
-      every other: OfferId {
-        if @ledger.has_expired(other, now) { other != id and at_start.has_expired(other, now) }
+    prove every other: OfferId {
+      if @ledger.has_expired(other, now) and not @in_doubt.has(other) {
+        other != id and at_start.has_expired(other, now)
       }
     }
   }
@@ -282,9 +350,13 @@ fn Run.withdraw(edit self, service: Service, id: OfferId) {
   }
 
   claim Service.withdraw(_, id, _) returned _ or identical(@ledger, (old self).ledger)
-  claim Service.withdraw(_, id, _) returned _ or not @problems.is_empty()
+  claim Service.withdraw(_, id, _) returned _ or (@in_doubt.has(id) and not @problems.is_empty())
   claim if @problems.is_empty() {
     (old self).problems.is_empty() and Service.withdraw never failed
+  }
+
+  claim every other: OfferId {
+    @in_doubt.has(other) == ((old self).in_doubt.has(other) or is_in_doubt(other))
   }
 
   claim every Service.withdraw(_, asked, _) returned answer {
@@ -294,6 +366,7 @@ fn Run.withdraw(edit self, service: Service, id: OfferId) {
   }
 
   status = service.withdraw(id, @ledger.offers[id].round) catch e {
+    @in_doubt.add(id)
     return @note_failure(service, "withdraw", id, e)
   }
 
@@ -310,12 +383,20 @@ fn Run.release(edit self, service: Service, id: OfferId) {
     (old self).problems.is_empty() and Service.release never failed
   }
 
+  claim every other: OfferId {
+    @in_doubt.has(other) == ((old self).in_doubt.has(other) or is_in_doubt(other))
+  }
+
   claim every Service.release(_, asked) returned answer {
     asked == id
       and (fails Contradiction or (not holds_place(answer) and status_in(@ledger, id) == answer))
   }
 
-  status = service.release(id) catch e { return @note_failure(service, "release", id, e) }
+  status = service.release(id) catch e {
+    @in_doubt.add(id)
+    return @note_failure(service, "release", id, e)
+  }
+
   @ledger.record(id, status)
 }
 

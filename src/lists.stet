@@ -21,11 +21,14 @@ data ListsFile is Json {
   graduates: List<GraduateEntry>,
 }
 
+pub fn Lists.has_chosen(self, graduate: Str, division: Str) -> Bool {
+  @choices.get(graduate) is some(choices) and choices.has(division)
+}
+
 pub fn Lists.list_each_other(self, division: Str, graduate: Str) -> Bool {
   @divisions.get(division) is some(listed)
     and listed.ranking.has(graduate)
-    and @choices.get(graduate) is some(choices)
-    and choices.has(division)
+    and @has_chosen(graduate, division)
 }
 
 pub data Mistake { message: Text }

@@ -601,7 +601,8 @@ test "a release that the service leaves accepted isn't confirmed, and is tried a
     expect outcome.exit_code == 1
     expect outcome.stderr == """
       offer-rounds: couldn't release Risk's offer to bob: the service left it accepted
-      offer-rounds: no new offers are made until those calls are confirmed
+      offer-rounds: Risk makes no new offers, and waits for bob
+      offer-rounds: Tech makes no new offers, and waits for bob
 
       """
     expect Peers.summary() == "Risk bob accepted, Tech ann declined, Tech bob accepted"

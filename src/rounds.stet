@@ -27,6 +27,16 @@ pub spec fn passes_nobody_over(lists: Lists, ledger: Ledger, id: OfferId) -> Boo
     }
 }
 
+// Whether an offer passes anyone over only depends on the graduates who chose its division.
+pub proof fn others_make_no_difference(lists: Lists, ledger: Ledger, real: Ledger, id: OfferId) {
+  claim if passes_nobody_over(lists, ledger, id) and every other: OfferId {
+    not lists.has_chosen(other.graduate, id.division)
+      or real.offers.get(other) == ledger.offers.get(other)
+  } {
+    passes_nobody_over(lists, real, id)
+  }
+}
+
 // The division has no free place, or nobody eligible for one.
 pub spec fn is_exhausted(lists: Lists, ledger: Ledger, name: Text) -> Bool {
   lists.divisions.get(name) is some(division)
@@ -74,11 +84,12 @@ pub fn obstacle(lists: Lists, ledger: Ledger, id: OfferId) -> Obstacle? {
   none
 }
 
-// Returns the ledger with this round's offers added as uncertain.
+// Returns the ledger with this round's offers added as uncertain. The `waiting` divisions are taken
+// to have no free places.
 //
 // This is deferred acceptance. Each division drafts offers down its ranking, and a graduate keeps
 // only the draft that they prefer, which frees the other place for the next in line.
-pub fn plan(lists: Lists, before: Ledger) -> Ledger {
+pub fn plan(lists: Lists, before: Ledger, waiting: Set<Text>) -> Ledger {
   // No earlier offer is touched, so an upgrade leaves the old place as it is.
   claim every id, offer in before.offers { result.offers.get(id) == offer }
 
@@ -103,21 +114,27 @@ pub fn plan(lists: Lists, before: Ledger) -> Ledger {
     }
   }
 
-  // No place stays empty while someone is eligible for it.
-  claim every name, _ in lists.divisions { is_exhausted(lists, result, name) }
+  // A waiting division makes no offer. In any other, no place stays empty while someone is
+  // eligible.
+  claim every id, _ in result.offers { before.offers.has(id) or not waiting.has(id.division) }
+  claim every name, _ in lists.divisions { waiting.has(name) or is_exhausted(lists, result, name) }
 
   round = before.next_round()
   var ledger = copy before
   loop {
     // The drafts keep the rules at every step, and not only once they've settled.
     invariant is_fair_round(lists, before, ledger, round)
+    invariant every id, _ in ledger.offers { before.offers.has(id) or not waiting.has(id.division) }
 
     var is_settled = true
     for name, _ in lists.divisions {
       invariant if is_settled {
-        every done, _ in lists.divisions { _rest.has(done) or is_exhausted(lists, ledger, done) }
+        every done, _ in lists.divisions {
+          _rest.has(done) or waiting.has(done) or is_exhausted(lists, ledger, done)
+        }
       }
 
+      if waiting.has(name) { continue }
       if fill(lists, edit ledger, name, round, proof_only(before)) { is_settled = false }
     }
 
@@ -136,6 +153,7 @@ fn fill(
   require lists.divisions.has(name)
   proved require is_fair_round(lists, before, ledger, round)
   claim is_fair_round(lists, before, ledger, round)
+  claim every id, _ in ledger.offers { (old ledger).offers.has(id) or id.division == name }
   claim result or (identical(ledger, old ledger) and is_exhausted(lists, ledger, name))
 
   division = lists.divisions[name]
@@ -171,6 +189,7 @@ fn draft(
   proved require is_eligible(lists, ledger, id) and passes_nobody_over(lists, ledger, id)
   proved require ledger.promised(id.division) < lists.divisions[id.division].places
   claim ledger.offers.has(id)
+  claim every other, _ in ledger.offers { other == id or (old ledger).offers.has(other) }
   claim ledger.promised(id.division) <= (old ledger).promised(id.division) + 1
   claim every other: OfferId {
     if is_eligible(lists, ledger, other) { is_eligible(lists, old ledger, other) }

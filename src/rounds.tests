@@ -1,8 +1,8 @@
 import ./examples { deadline, ledger_of, lists_of }
 import ./ledger { Status }
 
-fn new_offers(lists: Lists, before: Ledger) -> List<Text> {
-  plan(lists, before).offers
+fn new_offers(lists: Lists, before: Ledger, waiting: Set<Text> = Set()) -> List<Text> {
+  plan(lists, before, waiting).offers
     .filter((id, _) => not before.offers.has(id))
     .map((id, _) => "{id.division} {id.graduate}")
     .sorted()
@@ -53,6 +53,10 @@ test "a division whose places were cut makes no offers" {
   before = ledger_of([("Risk", "ann", :accepted), ("Risk", "bob", :accepted)])
   lists = lists_of([("Risk", 1, "ann bob cy")], [("ann", "Risk"), ("bob", "Risk"), ("cy", "Risk")])
   expect new_offers(lists, before).is_empty()
+}
+
+test "a waiting division makes no offers, so the best graduate gets their lower choice" {
+  expect new_offers(two_divisions(), Ledger {}, Set.of(["Tech"])) == ["Risk ann"]
 }
 
 expect new_offers(lists_of([], []), Ledger {}).is_empty()
