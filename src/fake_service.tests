@@ -24,6 +24,8 @@ pub shared type FakeService {
   pub unreachable: List<Text> = [],
   // The labels of the offers whose withdrawal or release gets a 422.
   pub stuck: List<Text> = [],
+  // Any write about an offer with one of these labels gets that response, and has no effect.
+  pub bad_responses: Map<Text, FakeResponse> = Map(),
   // After it has taken this many offers, every call gets a 503.
   pub fails_after: Int? = none,
   // A release gets a 200, but leaves the offer as it is.
@@ -39,6 +41,10 @@ pub FakeService is Peers {
     }
 
     if @fails_after == @offers.size { return FakeResponse { status: 503 } }
+
+    if request.route[0] == "POST" and @bad_responses.get(label_in(request)) is some(response) {
+      return response
+    }
 
     match request.route {
       ["GET", "offers"] => {

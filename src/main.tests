@@ -5,8 +5,9 @@ import random
 import tasks
 import time
 import server/scenarios {
-  Behavior, CommandResult, Peers, checkpoint, day, start_command, remove_file, move_clock,
-  peer_address, read_file, run_command, set_peer, set_peer_behavior, wait, write_file,
+  Behavior, CommandResult, FakeResponse, OutgoingCall, Peers, checkpoint, day, start_command,
+  remove_file, move_clock, peer_address, read_file, run_command, set_peer, set_peer_behavior, wait,
+  write_file,
 }
 import ./examples { lists_json, lists_of }
 import ./fake_service { FakeOffer, FakeService }
@@ -830,6 +831,88 @@ test "with several graduates stuck, all their choices wait, and uncertain offers
         ]
     },
   )
+}
+
+// ## A service that hangs
+
+const no_response = FakeResponse { delay_ms: 3_600_000 }
+
+const too_many_timeouts =
+  "offer-rounds: 10 calls got no response in time, so the rest waits for the next run\n"
+
+fn numbered(count: Int) -> List<Text> { List.filled_by(count, at => "g{at + 1}") }
+
+fn with_twelve_places(story: fn()) {
+  graduates = numbered(12)
+  with_intake([("Risk", 12, graduates.join(" "))], graduates.map(id => (id[..], "Risk")), story)
+}
+
+// Returns the label of each offer that the calls are about, in order and without the retries.
+fn labels_of(writes: [OutgoingCall]) -> List<Text> {
+  var labels = List<Text>()
+  for call in writes {
+    id = json.decode<OfferId>(call.body) catch e { panic("a write names its offer: {e}") }
+    _ = labels.push_unique("{id.division}, {id.graduate}")
+  }
+
+  labels
+}
+
+test "a run stops at its tenth call with no response, and the next one carries on" {
+  with_twelve_places(() => {
+    expect run_command("status intake") == CommandResult {
+      stdout: """
+        Division  Places  Accepted  Open  Uncertain  Free  Waiting
+        Risk          12         0     0          0    12       12
+
+        """,
+    }
+
+    labels: List<Text> = numbered(12).map(id => "Risk, {id}")
+    for label in labels { Peers.bad_responses[label] = no_response }
+
+    // Each run counts from zero.
+    for _ in 0..each(1, 2) {
+      since = checkpoint()
+      outcome = run_command("run intake")
+      expect labels_of(since.outgoing_calls("POST")) == labels[..10]
+      expect outcome.exit_code == 1 and outcome.stderr.ends_with(too_many_timeouts)
+      expect outcome.stdout.count(": uncertain\n") == 12
+      expect saved_ledger().offers.count((_, offer) => offer.status is :uncertain) == 12
+    }
+
+    Peers.bad_responses = Map()
+    expect said_to_be_new(run_cleanly()) == Set.of(labels) and Peers.delivered == labels
+  })
+}
+
+test "a response that starts and then stalls counts too" {
+  with_twelve_places(() => {
+    _ = run_cleanly()
+    wait(8 * day)
+    set_peer_behavior("offers", Behavior { path: "/withdrawals", send_duration: 1h })
+    since = checkpoint()
+    outcome = run_command("run intake")
+    expect labels_of(since.outgoing_calls("POST")).size == 10
+    expect outcome.exit_code == 1 and outcome.stderr.ends_with(too_many_timeouts)
+  })
+}
+
+test "a refusal says what the service responded, however many there are" {
+  with_twelve_places(() => {
+    for id in numbered(12) {
+      Peers.bad_responses["Risk, {id}"] = FakeResponse { status: 504 }
+    }
+
+    outcome = run_command("run intake")
+    expect outcome.exit_code == 1
+      and outcome.stderr
+        == numbered(12)
+          .map(id => {
+            "offer-rounds: couldn't send Risk's offer to {id}: an earlier try may have done it: 504\n"
+          })
+          .join("")
+  })
 }
 
 // ## Mistakes in the files and settings
