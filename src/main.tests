@@ -915,6 +915,82 @@ test "a refusal says what the service responded, however many there are" {
   })
 }
 
+// Gives each graduate an offer to withdraw, a job to release or a place in Risk to be offered, and
+// returns the labels of the calls that this takes, in the order that a run makes them.
+fn prepare_calls(graduates: [Text], edit rng: random.Rng) -> List<Text> {
+  var lists = lists_of([("Audit", 99, ""), ("Risk", 99, ""), ("Tech", 99, "")], [])
+  var closing = List<Text>(), sending = List<Text>()
+  for at, graduate in graduates {
+    lists.choices[graduate] = []
+    expires_at = Clock.now() - day
+    offer = FakeOffer { division: "Audit", graduate, round: at + 1, status: "open", expires_at }
+    match rng.below(4) {
+      0 => Peers.offers.push(offer)
+      1 => {
+        Peers.offers.push(FakeOffer { ..offer, status: "accepted" })
+        Peers.offers.push(FakeOffer { ..offer, division: "Tech", round: 99, status: "accepted" })
+      }
+      else => {
+        lists.choices[graduate] = ["Risk"]
+        lists.divisions["Risk"].ranking.push(graduate)
+        sending.push("Risk, {graduate}")
+        continue
+      }
+    }
+
+    closing.push(offer.label())
+  }
+
+  write_lists(lists)
+  closing.reversed() + sending
+}
+
+test "whichever calls hang or fail, a run makes them all, or none after the tenth hang" (
+  seed: u64,
+) {
+  set_time_limit(120s)
+  with_intake([], [], () => {
+    var rng = random.new(seed), expected = List<Text>(), hangs = 0
+    for label in prepare_calls(numbered(24), edit rng) {
+      if hangs < 10 { expected.push(label) }
+      match rng.below(10) {
+        0..=3 => {
+          Peers.bad_responses[label] = no_response
+          hangs += 1
+        }
+        4..=7 => {
+          // A status of 0 drops the connection, and a 200 here has no offer in it.
+          status = [0, 200, 408, 422, 429, 500, 503, 504][rng.below(8)]
+          Peers.bad_responses[label] = FakeResponse { status, delay_ms: rng.below(9000) }
+        }
+        else => {}
+      }
+    }
+
+    since = checkpoint()
+    outcome = run_command("run intake")
+    expect labels_of(since.outgoing_calls("POST")) == expected
+    expect outcome.stderr.ends_with(too_many_timeouts) == (hangs >= 10)
+    if hangs >= 10 {
+      expect since.outgoing_calls("").last()?.text.starts_with("POST") == true
+    }
+
+    // However it ended, it has printed and saved what it had, and the next run does the rest.
+    expect outcome.exit_code == if Peers.bad_responses.is_empty() { 0 } else { 1 }
+    expect said_to_be_new(outcome.stdout) == Set.of(Peers.delivered)
+    saved = saved_ledger()
+    for offer in Peers.offers {
+      id = OfferId { division: offer.division, graduate: offer.graduate }
+      expect saved.offers[id].status.words().starts_with(offer.status)
+    }
+
+    Peers.bad_responses = Map()
+    _ = run_cleanly()
+    expect saved_ledger().promised("Audit") == 0
+    expect Peers.offers.count(offer => offer.status != "released") == 24
+  })
+}
+
 // ## Mistakes in the files and settings
 
 test "lists that are missing or wrong are reported" {
