@@ -6,14 +6,10 @@
    Risk has three and is cut to two places, none is ever sent, and the three graduates get no offer
    from their lower choices either. Each run exits with 1 until a recruiter restores the place or
    takes one of them off Risk's ranking. The alternative is to withdraw the lowest ranked.
-8. **Should a run have limits on its time and memory?** It has none. If the service answers reads
-   but hangs on writes, each call takes up to 30 seconds, or up to 17 hours for 2,000 offers.
-   The folder stays locked meanwhile, and the replies that the run goes by grow old. The service's
-   list is held in memory, however much it sends. A limit could stop a large but healthy intake.
 
 ## Rules that must always hold
 1. **No division promises more jobs than it has.** Accepted, open and uncertain offers together
-   never exceed its places.
+   never exceed its places, even in a run that stops early.
 2. **Nobody eligible is passed over** for someone whom the division ranked lower. That includes a
    graduate whose withdrawal or release is in doubt, whichever way it turns out. This is judged when
    the offer is first saved, and not again if a later run has to send it.
@@ -47,7 +43,11 @@
   The run exits with 1. Emptying the graduate's choices lets every division go on.
 - The other divisions make their round as if the waiting ones had no free places. So someone may get
   a lower choice today, and an upgrade later.
-- A call that fails doesn't stop the others, unless the service's list can't be read either.
+- A call that fails doesn't stop the others, unless the service's list can't be read either, or it's
+  the run's tenth to time out (README.md).
+- A call has timed out if its last try ran out of time while connecting, waiting for the response or
+  reading the body of a 2xx. Any other status is a refusal, even a 408 or a 504. A call that may have
+  arrived, and whose last try then couldn't connect, isn't counted, since the client doesn't say why.
 - The lists can be edited between runs, but a division or graduate with any offer has to stay in the
   file under the same name. To take a graduate out, empty their choices.
 - An uncertain offer is sent again at each run. If the two no longer list each other, it's withdrawn

@@ -21,6 +21,12 @@ before, and they hold no accepted, open or uncertain offer that they prefer. An 
 | 1 | Something was left undone, and standard error says what. It's safe to run again |
 | 2 | An argument, a setting or a file can't be used |
 
+Each call gets up to three tries of 10 seconds. Once ten of a run's withdrawals, releases and offers
+have ended for lack of a response in time, in a row or not, the run makes no more calls. It prints
+and saves what it has, says why it stopped, and exits with 1. The next run carries on, counting from
+zero. Refusals and other failures don't count. There's no other limit on a run's time, or on the size
+of the service's list, which is held in memory.
+
 ## Try it
     stet build                    # writes the program to tmp/main
     python3 demo/service.py 8470 &
@@ -105,6 +111,7 @@ accepted counts as a failed call.
   printed, including each offer's reason, which offers are new, and why one was withdrawn.
 - That the run releases every place and withdraws every unexpired offer that it should, and sends
   earlier runs' uncertain offers again.
+- Which calls count as having had no response in time, and that a run stops at the tenth.
 - Whole seasons, with each run compared with a plain model. The lists are edited between runs, people
   give up jobs, calls of each kind are refused, runs are killed and the ledger is lost.
 - Recovery from crashes, power cuts, disk errors, lost or late calls and overlapping runs, against a

@@ -14,9 +14,13 @@ pub data Run {
   ledger: Ledger,
   problems: List<Text> = [],       // a line for each thing that was left undone
   in_doubt: Set<OfferId> = Set(),  // the offers whose withdrawal or release went unconfirmed
+  timeouts: Int = 0,               // how many calls have ended for lack of a response in time
 }
 
-data Outage {}
+const max_timeouts = 10
+
+// The run has to stop, and make no more calls.
+data Outage { cause: Text }
 
 pub fn run(service: Service, path: Path, lists: Lists, before: Ledger) -> Run {
   // The claims below cover every call that can change something on the service.
@@ -156,8 +160,8 @@ pub fn run(service: Service, path: Path, lists: Lists, before: Ledger) -> Run {
     // The offers are saved before any is sent, so that each holds its place whatever happens next.
     folder.save(path, today.ledger)
     today.send_offers(service, lists)
-  } catch Outage(_) {
-    today.problems.push("the service has stopped responding, so the rest waits for the next run")
+  } catch Outage(outage) {
+    today.problems.push("{outage.cause}, so the rest waits for the next run")
   }
 
   today
@@ -426,8 +430,14 @@ fn Run.send(edit self, service: Service, id: OfferId, reply_days: Int) {
 fn Run.note_failure(edit self, service: Service, verb: Str, id: OfferId, e: error.Error) {
   @problems.push("couldn't {verb} {id}: {e.operator_message()}")
 
-  // One bad offer mustn't hold up the rest, but in an outage each would wait out its timeouts.
-  if not service.is_responding() { fail Outage {} }
+  // One bad offer mustn't hold up the rest, but in an outage each would wait out its timeouts. So
+  // would they if the service only hung on writes.
+  if e.cause is :timed_out { @timeouts += 1 }
+  if @timeouts >= max_timeouts {
+    fail Outage { cause: "{@timeouts} calls got no response in time" }
+  }
+
+  if not service.is_responding() { fail Outage { cause: "the service has stopped responding" } }
 }
 
 // At most the status of this one offer differs.

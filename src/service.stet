@@ -9,7 +9,8 @@ pub type Service { api: web.Client }
 
 pub fn from_env() -> Service {
   api = web.from_env(url: "OFFER_SERVICE_URL", bearer: "OFFER_SERVICE_TOKEN")
-  Service { api: web.Client { ..api, retry: web.Retry { max_attempts: 3 } } }
+  retry = web.Retry { max_attempts: 3, keep_last_response: true }
+  Service { api: web.Client { ..api, retry } }
 }
 
 type WireStatus = open | accepted | declined | withdrawn | released
@@ -85,10 +86,26 @@ pub fn Service.release(self, id: OfferId) -> Status {
   status
 }
 
-// Every write names its offer and can only take effect once, so it's safe to retry.
+// Every write names its offer and can only take effect once, so it's safe to retry. The failure's
+// cause is :timed_out if the last try ran out of time.
 fn Service.post(self, path: Url, body: Str, id: OfferId) -> Status {
   call = web.Request { method: "POST", body: :json(body), effect: :repeatable }
-  wire = @api.request(path, call).parse_json<WireOffer>()
+  sent = @api.send(path, call)
+  if ran_out_of_time(sent) {
+    fail error.outcome_unknown("no response arrived in time", :timed_out, :peer)
+  }
+
+  wire = sent.require_success(call).parse_json<WireOffer>()
   if wire.id() != id { fail error.other("the service responded with another offer") }
   wire.offer().status
+}
+
+// The client's own error only has the cause :timed_out for the first of these. A refusal has said
+// all that we need, however slow its body is.
+fn ran_out_of_time(sent: web.SendResult) -> Bool {
+  match sent {
+    :timed_out | :not_sent(:timed_out) => true
+    :truncated(status, :timed_out | :stalled | :out_of_time) => 200 <= status <= 299
+    else => false
+  }
 }
