@@ -519,6 +519,9 @@ test "an outage ends the run, and the next one carries on" {
   })
 }
 
+const two_ways_out = "offer-rounds: to let Risk go on, restore the places, "
+  + "or take someone off the ranking, which withdraws their offer for good\n"
+
 test "after a cut in places, nothing is sent until the division is back within them" {
   with_three_places(() => {
     Peers.unreachable = ["cy"]
@@ -530,6 +533,8 @@ test "after a cut in places, nothing is sent until the division is back within t
     expect outcome.exit_code == 1
     expect outcome.stderr
       == "offer-rounds: Risk has 2 places but has promised 3, so it sends no offers\n"
+        + "offer-rounds: Risk's uncertain offers, lowest ranked first, are to cy\n"
+        + two_ways_out
 
     Peers.reply("ann", "declined", "Risk")
     _ = run_cleanly()
@@ -537,7 +542,6 @@ test "after a cut in places, nothing is sent until the division is back within t
   })
 }
 
-// This is question 6 in NOTES.md.
 test "after a cut, uncertain offers wait until someone is taken off the lists" {
   with_three_places(() => {
     Peers.unreachable = ["ann", "bob", "cy"]
@@ -551,6 +555,73 @@ test "after a cut, uncertain offers wait until someone is taken off the lists" {
     edit_lists(`"bob","cy",`, `"bob",`)
     _ = run_cleanly()
     expect Peers.summary() == "Risk ann open, Risk bob open, Risk cy withdrawn"
+  })
+}
+
+test "a cut that strands uncertain offers names them and the two ways out, and both work" {
+  with_intake(
+    [("Risk", 2, "ann bob cy"), ("Tech", 1, "cy")],
+    [("ann", "Risk"), ("bob", "Risk"), ("cy", "Risk Tech")],
+    () => {
+      write_first_round([
+        ("Risk", "ann", 1, :uncertain),
+        ("Risk", "bob", 2, :uncertain),
+        ("Risk", "cy", 3, :uncertain),
+      ])
+      expect run_command("status intake") == CommandResult {
+        stdout: """
+          Offers
+            Risk, ann: uncertain
+              Ranked 1, and their choice 1. Takes an unfilled place.
+            Risk, bob: uncertain
+              Ranked 2, and their choice 1. Takes an unfilled place.
+              Of those ranked higher, 1 had this offer.
+            Risk, cy: uncertain
+              Ranked 3, and their choice 1. Takes an unfilled place.
+              Of those ranked higher, 2 had this offer.
+
+          Division  Places  Accepted  Open  Uncertain  Free  Waiting
+          Risk           2         0     0          3    -1        0
+          Tech           1         0     0          0     1        0
+
+          """,
+      }
+
+      since = checkpoint()
+      outcome = run_command("run intake")
+      expect outcome.exit_code == 1 and since.outgoing_calls("POST").is_empty()
+      expect outcome.stderr
+        == "offer-rounds: Risk has 2 places but has promised 3, so it sends no offers\n"
+          + "offer-rounds: Risk's uncertain offers, lowest ranked first, are to cy, bob, ann\n"
+          + two_ways_out
+
+      if each(true, false) {
+        edit_lists(`"bob","cy"]`, `"bob"]`)
+        _ = run_cleanly()
+        expect Peers.summary() == "Risk ann open, Risk bob open, Risk cy withdrawn, Tech cy open"
+      } else {
+        Peers.places["Risk"] = 3
+        edit_lists(`"places":2`, `"places":3`)
+        _ = run_cleanly()
+        expect Peers.summary() == "Risk ann open, Risk bob open, Risk cy open"
+      }
+    },
+  )
+}
+
+test "a cut with no uncertain offer to anyone still ranked names nobody" {
+  with_three_places(() => {
+    Peers.unreachable = ["cy"]
+    expect run_command("run intake").exit_code == 1
+    Peers.stuck = ["Risk, cy"]
+    edit_lists(`"places":3`, `"places":2`)
+    edit_lists(`"bob","cy",`, `"bob",`)
+    expect run_command("run intake").stderr == """
+      offer-rounds: couldn't withdraw Risk's offer to cy: the peer refused it: 422
+      offer-rounds: Risk makes no new offers, and waits for cy
+      offer-rounds: Risk has 2 places but has promised 3, so it sends no offers
+
+      """
   })
 }
 
