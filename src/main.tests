@@ -1264,6 +1264,14 @@ fn pass_some_days(edit lists: Lists, edit rng: random.Rng) {
     }
   }
 
+  // Those edits seldom cut a division just when it has an uncertain offer.
+  seen = observe(copy lists)
+  for offer in seen.offers {
+    if offer.status == "uncertain" and rng.below(4) == 0 {
+      lists.divisions[offer.division].places = seen.promised(offer.division) - 1
+    }
+  }
+
   write_lists(lists)
   Peers.unreachable = lists.choices.keys().filter(_ => rng.below(4) == 0)
   Peers.accepts_at_last_moment = lists.choices.keys().filter(_ => rng.below(4) == 0)
@@ -1348,6 +1356,24 @@ fn names_after(output: Str, words: Str) -> List<Text> {
   names.cut('\n').0.split(',').map(name => "{name.trim()}")
 }
 
+// Standard error says who holds up each division, and accounts for every offer that's still
+// uncertain.
+fn expect_explained(model: Model, stderr: Str) {
+  for name, _ in model.lists.divisions {
+    expect names_after(stderr, "{name} makes no new offers, and waits for ").sorted()
+      == model.waits_for(name).keys().sorted()
+
+    named = names_after(stderr, "{name}'s uncertain offers, lowest ranked first, are to ")
+    for offer in model.offers {
+      if offer.division != name or offer.status != "uncertain" { continue }
+      expect named.has(offer.graduate) or stderr.contains("{name}'s offer to {offer.graduate}: ")
+    }
+
+    expect named == model.stranded(name)
+    expect stderr.contains(two_ways_out.replace("Risk", name)) == not named.is_empty()
+  }
+}
+
 // A seed gives busier seasons than a generated list of steps does.
 test "through edits, refusals, kills and jobs given up, each run matches the model" (seed: u64) {
   set_time_limit(120s)
@@ -1372,10 +1398,7 @@ test "through edits, refusals, kills and jobs given up, each run matches the mod
         outcome = run_command("run intake")
         expect observe(lists).summary() == model.summary()
         expect outcome.exit_code == if model.has_work_left() { 1 } else { 0 }
-        for name, _ in lists.divisions {
-          expect names_after(outcome.stderr, "{name} makes no new offers, and waits for ").sorted()
-            == model.waits_for(name).keys().sorted()
-        }
+        expect_explained(model, outcome.stderr)
 
         // It says which offers gave way to a better job, and says that of no others.
         gave_way = Set.of(Peers.gave_way[gave_way_before..])

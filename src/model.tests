@@ -41,6 +41,19 @@ pub fn Model.waits_for(self, division: Str) -> Set<Text> {
   )
 }
 
+// Returns whom a division that's over its places has to name, lowest ranked first.
+pub fn Model.stranded(self, division: Str) -> List<Text> {
+  var names = List<Text>()
+  for graduate in @lists.divisions[division].ranking {
+    for offer in @offers {
+      if offer.division != division or offer.graduate != graduate { continue }
+      if offer.status == "uncertain" and @is_over(division) { names.insert(0, graduate) }
+    }
+  }
+
+  names
+}
+
 pub fn Model.promised(self, division: Str) -> Int {
   @offers.count(offer => offer.division == division and takes_a_place(offer))
 }
