@@ -1,12 +1,5 @@
 # Notes
 
-## Open questions
-6. **Should a cut in places withdraw uncertain offers?** We say no, since a withdrawal is final and
-   the cut may be a typing mistake. But uncertain offers never expire, so waiting may not help. If
-   Risk has three and is cut to two places, none is ever sent, and the three graduates get no offer
-   from their lower choices either. Each run exits with 1 until a recruiter restores the place or
-   takes one of them off Risk's ranking. The alternative is to withdraw the lowest ranked.
-
 ## Rules that must always hold
 1. **No division promises more jobs than it has.** Accepted, open and uncertain offers together
    never exceed its places, even in a run that stops early.
@@ -53,8 +46,10 @@
 - An uncertain offer is sent again at each run. If the two no longer list each other, it's withdrawn
   instead, which is how to free the place of someone who can't be reached. A confirmed offer stands.
 - If a division's places are cut below what it has promised, nothing is taken back. It sends no
-  offers, even uncertain ones, and each run exits with 1 until it's within its places again
-  (question 6).
+  offers, even uncertain ones, and each run exits with 1 until it's within its places again.
+  If it has uncertain offers to graduates whom it still ranks, standard error names them, lowest ranked
+  first, with the two ways out: restore the places, or take someone off the ranking, which withdraws
+  their offer for good. A run that stops before that division's turn doesn't mention the cut.
 - If the service loses an offer or reverses a final status, the run stops with 1 and changes nothing
   more. To take the service's word for it, move ledger.json away once no call can still be on its way.
 - Offers that only the service knows are adopted, so a missing or old ledger is rebuilt, without the

@@ -300,6 +300,7 @@ fn Run.send_offers(edit self, service: Service, lists: Lists) {
     if promised > division.places {
       places = division.places.with_noun("place", "places")
       @problems.push("{name} has {places} but has promised {promised}, so it sends no offers")
+      @problems.append(advice_on_cut(@ledger, name, division.ranking))
       continue
     }
 
@@ -330,6 +331,21 @@ fn Run.send_offers(edit self, service: Service, lists: Lists) {
       @send(service, id, lists.reply_days)
     }
   }
+}
+
+// Uncertain offers never expire, so a division that's over its places may be stuck until its lists
+// are edited. The run withdraws none itself, since the cut may be a typing mistake.
+fn advice_on_cut(ledger: Ledger, division: Str, ranking: [Text]) -> List<Text> {
+  stranded = ranking.reversed().filter(graduate => {
+    ledger.offers.get(OfferId { division, graduate })?.status == Status.uncertain
+  })
+
+  if stranded.is_empty() { return [] }
+  [
+    "{division}'s uncertain offers, lowest ranked first, are to {stranded.join(", ")}",
+    "to let {division} go on, restore the places, or take someone off the ranking, "
+      + "which withdraws their offer for good",
+  ]
 }
 
 // The offer is uncertain, still on the lists, and the graduate's latest.
