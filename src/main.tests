@@ -852,6 +852,14 @@ test "a refused withdrawal only holds up the divisions that its graduate chose" 
   })
 }
 
+test "whatever else fails meanwhile, the divisions that wait make no offer, and Tech makes one" {
+  with_ann_stuck("Markets Risk", () => {
+    _ = simulate(() => run_command("run intake"))
+    expect run_command("run intake").exit_code == 1
+    expect Peers.delivered == ["Tech, di"]
+  })
+}
+
 test "emptying their choices lets every division go on, though the offer keeps its place" {
   with_ann_stuck("", () => {
     outcome = run_command("run intake")

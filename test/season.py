@@ -73,5 +73,22 @@ for day in range(DAYS):
         service.offers[key]["status"] = rng.choice(["accepted", "declined", "open", "open"])
 
 assert having("withdrawn") and having("released")
+
+# Every open offer expires, and the service refuses to close those of someone with few choices.
+stuck = min((id for _, id in having("open")), key=lambda id: (len(choices[id]), id))
+post = service.post
+service.post = lambda path, body: None if body["graduate"] == stuck else post(path, body)
+service.days_ahead += 3
+earlier = set(service.offers)
+outcome = subprocess.run([os.environ["PROGRAM"], "run", "."], env=settings, text=True, capture_output=True)
+assert outcome.returncode == 1
+offering = {division for division, _ in set(service.offers) - earlier}
+promised = Counter(division for division, _ in having("open", "accepted"))
+for name in names:
+    waits = name in choices[stuck]
+    assert (f"{name} makes no new offers, and waits for {stuck}\n" in outcome.stderr) == waits
+    assert name not in offering if waits else promised[name] == PLACES
+assert offering
+
 status = subprocess.run([os.environ["PROGRAM"], "status", "."], check=True, text=True, stdout=subprocess.PIPE)
 assert status.stdout.count("    Ranked ") == len(service.offers)
