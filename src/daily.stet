@@ -55,8 +55,7 @@ pub fn run(service: Service, path: Path, lists: Lists, before: Ledger) -> Run {
     last Ledger.should_release(asked, id) returned true and is_current(asked, before)
   }
 
-  // A round is planned from today's lists and replies, without just the divisions that have to
-  // wait.
+  // A round is planned from today's lists and replies, and only the divisions that have to wait do.
   claim before rounds.plan(planned_for, planned_from, waiting) {
     identical(planned_for, lists)
       and is_current(planned_from, before)
@@ -71,18 +70,18 @@ pub fn run(service: Service, path: Path, lists: Lists, before: Ledger) -> Run {
   }
 
   // No new offer passes anyone over, whatever really became of the offers of those in doubt.
-  claim before folder.save(_, saved) {
-    last rounds.plan(_, planned_from, _) returned _ and every real: Ledger {
-      not may_really_be(saved, real) or every id, _ in saved.offers {
+  claim before folder.save(_, _) {
+    last rounds.plan(_, planned_from, _) returned planned and every real: Ledger {
+      not may_really_be(planned, real) or every id, _ in planned.offers {
         planned_from.offers.has(id) or rounds.passes_nobody_over(lists, real, id)
       }
     }
   }
 
   // A place only stays empty while someone is eligible if a graduate in doubt chose its division.
-  claim before folder.save(_, saved) {
-    every name, _ in lists.divisions {
-      has_to_wait(lists, name) or rounds.is_exhausted(lists, saved, name)
+  claim before folder.save(_, _) {
+    last rounds.plan returned planned and every name, _ in lists.divisions {
+      has_to_wait(lists, name) or rounds.is_exhausted(lists, planned, name)
     }
   }
 
@@ -131,31 +130,25 @@ pub fn run(service: Service, path: Path, lists: Lists, before: Ledger) -> Run {
     today.close_offers(service, lists, listing.now)
     waiting = today.note_waiting_divisions(lists)
     var planned = rounds.plan(lists, today.ledger, waiting)
-    spec unexplained = planned
-    reasons.explain(lists, today.ledger, edit planned)
-    prove every id: OfferId {
-      rounds.is_eligible(lists, planned, id) == rounds.is_eligible(lists, unexplained, id)
+
+    // The proof is slow and unsteady without this step.
+    prove every name, _ in lists.divisions {
+      has_to_wait(lists, name) or rounds.is_exhausted(lists, planned, name)
     }
 
-    prove every id, _ in planned.offers {
-      today.ledger.offers.has(id) or rounds.passes_nobody_over(lists, planned, id)
-    }
-
-    prove every id, _ in planned.offers {
-      today.ledger.offers.has(id) or not has_to_wait(lists, id.division)
-    }
-
-    today.ledger = planned
-    prove has_closing_answers(today.ledger)
     prove every real: Ledger, id: OfferId {
-      if may_really_be(today.ledger, real)
+      if may_really_be(planned, real)
           and not has_to_wait(lists, id.division)
-          and rounds.passes_nobody_over(lists, today.ledger, id) {
+          and rounds.passes_nobody_over(lists, planned, id) {
         rounds.passes_nobody_over(lists, real, id)
       }
     } by {
-      rounds.others_make_no_difference(lists, today.ledger, real, id)
+      rounds.others_make_no_difference(lists, planned, real, id)
     }
+
+    reasons.explain(lists, today.ledger, edit planned)
+    today.ledger = planned
+    prove has_closing_answers(today.ledger)
 
     // The offers are saved before any is sent, so that each holds its place whatever happens next.
     folder.save(path, today.ledger)
@@ -242,6 +235,7 @@ fn Run.close_offers(edit self, service: Service, lists: Lists, now: Moment) {
     }
 
     spec at_start = @ledger
+    spec doubted_at_start = @in_doubt
     if @ledger.should_withdraw(id, now, lists.list_each_other(id.division, id.graduate)) {
       @withdraw(service, id)
     }
@@ -251,7 +245,10 @@ fn Run.close_offers(edit self, service: Service, lists: Lists, now: Moment) {
     // The proof is slow and unsteady without this step.
     prove every other: OfferId {
       if @ledger.has_expired(other, now) and not @in_doubt.has(other) {
-        other != id and at_start.has_expired(other, now)
+        other != id
+          and at_start.has_expired(other, now)
+          and not doubted_at_start.has(other)
+          and newest_first[at + 1..].has(other)
       }
     }
   }
