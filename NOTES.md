@@ -1,5 +1,11 @@
 # Notes
 
+## Open questions
+1. **What if the same ten calls hang at every run?** Each run tries its calls in the same order, so
+   it stops at the same point, and what comes later is never tried. Ten withdrawals that always hang
+   would so keep every division from making offers, and no edit to the lists would help. We follow
+   the ticket, and stop. The alternative is to try last the calls that timed out before.
+
 ## Rules that must always hold
 1. **No division promises more jobs than it has.** Accepted, open and uncertain offers together
    never exceed its places, even in a run that stops early.
@@ -46,8 +52,8 @@
 - An uncertain offer is sent again at each run. If the two no longer list each other, it's withdrawn
   instead, which is how to free the place of someone who can't be reached. A confirmed offer stands.
 - If a division's places are cut below what it has promised, nothing is taken back. It sends no
-  offers, even uncertain ones, and each run exits with 1 until it's within its places again.
-  If it has uncertain offers to graduates whom it still ranks, standard error names them, lowest ranked
+  offers, even uncertain ones, and each run exits with 1 until it's within its places again. If it
+  has uncertain offers to graduates whom it still ranks, standard error names them, lowest ranked
   first, with the two ways out: restore the places, or take someone off the ranking, which withdraws
   their offer for good. A run that stops before that division's turn doesn't mention the cut.
 - If the service loses an offer or reverses a final status, the run stops with 1 and changes nothing

@@ -111,6 +111,7 @@ accepted counts as a failed call.
   printed, including each offer's reason, which offers are new, and why one was withdrawn.
 - That the run releases every place and withdraws every unexpired offer that it should, and sends
   earlier runs' uncertain offers again.
+- That after a failed call the run still plans and sends its round, unless it has to stop.
 - Which calls count as having had no response in time, and that a run stops at the tenth.
 - Whole seasons, with each run compared with a plain model. The lists are edited between runs, people
   give up jobs, calls of each kind are refused, runs are killed and the ledger is lost.
