@@ -1,10 +1,7 @@
 # Notes
 
 ## Open questions
-1. **What if the same ten calls hang at every run?** Each run tries its calls in the same order, so
-   it stops at the same point, and what comes later is never tried. Ten withdrawals that always hang
-   would so keep every division from making offers, and no edit to the lists would help. We follow
-   the ticket, and stop. The alternative is to try last the calls that timed out before.
+None.
 
 ## Rules that must always hold
 1. **No division promises more jobs than it has.** Accepted, open and uncertain offers together
@@ -20,6 +17,11 @@
 5. **No offer goes out unrecorded or twice,** whatever crashes or gets lost.
 6. **A stuck withdrawal or release never keeps a place empty in a division that its graduate didn't
    choose,** unless the run has to stop. The offer in doubt keeps its own place.
+7. **`hired` and `unplaced` are final.** Once the roster says either, no later run offers that
+   graduate anything or takes their job, unless they give it up or someone changes the folder's files.
+8. **No new offer is decided for a closed division,** or, once upgrades have ended, for someone whom
+   today's replies show holding a job.
+9. **Closing never cuts short anyone's time to reply, or undoes an acceptance.**
 
 ## Other rules
 - The service's API is the one in SERVICE.md.
@@ -36,7 +38,7 @@
 - Someone with an unanswered offer can also be offered a division that they prefer. Accepting that
   one withdraws the other.
 - Declining an offer, letting it expire or giving up an accepted one only rules out that division.
-- When a withdrawal or release goes unconfirmed, each division among that graduate's choices in
+- When a withdrawal or release goes unconfirmed, each open division among that graduate's choices in
   today's lists waits: it makes no new offers in that run, but sends its earlier uncertain ones.
   Standard error names each, and for whom it waits, unless the run stopped before planning its round.
   The run exits with 1. Emptying the graduate's choices lets every division go on.
@@ -67,4 +69,9 @@
   `status` has them.
 - A ledger that can't be read, has an impossible round, or has a reason that names a missing offer is
   left alone, and the command exits with 2 before any call.
+- A date that's `null` is refused, like any other that isn't a time. To remove one, leave it out.
+- An uncertain upgrade is still sent after upgrades have ended, and accepting it frees the old job.
+- Once upgrades have ended, a job counts even if its division is no longer among their choices.
+- A division with no free places, or none at all, has a waiting list until it closes.
+- Lists with no divisions have nothing left to close, so that intake is complete.
 - A run that starts while another is using the folder exits with 1.

@@ -54,12 +54,14 @@ The second run prints this, with a deadline a week away:
     Markets        1         0     1          0     0        1
     Risk           2         1     1          0     0        1
 
-## Two limits
+## Limits
 - **Fairness is judged when an offer is first saved.** If it stays uncertain, a later run sends it
   with its first reason, even if someone ranked higher has become eligible, or the ranking or the
   graduate's choices have been reordered since.
 - **An old job is released on the replies as the run read them.** Someone who gives up their new job
   between that reading and the release ends with neither.
+- **If the same ten calls hang at every run, the service needs mending.** Each run makes its calls in
+  the same order and stops at the tenth, so nothing after them is ever tried.
 
 ## What's proved
 Here, **today's replies** are the saved ledger, brought up to date with the list that the run read
@@ -95,7 +97,7 @@ from the service and with the answer to each withdrawal and release so far.
 
 ### Where the proofs stop
 - They're about one run, and the lists, ledger and responses as they were read. That those match the
-  world rests on the promises in SERVICE.md, and has the two limits above.
+  world rests on the promises in SERVICE.md, and has the limits above.
 - A run that's killed, can't print or save, or finds that the service has contradicted itself
   doesn't make that last save. That the next run recovers the answers is only tested.
 - What it means to hold an offer, and for two to list each other, is defined once for both the code
