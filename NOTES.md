@@ -69,7 +69,8 @@ None.
   `status` has them.
 - A ledger that can't be read, has an impossible round, or has a reason that names a missing offer is
   left alone, and the command exits with 2 before any call.
-- A date that's `null` is refused, like any other that isn't a time. To remove one, leave it out.
+- A date may be any RFC 3339 time, and its zone may also be written as `+0100` or `+01`. A `null` is
+  refused, so to remove a date, leave it out.
 - An uncertain upgrade is still sent after upgrades have ended, and accepting it frees the old job.
 - Once upgrades have ended, a job counts even if its division is no longer among their choices.
 - A division with no free places, or none at all, has a waiting list until it closes.

@@ -1,4 +1,5 @@
-// The recruiters' lists: each division's places and ranking, and each graduate's choices.
+// The recruiters' lists: each division's places and ranking, each graduate's choices, and the
+// closing dates.
 import json { Json }
 
 type Name = Text
@@ -9,17 +10,27 @@ pub type Places = Int where it >= 0, "can't be negative"
 pub type Days = Int where it >= 1, "must be at least 1"
 
 // Rankings and choices both put the best first.
-pub data Division { places: Places, ranking: List<Text> }
-pub data Lists { reply_days: Days, divisions: Map<Text, Division>, choices: Map<Text, List<Text>> }
+pub data Division { places: Places, ranking: List<Text>, closes: Moment? = none }
 
-data DivisionEntry is Json { name: Name, places: Places, ranking: List<Text> }
+pub data Lists {
+  reply_days: Days,
+  upgrades_until: Moment?,
+  divisions: Map<Text, Division>,
+  choices: Map<Text, List<Text>>,
+}
+
+data DivisionEntry { name: Name, places: Places, ranking: List<Text>, closes: Moment? }
 data GraduateEntry is Json { id: Name, choices: List<Text> }
 
-data ListsFile is Json {
+data ListsFile {
   reply_days: Days,
+  upgrades_until: Moment?,
   divisions: List<DivisionEntry>,
   graduates: List<GraduateEntry>,
 }
+
+DivisionEntry is Json { null_is_none = false }
+ListsFile is Json { null_is_none = false }
 
 pub fn Lists.has_chosen(self, graduate: Str, division: Str) -> Bool {
   @choices.get(graduate) is some(choices) and choices.has(division)
@@ -43,7 +54,11 @@ pub fn parse(source: [u8]) -> Lists {
   var divisions = Map<Text, Division>()
   for division in file.divisions {
     check_names(division.ranking, graduate_ids, "the ranking of {division.name}")
-    divisions[division.name] = Division { places: division.places, ranking: division.ranking }
+    divisions[division.name] = Division {
+      places: division.places,
+      ranking: division.ranking,
+      closes: division.closes,
+    }
   }
 
   var choices = Map<Text, List<Text>>()
@@ -52,7 +67,7 @@ pub fn parse(source: [u8]) -> Lists {
     choices[graduate.id] = graduate.choices
   }
 
-  Lists { reply_days: file.reply_days, divisions, choices }
+  Lists { reply_days: file.reply_days, upgrades_until: file.upgrades_until, divisions, choices }
 }
 
 fn distinct(names: [Text], list: Str) -> Set<Text> {

@@ -39,3 +39,34 @@ test "a value that's out of range, or a misspelled field, is refused" {
   expect mistake_in(lists_json([], []).replace("7", "0")).contains("reply_days")
   expect mistake_in(lists_json([], []).replace("reply_days", "reply_day")).contains("reply_day")
 }
+
+// Each date is given as JSON.
+fn dated_lists(upgrades_until: Str, closes: Str) -> Text {
+  lists_json([("Risk", 1, "")], [])
+    .replace(`"reply_days"`, `"upgrades_until":` + upgrades_until + `,"reply_days"`)
+    .replace(`"places"`, `"closes":` + closes + `,"places"`)
+}
+
+const nine_utc = `"2027-03-01T09:00:00Z"`
+
+test "the dates are optional, and are read with their zones" {
+  undated = parse(lists_json([("Risk", 1, "")], []))
+  expect undated.upgrades_until is none and undated.divisions["Risk"].closes is none
+
+  dated = parse(dated_lists(nine_utc, `"2027-03-01T10:00:00+01:00"`))
+  expect dated.upgrades_until == Moment.from_seconds(1_803_891_600)
+  expect dated.divisions["Risk"].closes == dated.upgrades_until
+}
+
+test "a date that isn't a time with its zone is refused, by its field's name" {
+  wrong = each(
+    `"2027-03-01"`,
+    `"2027-03-01T09:00:00"`,
+    `"2027-02-30T09:00:00Z"`,
+    `""`,
+    "1803891600",
+    "null",
+  )
+  expect mistake_in(dated_lists(wrong, nine_utc)).contains("upgrades_until")
+  expect mistake_in(dated_lists(nine_utc, wrong)).contains("divisions[0].closes")
+}
