@@ -26,7 +26,7 @@ pub fn run(service: Service, path: Path, lists: Lists, before: Ledger) -> Run {
   // The claims below cover every call that can change something on the service.
   claim never uses network except [
     Service.list,
-    Service.is_responding,
+    Service.read_time,
     Service.send,
     Service.withdraw,
     Service.release,
@@ -124,6 +124,7 @@ pub fn run(service: Service, path: Path, lists: Lists, before: Ledger) -> Run {
 
   var today = Run { ledger: before }
   listing = service.list()
+  today.ledger.note_time(listing.now)
   today.ledger.catch_up(listing.offers)
   folder.check_names(lists, today.ledger)
   {
@@ -450,7 +451,8 @@ fn Run.note_failure(edit self, service: Service, verb: Str, id: OfferId, e: erro
     fail Outage { cause: "{@timeouts} calls got no response in time" }
   }
 
-  if not service.is_responding() { fail Outage { cause: "the service has stopped responding" } }
+  now = service.read_time() else fail Outage { cause: "the service has stopped responding" }
+  @ledger.note_time(now)
 }
 
 // At most the status of this one offer differs.

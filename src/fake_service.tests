@@ -32,6 +32,8 @@ pub shared type FakeService {
   pub ignores_releases: Bool = false,
   // How far the service's clock is ahead of the program's.
   pub clock_offset: Duration = 0s,
+  // The service's clock stands still at this time.
+  pub stopped_at: Moment? = none,
 }
 
 pub FakeService is Peers {
@@ -60,7 +62,9 @@ pub FakeService is Peers {
   }
 }
 
-fn FakeService.now(self, request: PeerRequest) -> Moment { request.at + @clock_offset }
+fn FakeService.now(self, request: PeerRequest) -> Moment {
+  @stopped_at else (request.at + @clock_offset)
+}
 
 fn FakeService.find(self, division: Str, graduate: Str) -> Int? {
   @offers.find_where(offer => offer.division == division and offer.graduate == graduate)

@@ -39,6 +39,8 @@ pub data Ledger {
   // The offers that were withdrawn once the graduate had accepted a later one. Their other offers
   // can't show that afterward, since a job may be accepted or given up at any time.
   withdrawn_for_better: Set<OfferId> = Set(),
+  // The latest time that any run has read from the service. The closing dates go by this.
+  latest_time: Moment? = none,
 }
 
 pub Ledger is Json { is_saved = true }
@@ -90,6 +92,18 @@ pub fn Ledger.next_round(self) -> Int {
   claim every _, offer in @offers { offer.round < result }
 
   (@offers.map((_, offer) => offer.round).max() else 0) + 1
+}
+
+// ## The time
+
+// Records a time that was read from the service.
+pub fn Ledger.note_time(edit self, now: Moment) {
+  if not @has_passed(now) { @latest_time = now }
+}
+
+// A date that the lists don't give never passes.
+pub fn Ledger.has_passed(self, date: Moment?) -> Bool {
+  date is some(due) and @latest_time is some(latest) and due <= latest
 }
 
 // ## Recording what the service says

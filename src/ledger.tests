@@ -79,3 +79,16 @@ test "an offer that has been delivered stands, even off the lists" {
   ledger = ledger_of([("Risk", "ann", each(Status.open(deadline), Status.accepted))])
   expect not ledger.should_withdraw(ann("Risk"), deadline, is_on_lists: false)
 }
+
+test "a date passes at its very moment, and stays passed if the clock slips back" {
+  var ledger = Ledger {}
+  expect not ledger.has_passed(Moment.epoch())
+  ledger.note_time(deadline - 1ms)
+  expect not ledger.has_passed(deadline)
+  for now in [deadline, deadline - 24h] {
+    ledger.note_time(now)
+    expect ledger.has_passed(deadline) and not ledger.has_passed(deadline + 1ms)
+  }
+
+  expect not ledger.has_passed(none)
+}

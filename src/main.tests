@@ -794,7 +794,7 @@ fn with_ann_stuck(anns_choices: Str, story: fn()) {
       ("flo", "Tech"),
     ],
     () => {
-      expires_at = time.parse("2027-01-14T09:00:00Z") else panic("that's a time")
+      expires_at = moment("2027-01-14T09:00:00Z")
       write_first_round([
         ("Markets", "ann", 1, :open(expires_at)),
         ("Risk", "cy", 1, :declined),
@@ -1067,6 +1067,32 @@ test "whichever calls hang or fail, a run makes them all, or none after the tent
     _ = run_cleanly()
     expect saved_ledger().promised("Audit") == 0
     expect Peers.offers.count(offer => offer.status != "released") == 24
+  })
+}
+
+// ## Closing the intake
+
+fn moment(text: Str) -> Moment { time.parse(text) else panic("{text} isn't a time") }
+
+fn run_cleanly_at(service_time: Str) -> Text {
+  Peers.stopped_at = moment(service_time)
+  run_cleanly()
+}
+
+test "the ledger keeps the latest time that any run has read from the service" {
+  with_two_divisions(() => {
+    _ = run_cleanly_at("2027-01-08T09:00:00.000001Z")
+    _ = run_cleanly_at("2027-01-07T09:00:00Z")
+    expect saved_ledger().latest_time == moment("2027-01-08T09:00:00.000001Z")
+  })
+}
+
+test "that includes a time that's read after a failed call" {
+  with_two_divisions(() => {
+    started = Clock.now()
+    Peers.bad_responses["Risk, bob"] = no_response
+    expect run_command("run intake").exit_code == 1
+    expect saved_ledger().has_passed(started + 30s)
   })
 }
 

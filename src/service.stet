@@ -46,10 +46,11 @@ pub data Listing { now: Moment, offers: Map<OfferId, Offer> }
 
 pub fn Service.list(self) -> Listing { @get_offers() }
 
-// This doesn't call `list`, which the claims take to be a run's one reading of the replies.
-pub fn Service.is_responding(self) -> Bool {
-  _ = @get_offers() catch _ { return false }
-  true
+// Returns the service's time, or none if it isn't responding. This doesn't call `list`, which the
+// claims take to be a run's one reading of the replies.
+pub fn Service.read_time(self) -> Moment? {
+  listing = @get_offers() catch _ { return none }
+  listing.now
 }
 
 fn Service.get_offers(self) -> Listing {
