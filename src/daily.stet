@@ -176,8 +176,9 @@ spec fn may_really_be(ledger: Ledger, real: Ledger) -> Bool {
   }
 }
 
-// Returns the divisions that make no new offers in this run, and says whom each waits for. Someone
-// whose offer is in doubt would seem to hold it, and so be passed over by their other choices.
+// Returns the open divisions that make no new offers in this run, and says whom each waits for.
+// Someone whose offer is in doubt would seem to hold it, and so be passed over by their other
+// choices.
 fn Run.note_waiting_divisions(edit self, lists: Lists) -> Set<Text> {
   claim identical(@ledger, (old self).ledger)
   claim if @problems.is_empty() { (old self).problems.is_empty() }
@@ -187,6 +188,7 @@ fn Run.note_waiting_divisions(edit self, lists: Lists) -> Set<Text> {
 
   var waiting = Set<Text>()
   for name, _ in lists.divisions {
+    if rounds.has_closed(lists, @ledger, name) { continue }
     doubted = @in_doubt.keys().filter(id => lists.has_chosen(id.graduate, name))
     if doubted.is_empty() { continue }
     waiting.add(name)

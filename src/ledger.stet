@@ -75,6 +75,10 @@ pub fn Ledger.holds(self, id: OfferId) -> Bool {
   @offers.get(id) is some(offer) and holds_place(offer.status)
 }
 
+pub fn Ledger.is_accepted(self, id: OfferId) -> Bool {
+  @offers.get(id) is some(offer) and offer.status is :accepted
+}
+
 // Returns how many of a division's places are promised, or may be.
 pub fn Ledger.promised(self, division: Str) -> Int {
   @offers.count((id, offer) => id.division == division and holds_place(offer.status))

@@ -1096,6 +1096,82 @@ test "that includes a time that's read after a failed call" {
   })
 }
 
+fn end_upgrades(date: Str) {
+  edit_lists(`"reply_days"`, `"upgrades_until":` + json.quote(date) + `,"reply_days"`)
+}
+
+fn close_division(name: Str, date: Str) {
+  field = `"name":` + json.quote(name)
+  edit_lists(field, field + `,"closes":` + json.quote(date))
+}
+
+const long_ago = "2020-01-01T00:00:00Z"
+
+fn close_both_divisions() {
+  end_upgrades(long_ago)
+  for name in ["Risk", "Tech"] { close_division(name, long_ago) }
+}
+
+test "a date that can't be read is refused before any call" {
+  with_two_divisions(() => {
+    close_division("Risk", "2027-03-01")
+    since = checkpoint()
+    outcome = run_command(each("run intake", "status intake"))
+    expect outcome.exit_code == 2 and outcome.stdout == "" and outcome.stderr.contains("closes")
+    expect since.outgoing_calls("").is_empty()
+  })
+}
+
+test "a reason counts those who accepted elsewhere last, and only if that alone ruled them out" {
+  with_intake(
+    [("Risk", 3, "ann bob cy"), ("Tech", 1, "di ann bob cy ed")],
+    [("ann", "Tech Risk"), ("bob", "Risk Tech"), ("cy", "Risk"), ("di", "Tech"), ("ed", "Tech")],
+    () => {
+      end_upgrades(long_ago)
+      _ = run_cleanly()
+      for graduate in ["ann", "bob", "cy"] { Peers.reply(graduate, "accepted", "Risk") }
+      Peers.reply("di", "declined", "Tech")
+      expect run_cleanly().contains(
+        "Of those ranked higher, 1 had this offer, 1 held one they prefer, "
+          + "1 didn't choose this division, 1 had accepted elsewhere."
+      )
+    },
+  )
+}
+
+test "a closed division doesn't wait for a stuck call" {
+  with_ann_stuck("Markets Risk", () => {
+    close_division("Risk", long_ago)
+    expect run_command("run intake").stderr == """
+      offer-rounds: couldn't withdraw Markets's offer to ann: the peer refused it: 422
+      offer-rounds: Markets makes no new offers, and waits for ann
+
+      """
+    expect Peers.delivered == ["Tech, di"]
+  })
+}
+
+test "after closing, an uncertain upgrade is sent, gets its time to reply and can be taken" {
+  with_two_divisions(() => {
+    _ = run_cleanly()
+    Peers.reply("bob", "accepted", "Risk")
+    Peers.reply("ann", "declined", "Tech")
+    Peers.unreachable = ["bob"]
+    expect run_command("run intake").exit_code == 1
+    Peers.unreachable = []
+    close_both_divisions()
+    for _ in 0..2 {
+      _ = run_cleanly()
+      expect Peers.summary() == "Risk bob accepted, Tech ann declined, Tech bob open"
+      wait(6 * day)
+    }
+
+    Peers.accepts_at_last_moment = ["bob"]
+    _ = run_cleanly()
+    expect Peers.summary() == "Risk bob released, Tech ann declined, Tech bob accepted"
+  })
+}
+
 // ## Mistakes in the files and settings
 
 test "lists that are missing or wrong are reported" {
@@ -1269,7 +1345,11 @@ fn write_lists(lists: Lists) {
       graduates.map(entry => (entry.0[..], entry.1[..])),
     ),
   )
-  for name, listed in lists.divisions { Peers.places[name] = listed.places }
+  if lists.upgrades_until is some(date) { end_upgrades(time.format(date)) }
+  for name, listed in lists.divisions {
+    Peers.places[name] = listed.places
+    if listed.closes is some(date) { close_division(name, time.format(date)) }
+  }
 }
 
 // Moves a name to a random position in a list, or takes it off, or adds it.
@@ -1314,6 +1394,27 @@ fn pass_some_days(edit lists: Lists, edit rng: random.Rng) {
   wait([1, 1, 4, 8][rng.below(4)] * day)
 }
 
+// Sets the service's clock for the next run, which may be a slip back, and returns its time.
+fn let_clock_slip(edit rng: random.Rng) -> Moment {
+  now = Clock.now() - [0, 0, 3, 9][rng.below(4)] * day
+  Peers.stopped_at = now
+  now
+}
+
+// Sets, moves or removes a few of the closing dates.
+fn shake_dates(edit lists: Lists, now: Moment, edit rng: random.Rng) {
+  for _ in 0..rng.below(3) {
+    date: Moment? = if rng.below(3) == 0 { none } else { now + [-2, 0, 0, 5][rng.below(4)] * day }
+    if season_divisions.get(rng.below(6)) is some((name, _, _)) {
+      lists.divisions[name].closes = date
+    } else {
+      lists.upgrades_until = date
+    }
+  }
+
+  write_lists(lists)
+}
+
 fn saved_ledger() -> Ledger {
   saved = read_file("intake/ledger.json") else return Ledger {}
   json.decode_saved<Ledger>(saved) catch e { panic("the ledger can't be read: {e}") }
@@ -1322,6 +1423,7 @@ fn saved_ledger() -> Ledger {
 // Returns the offers that the service has, and the saved ones that haven't reached it.
 fn observe(lists: Lists) -> Model {
   var seen = Model { lists, offers: Peers.offers }
+  if saved_ledger().latest_time is some(latest) { seen.times_read.push(latest) }
   for id, offer in saved_ledger().offers {
     if seen.has(id.division, id.graduate) { continue }
     expect offer.status is :uncertain
@@ -1409,18 +1511,19 @@ fn expect_explained(model: Model, stderr: Str) {
 }
 
 // A seed gives busier seasons than a generated list of steps does.
-test "through edits, refusals, kills and jobs given up, each run matches the model" (seed: u64) {
-  set_time_limit(120s)
+fn play_against_model(seed: u64, has_dates: Bool) {
   with_intake(season_divisions, season_graduates, () => {
     var rng = random.new(seed), lists = lists_of(season_divisions, season_graduates)
     var on_record = Set<Text>()  // the offers that this ledger has seen give way
     var announced = Set<Text>()  // the offers that a run has reported as new
     for _ in 0..10 {
       pass_some_days(edit lists, edit rng)
+      now = if has_dates { let_clock_slip(edit rng) } else { Clock.now() }
+      if has_dates { shake_dates(edit lists, now, edit rng) }
       if read_file("intake/ledger.json") is none { on_record = Set() }
       before = observe(lists)
       var model = copy before
-      model.run(Clock.now(), Peers.accepts_at_last_moment, Peers.unreachable, Peers.stuck)
+      model.run(now, Peers.accepts_at_last_moment, Peers.unreachable, Peers.stuck)
       if rng.below(4) == 0 {
         // It saves the model's round whole, or saves no new offer.
         run_badly(edit rng)
@@ -1452,6 +1555,7 @@ test "through edits, refusals, kills and jobs given up, each run matches the mod
         })
 
         expect saved.sorted().join(", ") == model.summary()
+        if has_dates { expect saved_ledger().latest_time == model.times_read.max() }
       }
 
       expect_no_harm(before, observe(lists))
@@ -1459,4 +1563,14 @@ test "through edits, refusals, kills and jobs given up, each run matches the mod
       expect in_status.has_all(on_record) and Set.of(Peers.gave_way).has_all(in_status)
     }
   })
+}
+
+test "through edits, refusals, kills and jobs given up, each run matches the model" (seed: u64) {
+  set_time_limit(120s)
+  play_against_model(seed, has_dates: false)
+}
+
+test "so it does while closing dates come and go, and the service's clock slips" (seed: u64) {
+  set_time_limit(120s)
+  play_against_model(seed, has_dates: true)
 }

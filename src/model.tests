@@ -5,7 +5,12 @@ import ./lists { Lists }
 
 // `offers` has the service's offers, and those that haven't reached it as "uncertain".
 // `in_doubt` has those that the run couldn't withdraw or release.
-pub data Model { lists: Lists, offers: List<FakeOffer>, in_doubt: List<FakeOffer> = [] }
+pub data Model {
+  lists: Lists,
+  offers: List<FakeOffer>,
+  in_doubt: List<FakeOffer> = [],
+  times_read: List<Moment> = [],
+}
 
 // Makes a run at `now` in which every call arrives. The three lists are as in FakeService.
 pub fn Model.run(
@@ -15,6 +20,7 @@ pub fn Model.run(
   unreachable: [Text],
   stuck: [Text],
 ) {
+  @times_read.push(now)
   while @close_one(now, accepts_at_last_moment, stuck) {}
 
   round = (@offers.map(offer => offer.round).max() else 0) + 1
@@ -36,6 +42,7 @@ pub fn Model.has_work_left(self) -> Bool {
 
 // Returns the graduates whom the division has to wait for.
 pub fn Model.waits_for(self, division: Str) -> Set<Text> {
+  if @is_closed(division) { return Set() }
   Set.of(
     @in_doubt.map(offer => offer.graduate).filter(doubted => @lists.choices[doubted].has(division))
   )
@@ -79,6 +86,12 @@ fn Model.is_over(self, division: Str) -> Bool {
   @promised(division) > @lists.divisions[division].places
 }
 
+fn Model.is_past(self, date: Moment?) -> Bool {
+  date is some(given) and not @times_read.all(time => time < given)
+}
+
+fn Model.is_closed(self, division: Str) -> Bool { @is_past(@lists.divisions[division].closes) }
+
 fn Model.is_listed(self, division: Str, graduate: Str) -> Bool {
   @lists.divisions[division].ranking.has(graduate) and @lists.choices[graduate].has(division)
 }
@@ -114,6 +127,8 @@ fn Model.close_one(edit self, now: Moment, accepts_at_last_moment: [Text], stuck
 
 fn Model.is_eligible(self, division: Str, graduate: Str) -> Bool {
   if not @is_listed(division, graduate) or @has(division, graduate) { return false }
+  if @is_closed(division) { return false }
+  if @is_past(@lists.upgrades_until) and @has_a_job(graduate) { return false }
   choices = @lists.choices[graduate]
   preferred = choices[..choices.find(division) else panic("they list each other")]
   not @offers.any(offer => {

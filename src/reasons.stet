@@ -14,7 +14,12 @@ pub data Reason is Json {
 }
 
 // How many of those who rank higher weren't eligible, by cause.
-pub data Above is Json { already_offered: Int = 0, holds_better: Int = 0, not_chosen: Int = 0 }
+pub data Above is Json {
+  already_offered: Int = 0,
+  holds_better: Int = 0,
+  not_chosen: Int = 0,
+  accepted_elsewhere: Int = 0,
+}
 
 // Adds a reason for each offer that `rounds.plan` added to `before`.
 pub fn explain(lists: Lists, before: Ledger, edit planned: Ledger) {
@@ -42,6 +47,8 @@ pub fn explain(lists: Lists, before: Ledger, edit planned: Ledger) {
         :already_offered => above.already_offered += 1
         :holds_better => above.holds_better += 1
         :not_chosen => above.not_chosen += 1
+        :accepted_elsewhere => above.accepted_elsewhere += 1
+        :closed => break
       }
     }
   }

@@ -89,6 +89,10 @@ fn causes(above: Above) -> Text {
   if above.already_offered > 0 { parts.push("{above.already_offered} had this offer") }
   if above.holds_better > 0 { parts.push("{above.holds_better} held one they prefer") }
   if above.not_chosen > 0 { parts.push("{above.not_chosen} didn't choose this division") }
+  if above.accepted_elsewhere > 0 {
+    parts.push("{above.accepted_elsewhere} had accepted elsewhere")
+  }
+
   parts.join(", ")
 }
 

@@ -4,10 +4,22 @@ import ./lists { Lists }
 
 // ## The rules
 
-// A graduate is eligible if they chose the division, haven't had its offer, and hold no accepted,
-// open or uncertain offer from one that they prefer.
+pub fn has_closed(lists: Lists, ledger: Ledger, name: Str) -> Bool {
+  lists.divisions.get(name) is some(division) and ledger.has_passed(division.closes)
+}
+
+// This looks up each division, since there are far fewer of those than offers.
+fn has_job(lists: Lists, ledger: Ledger, graduate: Text) -> Bool {
+  lists.divisions.any((division, _) => ledger.is_accepted(OfferId { division, graduate }))
+}
+
+// A graduate is eligible for an open division if they chose it, haven't had its offer, and hold no
+// accepted, open or uncertain offer from one that they prefer. Once upgrades have ended, they can't
+// hold any job either.
 pub spec fn is_eligible(lists: Lists, ledger: Ledger, id: OfferId) -> Bool {
   not ledger.offers.has(id)
+    and not has_closed(lists, ledger, id.division)
+    and not (ledger.has_passed(lists.upgrades_until) and has_job(lists, ledger, id.graduate))
     and lists.choices.get(id.graduate) is some(choices)
     and choices.find(id.division) is some(position)
     and every better in 0..position {
@@ -67,11 +79,12 @@ spec fn is_fair_round(lists: Lists, before: Ledger, after: Ledger, round: Int) -
 // ## Planning a round
 
 // Why a division can't make an offer to a graduate whom it has ranked.
-pub type Obstacle = not_chosen | already_offered | holds_better
+pub type Obstacle = closed | not_chosen | already_offered | holds_better | accepted_elsewhere
 
 pub fn obstacle(lists: Lists, ledger: Ledger, id: OfferId) -> Obstacle? {
   claim (result is none) == is_eligible(lists, ledger, id)
 
+  if has_closed(lists, ledger, id.division) { return :closed }
   if ledger.offers.has(id) { return :already_offered }
   choices = lists.choices.get(id.graduate) else return :not_chosen
   position = choices.find(id.division) else return :not_chosen
@@ -79,6 +92,11 @@ pub fn obstacle(lists: Lists, ledger: Ledger, id: OfferId) -> Obstacle? {
     if ledger.holds(OfferId { division: choices[better], graduate: id.graduate }) {
       return :holds_better
     }
+  }
+
+  // This comes last, since a reason only counts it where nothing else rules them out.
+  if ledger.has_passed(lists.upgrades_until) and has_job(lists, ledger, id.graduate) {
+    return :accepted_elsewhere
   }
 
   none

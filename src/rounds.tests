@@ -59,4 +59,18 @@ test "a waiting division makes no offers, so the best graduate gets their lower 
   expect new_offers(two_divisions(), Ledger {}, Set.of(["Tech"])) == ["Risk ann"]
 }
 
+test "a division makes no offers from the moment that it closes" {
+  var lists = two_divisions()
+  lists.divisions["Tech"].closes = deadline
+  expect new_offers(lists, Ledger { latest_time: deadline - 1ms }) == ["Risk bob", "Tech ann"]
+  expect new_offers(lists, Ledger { latest_time: deadline }) == ["Risk ann"]
+}
+
+test "once upgrades have ended, only a job that they still hold rules someone out" {
+  lists = Lists { ..two_divisions(), upgrades_until: deadline }
+  status = each(Status.accepted, Status.open(deadline), Status.uncertain, Status.declined)
+  before = Ledger { ..ledger_of([("Risk", "ann", status)]), latest_time: deadline }
+  expect new_offers(lists, before).has(if status is :accepted { "Tech bob" } else { "Tech ann" })
+}
+
 expect new_offers(lists_of([], []), Ledger {}).is_empty()
