@@ -1,5 +1,6 @@
 // offer-rounds run FOLDER
 // offer-rounds status FOLDER
+// offer-rounds roster FOLDER
 //
 // Issues a bank's graduate job offers from the ranked lists in FOLDER/lists.json, through the
 // service at OFFER_SERVICE_URL, and keeps its record of them in FOLDER/ledger.json.
@@ -10,8 +11,10 @@ import io
 import system
 import ./daily
 import ./folder
-import ./ledger
+import ./ledger { Ledger }
+import ./lists { Lists }
 import ./report
+import ./roster
 import ./service
 
 // Issues graduate job offers from the ranked lists in FOLDER/lists.json. To run, it needs
@@ -21,6 +24,7 @@ data Options { command: Command }
 type Command =
   | run(folder: cli.File)     // read the replies, withdraw expired offers and send new ones
   | status(folder: cli.File)  // show the offers and places as the last run left them
+  | roster(folder: cli.File)  // print where each graduate stands, as CSV
 
 Options is cli.Cli { command as "COMMAND" }
 
@@ -73,11 +77,12 @@ fn run(path: Path) -> u8 {
   if today.problems.is_empty() { 0 } else { exit_unfinished }
 }
 
-fn status(path: Path) -> u8 {
+// Prints a report on today's lists and the saved ledger.
+fn show(path: Path, describe: fn(Lists, Ledger) -> Text) -> u8 {
   lists = folder.read_lists(path)
   saved = folder.load(path)
   folder.check_names(lists, saved)
-  io.write_stdout(report.of_status(lists, saved))
+  io.write_stdout(describe(lists, saved))
   0
 }
 
@@ -89,7 +94,8 @@ fn main() -> u8 {
   options = cli.read<Options>("offer-rounds") catch e { return cli.report(e) }
   match options.command {
     :run(named) => run(named.path())
-    :status(named) => status(named.path())
+    :status(named) => show(named.path(), report.of_status)
+    :roster(named) => show(named.path(), roster.as_csv)
   } catch failure {
     match failure {
       folder.Unusable(e) => complain(exit_unusable, e.message)

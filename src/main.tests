@@ -1116,7 +1116,7 @@ test "a date that can't be read is refused before any call" {
   with_two_divisions(() => {
     close_division("Risk", "2027-03-01")
     since = checkpoint()
-    outcome = run_command(each("run intake", "status intake"))
+    outcome = run_command(each("run intake", "status intake", "roster intake"))
     expect outcome.exit_code == 2 and outcome.stdout == "" and outcome.stderr.contains("closes")
     expect since.outgoing_calls("").is_empty()
   })
@@ -1172,6 +1172,122 @@ test "after closing, an uncertain upgrade is sent, gets its time to reply and ca
   })
 }
 
+// ## The roster
+
+// Returns what `status` or `roster` prints, which has to come with no call and no change.
+fn shown_by(command: Str) -> Text {
+  (since, saved) = (checkpoint(), read_file("intake/ledger.json"))
+  outcome = run_command("{command} intake")
+  expect outcome.stderr == "" and outcome.exit_code == 0
+  expect since.outgoing_calls("").is_empty() and read_file("intake/ledger.json") == saved
+  outcome.stdout
+}
+
+// This was saved before there were closing dates.
+const ledger_without_time = `{"offers":[`
+  + `[{"division":"Markets","graduate":"ann"},{"round":1,"status":"accepted"}],`
+  + `[{"division":"Risk","graduate":"bob"},{"round":1,"status":"accepted"}],`
+  + `[{"division":"Risk","graduate":"di"},{"round":1,"status":{"open":"2027-01-14T09:00:00.000Z"}}]`
+  + `],"reasons":[`
+  + `[{"division":"Markets","graduate":"ann"},`
+  + `{"rank":1,"choice":1,"above":{"already_offered":0,"holds_better":0,"not_chosen":0}}],`
+  + `[{"division":"Risk","graduate":"bob"},`
+  + `{"rank":1,"choice":2,"above":{"already_offered":0,"holds_better":0,"not_chosen":0}}],`
+  + `[{"division":"Risk","graduate":"di"},`
+  + `{"rank":2,"choice":1,"above":{"already_offered":1,"holds_better":0,"not_chosen":0}}]`
+  + `],"withdrawn_for_better":[]}`
+
+// Ann has accepted Markets, bob has accepted Risk but prefers Markets, and di's offer is open.
+fn with_closing_intake(story: fn()) {
+  with_intake(
+    [("Markets", 1, "ann bob cy ed"), ("Risk", 2, "bob di ed flo")],
+    [
+      ("ann", "Markets"),
+      ("bob", "Markets Risk"),
+      ("cy", "Markets"),
+      ("di", "Risk"),
+      ("ed", "Risk Markets"),
+      ("flo", ""),
+    ],
+    () => {
+      end_upgrades("2027-02-01T09:00:00Z")
+      close_division("Risk", "2027-02-15T09:00:00Z")
+      close_division("Markets", "2027-03-01T10:00:00+01:00")
+      write_file("intake/ledger.json", ledger_without_time)
+      expires_at = moment("2027-01-14T09:00:00Z")
+      Peers.offers = [
+        FakeOffer {
+          division: "Markets",
+          graduate: "ann",
+          round: 1,
+          status: "accepted",
+          expires_at,
+        },
+        FakeOffer { division: "Risk", graduate: "bob", round: 1, status: "accepted", expires_at },
+        FakeOffer { division: "Risk", graduate: "di", round: 1, status: "open", expires_at },
+      ]
+      story()
+    },
+  )
+}
+
+test "the roster has each graduate's standing" {
+  with_closing_intake(() => {
+    expect shown_by("roster") == """
+      graduate,standing,job,offers,waiting_for
+      ann,hired,Markets,,
+      bob,provisional,Risk,,Markets 1
+      cy,waiting,,,Markets 2
+      di,offered,,Risk,
+      ed,waiting,,,Risk 1; Markets 3
+      flo,unplaced,,,
+
+      """
+  })
+}
+
+test "with an older ledger, no date has passed until the next run" {
+  with_closing_intake(() => {
+    for date in ["2027-02-01T09:00:00Z", "2027-02-15T09:00:00Z", "2027-03-01T10:00:00+01:00"] {
+      edit_lists(date, long_ago)
+    }
+
+    expect shown_by("status") == """
+      Offers
+        Markets, ann: accepted
+          Ranked 1, and their choice 1. Takes an unfilled place.
+        Risk, bob: accepted
+          Ranked 1, and their choice 2. Takes an unfilled place.
+        Risk, di: open until 2027-01-14T09:00:00.000Z
+          Ranked 2, and their choice 1. Takes an unfilled place.
+          Of those ranked higher, 1 had this offer.
+
+      Division  Places  Accepted  Open  Uncertain  Free  Waiting
+      Markets        1         1     0          0     0        3
+      Risk           2         1     1          0     0        1
+
+      """
+  })
+}
+
+test "the roster needs no ledger or settings, and quotes commas and double quotes" {
+  source = `{"reply_days": 7, "divisions": [`
+    + `{"name": "Risk, EMEA", "places": 1, "ranking": ["Lee, Jo", "Al \"Red\" Day", "zoë"]},`
+    + `{"name": "Tech", "places": 0, "ranking": ["zoë"]}], "graduates": [`
+    + `{"id": "zoë", "choices": ["Tech", "Risk, EMEA"]},`
+    + `{"id": "Lee, Jo", "choices": ["Tech"]},`
+    + `{"id": "Al \"Red\" Day", "choices": ["Risk, EMEA"]}]}`
+  scenarios.run(main, autostart: false, files: [("intake/lists.json", source)], () => {
+    expect shown_by("roster") == """
+      graduate,standing,job,offers,waiting_for
+      zoë,waiting,,,"Tech 1; Risk, EMEA 2"
+      "Lee, Jo",unplaced,,,
+      "Al ""Red"" Day",waiting,,,"Risk, EMEA 1"
+
+      """
+  })
+}
+
 // ## Mistakes in the files and settings
 
 test "lists that are missing or wrong are reported" {
@@ -1203,7 +1319,7 @@ test "a division or graduate can't be renamed after an offer" {
       ("ann", "ann has had an offer, so has to be listed"),
     )
     edit_lists(name, "Other")
-    expect run_command("run intake")
+    expect run_command(each("run intake", "status intake", "roster intake"))
       == CommandResult { exit_code: 2, stderr: "offer-rounds: lists.json: {message}\n" }
   })
 }
@@ -1227,7 +1343,7 @@ test "so is one that's well formed but can't be right" {
     )
     damaged = saved.replace(from, to)
     write_file("intake/ledger.json", damaged)
-    expect run_command(each("run intake", "status intake"))
+    expect run_command(each("run intake", "status intake", "roster intake"))
       == CommandResult { exit_code: 2, stderr: "offer-rounds: ledger.json: {message}\n" }
     expect read_file("intake/ledger.json") == damaged
   })

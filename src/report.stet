@@ -109,7 +109,7 @@ fn places(lists: Lists, ledger: Ledger) -> Text {
       statuses.count(status => status is :open(_)),
       statuses.count(status => status is :uncertain),
       division.places - ledger.promised(name),
-      waiting(lists, ledger, name),
+      rounds.waiting_list(lists, ledger, name).size,
     ]
     var row: List<Text> = [name]
     for count in counts { row.push("{count}") }
@@ -117,10 +117,4 @@ fn places(lists: Lists, ledger: Ledger) -> Text {
   }
 
   unicode.format_table(rows, [:left, :right, :right, :right, :right, :right, :right])
-}
-
-fn waiting(lists: Lists, ledger: Ledger, name: Str) -> Int {
-  lists.divisions[name].ranking.count(graduate => {
-    rounds.obstacle(lists, ledger, OfferId { division: name, graduate }) is none
-  })
 }

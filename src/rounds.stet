@@ -102,6 +102,15 @@ pub fn obstacle(lists: Lists, ledger: Ledger, id: OfferId) -> Obstacle? {
   none
 }
 
+// Returns the graduates whom the division ranks and who are eligible for it, best first.
+pub fn waiting_list(lists: Lists, ledger: Ledger, name: Text) -> List<Text> {
+  require lists.divisions.has(name)
+
+  lists.divisions[name].ranking.filter(graduate => {
+    obstacle(lists, ledger, OfferId { division: name, graduate }) is none
+  })
+}
+
 // Returns the ledger with this round's offers added as uncertain. The `waiting` divisions are taken
 // to have no free places.
 //
