@@ -1288,6 +1288,106 @@ test "the roster needs no ledger or settings, and quotes commas and double quote
   })
 }
 
+// ## Winding an intake down
+
+fn with_markets_given_up(story: fn()) {
+  with_closing_intake(() => {
+    Peers.reply("di", "accepted", "Risk")
+    Peers.reply("ann", "declined", "Markets")
+    story()
+  })
+}
+
+test "a second before upgrades end, a freed place still goes out as one" {
+  with_markets_given_up(() => {
+    expect not run_cleanly_at("2027-02-01T08:59:59Z").contains("Upgrades have ended.")
+    expect Peers.delivered == ["Markets, bob"]
+  })
+}
+
+test "from then on it goes to someone with no job, and those who have one are hired" {
+  with_markets_given_up(() => {
+    output = run_cleanly_at("2027-02-01T09:00:00Z")
+    expect Peers.delivered == ["Markets, cy"]
+    expect output.contains("Of those ranked higher, 1 had this offer, 1 had accepted elsewhere.")
+    expect output.ends_with("1\n\nUpgrades have ended.\n")
+    expect shown_by("roster") == """
+      graduate,standing,job,offers,waiting_for
+      ann,unplaced,,,
+      bob,hired,Risk,,
+      cy,offered,,Markets,
+      di,hired,Risk,,
+      ed,waiting,,,Risk 1; Markets 1
+      flo,unplaced,,,
+
+      """
+  })
+}
+
+// Risk has closed with a place free, and ed, who prefers it, has an open offer from Markets.
+fn with_risk_closed(story: fn()) {
+  with_markets_given_up(() => {
+    _ = run_cleanly_at("2027-02-01T09:00:00Z")
+    Peers.reply("di", "declined", "Risk")
+    output = run_cleanly_at("2027-02-15T09:00:00Z")
+    expect output.contains("Markets, cy: withdrawn")
+    expect Peers.delivered == ["Markets, cy", "Markets, ed"]
+    ending = """
+      Risk           2         1     0          0     1        0
+
+      Upgrades have ended.
+      Closed: Risk
+
+      """
+    expect output.ends_with(ending)
+    story()
+  })
+}
+
+test "the intake is complete once the last division has closed and the last offer is answered" {
+  with_risk_closed(() => {
+    Peers.accepts_at_last_moment = ["ed"]
+    ending = "0\n\nUpgrades have ended.\nClosed: Markets, Risk\nThe intake is complete.\n"
+    expect run_cleanly_at("2027-03-01T09:00:00Z").ends_with(ending)
+    expect shown_by("status").ends_with(ending)
+    expect shown_by("roster") == """
+      graduate,standing,job,offers,waiting_for
+      ann,unplaced,,,
+      bob,hired,Risk,,
+      cy,unplaced,,,
+      di,unplaced,,,
+      ed,hired,Markets,,
+      flo,unplaced,,,
+
+      """
+  })
+}
+
+test "it isn't complete while an upgrade is unanswered, or the old job's release is stuck" {
+  with_upgrade_offered(() => {
+    close_both_divisions()
+    expect run_cleanly().ends_with("Closed: Risk, Tech\n")
+    Peers.reply("bob", "accepted", "Tech")
+    Peers.stuck = ["Risk, bob"]
+    expect run_command("run intake").stdout.ends_with("Closed: Risk, Tech\n")
+    Peers.stuck = []
+    expect run_cleanly().ends_with("The intake is complete.\n")
+  })
+}
+
+test "a clock that slips back reopens nothing, but removing the date does" {
+  with_risk_closed(() => {
+    expect run_cleanly_at("2027-02-14T09:00:00Z").ends_with("Closed: Risk\n")
+    expect Peers.delivered == ["Markets, cy", "Markets, ed"]
+
+    edit_lists(`,"closes":"2027-02-15T09:00:00Z"`, "")
+    expect not run_cleanly().contains("Closed")
+    expect Peers.delivered == ["Markets, cy", "Markets, ed", "Risk, ed"]
+    expect Peers.summary().contains("Markets ed open")
+    expect shown_by("roster").lines().has("ed,offered,,Risk; Markets,")
+  })
+}
+
 // ## Mistakes in the files and settings
 
 test "lists that are missing or wrong are reported" {

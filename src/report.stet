@@ -3,6 +3,7 @@ import unicode
 import ./ledger { Ledger, OfferId, Status }
 import ./lists { Lists }
 import ./reasons { Above }
+import ./roster
 import ./rounds
 
 // Returns what a run has learned and done, and how the places stand.
@@ -30,12 +31,13 @@ pub fn of_run(lists: Lists, before: Ledger, after: Ledger) -> Text {
     + section("New offers", sent)
     + section("Uncertain offers, which keep their places", uncertain)
     + places(lists, after)
+    + closing_lines(lists, after)
 }
 
 // Returns every offer that has been made, and how the places stand.
 pub fn of_status(lists: Lists, ledger: Ledger) -> Text {
   offers = in_order(ledger).map(id => explained_line(ledger, id)).join("")
-  section("Offers", offers) + places(lists, ledger)
+  section("Offers", offers) + places(lists, ledger) + closing_lines(lists, ledger)
 }
 
 fn in_order(ledger: Ledger) -> List<OfferId> {
@@ -117,4 +119,14 @@ fn places(lists: Lists, ledger: Ledger) -> Text {
   }
 
   unicode.format_table(rows, [:left, :right, :right, :right, :right, :right, :right])
+}
+
+// Says how far the intake has wound down, after a blank line, or nothing if it hasn't begun to.
+fn closing_lines(lists: Lists, ledger: Ledger) -> Text {
+  var lines = ""
+  if ledger.has_passed(lists.upgrades_until) { lines += "Upgrades have ended.\n" }
+  closed = lists.divisions.keys().filter(name => rounds.has_closed(lists, ledger, name))
+  if not closed.is_empty() { lines += "Closed: {closed.join(", ")}\n" }
+  if roster.is_complete(lists, ledger) { lines += "The intake is complete.\n" }
+  if lines.is_empty() { "" } else { "\n{lines}" }
 }

@@ -49,6 +49,14 @@ fn entry_for(lists: Lists, ledger: Ledger, positions: Map<OfferId, Int>, graduat
   }
 }
 
+pub fn is_complete(lists: Lists, ledger: Ledger) -> Bool {
+  if not lists.divisions.all((name, _) => rounds.has_closed(lists, ledger, name)) { return false }
+  positions = waiting_positions(lists, ledger)
+  lists.choices.all((graduate, _) => {
+    entry_for(lists, ledger, positions, graduate).standing() is :hired | :unplaced
+  })
+}
+
 pub fn as_csv(lists: Lists, ledger: Ledger) -> Text {
   positions = waiting_positions(lists, ledger)
   var text = "graduate,standing,job,offers,waiting_for\n"
