@@ -59,7 +59,8 @@ None.
   first, with the two ways out: restore the places, or take someone off the ranking, which withdraws
   their offer for good. A run that stops before that division's turn doesn't mention the cut.
 - If the service loses an offer or reverses a final status, the run stops with 1 and changes nothing
-  more. To take the service's word for it, move ledger.json away once no call can still be on its way.
+  more, though a date that the list's time has passed stays passed. To take the service's word for it,
+  move ledger.json away once no call can still be on its way.
 - Offers that only the service knows are adopted, so a missing or old ledger is rebuilt, without the
   lost reasons. The run lists them apart from its new offers.
 - An uncertain offer is reported as new by the run that confirms it, unless it's withdrawn by then.
@@ -71,6 +72,11 @@ None.
   left alone, and the command exits with 2 before any call.
 - A date may be any RFC 3339 time, and its zone may also be written as `+0100` or `+01`. A `null` is
   refused, so to remove a date, leave it out.
+- The time in every list that a run reads counts toward the dates, even one read after a failed call.
+  Deadlines go by the first list alone.
+- If the time in its first list passes a date, a run saves that time at once, unless the ledger lacks
+  some of the service's offers. Any other time is saved with the round or at the end, so a run that's
+  killed or refused before then forgets it. A lost ledger loses the time too.
 - An uncertain upgrade is still sent after upgrades have ended, and accepting it frees the old job.
 - Once upgrades have ended, a job counts even if its division is no longer among their choices.
 - A division with no free places, or none at all, has a waiting list until it closes.

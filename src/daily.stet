@@ -125,6 +125,14 @@ pub fn run(service: Service, path: Path, lists: Lists, before: Ledger) -> Run {
   var today = Run { ledger: before }
   listing = service.list()
   today.ledger.note_time(listing.now)
+
+  // A date has to stay passed even if this run is killed or refuses the list, and the clock then
+  // slips back. But in a ledger that still lacks offers, it would make the wrong outcomes final.
+  has_every_offer = listing.offers.all((id, _) => before.offers.has(id))
+  if has_every_offer and passes_a_date(lists, before, today.ledger) {
+    folder.save(path, today.ledger)
+  }
+
   today.ledger.catch_up(listing.offers)
   folder.check_names(lists, today.ledger)
   {
@@ -159,6 +167,12 @@ pub fn run(service: Service, path: Path, lists: Lists, before: Ledger) -> Run {
   }
 
   today
+}
+
+fn passes_a_date(lists: Lists, before: Ledger, after: Ledger) -> Bool {
+  var dates = lists.divisions.map((_, division) => division.closes)
+  dates.push(lists.upgrades_until)
+  dates.any(date => after.has_passed(date) and not before.has_passed(date))
 }
 
 // The division is among the choices of someone whose withdrawal or release is in doubt.

@@ -1388,6 +1388,65 @@ test "a clock that slips back reopens nothing, but removing the date does" {
   })
 }
 
+// Makes a run that reads the replies, and is killed as it tries to withdraw that offer.
+fn kill_during_withdrawal(label: Str) {
+  Peers.bad_responses[label] = no_response
+  since = checkpoint()
+  process = start_command("run intake")
+  wait(5s)
+  process.signal(:kill)
+  expect labels_of(since.outgoing_calls("POST")) == [label]
+  Peers.bad_responses = Map()
+}
+
+test "a date stays passed even if the run that read the time was killed, or refused the list" {
+  with_two_divisions(() => {
+    date = "2027-01-15T09:00:00Z"
+    is_for_upgrades = each(true, false)
+    if is_for_upgrades { end_upgrades(date) } else { close_division("Tech", date) }
+    _ = run_cleanly_at("2027-01-07T09:00:00Z")
+    Peers.reply("bob", "accepted", "Risk")
+    Peers.stopped_at = moment(date)
+    if each(true, false) {
+      kill_during_withdrawal("Tech, ann")
+    } else {
+      offers = copy Peers.offers
+      Peers.offers = []
+      expect run_command("run intake").exit_code == 1
+      Peers.offers = offers
+    }
+
+    expect run_cleanly_at("2027-01-15T08:00:00Z").contains("Risk, bob: accepted")
+    expect Peers.delivered[2..].join("") == if is_for_upgrades { "Tech, cy" } else { "" }
+  })
+}
+
+test "a run that's killed before it has rebuilt a lost ledger calls nobody unplaced" {
+  with_upgrade_offered(() => {
+    close_both_divisions()
+    remove_file("intake/ledger.json")
+    wait(8 * day)
+    kill_during_withdrawal("Tech, bob")
+    expect not shown_by("roster").contains("unplaced")
+  })
+}
+
+test "whatever fails in the run that closes the intake, the next one completes it" {
+  with_upgrade_offered(() => {
+    close_both_divisions()
+    wait(8 * day)
+    Peers.accepts_at_last_moment = ["bob"]
+    _ = simulate(() => run_command("run intake"))
+
+    // This can't use shown_by, since a power cut may yet undo a save that was killed.
+    shown = run_command("roster intake")
+    expect shown.stderr == "" and shown.exit_code == 0
+    expect not shown.stdout.contains("bob,hired,Risk")
+    expect run_cleanly().ends_with("The intake is complete.\n")
+    expect Peers.summary() == "Risk bob released, Tech ann declined, Tech bob accepted"
+  })
+}
+
 // ## Mistakes in the files and settings
 
 test "lists that are missing or wrong are reported" {
