@@ -13,7 +13,7 @@ import ./examples { lists_json, lists_of }
 import ./fake_service { FakeOffer, FakeService }
 import ./ledger { Ledger, Offer, OfferId, Status }
 import ./lists { Lists }
-import ./model { Model }
+import ./model { Model, is_final }
 import ./reasons { Above, Reason }
 
 with scenarios, Peers = FakeService {}
@@ -1633,8 +1633,7 @@ fn shake(edit names: List<Text>, name: Str, edit rng: random.Rng) {
   if rng.below(3) > 0 { names.insert(rng.below(names.size + 1), name) }
 }
 
-// Does what graduates and recruiters may do between two runs.
-fn pass_some_days(edit lists: Lists, edit rng: random.Rng) {
+fn reply_to_some(edit rng: random.Rng) {
   for offer in copy Peers.offers {
     match (offer.status[..], rng.below(8)) {
       ("open", 0..=2) => Peers.reply(offer.graduate, "accepted", offer.division)
@@ -1642,7 +1641,18 @@ fn pass_some_days(edit lists: Lists, edit rng: random.Rng) {
       else => {}
     }
   }
+}
 
+// Chooses which of the next run's calls are refused, or find an acceptance.
+fn upset_some_calls(lists: Lists, edit rng: random.Rng) {
+  Peers.unreachable = lists.choices.keys().filter(_ => rng.below(4) == 0)
+  Peers.accepts_at_last_moment = lists.choices.keys().filter(_ => rng.below(4) == 0)
+  Peers.stuck = observe(lists).offers.map(offer => offer.label()).filter(_ => rng.below(4) == 0)
+}
+
+// Does what graduates and recruiters may do between two runs.
+fn pass_some_days(edit lists: Lists, edit rng: random.Rng) {
+  reply_to_some(edit rng)
   for _ in 0..rng.below(4) {
     division = season_divisions[rng.below(season_divisions.size)].0
     graduate = season_graduates[rng.below(season_graduates.size)].0
@@ -1662,9 +1672,7 @@ fn pass_some_days(edit lists: Lists, edit rng: random.Rng) {
   }
 
   write_lists(lists)
-  Peers.unreachable = lists.choices.keys().filter(_ => rng.below(4) == 0)
-  Peers.accepts_at_last_moment = lists.choices.keys().filter(_ => rng.below(4) == 0)
-  Peers.stuck = observe(lists).offers.map(offer => offer.label()).filter(_ => rng.below(4) == 0)
+  upset_some_calls(lists, edit rng)
   if rng.below(12) == 0 { remove_file("intake/ledger.json") }
   wait([1, 1, 4, 8][rng.below(4)] * day)
 }
@@ -1785,6 +1793,14 @@ fn expect_explained(model: Model, stderr: Str) {
   }
 }
 
+fn roster_rows() -> List<Text> { shown_by("roster").lines()[1..].map(row => "{row}") }
+
+fn expect_standings(model: Model, output: Str) {
+  expect roster_rows() == model.lists.choices.keys().map(graduate => model.roster_row(graduate))
+  from_table = output.cut_text("Division  Places").1 else panic("the table is missing")
+  expect (from_table.cut_text("\n\n").1 else "").trim_end() == model.closing_lines().join("\n")
+}
+
 // A seed gives busier seasons than a generated list of steps does.
 fn play_against_model(seed: u64, has_dates: Bool) {
   with_intake(season_divisions, season_graduates, () => {
@@ -1811,6 +1827,7 @@ fn play_against_model(seed: u64, has_dates: Bool) {
         expect observe(lists).summary() == model.summary()
         expect outcome.exit_code == if model.has_work_left() { 1 } else { 0 }
         expect_explained(model, outcome.stderr)
+        expect_standings(model, outcome.stdout)
 
         // It says which offers gave way to a better job, and says that of no others.
         gave_way = Set.of(Peers.gave_way[gave_way_before..])
@@ -1848,4 +1865,40 @@ test "through edits, refusals, kills and jobs given up, each run matches the mod
 test "so it does while closing dates come and go, and the service's clock slips" (seed: u64) {
   set_time_limit(120s)
   play_against_model(seed, has_dates: true)
+}
+
+// This harm is checked without the model. The lists stay as they are, but all else may go wrong.
+test "someone who is hired or unplaced stays so, unless they give up the job" (seed: u64) {
+  set_time_limit(120s)
+  with_intake(season_divisions, season_graduates, () => {
+    var rng = random.new(seed), lists = lists_of(season_divisions, season_graduates)
+    lists.upgrades_until = Clock.now() + rng.below(20) * day
+    for (name, _, _) in season_divisions {
+      lists.divisions[name].closes = Clock.now() + rng.below(30) * day
+    }
+
+    write_lists(lists)
+    for _ in 0..10 {
+      final_rows = roster_rows().filter(row => is_final(row))
+      before = observe(lists)
+      reply_to_some(edit rng)
+      upset_some_calls(lists, edit rng)
+      wait([1, 1, 4, 8][rng.below(4)] * day)
+      _ = let_clock_slip(edit rng)
+      if rng.below(4) == 0 {
+        run_badly(edit rng)
+      } else {
+        expect run_command("run intake").exit_code <= 1
+      }
+
+      (after, rows) = (observe(lists), roster_rows())
+      for row in final_rows {
+        [graduate, _, job, ..] = row.split(',').list() else panic("a row has five fields")
+        if job != "" and Peers.summary().contains("{job} {graduate} declined") { continue }
+        expect rows.has(row)
+        expect after.offers.filter(offer => offer.graduate == graduate)
+          == before.offers.filter(offer => offer.graduate == graduate)
+      }
+    }
+  })
 }

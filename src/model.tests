@@ -80,6 +80,49 @@ pub fn Model.summary(self) -> Text {
     .join(", ")
 }
 
+// Returns the graduate's line of the roster. No name here needs quotes.
+pub fn Model.roster_row(self, graduate: Str) -> Text {
+  var job = "", others = List<Text>(), waiting_for = List<Text>()
+  for offer in @offers.sorted_by(offer => offer.round).reversed() {
+    if offer.graduate != graduate or not takes_a_place(offer) { continue }
+    if job == "" and offer.status == "accepted" {
+      job = offer.division
+    } else {
+      others.push(offer.division)
+    }
+  }
+
+  for division in @lists.choices[graduate] {
+    eligible = @lists.divisions[division].ranking.filter(ranked => @is_eligible(division, ranked))
+    if eligible.find(graduate) is some(at) { waiting_for.push("{division} {at + 1}") }
+  }
+
+  var standing = "unplaced"
+  if waiting_for.size > 0 { standing = "waiting" }
+  if others.size > 0 { standing = "offered" }
+  if job != "" {
+    standing = if standing == "unplaced" { "hired" } else { "provisional" }
+  }
+
+  "{graduate},{standing},{job},{others.join("; ")},{waiting_for.join("; ")}"
+}
+
+// Returns the lines that follow the table.
+pub fn Model.closing_lines(self) -> List<Text> {
+  var lines = List<Text>()
+  if @is_past(@lists.upgrades_until) { lines.push("Upgrades have ended.") }
+  closed = @lists.divisions.keys().filter(division => @is_closed(division))
+  if closed.size > 0 { lines.push("Closed: {closed.join(", ")}") }
+  rows = @lists.choices.keys().map(graduate => @roster_row(graduate))
+  if closed.size == @lists.divisions.size and rows.all(row => is_final(row)) {
+    lines.push("The intake is complete.")
+  }
+
+  lines
+}
+
+pub fn is_final(row: Str) -> Bool { row.contains(",hired,") or row.contains(",unplaced,") }
+
 fn takes_a_place(offer: FakeOffer) -> Bool { offer.status is "accepted" | "open" | "uncertain" }
 
 fn Model.is_over(self, division: Str) -> Bool {
