@@ -1,6 +1,7 @@
 #!/usr/bin/env python3
 # Runs the built program daily on a large intake, against the demo's service over a real socket, and
 # checks the rules against the service's own record after each run.
+import csv
 import json
 import os
 import random
@@ -22,15 +23,25 @@ rng = random.Random(1)
 names = [f"Division {n}" for n in range(DIVISIONS)]
 choices = {f"g{n}": rng.sample(names, rng.randint(1, DIVISIONS)) for n in range(GRADUATES)}
 rankings = {name: sorted(choices, key=lambda id: int(id[1:]) + rng.gauss(0, 200)) for name in names}
-Path("lists.json").write_text(json.dumps({
+lists = {
     "reply_days": 2,
     "divisions": [{"name": name, "places": PLACES, "ranking": rankings[name]} for name in names],
     "graduates": [{"id": id, "choices": chosen} for id, chosen in choices.items()],
-}))
+}
+Path("lists.json").write_text(json.dumps(lists))
 
 service = Service(int(os.environ["PORT"]))
 threading.Thread(target=service.serve_forever, daemon=True).start()
 settings = {**os.environ, "OFFER_SERVICE_URL": os.environ["URL"], "OFFER_SERVICE_TOKEN": "placeholder"}
+
+
+def printed_by(command):
+    started = time.monotonic()
+    output = subprocess.run(
+        [os.environ["PROGRAM"], command, "."], env=settings, check=True, text=True, stdout=subprocess.PIPE
+    ).stdout
+    print(f"{command} took {time.monotonic() - started:.1f} s")
+    return output
 
 
 def having(*statuses):
@@ -53,12 +64,9 @@ def best_acceptances():
 for day in range(DAYS):
     service.days_ahead = day
     earlier, jobs = set(service.offers), best_acceptances()
-    started = time.monotonic()
-    output = subprocess.run(
-        [os.environ["PROGRAM"], "run", "."], env=settings, check=True, text=True, stdout=subprocess.PIPE
-    ).stdout
+    output = printed_by("run")
     new = set(service.offers) - earlier
-    print(f"day {day}: {len(new)} new offers in {time.monotonic() - started:.1f} s")
+    print(f"day {day}: {len(new)} new offers")
 
     held = having("open", "accepted")
     assert Counter(division for division, _ in held) == {name: PLACES for name in names}
@@ -90,5 +98,34 @@ for name in names:
     assert name not in offering if waits else promised[name] == PLACES
 assert offering
 
-status = subprocess.run([os.environ["PROGRAM"], "status", "."], check=True, text=True, stdout=subprocess.PIPE)
-assert status.stdout.count("    Ranked ") == len(service.offers)
+assert printed_by("status").count("    Ranked ") == len(service.offers)
+
+
+def roster():
+    return list(csv.DictReader(printed_by("roster").splitlines()))
+
+
+# The intake winds down. First upgrades end, and the free places go to people with no job.
+service.post = post
+for key in sorted(having("open")):
+    service.offers[key]["status"] = rng.choice(["accepted", "declined"])
+lists["upgrades_until"] = service.time()
+for division in lists["divisions"]:
+    division["closes"] = service.time(days=1)
+Path("lists.json").write_text(json.dumps(lists))
+earlier = set(service.offers)
+assert printed_by("run").endswith("\n\nUpgrades have ended.\n")
+offered = {id for _, id in set(service.offers) - earlier}
+employed = {id for _, id in having("accepted")}
+assert offered and not offered & employed
+assert {row["graduate"] for row in roster() if row["standing"] == "hired"} == employed
+
+# Then the divisions close, and the last offers run their time.
+earlier, still_open = set(service.offers), having("open")
+service.days_ahead += 1
+assert printed_by("run").endswith(f"Closed: {', '.join(names)}\n") and having("open") == still_open
+service.days_ahead += 2
+assert printed_by("run").endswith("The intake is complete.\n") and set(service.offers) == earlier
+rows = roster()
+assert {(row["job"], row["graduate"]) for row in rows if row["job"]} == having("accepted")
+assert [row["standing"] for row in rows] == ["hired" if id in employed else "unplaced" for id in choices]
