@@ -5,7 +5,8 @@ import ./ledger { Contradiction, Ledger, Offer, OfferId, Status, holds_place, ke
 import ./lists { Lists }
 import ./reasons
 import ./replies {
-  has_closing_answers, is_closed_from, is_current, is_in_doubt, is_sent_from, round_in, status_in,
+  has_closing_answers, has_current_time, is_closed_from, is_current, is_in_doubt, is_sent_from,
+  keeps_time, round_in, status_in,
 }
 import ./rounds
 import ./service { Service }
@@ -59,7 +60,10 @@ pub fn run(service: Service, path: Path, lists: Lists, before: Ledger) -> Run {
   claim before rounds.plan(planned_for, planned_from, waiting) {
     identical(planned_for, lists)
       and is_current(planned_from, before)
-      and every name, _ in lists.divisions { waiting.has(name) == has_to_wait(lists, name) }
+      and every name, _ in lists.divisions {
+        waiting.has(name)
+          == (is_chosen_in_doubt(lists, name) and not rounds.has_closed(lists, planned_from, name))
+      }
   }
 
   // By then, an expired offer only holds a place if its withdrawal is in doubt.
@@ -71,23 +75,33 @@ pub fn run(service: Service, path: Path, lists: Lists, before: Ledger) -> Run {
 
   // No new offer passes anyone over, whatever really became of the offers of those in doubt.
   claim before folder.save(_, _) {
-    last rounds.plan(_, planned_from, _) returned planned and every real: Ledger {
-      not may_really_be(planned, real) or every id, _ in planned.offers {
-        planned_from.offers.has(id) or rounds.passes_nobody_over(lists, real, id)
-      }
-    }
+    rounds.plan never called
+      or (last rounds.plan(_, planned_from, _) returned planned and every real: Ledger {
+        not may_really_be(planned, real) or every id, _ in planned.offers {
+          planned_from.offers.has(id) or rounds.passes_nobody_over(lists, real, id)
+        }
+      })
   }
 
   // A place only stays empty while someone is eligible if a graduate in doubt chose its division.
   claim before folder.save(_, _) {
-    last rounds.plan returned planned and every name, _ in lists.divisions {
-      has_to_wait(lists, name) or rounds.is_exhausted(lists, planned, name)
-    }
+    rounds.plan never called
+      or (last rounds.plan returned planned and every name, _ in lists.divisions {
+        is_chosen_in_doubt(lists, name) or rounds.is_exhausted(lists, planned, name)
+      })
   }
 
-  // What's saved is just the round that was planned.
+  // What's saved is just the round that was planned, or before that, the offers as they were.
   claim before folder.save(_, saved) {
-    last rounds.plan returned planned and identical(saved.offers, planned.offers)
+    (last rounds.plan returned planned and identical(saved.offers, planned.offers))
+      or (rounds.plan never called and identical(saved.offers, before.offers))
+  }
+
+  // Nothing is sent until that round has been saved.
+  claim before Service.send(_, _, _, _) {
+    last folder.save(_, saved) returned _
+      and last rounds.plan returned planned
+      and identical(saved.offers, planned.offers)
   }
 
   // What's sent is an uncertain offer as it was saved, which is still on the lists.
@@ -101,13 +115,26 @@ pub fn run(service: Service, path: Path, lists: Lists, before: Ledger) -> Run {
   // Even after an outage, the result has the answer to every call, and no other change.
   claim if succeeds { has_closing_answers(result.ledger) }
   claim if succeeds {
-    (last folder.save(_, saved) returned _ and is_sent_from(saved, result.ledger))
-      or (folder.save never called and is_current(result.ledger, before))
+    (last folder.save(_, saved) returned _
+        and last rounds.plan returned planned
+        and identical(saved.offers, planned.offers)
+        and is_sent_from(saved, result.ledger))
+      or (rounds.plan never called and is_current(result.ledger, before))
   }
 
   // Whatever the service says, a saved acceptance never turns into a withdrawal.
   claim if succeeds { keeps_acceptances(before, result.ledger) }
   claim before folder.save(_, saved) { keeps_acceptances(before, saved) }
+
+  // The dates go by the latest time that has been read, so none passes early and none reopens.
+  claim before rounds.plan(_, planned_from, _) { has_current_time(planned_from, before) }
+  claim before folder.save(_, saved) { has_current_time(saved, before) }
+  claim if succeeds { has_current_time(result.ledger, before) }
+
+  // No new offer is for a closed division, or, once upgrades have ended, for someone with a job.
+  claim every rounds.plan(_, planned_from, _) returned planned {
+    rounds.respects_dates(lists, planned_from, planned)
+  }
 
   // A run that reports no problem has planned a round, and had each of its offers confirmed.
   claim if succeeds and result.problems.is_empty() {
@@ -142,12 +169,16 @@ pub fn run(service: Service, path: Path, lists: Lists, before: Ledger) -> Run {
 
     // The proof is slow and unsteady without this step.
     prove every name, _ in lists.divisions {
-      has_to_wait(lists, name) or rounds.is_exhausted(lists, planned, name)
+      is_chosen_in_doubt(lists, name) or rounds.is_exhausted(lists, planned, name)
+    }
+
+    prove every id, _ in planned.offers {
+      today.ledger.offers.has(id) or not is_chosen_in_doubt(lists, id.division)
     }
 
     prove every real: Ledger, id: OfferId {
       if may_really_be(planned, real)
-          and not has_to_wait(lists, id.division)
+          and not is_chosen_in_doubt(lists, id.division)
           and rounds.passes_nobody_over(lists, planned, id) {
         rounds.passes_nobody_over(lists, real, id)
       }
@@ -156,16 +187,31 @@ pub fn run(service: Service, path: Path, lists: Lists, before: Ledger) -> Run {
     }
 
     reasons.explain(lists, today.ledger, edit planned)
+    prove every id, _ in planned.offers {
+      today.ledger.offers.has(id) or is_waiting_to_go(lists, planned, id)
+    }
+
     today.ledger = planned
     prove has_closing_answers(today.ledger)
 
     // The offers are saved before any is sent, so that each holds its place whatever happens next.
     folder.save(path, today.ledger)
+    spec unsent = today.ledger
     today.send_offers(service, lists)
+    prove if today.problems.is_empty() {
+      every id: OfferId {
+        if is_waiting_to_go(lists, unsent, id) {
+          today.ledger.offers.get(id) is some(offer) and offer.status is not :uncertain
+        }
+      }
+    }
   } catch Outage(outage) {
     today.problems.push("{outage.cause}, so the rest waits for the next run")
   }
 
+  prove rounds.plan called or is_current(today.ledger, before)
+  prove rounds.plan never called
+    or (last folder.save(_, saved) returned _ and is_sent_from(saved, today.ledger))
   today
 }
 
@@ -176,7 +222,7 @@ fn passes_a_date(lists: Lists, before: Ledger, after: Ledger) -> Bool {
 }
 
 // The division is among the choices of someone whose withdrawal or release is in doubt.
-spec fn has_to_wait(lists: Lists, name: Text) -> Bool {
+spec fn is_chosen_in_doubt(lists: Lists, name: Text) -> Bool {
   any id: OfferId {
     is_in_doubt(id) and lists.choices.get(id.graduate) is some(choices) and choices.has(name)
   }
@@ -184,7 +230,7 @@ spec fn has_to_wait(lists: Lists, name: Text) -> Bool {
 
 // The two ledgers only differ in the offers of graduates who have one in doubt.
 spec fn may_really_be(ledger: Ledger, real: Ledger) -> Bool {
-  every id: OfferId {
+  real.latest_time == ledger.latest_time and every id: OfferId {
     real.offers.get(id) == ledger.offers.get(id)
       or any doubted: OfferId { is_in_doubt(doubted) and doubted.graduate == id.graduate }
   }
@@ -197,11 +243,15 @@ fn Run.note_waiting_divisions(edit self, lists: Lists) -> Set<Text> {
   claim identical(@ledger, (old self).ledger)
   claim if @problems.is_empty() { (old self).problems.is_empty() }
   claim every name, _ in lists.divisions {
-    result.has(name) == any id in (old self).in_doubt { lists.has_chosen(id.graduate, name) }
+    result.has(name)
+      == (not rounds.has_closed(lists, @ledger, name)
+        and any id in (old self).in_doubt { lists.has_chosen(id.graduate, name) })
   }
 
   var waiting = Set<Text>()
   for name, _ in lists.divisions {
+    invariant every other in waiting { not rounds.has_closed(lists, @ledger, other) }
+
     if rounds.has_closed(lists, @ledger, name) { continue }
     doubted = @in_doubt.keys().filter(id => lists.has_chosen(id.graduate, name))
     if doubted.is_empty() { continue }
@@ -216,6 +266,7 @@ fn Run.note_waiting_divisions(edit self, lists: Lists) -> Set<Text> {
 // The newest go first, because a withdrawal may find an acceptance that supersedes an older offer.
 fn Run.close_offers(edit self, service: Service, lists: Lists, now: Moment) {
   claim fails Contradiction or is_closed_from((old self).ledger, @ledger)
+  claim keeps_time((old self).ledger, @ledger)
   claim every id: OfferId {
     match status_in((old self).ledger, id) {
       some(:accepted) => status_in(@ledger, id) is some(:accepted | :declined | :released)
@@ -285,6 +336,7 @@ fn Run.send_offers(edit self, service: Service, lists: Lists) {
   }
 
   claim fails Contradiction or is_sent_from((old self).ledger, @ledger)
+  claim keeps_time((old self).ledger, @ledger)
   claim fails Contradiction or every id: OfferId {
     status_in((old self).ledger, id) == Status.uncertain
       or status_in(@ledger, id) == status_in((old self).ledger, id)
@@ -378,12 +430,12 @@ spec fn is_waiting_to_go(lists: Lists, ledger: Ledger, id: OfferId) -> Bool {
 
 fn Run.withdraw(edit self, service: Service, id: OfferId) {
   require @ledger.offers.has(id)
-  claim changes_only(id, (old self).ledger, @ledger)
+  claim changes_only(id, (old self).ledger, @ledger) and keeps_time((old self).ledger, @ledger)
   claim if Service.withdraw(_, id, _) returned :accepted and (old self).ledger.holds(id) {
     succeeds
   }
 
-  claim Service.withdraw(_, id, _) returned _ or identical(@ledger, (old self).ledger)
+  claim Service.withdraw(_, id, _) returned _ or identical(@ledger.offers, (old self).ledger.offers)
   claim Service.withdraw(_, id, _) returned _ or (@in_doubt.has(id) and not @problems.is_empty())
   claim if @problems.is_empty() {
     (old self).problems.is_empty() and Service.withdraw never failed
@@ -410,9 +462,9 @@ fn Run.withdraw(edit self, service: Service, id: OfferId) {
 
 fn Run.release(edit self, service: Service, id: OfferId) {
   require @ledger.offers.has(id) and @ledger.offers[id].status is :accepted
-  claim changes_only(id, (old self).ledger, @ledger)
+  claim changes_only(id, (old self).ledger, @ledger) and keeps_time((old self).ledger, @ledger)
   claim status_in(@ledger, id) is some(:accepted | :declined | :released)
-  claim Service.release(_, id) returned _ or identical(@ledger, (old self).ledger)
+  claim Service.release(_, id) returned _ or identical(@ledger.offers, (old self).ledger.offers)
   claim if @problems.is_empty() {
     (old self).problems.is_empty() and Service.release never failed
   }
@@ -436,13 +488,13 @@ fn Run.release(edit self, service: Service, id: OfferId) {
 
 fn Run.send(edit self, service: Service, id: OfferId, reply_days: Int) {
   require @ledger.offers.has(id) and @ledger.offers[id].status is :uncertain
-  claim changes_only(id, (old self).ledger, @ledger)
+  claim changes_only(id, (old self).ledger, @ledger) and keeps_time((old self).ledger, @ledger)
   claim every division: Text {
     division == id.division or @ledger.promised(division) == (old self).ledger.promised(division)
   }
 
   claim if Service.send(_, id, _, _) returned :accepted { succeeds }
-  claim Service.send(_, id, _, _) returned _ or identical(@ledger, (old self).ledger)
+  claim Service.send(_, id, _, _) returned _ or identical(@ledger.offers, (old self).ledger.offers)
   claim Service.send(_, id, _, _) returned _ or not @problems.is_empty()
   claim if @problems.is_empty() { (old self).problems.is_empty() and Service.send never failed }
   claim every Service.send(_, asked, _, _) returned answer {

@@ -102,6 +102,11 @@ pub fn Ledger.next_round(self) -> Int {
 
 // Records a time that was read from the service.
 pub fn Ledger.note_time(edit self, now: Moment) {
+  claim identical(@offers, (old self).offers)
+  claim every date: Moment {
+    @has_passed(date) == (date <= now or (old self).has_passed(date))
+  }
+
   if not @has_passed(now) { @latest_time = now }
 }
 

@@ -24,6 +24,7 @@ pub data Above is Json {
 // Adds a reason for each offer that `rounds.plan` added to `before`.
 pub fn explain(lists: Lists, before: Ledger, edit planned: Ledger) {
   claim identical(planned.offers, (old planned).offers)
+  claim planned.latest_time == (old planned).latest_time
 
   for name, division in lists.divisions {
     var freed = Deque<Text>(), above = Above {}

@@ -72,3 +72,22 @@ pub spec fn is_sent_from(saved: Ledger, ledger: Ledger) -> Bool {
     })
     and every id: OfferId { round_in(ledger, id) == round_in(saved, id) }
 }
+
+// The ledger's time is the latest of these two and any that was read after a failed call.
+pub spec fn has_latest_of(ledger: Ledger, saved: Moment?, listed: Moment?) -> Bool {
+  (saved is none or ledger.has_passed(saved))
+    and (listed is none or ledger.has_passed(listed))
+    and (every Service.read_time returned time { time is none or ledger.has_passed(time) })
+    and (ledger.latest_time == saved
+      or ledger.latest_time == listed
+      or any Service.read_time returned time { ledger.latest_time == time })
+}
+
+pub spec fn keeps_time(before: Ledger, after: Ledger) -> Bool {
+  has_latest_of(after, before.latest_time, none)
+}
+
+// The ledger's time is the latest that `before` had, or that this run has read.
+pub spec fn has_current_time(ledger: Ledger, before: Ledger) -> Bool {
+  last Service.list returned listing and has_latest_of(ledger, before.latest_time, listing.now)
+}

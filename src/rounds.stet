@@ -41,10 +41,12 @@ pub spec fn passes_nobody_over(lists: Lists, ledger: Ledger, id: OfferId) -> Boo
 
 // Whether an offer passes anyone over only depends on the graduates who chose its division.
 pub proof fn others_make_no_difference(lists: Lists, ledger: Ledger, real: Ledger, id: OfferId) {
-  claim if passes_nobody_over(lists, ledger, id) and every other: OfferId {
-    not lists.has_chosen(other.graduate, id.division)
-      or real.offers.get(other) == ledger.offers.get(other)
-  } {
+  claim if passes_nobody_over(lists, ledger, id)
+      and real.latest_time == ledger.latest_time
+      and every other: OfferId {
+        not lists.has_chosen(other.graduate, id.division)
+          or real.offers.get(other) == ledger.offers.get(other)
+      } {
     passes_nobody_over(lists, real, id)
   }
 }
@@ -57,9 +59,22 @@ pub spec fn is_exhausted(lists: Lists, ledger: Ledger, name: Text) -> Bool {
     })
 }
 
+// No offer that `after` adds is from a closed division, or, once upgrades have ended, to someone
+// with a job.
+pub spec fn respects_dates(lists: Lists, before: Ledger, after: Ledger) -> Bool {
+  every id, _ in after.offers {
+    before.offers.has(id)
+      or (not before.has_passed(lists.divisions.get(id.division)?.closes)
+        and not (before.has_passed(lists.upgrades_until) and any other, offer in before.offers {
+          other.graduate == id.graduate and offer.status is :accepted
+        }))
+  }
+}
+
 // `after` is `before` with some offers added in `round`, each of which keeps the rules.
 spec fn is_fair_round(lists: Lists, before: Ledger, after: Ledger, round: Int) -> Bool {
-  (every id, offer in before.offers { offer.round < round and after.offers.get(id) == offer })
+  after.latest_time == before.latest_time
+    and (every id, offer in before.offers { offer.round < round and after.offers.get(id) == offer })
     and (every id, offer in after.offers {
       before.offers.has(id)
         or (offer == Offer { round, status: :uncertain }
@@ -119,6 +134,7 @@ pub fn waiting_list(lists: Lists, ledger: Ledger, name: Text) -> List<Text> {
 pub fn plan(lists: Lists, before: Ledger, waiting: Set<Text>) -> Ledger {
   // No earlier offer is touched, so an upgrade leaves the old place as it is.
   claim every id, offer in before.offers { result.offers.get(id) == offer }
+  claim result.latest_time == before.latest_time
 
   // No division goes over its places, or further over them if they were cut.
   claim every name, division in lists.divisions {
@@ -139,6 +155,11 @@ pub fn plan(lists: Lists, before: Ledger, waiting: Set<Text>) -> Ledger {
     before.offers.has(id) or every other_id, other in result.offers {
       other_id == id or other_id.graduate != id.graduate or other.round < offer.round
     }
+  }
+
+  // The dates are respected, given that no division with an offer has been dropped from the lists.
+  claim if every id, _ in before.offers { lists.divisions.has(id.division) } {
+    respects_dates(lists, before, result)
   }
 
   // A waiting division makes no offer. In any other, no place stays empty while someone is
