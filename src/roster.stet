@@ -24,9 +24,23 @@ fn Entry.standing(self) -> Standing {
 
 // Returns each eligible graduate's position on each division's waiting list, counting from 1.
 fn waiting_positions(lists: Lists, ledger: Ledger) -> Map<OfferId, Int> {
+  claim every id: OfferId { result.has(id) == rounds.is_waiting(lists, ledger, id) }
+
   var positions = Map<OfferId, Int>()
   for division, _ in lists.divisions {
-    for index, graduate in rounds.waiting_list(lists, ledger, division) {
+    invariant every id: OfferId {
+      positions.has(id) == (rounds.is_waiting(lists, ledger, id) and not _rest.has(id.division))
+    }
+
+    waiting_list = rounds.waiting_list(lists, ledger, division)
+    spec at_start = positions
+    for index, graduate in waiting_list {
+      invariant every id: OfferId {
+        positions.has(id)
+          == (at_start.has(id)
+            or (id.division == division and waiting_list[..index].has(id.graduate)))
+      }
+
       positions[OfferId { division, graduate }] = index + 1
     }
   }
@@ -35,18 +49,41 @@ fn waiting_positions(lists: Lists, ledger: Ledger) -> Map<OfferId, Int> {
 }
 
 fn entry_for(lists: Lists, ledger: Ledger, positions: Map<OfferId, Int>, graduate: Text) -> Entry {
+  proved require every id: OfferId { positions.has(id) == rounds.is_waiting(lists, ledger, id) }
+
+  // The commands refuse lists that have dropped a division with an offer.
+  claim if every id, _ in ledger.offers { lists.divisions.has(id.division) } {
+    (result.standing() is :hired | :unplaced) == is_final(lists, ledger, graduate)
+  }
+
   held = lists.divisions.keys().filter(division => ledger.holds(OfferId { division, graduate }))
   newest_first = held.sorted_by(division => -ledger.offers[OfferId { division, graduate }].round)
+  prove every id: OfferId {
+    if id.graduate == graduate and ledger.holds(id) and lists.divisions.has(id.division) {
+      newest_first.has(id.division)
+    }
+  }
+
+  prove every division in newest_first { ledger.holds(OfferId { division, graduate }) }
   job: Text? =
     newest_first.first_where(division => ledger.is_accepted(OfferId { division, graduate }))
-  Entry {
-    job,
-    offers: newest_first.filter(division => job != division),
-    waiting_for: lists.choices[graduate].filter(division => positions.has(OfferId {
-      division,
-      graduate,
-    })),
+  offers = newest_first.filter(division => job != division)
+  prove every id: OfferId {
+    if id.graduate == graduate and ledger.holds(id) and lists.divisions.has(id.division) {
+      offers.has(id.division) or (job == id.division and ledger.is_accepted(id))
+    }
   }
+
+  waiting_for =
+    lists.choices[graduate].filter(division => { positions.has(OfferId { division, graduate }) })
+
+  prove every id: OfferId {
+    if id.graduate == graduate and rounds.is_waiting(lists, ledger, id) {
+      waiting_for.has(id.division)
+    }
+  }
+
+  Entry { job, offers, waiting_for }
 }
 
 pub fn is_complete(lists: Lists, ledger: Ledger) -> Bool {
@@ -85,4 +122,47 @@ fn csv_line(fields: [Text]) -> Text {
   })
 
   quoted.join(",") + "\n"
+}
+
+// ## Why `hired` and `unplaced` are final
+
+// The graduate is waiting for nothing, and holds no offer apart from one job.
+spec fn is_final(lists: Lists, ledger: Ledger, graduate: Text) -> Bool {
+  (every id: OfferId {
+    id.graduate != graduate or not rounds.is_waiting(lists, ledger, id)
+  })
+    and every id: OfferId, other: OfferId {
+      if id.graduate == graduate
+          and other.graduate == graduate
+          and ledger.holds(id)
+          and ledger.holds(other) {
+        id == other and ledger.is_accepted(id)
+      }
+    }
+}
+
+// Whatever time passes and whatever others do, a run has nothing to offer them or to take back.
+pub proof fn stays_final(
+  lists: Lists,
+  saved: Ledger,
+  later: Ledger,
+  graduate: Text,
+  waiting: Set<Text>,
+) {
+  require is_final(lists, saved, graduate)
+  require saved.latest_time is none or later.has_passed(saved.latest_time)
+  require every id: OfferId {
+    id.graduate != graduate or later.offers.get(id) == saved.offers.get(id)
+  }
+
+  claim is_final(lists, later, graduate)
+  claim every id, offer in rounds.plan(lists, later, waiting).offers {
+    id.graduate != graduate or (saved.offers.get(id) == offer and offer.status is not :uncertain)
+  }
+
+  claim every id: OfferId, now: Moment, is_on_lists: Bool {
+    if id.graduate == graduate and later.offers.has(id) {
+      not later.should_withdraw(id, now, is_on_lists) and not later.should_release(id)
+    }
+  }
 }

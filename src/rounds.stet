@@ -27,6 +27,13 @@ pub spec fn is_eligible(lists: Lists, ledger: Ledger, id: OfferId) -> Bool {
     }
 }
 
+// The division has ranked this graduate, who is eligible for it.
+pub spec fn is_waiting(lists: Lists, ledger: Ledger, id: OfferId) -> Bool {
+  lists.divisions.get(id.division) is some(division)
+    and division.ranking.has(id.graduate)
+    and is_eligible(lists, ledger, id)
+}
+
 // The division has ranked this graduate, and nobody whom it ranked higher is eligible.
 pub spec fn passes_nobody_over(lists: Lists, ledger: Ledger, id: OfferId) -> Bool {
   lists.divisions.get(id.division) is some(division)
@@ -120,6 +127,9 @@ pub fn obstacle(lists: Lists, ledger: Ledger, id: OfferId) -> Obstacle? {
 // Returns the graduates whom the division ranks and who are eligible for it, best first.
 pub fn waiting_list(lists: Lists, ledger: Ledger, name: Text) -> List<Text> {
   require lists.divisions.has(name)
+  claim every graduate: Text {
+    result.has(graduate) == is_waiting(lists, ledger, OfferId { division: name, graduate })
+  }
 
   lists.divisions[name].ranking.filter(graduate => {
     obstacle(lists, ledger, OfferId { division: name, graduate }) is none
