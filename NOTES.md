@@ -1,7 +1,10 @@
 # Notes
 
 ## Open questions
-None.
+1. **Should a job be final while its release may still be on its way?** Say that the release of
+   someone's old job times out, they give up the new one, and the next run finds the old one still
+   accepted. The roster can then call them `hired`, yet the late release would end that job. No later
+   run takes it, so we follow the ticket. With daily runs, the call would have to be a day late.
 
 ## Rules that must always hold
 1. **No division promises more jobs than it has.** Accepted, open and uncertain offers together
@@ -79,6 +82,6 @@ None.
   killed or refused before then forgets it. A lost ledger loses the time too.
 - An uncertain upgrade is still sent after upgrades have ended, and accepting it frees the old job.
 - Once upgrades have ended, a job counts even if its division is no longer among their choices.
-- A division with no free places, or none at all, has a waiting list until it closes.
+- Someone who is eligible for a full division isn't final until it closes, even if it has no places.
 - Lists with no divisions have nothing left to close, so that intake is complete.
 - A run that starts while another is using the folder exits with 1.

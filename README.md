@@ -5,6 +5,7 @@ prints what changed, why each new offer went out, and how each division's places
 
     offer-rounds run FOLDER       # the daily run
     offer-rounds status FOLDER    # every offer and its reason as of the last run, with no calls
+    offer-rounds roster FOLDER    # where each graduate stands, as CSV, with no calls
 
 You write `FOLDER/lists.json`, as in [demo/intake/lists.json](demo/intake/lists.json), with the best
 first in each ranking and list of choices. The program keeps `FOLDER/ledger.json`. Use one folder for
@@ -12,8 +13,9 @@ each service, and set `OFFER_SERVICE_URL` and `OFFER_SERVICE_TOKEN`. [SERVICE.md
 service's API, and [NOTES.md](NOTES.md) the finer rules.
 
 A graduate is **eligible** for a division if each has listed the other, it hasn't made them an offer
-before, and they hold no accepted, open or uncertain offer that they prefer. An offer is
-**uncertain** from when it's saved until the service confirms it, and keeps its place meanwhile.
+before, they hold no accepted, open or uncertain offer that they prefer, and no
+[closing date](#winding-an-intake-down) rules them out. An offer is **uncertain** from when it's saved
+until the service confirms it, and keeps its place meanwhile.
 
 | Exit code | Meaning |
 |-|-|
@@ -54,6 +56,53 @@ The second run prints this, with a deadline a week away:
     Markets        1         0     1          0     0        1
     Risk           2         1     1          0     0        1
 
+## Winding an intake down
+**1. Put the dates in lists.json.** Each is optional, and is a time with its zone.
+
+    "reply_days": 7,
+    "upgrades_until": "2027-02-01T09:00:00Z",
+    "divisions": [
+      {"name": "Markets", "closes": "2027-03-01T10:00:00+01:00", …},
+      {"name": "Risk", "closes": "2027-02-15T09:00:00Z", …}
+    ],
+
+From `upgrades_until`, nobody is eligible for another job while they hold an accepted one. From
+`closes`, nobody is eligible for that division, and its free places stay empty. Neither takes anything
+back: open offers keep their deadlines, uncertain ones are still sent, and withdrawals and releases go
+on. A date has passed once a run has read that time or a later one from the service. So a clock that
+slips back reopens nothing, but moving or removing the date does.
+
+**2. Keep running daily,** until the last of these lines appears after the table. By then every
+division has closed, and everyone is `hired` or `unplaced`.
+
+    Upgrades have ended.
+    Closed: Markets, Risk
+    The intake is complete.
+
+**3. Hand over the roster,** then or on any earlier day, with `offer-rounds roster FOLDER > roster.csv`.
+
+    graduate,standing,job,offers,waiting_for
+    ann,hired,Markets,,
+    bob,provisional,Risk,,Markets 1
+    cy,waiting,,,Markets 2
+    di,offered,,Risk,
+    ed,waiting,,,Risk 1; Markets 3
+    flo,unplaced,,,
+
+`job` is their newest accepted offer, and `offers` has the others that they hold, newest first.
+`waiting_for` has each division that they're eligible for, in the order of their choices, with their
+position among its eligible graduates.
+
+| Standing | They have | Final? |
+|-|-|-|
+| `hired` | a job, no other offer, and nothing to wait for | Yes: send a contract |
+| `provisional` | a job, and another offer or a division to wait for | No |
+| `offered` | an offer, but no job | No |
+| `waiting` | only a division to wait for | No |
+| `unplaced` | none of those | Yes: send a letter of regret |
+
+A final outcome only changes if they give up the job, or someone changes the folder's files.
+
 ## Limits
 - **Fairness is judged when an offer is first saved.** If it stays uncertain, a later run sends it
   with its first reason, even if someone ranked higher has become eligible, or the ranking or the
@@ -62,6 +111,8 @@ The second run prints this, with a deadline a week away:
   between that reading and the release ends with neither.
 - **If the same ten calls hang at every run, the service needs mending.** Each run makes its calls in
   the same order and stops at the tenth, so nothing after them is ever tried.
+- **A clock that jumps ahead passes dates for good.** If the service's did, mend it, and then either
+  remove `latest_time` from ledger.json or move the dates.
 
 ## What's proved
 Here, **today's replies** are the saved ledger, brought up to date with the list that the run read
@@ -74,8 +125,8 @@ from the service and with the answer to each withdrawal and release so far.
 **Fairness**
 - A round is planned from the folder's lists and today's replies. By then an offer is only open past
   its deadline if its withdrawal has failed in this run.
-- A division waits exactly when it's among the choices of a graduate whose withdrawal or release has
-  failed in this run. The round gives it no new offer.
+- A division waits exactly when it hasn't closed, and is among the choices of a graduate whose
+  withdrawal or release has failed in this run. The round gives it no new offer.
 - A planned round gives offers only to eligible graduates, at most one each, and passes over nobody
   eligible, whatever really became of the offers of such a graduate. It changes no earlier offer.
   Outside the waiting divisions, it leaves no place empty that someone is eligible for.
@@ -95,13 +146,28 @@ from the service and with the answer to each withdrawal and release so far.
   end, even after an outage. If a withdrawal finds an acceptance, only a release can replace it.
   Apart from the planned round and what the service said, no offer is added, changed or dropped.
 
+**Closing**
+- A round is planned, and the ledger saved, with the latest of the saved time and the times that the
+  run has read from the service.
+- A round has no offer from a closed division, or, once upgrades have ended, to anyone who holds a job
+  in today's replies. All that's said of acceptances above holds whatever the dates.
+- A graduate's standing is `hired` or `unplaced` exactly when they're eligible for nothing, and hold no
+  offer apart from one job.
+- That stays so while the lists and their own offers are unchanged, whatever time passes and whatever
+  others do. No round offers them anything, and the rules for withdrawals and releases pick no offer
+  of theirs.
+- `status` and `roster` make no calls and save nothing.
+
 ### Where the proofs stop
 - They're about one run, and the lists, ledger and responses as they were read. That those match the
   world rests on the promises in SERVICE.md, and has the limits above.
 - A run that's killed, can't print or save, or finds that the service has contradicted itself
   doesn't make that last save. That the next run recovers the answers is only tested.
-- What it means to hold an offer, and for two to list each other, is defined once for both the code
-  and the claims, so only the tests check those two definitions.
+- That an outcome stays final is proved of the rules that a run follows. That it stays so through
+  whole runs, one after another, is only tested.
+- What it means to hold an offer or a job, for a division to have closed, and for two to list each
+  other, is defined once for both the code and the claims on eligibility. The claim that a round
+  respects the dates has its own wording for jobs and closing. Otherwise only the tests check those.
 
 ## What's checked as it runs
 The run refuses a list that has an offer twice, lacks a confirmed one or reverses a final status. An
@@ -110,13 +176,16 @@ accepted counts as a failed call.
 
 ## What's only tested
 - Reading the lists and the ledger, the requests and responses on the wire, exit codes, and all that's
-  printed, including each offer's reason, which offers are new, and why one was withdrawn.
+  printed, including each offer's reason, which offers are new, and why one was withdrawn. That
+  also goes for the closing lines, and the roster's columns, positions and other three standings.
+- That a passed date is saved even by a run that's then killed, or refuses the service's list.
 - That the run releases every place and withdraws every unexpired offer that it should, and sends
   earlier runs' uncertain offers again.
 - That after a failed call the run still plans and sends its round, unless it has to stop.
 - Which calls count as having had no response in time, and that a run stops at the tenth.
 - Whole seasons, with each run compared with a plain model. The lists are edited between runs, people
-  give up jobs, calls of each kind are refused, runs are killed and the ledger is lost.
+  give up jobs, calls of each kind are refused, runs are killed, the ledger is lost, closing dates
+  come and go, and the service's clock slips back.
 - Recovery from crashes, power cuts, disk errors, lost or late calls and overlapping runs, against a
   fake service that checks each offer, withdrawal and release as it arrives.
 - Size: 10,000 graduates, 20 divisions and 2,000 places, where a run takes a second or two against a
