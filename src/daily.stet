@@ -250,11 +250,22 @@ fn Run.note_waiting_divisions(edit self, lists: Lists) -> Set<Text> {
 
   var waiting = Set<Text>()
   for name, _ in lists.divisions {
-    invariant every other in waiting { not rounds.has_closed(lists, @ledger, other) }
+    invariant every other in waiting {
+      not rounds.has_closed(lists, @ledger, other)
+        and any id in @in_doubt { lists.has_chosen(id.graduate, other) }
+    }
+
+    invariant every other, _ in lists.divisions {
+      _rest.has(other)
+        or waiting.has(other)
+        or rounds.has_closed(lists, @ledger, other)
+        or every id in @in_doubt { not lists.has_chosen(id.graduate, other) }
+    }
 
     if rounds.has_closed(lists, @ledger, name) { continue }
     doubted = @in_doubt.keys().filter(id => lists.has_chosen(id.graduate, name))
     if doubted.is_empty() { continue }
+    prove @in_doubt.has(doubted[0]) and lists.has_chosen(doubted[0].graduate, name)
     waiting.add(name)
     graduates = Set.of(doubted.map(id => id.graduate)).keys().sorted()
     @problems.push("{name} makes no new offers, and waits for {graduates.join(", ")}")
