@@ -75,7 +75,7 @@ fn entry_for(lists: Lists, ledger: Ledger, positions: Map<OfferId, Int>, graduat
   }
 
   waiting_for =
-    lists.choices[graduate].filter(division => { positions.has(OfferId { division, graduate }) })
+    lists.choices[graduate].filter(division => positions.has(OfferId { division, graduate }))
 
   prove every id: OfferId {
     if id.graduate == graduate and rounds.is_waiting(lists, ledger, id) {
