@@ -1,10 +1,10 @@
 # Notes
 
 ## Open questions
-1. **Should a job be final while its release may still be on its way?** Say that the release of
-   someone's old job times out, they give up the new one, and the next run finds the old one still
-   accepted. The roster can then call them `hired`, yet the late release would end that job. No later
-   run takes it, so we follow the ticket. With daily runs, the call would have to be a day late.
+1. **Should marking someone as having left end a job that they've accepted?** The ticket takes back
+   "their offers", but SPEC.md and rule 3 always honor an acceptance, and a release can't be undone
+   if the mark was a slip. So the job stands, and keeps its place until they decline it on the
+   service. The roster shows it beside `left`, and it doesn't keep the intake from being complete.
 
 ## Rules that must always hold
 1. **No division promises more jobs than it has.** Accepted, open and uncertain offers together
@@ -14,7 +14,7 @@
    the offer is first saved, and not again if a later run has to send it.
 3. **An acceptance that reaches the server before a withdrawal is honored,** even after the
    deadline. The one exception is someone who accepts two offers. They keep the later offer, which
-   they preferred when it was made, whichever they accepted first.
+   they preferred when it was made, whichever they accepted first. Having left is no exception.
 4. **Nobody loses their job by being offered a better one.** The old place is freed only once they
    have accepted the new one. This is judged by the replies as the run read them.
 5. **No offer goes out unrecorded or twice,** whatever crashes or gets lost.
@@ -25,6 +25,9 @@
 8. **No new offer is decided for a closed division,** or, once upgrades have ended, for someone whom
    today's replies show holding a job.
 9. **Closing never cuts short anyone's time to reply, or undoes an acceptance.**
+10. **No run sends an offer to someone who is marked as having left,** even an uncertain one whose
+    withdrawal has failed. This is judged by the lists as the run read them, at its start.
+11. **Marking one graduate never takes back anyone else's offer.**
 
 ## Other rules
 - The service's API is the one in SERVICE.md.
@@ -44,7 +47,7 @@
 - When a withdrawal or release goes unconfirmed, each open division among that graduate's choices in
   today's lists waits: it makes no new offers in that run, but sends its earlier uncertain ones.
   Standard error names each, and for whom it waits, unless the run stopped before planning its round.
-  The run exits with 1. Emptying the graduate's choices lets every division go on.
+  The run exits with 1. No division waits for someone who has left, or whose choices are empty.
 - The other divisions make their round as if the waiting ones had no free places. So someone may get
   a lower choice today, and an upgrade later.
 - A call that fails doesn't stop the others, unless the service's list can't be read either, or it's
@@ -53,7 +56,16 @@
   reading the body of a 2xx. Any other status is a refusal, even a 408 or a 504. A call that may have
   arrived, and whose last try then couldn't connect, isn't counted, since the client doesn't say why.
 - The lists can be edited between runs, but a division or graduate with any offer has to stay in the
-  file under the same name. To take a graduate out, empty their choices.
+  file under the same name. To take a graduate out, mark them as having left.
+- Someone who has left is eligible for nothing, and a run withdraws their open and uncertain offers.
+  If they've accepted two, the older is released, as anyone's is.
+- The place of someone who has left is passed on like any other, so not while its withdrawal is
+  unconfirmed, or its division is closed, over its places or waiting for someone else.
+- If a mark is removed before a run has withdrawn an offer, that offer stands.
+- A reason counts someone higher who has left under "had this offer" if they did, and otherwise under
+  "had left", whatever their choices. Later changes to the marks don't alter it.
+- Someone who has left keeps the intake from being complete while the roster's `offers` has any of
+  theirs.
 - An uncertain offer is sent again at each run. If the two no longer list each other, it's withdrawn
   instead, which is how to free the place of someone who can't be reached. A confirmed offer stands.
 - If a division's places are cut below what it has promised, nothing is taken back. It sends no
@@ -68,7 +80,7 @@
   lost reasons. The run lists them apart from its new offers.
 - An uncertain offer is reported as new by the run that confirms it, unless it's withdrawn by then.
 - An offer is shown as withdrawn for a division they prefer only if a run saved the answer to that
-  withdrawal. Any other is shown as just withdrawn.
+  withdrawal, whether or not they've left. Any other is shown as just withdrawn.
 - If a run is killed or can't print, the replies that it had saved aren't reported by the next one.
   `status` has them.
 - A ledger that can't be read, has an impossible round, or has a reason that names a missing offer is

@@ -109,6 +109,9 @@ A final outcome only changes if they give up the job, or someone changes the fol
   graduate's choices have been reordered since.
 - **An old job is released on the replies as the run read them.** Someone who gives up their new job
   between that reading and the release ends with neither.
+- **A call that arrives a whole run late can end a job that the roster called `hired`.** That takes a
+  release that times out, a graduate who then gives up their new job, and a next run that finds the old
+  one still accepted. With daily runs, the release would have to be a day late.
 - **If the same ten calls hang at every run, the service needs mending.** Each run makes its calls in
   the same order and stops at the tenth, so nothing after them is ever tried.
 - **A clock that jumps ahead passes dates for good.** If the service's did, mend it, and then either
