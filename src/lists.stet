@@ -1,5 +1,5 @@
-// The recruiters' lists: each division's places and ranking, each graduate's choices, and the
-// closing dates.
+// The recruiters' lists: each division's places and ranking, each graduate's choices, who has left,
+// and the closing dates.
 import json { Json }
 
 type Name = Text
@@ -17,10 +17,11 @@ pub data Lists {
   upgrades_until: Moment?,
   divisions: Map<Text, Division>,
   choices: Map<Text, List<Text>>,
+  left: Set<Text>,  // the graduates who are marked as having left the intake
 }
 
 data DivisionEntry { name: Name, places: Places, ranking: List<Text>, closes: Moment? }
-data GraduateEntry is Json { id: Name, choices: List<Text> }
+data GraduateEntry is Json { id: Name, choices: List<Text>, left: Bool = false }
 
 data ListsFile {
   reply_days: Days,
@@ -61,13 +62,20 @@ pub fn parse(source: [u8]) -> Lists {
     }
   }
 
-  var choices = Map<Text, List<Text>>()
+  var choices = Map<Text, List<Text>>(), left = Set<Text>()
   for graduate in file.graduates {
     check_names(graduate.choices, division_names, "the choices of {graduate.id}")
     choices[graduate.id] = graduate.choices
+    if graduate.left { left.add(graduate.id) }
   }
 
-  Lists { reply_days: file.reply_days, upgrades_until: file.upgrades_until, divisions, choices }
+  Lists {
+    reply_days: file.reply_days,
+    upgrades_until: file.upgrades_until,
+    divisions,
+    choices,
+    left,
+  }
 }
 
 fn distinct(names: [Text], list: Str) -> Set<Text> {

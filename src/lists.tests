@@ -70,3 +70,18 @@ test "a date that isn't a time with its zone is refused, by its field's name" {
   expect mistake_in(dated_lists(wrong, nine_utc)).contains("upgrades_until")
   expect mistake_in(dated_lists(nine_utc, wrong)).contains("divisions[0].closes")
 }
+
+// Ann's mark is given as JSON, and bob has none.
+fn marked_lists(left: Str) -> Text {
+  lists_json([], [("ann", ""), ("bob", "")]).replace(`"ann"`, `"ann","left":` + left)
+}
+
+test "true marks a graduate as having left, and false is the same as no mark" {
+  expect parse(marked_lists("true")).left == Set.of(["ann"])
+  expect parse(marked_lists("false")) == parse(lists_json([], [("ann", ""), ("bob", "")]))
+}
+
+test "any other mark is refused, by its field's name" {
+  wrong = each(`"yes"`, `"true"`, `""`, "1", "0", "null", "[]", `{}`, `true,"left":false`)
+  expect mistake_in(marked_lists(wrong)).contains("graduates[0].left")
+}

@@ -1447,6 +1447,24 @@ test "whatever fails in the run that closes the intake, the next one completes i
   })
 }
 
+// ## Leaving the intake
+
+// Adds a field to the graduate's entry. Its value is given as JSON.
+fn set_mark(graduate: Str, left: Str) {
+  field = `"id":` + json.quote(graduate)
+  edit_lists(field, field + `,"left":` + left)
+}
+
+test "a mark that isn't true or false is refused before any call" {
+  with_intake([("Risk", 1, "ann")], [("ann", "Risk")], () => {
+    set_mark("ann", `"yes"`)
+    since = checkpoint()
+    outcome = run_command(each("run intake", "status intake", "roster intake"))
+    expect outcome.exit_code == 2 and outcome.stdout == "" and outcome.stderr.contains("left")
+    expect since.outgoing_calls("").is_empty()
+  })
+}
+
 // ## Mistakes in the files and settings
 
 test "lists that are missing or wrong are reported" {
