@@ -1465,6 +1465,58 @@ test "a mark that isn't true or false is refused before any call" {
   })
 }
 
+fn mark(graduate: Str) { set_mark(graduate, "true") }
+
+fn unmark(graduate: Str) {
+  field = `"id":` + json.quote(graduate)
+  edit_lists(field + `,"left":true`, field)
+}
+
+test "a reason counts those who have left last, and in no other count, unless they had the offer" {
+  with_intake(
+    [("Risk", 3, "ann bob cy"), ("Tech", 1, "di ann bob cy ed flo gus")],
+    [
+      ("ann", "Tech Risk"),
+      ("bob", "Risk Tech"),
+      ("cy", "Tech Risk"),
+      ("di", "Tech"),
+      ("ed", ""),
+      ("flo", "Tech"),
+      ("gus", "Tech"),
+    ],
+    () => {
+      end_upgrades(long_ago)
+      _ = run_cleanly()
+      for graduate in ["ann", "bob", "cy"] { Peers.reply(graduate, "accepted", "Risk") }
+      Peers.reply("di", "declined", "Tech")
+      for graduate in ["bob", "cy", "di", "ed", "flo"] { mark(graduate) }
+      counts = "Of those ranked higher, 1 had this offer, 1 had accepted elsewhere, 4 had left.\n"
+      expect run_cleanly().contains(counts)
+
+      unmark("flo")
+      expect shown_by("status").contains(counts)
+    },
+  )
+}
+
+test "removing the mark puts them back at their own rank, and places that went out stay out" {
+  with_intake(
+    [("Risk", 1, "ann bob cy")],
+    [("ann", "Risk"), ("bob", "Risk"), ("cy", "Risk")],
+    () => {
+      mark("ann")
+      expect run_cleanly().contains("Of those ranked higher, 1 had left.")
+      unmark("ann")
+      _ = run_cleanly()
+      expect Peers.summary() == "Risk bob open"
+
+      Peers.reply("bob", "declined", "Risk")
+      _ = run_cleanly()
+      expect Peers.summary() == "Risk ann open, Risk bob declined"
+    },
+  )
+}
+
 // ## Mistakes in the files and settings
 
 test "lists that are missing or wrong are reported" {

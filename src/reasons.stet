@@ -19,6 +19,7 @@ pub data Above is Json {
   holds_better: Int = 0,
   not_chosen: Int = 0,
   accepted_elsewhere: Int = 0,
+  left: Int = 0,
 }
 
 // Adds a reason for each offer that `rounds.plan` added to `before`.
@@ -49,6 +50,7 @@ pub fn explain(lists: Lists, before: Ledger, edit planned: Ledger) {
         :holds_better => above.holds_better += 1
         :not_chosen => above.not_chosen += 1
         :accepted_elsewhere => above.accepted_elsewhere += 1
+        :left => above.left += 1
         :closed => break
       }
     }

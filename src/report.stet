@@ -95,6 +95,7 @@ fn causes(above: Above) -> Text {
     parts.push("{above.accepted_elsewhere} had accepted elsewhere")
   }
 
+  if above.left > 0 { parts.push("{above.left} had left") }
   parts.join(", ")
 }
 

@@ -13,11 +13,12 @@ fn has_job(lists: Lists, ledger: Ledger, graduate: Text) -> Bool {
   lists.divisions.any((division, _) => ledger.is_accepted(OfferId { division, graduate }))
 }
 
-// A graduate is eligible for an open division if they chose it, haven't had its offer, and hold no
-// accepted, open or uncertain offer from one that they prefer. Once upgrades have ended, they can't
-// hold any job either.
+// A graduate who hasn't left is eligible for an open division if they chose it, haven't had its
+// offer, and hold no accepted, open or uncertain offer from one that they prefer. Once upgrades
+// have ended, they can't hold any job either.
 pub spec fn is_eligible(lists: Lists, ledger: Ledger, id: OfferId) -> Bool {
   not ledger.offers.has(id)
+    and not lists.left.has(id.graduate)
     and not has_closed(lists, ledger, id.division)
     and not (ledger.has_passed(lists.upgrades_until) and has_job(lists, ledger, id.graduate))
     and lists.choices.get(id.graduate) is some(choices)
@@ -101,13 +102,14 @@ spec fn is_fair_round(lists: Lists, before: Ledger, after: Ledger, round: Int) -
 // ## Planning a round
 
 // Why a division can't make an offer to a graduate whom it has ranked.
-pub type Obstacle = closed | not_chosen | already_offered | holds_better | accepted_elsewhere
+pub type Obstacle = closed | left | not_chosen | already_offered | holds_better | accepted_elsewhere
 
 pub fn obstacle(lists: Lists, ledger: Ledger, id: OfferId) -> Obstacle? {
   claim (result is none) == is_eligible(lists, ledger, id)
 
   if has_closed(lists, ledger, id.division) { return :closed }
   if ledger.offers.has(id) { return :already_offered }
+  if lists.left.has(id.graduate) { return :left }
   choices = lists.choices.get(id.graduate) else return :not_chosen
   position = choices.find(id.division) else return :not_chosen
   for better in 0..position {

@@ -73,4 +73,10 @@ test "once upgrades have ended, only a job that they still hold rules someone ou
   expect new_offers(lists, before).has(if status is :accepted { "Tech bob" } else { "Tech ann" })
 }
 
+test "someone who has left is offered nothing, not even an upgrade" {
+  lists = Lists { ..two_divisions(), left: Set.of(["ann"]) }
+  before = each(Ledger {}, ledger_of([("Risk", "ann", :accepted)]))
+  expect new_offers(lists, before) == ["Tech bob"]
+}
+
 expect new_offers(lists_of([], []), Ledger {}).is_empty()
