@@ -44,12 +44,13 @@ pub fn run(service: Service, path: Path, lists: Lists, before: Ledger) -> Run {
   // An offer is only taken back if the ledger's rules have just said so, going by today's replies,
   // today's lists and the service's clock.
   claim before Service.withdraw(_, id, round) {
-    last Ledger.should_withdraw(asked, id, now, is_on_lists) returned true
+    last Ledger.should_withdraw(asked, id, now, is_on_lists, has_left) returned true
       and is_current(asked, before)
       and round_in(asked, id) == round
       and last Service.list returned listing
       and now == listing.now
       and is_on_lists == lists.list_each_other(id.division, id.graduate)
+      and has_left == lists.left.has(id.graduate)
   }
 
   claim before Service.release(_, id) {
@@ -315,7 +316,8 @@ fn Run.close_offers(edit self, service: Service, lists: Lists, now: Moment) {
 
     spec at_start = @ledger
     spec doubted_at_start = @in_doubt
-    if @ledger.should_withdraw(id, now, lists.list_each_other(id.division, id.graduate)) {
+    is_on_lists = lists.list_each_other(id.division, id.graduate)
+    if @ledger.should_withdraw(id, now, is_on_lists, has_left: lists.left.has(id.graduate)) {
       @withdraw(service, id)
     }
 
@@ -401,7 +403,9 @@ fn Run.send_offers(edit self, service: Service, lists: Lists) {
 
       id = OfferId { division: name, graduate }
       some(Offer { status: :uncertain, .. }) = @ledger.offers.get(id) else continue
-      if @ledger.is_superseded(id) or not lists.list_each_other(id.division, graduate) {
+      if lists.left.has(graduate)
+          or @ledger.is_superseded(id)
+          or not lists.list_each_other(id.division, graduate) {
         continue  // Its withdrawal has just failed.
       }
 
@@ -425,10 +429,11 @@ fn advice_on_cut(ledger: Ledger, division: Str, ranking: [Text]) -> List<Text> {
   ]
 }
 
-// The offer is uncertain, still on the lists, and the graduate's latest.
+// The offer is uncertain, still on the lists, and the latest of a graduate who hasn't left.
 spec fn is_waiting_to_go(lists: Lists, ledger: Ledger, id: OfferId) -> Bool {
   ledger.offers.get(id) is some(offer)
     and offer.status is :uncertain
+    and not lists.left.has(id.graduate)
     and lists.list_each_other(id.division, id.graduate)
     and every other_id, other in ledger.offers {
       other_id.graduate != id.graduate or other.round <= offer.round

@@ -16,6 +16,8 @@ pub shared type FakeService {
   pub delivered: List<Text> = [],
   // The labels of the offers that were ended when the graduate had accepted a later one.
   pub gave_way: List<Text> = [],
+  // The graduates whom the lists mark as having left.
+  pub left: Set<Text> = Set(),
   // These graduates accept an offer just before its withdrawal arrives.
   pub accepts_at_last_moment: List<Text> = [],
   // These graduates give up their new job just before the release of their old one arrives.
@@ -83,6 +85,7 @@ fn offer_in(request: PeerRequest, status: Str, expires_at: Moment) -> FakeOffer 
 fn FakeService.create(edit self, request: PeerRequest) -> FakeResponse {
   division = request.text_at("division")
   graduate = request.text_at("graduate")
+  expect not @left.has(graduate)  // No offer is sent to someone who has left.
   if @find(division, graduate) is some(at) {
     return FakeResponse { body: json.encode(@offers[at]) }
   }
@@ -112,8 +115,10 @@ fn FakeService.withdraw(edit self, request: PeerRequest) -> FakeResponse {
   }
 
   if @offers[at].status == "open" {
-    // Nobody's time to reply is cut short, unless they've accepted another job.
-    expect @now(request) > @offers[at].expires_at or @has_another_job(@offers[at])
+    // Nobody's time to reply is cut short, unless they've accepted another job or have left.
+    expect @now(request) > @offers[at].expires_at
+      or @has_another_job(@offers[at])
+      or @left.has(@offers[at].graduate)
     @end(at, "withdrawn")
   }
 

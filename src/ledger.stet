@@ -244,26 +244,38 @@ pub spec fn Ledger.has_expired(self, id: OfferId, now: Moment) -> Bool {
   @offers.get(id) is some(offer) and offer.status is :open(deadline) and now > deadline
 }
 
+pub spec fn Ledger.is_unanswered(self, id: OfferId) -> Bool {
+  @offers.get(id) is some(offer) and offer.status is :open(_) | :uncertain
+}
+
 // `is_on_lists` says whether the division and the graduate still list each other. An uncertain
-// offer can't just be forgotten when they don't, because it may still arrive.
-pub fn Ledger.should_withdraw(self, id: OfferId, now: Moment, is_on_lists: Bool) -> Bool {
+// offer can't just be forgotten when they don't, because it may still arrive. `has_left` says
+// whether the graduate has left the intake, which doesn't undo an acceptance.
+pub fn Ledger.should_withdraw(
+  self,
+  id: OfferId,
+  now: Moment,
+  is_on_lists: Bool,
+  has_left: Bool,
+) -> Bool {
   require @offers.has(id)
   claim if result { @offers[id].status is :open(_) | :uncertain }
 
-  // Nobody's time to reply is cut short, unless they have a job.
+  // Nobody's time to reply is cut short, unless they have a job or have left.
   claim if result and @offers[id].status is :open(deadline) and now <= deadline {
-    @keeps_another_job(id)
+    has_left or @keeps_another_job(id)
   }
 
-  // An expired offer is always withdrawn. An uncertain one never expires.
-  claim if @has_expired(id, now) { result }
+  // An expired offer is always withdrawn, and so is an unanswered one to someone who has left. An
+  // uncertain one never expires.
+  claim if @has_expired(id, now) or (has_left and @is_unanswered(id)) { result }
   claim if @offers[id].status is :uncertain {
-    result == (not is_on_lists or @keeps_another_job(id))
+    result == (has_left or not is_on_lists or @keeps_another_job(id))
   }
 
   match @offers[id].status {
-    :uncertain => not is_on_lists or @is_superseded(id)
-    :open(deadline) => now > deadline or @is_superseded(id)
+    :uncertain => has_left or not is_on_lists or @is_superseded(id)
+    :open(deadline) => has_left or now > deadline or @is_superseded(id)
     :accepted | :declined | :withdrawn | :released => false
   }
 }

@@ -38,8 +38,8 @@ test "a place that was freed can't be claimed back" {
 
 test "an open offer is withdrawn once its deadline has passed" {
   ledger = ledger_of([("Risk", "ann", :open(deadline))])
-  expect not ledger.should_withdraw(ann("Risk"), deadline, is_on_lists: true)
-  expect ledger.should_withdraw(ann("Risk"), deadline + 1ms, is_on_lists: true)
+  expect not ledger.should_withdraw(ann("Risk"), deadline, is_on_lists: true, has_left: false)
+  expect ledger.should_withdraw(ann("Risk"), deadline + 1ms, is_on_lists: true, has_left: false)
 }
 
 test "accepting a later offer ends the earlier ones, and leaves a still later one open" {
@@ -50,9 +50,9 @@ test "accepting a later offer ends the earlier ones, and leaves a still later on
     ("Markets", "ann", :open(deadline)),
   ])
   expect ledger.should_release(ann("Audit"))
-  expect ledger.should_withdraw(ann("Risk"), deadline, is_on_lists: true)
+  expect ledger.should_withdraw(ann("Risk"), deadline, is_on_lists: true, has_left: false)
   expect not ledger.should_release(ann("Tech"))
-  expect not ledger.should_withdraw(ann("Markets"), deadline, is_on_lists: true)
+  expect not ledger.should_withdraw(ann("Markets"), deadline, is_on_lists: true, has_left: false)
 }
 
 test "someone else's acceptance, or an unanswered offer, releases nothing" {
@@ -70,14 +70,26 @@ test "an uncertain offer is withdrawn if it's superseded or off the lists, but n
     ("Tech", "ann", :accepted),
     ("Markets", "ann", :uncertain),
   ])
-  expect ledger.should_withdraw(ann("Risk"), deadline, is_on_lists: true)
-  expect ledger.should_withdraw(ann("Markets"), deadline, is_on_lists: false)
-  expect not ledger.should_withdraw(ann("Markets"), deadline + 9000h, is_on_lists: true)
+  expect ledger.should_withdraw(ann("Risk"), deadline, is_on_lists: true, has_left: false)
+  expect ledger.should_withdraw(ann("Markets"), deadline, is_on_lists: false, has_left: false)
+  expect not ledger.should_withdraw(
+    ann("Markets"),
+    deadline + 9000h,
+    is_on_lists: true,
+    has_left: false,
+  )
 }
 
 test "an offer that has been delivered stands, even off the lists" {
   ledger = ledger_of([("Risk", "ann", each(Status.open(deadline), Status.accepted))])
-  expect not ledger.should_withdraw(ann("Risk"), deadline, is_on_lists: false)
+  expect not ledger.should_withdraw(ann("Risk"), deadline, is_on_lists: false, has_left: false)
+}
+
+test "leaving ends an open or uncertain offer at once, but not an accepted one" {
+  status = each(Status.open(deadline), Status.uncertain, Status.accepted, Status.declined)
+  ledger = ledger_of([("Risk", "ann", status)])
+  expect ledger.should_withdraw(ann("Risk"), deadline - 24h, is_on_lists: true, has_left: true)
+    == (status is :open(_) | :uncertain)
 }
 
 test "a date passes at its very moment, and stays passed if the clock slips back" {

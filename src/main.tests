@@ -1197,6 +1197,16 @@ const ledger_without_time = `{"offers":[`
   + `{"rank":2,"choice":1,"above":{"already_offered":1,"holds_better":0,"not_chosen":0}}]`
   + `],"withdrawn_for_better":[]}`
 
+// Returns the offers in that ledger, as the service has them.
+fn first_round_offers() -> List<FakeOffer> {
+  expires_at = moment("2027-01-14T09:00:00Z")
+  [
+    FakeOffer { division: "Markets", graduate: "ann", round: 1, status: "accepted", expires_at },
+    FakeOffer { division: "Risk", graduate: "bob", round: 1, status: "accepted", expires_at },
+    FakeOffer { division: "Risk", graduate: "di", round: 1, status: "open", expires_at },
+  ]
+}
+
 // Ann has accepted Markets, bob has accepted Risk but prefers Markets, and di's offer is open.
 fn with_closing_intake(story: fn()) {
   with_intake(
@@ -1214,18 +1224,7 @@ fn with_closing_intake(story: fn()) {
       close_division("Risk", "2027-02-15T09:00:00Z")
       close_division("Markets", "2027-03-01T10:00:00+01:00")
       write_file("intake/ledger.json", ledger_without_time)
-      expires_at = moment("2027-01-14T09:00:00Z")
-      Peers.offers = [
-        FakeOffer {
-          division: "Markets",
-          graduate: "ann",
-          round: 1,
-          status: "accepted",
-          expires_at,
-        },
-        FakeOffer { division: "Risk", graduate: "bob", round: 1, status: "accepted", expires_at },
-        FakeOffer { division: "Risk", graduate: "di", round: 1, status: "open", expires_at },
-      ]
+      Peers.offers = first_round_offers()
       story()
     },
   )
@@ -1465,11 +1464,15 @@ test "a mark that isn't true or false is refused before any call" {
   })
 }
 
-fn mark(graduate: Str) { set_mark(graduate, "true") }
+fn mark(graduate: Str) {
+  set_mark(graduate, "true")
+  Peers.left.add(graduate)
+}
 
 fn unmark(graduate: Str) {
   field = `"id":` + json.quote(graduate)
   edit_lists(field + `,"left":true`, field)
+  _ = Peers.left.swap_remove(graduate)
 }
 
 test "a reason counts those who have left last, and in no other count, unless they had the offer" {
@@ -1515,6 +1518,148 @@ test "removing the mark puts them back at their own rank, and places that went o
       expect Peers.summary() == "Risk ann open, Risk bob declined"
     },
   )
+}
+
+// Ann and bob have jobs. Cy, di and flo have left, and di's offer has the given status in a ledger
+// from before there were marks.
+fn with_leavers(dis_status: Str, latest_time: Str, story: fn()) {
+  with_intake(
+    [("Markets", 1, "ann bob cy ed"), ("Risk", 2, "bob di cy ed flo")],
+    [
+      ("ann", "Markets"),
+      ("bob", "Markets Risk"),
+      ("cy", "Markets"),
+      ("di", "Risk"),
+      ("ed", "Risk Markets"),
+      ("flo", ""),
+    ],
+    () => {
+      for graduate in ["cy", "di", "flo"] { mark(graduate) }
+      set_mark("ed", "false")
+      saved = ledger_without_time.replace(still_open, dis_status).trim_suffix("}")
+        + `,"latest_time":`
+        + json.quote(latest_time)
+        + "}"
+      write_file("intake/ledger.json", saved)
+      Peers.offers = first_round_offers()
+      story()
+    },
+  )
+}
+
+const still_open = `{"open":"2027-01-14T09:00:00.000Z"}`
+const january_7 = "2027-01-07T09:00:00.000Z"
+const january_8 = "2027-01-08T09:00:00.000Z"
+
+const offers_before_the_run = """
+  Offers
+    Markets, ann: accepted
+      Ranked 1, and their choice 1. Takes an unfilled place.
+    Risk, bob: accepted
+      Ranked 1, and their choice 2. Takes an unfilled place.
+    Risk, di: open until 2027-01-14T09:00:00.000Z
+      Ranked 2, and their choice 1. Takes an unfilled place.
+      Of those ranked higher, 1 had this offer.
+
+
+  """
+
+test "status doesn't count those who have left as waiting, and shows their offers until a run" {
+  with_leavers(still_open, january_7, () => {
+    table_text = """
+      Division  Places  Accepted  Open  Uncertain  Free  Waiting
+      Markets        1         1     0          0     0        2
+      Risk           2         1     1          0     0        1
+
+      """
+    expect shown_by("status") == offers_before_the_run + table_text
+  })
+}
+
+test "the next run withdraws their offer before its deadline, and passes the place down" {
+  with_leavers(still_open, january_7, () => {
+    expect run_cleanly_at(january_8) == """
+      Replies and withdrawals
+        Risk, di: withdrawn
+
+      New offers
+        Risk, ed: open until 2027-01-15T09:00:00.000Z
+          Ranked 4, and their choice 1. Takes the place freed when the offer to di was withdrawn.
+          Of those ranked higher, 2 had this offer, 1 had left.
+
+      Division  Places  Accepted  Open  Uncertain  Free  Waiting
+      Markets        1         1     0          0     0        1
+      Risk           2         1     1          0     0        0
+
+      """
+    expect Peers.delivered == ["Risk, ed"]
+  })
+}
+
+test "an uncertain offer is withdrawn too, and in a closed division its place stays empty" {
+  with_leavers(`"uncertain"`, january_7, () => {
+    Peers.offers.retain(offer => offer.graduate != "di")
+    close_division("Risk", january_8)
+    output = run_cleanly_at(january_8)
+    expect output.starts_with("Replies and withdrawals\n  Risk, di: withdrawn\n")
+    expect output.ends_with(
+      "Risk           2         1     0          0     1        0\n\nClosed: Risk\n"
+    )
+    expect Peers.summary() == "Markets ann accepted, Risk bob accepted, Risk di withdrawn"
+    expect Peers.delivered.is_empty()
+  })
+}
+
+test "an uncertain offer to someone who has left isn't sent, even if its withdrawal fails" {
+  with_three_places(() => {
+    Peers.unreachable = ["ann"]
+    expect run_command("run intake").exit_code == 1
+    Peers.unreachable = []
+    Peers.stuck = ["Risk, ann"]
+    mark("ann")
+    expect run_command("run intake").exit_code == 1
+    expect Peers.summary() == "Risk bob open, Risk cy open"
+
+    Peers.stuck = []
+    _ = run_cleanly()
+    expect Peers.summary() == "Risk ann withdrawn, Risk bob open, Risk cy open, Risk di open"
+  })
+}
+
+test "someone who leaves loses an unanswered upgrade, but the job that they accepted stands" {
+  with_upgrade_offered(() => {
+    mark("bob")
+    expect run_cleanly().contains("  Tech, bob: withdrawn\n")
+    expect Peers.summary()
+      == "Risk bob accepted, Tech ann declined, Tech bob withdrawn, Tech cy open"
+
+    Peers.reply("bob", "declined", "Risk")
+    _ = run_cleanly()
+    expect Peers.delivered.last() == "Risk, ann"
+  })
+}
+
+test "so does one that they accept just ahead of its withdrawal, which frees their old job" {
+  with_upgrade_offered(() => {
+    mark("bob")
+    Peers.accepts_at_last_moment = ["bob"]
+    expect run_cleanly().contains("  Tech, bob: accepted\n")
+    expect Peers.summary()
+      == "Risk ann open, Risk bob released, Tech ann declined, Tech bob accepted"
+  })
+}
+
+test "whatever fails in the run after a mark, each of their places is passed down once" {
+  with_two_divisions(() => {
+    _ = run_cleanly()
+    Peers.reply("ann", "declined", "Tech")
+    _ = run_cleanly()
+    mark("bob")
+    _ = simulate(() => run_command("run intake"))
+    _ = run_cleanly()
+    expect Peers.summary()
+      == "Risk ann open, Risk bob withdrawn, Tech ann declined, Tech bob withdrawn, Tech cy open"
+  })
 }
 
 // ## Mistakes in the files and settings

@@ -160,9 +160,9 @@ pub proof fn stays_final(
     id.graduate != graduate or (saved.offers.get(id) == offer and offer.status is not :uncertain)
   }
 
-  claim every id: OfferId, now: Moment, is_on_lists: Bool {
+  claim every id: OfferId, now: Moment, is_on_lists: Bool, has_left: Bool {
     if id.graduate == graduate and later.offers.has(id) {
-      not later.should_withdraw(id, now, is_on_lists) and not later.should_release(id)
+      not later.should_withdraw(id, now, is_on_lists, has_left) and not later.should_release(id)
     }
   }
 }
