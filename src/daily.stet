@@ -222,10 +222,14 @@ fn passes_a_date(lists: Lists, before: Ledger, after: Ledger) -> Bool {
   dates.any(date => after.has_passed(date) and not before.has_passed(date))
 }
 
-// The division is among the choices of someone whose withdrawal or release is in doubt.
+// The division is among the choices of someone who hasn't left, and whose withdrawal or release is
+// in doubt.
 spec fn is_chosen_in_doubt(lists: Lists, name: Text) -> Bool {
   any id: OfferId {
-    is_in_doubt(id) and lists.choices.get(id.graduate) is some(choices) and choices.has(name)
+    is_in_doubt(id)
+      and not lists.left.has(id.graduate)
+      and lists.choices.get(id.graduate) is some(choices)
+      and choices.has(name)
   }
 }
 
@@ -239,34 +243,34 @@ spec fn may_really_be(ledger: Ledger, real: Ledger) -> Bool {
 
 // Returns the open divisions that make no new offers in this run, and says whom each waits for.
 // Someone whose offer is in doubt would seem to hold it, and so be passed over by their other
-// choices.
+// choices. Someone who has left can't be passed over.
 fn Run.note_waiting_divisions(edit self, lists: Lists) -> Set<Text> {
   claim identical(@ledger, (old self).ledger)
   claim if @problems.is_empty() { (old self).problems.is_empty() }
   claim every name, _ in lists.divisions {
     result.has(name)
       == (not rounds.has_closed(lists, @ledger, name)
-        and any id in (old self).in_doubt { lists.has_chosen(id.graduate, name) })
+        and any id in (old self).in_doubt { lists.still_wants(id.graduate, name) })
   }
 
   var waiting = Set<Text>()
   for name, _ in lists.divisions {
     invariant every other in waiting {
       not rounds.has_closed(lists, @ledger, other)
-        and any id in @in_doubt { lists.has_chosen(id.graduate, other) }
+        and any id in @in_doubt { lists.still_wants(id.graduate, other) }
     }
 
     invariant every other, _ in lists.divisions {
       _rest.has(other)
         or waiting.has(other)
         or rounds.has_closed(lists, @ledger, other)
-        or every id in @in_doubt { not lists.has_chosen(id.graduate, other) }
+        or every id in @in_doubt { not lists.still_wants(id.graduate, other) }
     }
 
     if rounds.has_closed(lists, @ledger, name) { continue }
-    doubted = @in_doubt.keys().filter(id => lists.has_chosen(id.graduate, name))
+    doubted = @in_doubt.keys().filter(id => lists.still_wants(id.graduate, name))
     if doubted.is_empty() { continue }
-    prove @in_doubt.has(doubted[0]) and lists.has_chosen(doubted[0].graduate, name)
+    prove @in_doubt.has(doubted[0]) and lists.still_wants(doubted[0].graduate, name)
     waiting.add(name)
     graduates = Set.of(doubted.map(id => id.graduate)).keys().sorted()
     @problems.push("{name} makes no new offers, and waits for {graduates.join(", ")}")

@@ -37,6 +37,11 @@ pub fn Lists.has_chosen(self, graduate: Str, division: Str) -> Bool {
   @choices.get(graduate) is some(choices) and choices.has(division)
 }
 
+// The graduate has chosen the division, and hasn't left.
+pub fn Lists.still_wants(self, graduate: Str, division: Str) -> Bool {
+  not @left.has(graduate) and @has_chosen(graduate, division)
+}
+
 pub fn Lists.list_each_other(self, division: Str, graduate: Str) -> Bool {
   @divisions.get(division) is some(listed)
     and listed.ranking.has(graduate)

@@ -1626,6 +1626,17 @@ test "an uncertain offer to someone who has left isn't sent, even if its withdra
   })
 }
 
+test "no division waits for someone who has left, though their stuck offer keeps its place" {
+  with_ann_stuck("Markets Risk", () => {
+    mark("ann")
+    outcome = run_command("run intake")
+    expect Peers.delivered == ["Risk, di", "Tech, flo"]
+    expect outcome.exit_code == 1
+    expect outcome.stderr
+      == "offer-rounds: couldn't withdraw Markets's offer to ann: the peer refused it: 422\n"
+  })
+}
+
 test "someone who leaves loses an unanswered upgrade, but the job that they accepted stands" {
   with_upgrade_offered(() => {
     mark("bob")

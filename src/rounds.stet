@@ -47,12 +47,12 @@ pub spec fn passes_nobody_over(lists: Lists, ledger: Ledger, id: OfferId) -> Boo
     }
 }
 
-// Whether an offer passes anyone over only depends on the graduates who chose its division.
+// Whether an offer passes anyone over only depends on the graduates who still want its division.
 pub proof fn others_make_no_difference(lists: Lists, ledger: Ledger, real: Ledger, id: OfferId) {
   claim if passes_nobody_over(lists, ledger, id)
       and real.latest_time == ledger.latest_time
       and every other: OfferId {
-        not lists.has_chosen(other.graduate, id.division)
+        not lists.still_wants(other.graduate, id.division)
           or real.offers.get(other) == ledger.offers.get(other)
       } {
     passes_nobody_over(lists, real, id)
