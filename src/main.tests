@@ -1576,6 +1576,55 @@ test "status doesn't count those who have left as waiting, and shows their offer
   })
 }
 
+test "the roster says who has left, and counts them in nobody's position" {
+  with_leavers(still_open, january_7, () => {
+    expect shown_by("roster") == """
+      graduate,standing,job,offers,waiting_for
+      ann,hired,Markets,,
+      bob,provisional,Risk,,Markets 1
+      cy,left,,,
+      di,left,,Risk,
+      ed,waiting,,,Risk 1; Markets 2
+      flo,left,,,
+
+      """
+  })
+}
+
+const table_once_closed = """
+  Division  Places  Accepted  Open  Uncertain  Free  Waiting
+  Markets        1         1     0          0     0        0
+
+  """
+
+test "the intake isn't complete while someone who has left still has an offer" {
+  with_leavers(still_open, january_8, () => {
+    for name in ["Markets", "Risk"] { close_division(name, january_8) }
+    ending = """
+      Risk           2         1     1          0     0        0
+
+      Closed: Markets, Risk
+
+      """
+    expect shown_by("status") == offers_before_the_run + table_once_closed + ending
+  })
+}
+
+test "it's complete once that offer has been withdrawn" {
+  with_leavers(`"withdrawn"`, january_8, () => {
+    for name in ["Markets", "Risk"] { close_division(name, january_8) }
+    offers = offers_before_the_run.replace("open until 2027-01-14T09:00:00.000Z", "withdrawn")
+    ending = """
+      Risk           2         1     0          0     1        0
+
+      Closed: Markets, Risk
+      The intake is complete.
+
+      """
+    expect shown_by("status") == offers + table_once_closed + ending
+  })
+}
+
 test "the next run withdraws their offer before its deadline, and passes the place down" {
   with_leavers(still_open, january_7, () => {
     expect run_cleanly_at(january_8) == """
@@ -1593,6 +1642,18 @@ test "the next run withdraws their offer before its deadline, and passes the pla
 
       """
     expect Peers.delivered == ["Risk, ed"]
+    expect Set.of(roster_rows()).has_all(Set.of(["di,left,,,", "ed,offered,,Risk,"]))
+  })
+}
+
+test "removing the marks after that takes nothing back, and doesn't repeat an offer" {
+  with_leavers(still_open, january_7, () => {
+    _ = run_cleanly_at(january_8)
+    for graduate in ["cy", "di"] { unmark(graduate) }
+    since = checkpoint()
+    _ = run_cleanly_at("2027-01-09T09:00:00Z")
+    expect since.outgoing_calls("POST").is_empty()
+    expect roster_rows()[2..5] == ["cy,waiting,,,Markets 2", "di,unplaced,,,", "ed,offered,,Risk,"]
   })
 }
 

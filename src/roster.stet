@@ -3,16 +3,18 @@ import ./ledger { Ledger, OfferId }
 import ./lists { Lists }
 import ./rounds
 
-type Standing = hired | provisional | offered | waiting | unplaced
+type Standing = left | hired | provisional | offered | waiting | unplaced
 
 // One graduate's divisions.
 data Entry {
+  has_left: Bool,
   job: Text?,               // where they have their newest accepted offer
   offers: List<Text>,       // the others where they hold an offer, newest first
   waiting_for: List<Text>,  // those that could still make them one, in the order of their choices
 }
 
 fn Entry.standing(self) -> Standing {
+  if @has_left { return :left }
   match (@job, @offers[..], @waiting_for[..]) {
     (some(_), [], []) => :hired
     (some(_), _, _) => :provisional
@@ -21,6 +23,9 @@ fn Entry.standing(self) -> Standing {
     (none, [], []) => :unplaced
   }
 }
+
+// No run has anything more to do for them.
+fn Entry.is_settled(self) -> Bool { @offers.is_empty() and @waiting_for.is_empty() }
 
 // Returns each eligible graduate's position on each division's waiting list, counting from 1.
 fn waiting_positions(lists: Lists, ledger: Ledger) -> Map<OfferId, Int> {
@@ -51,9 +56,13 @@ fn waiting_positions(lists: Lists, ledger: Ledger) -> Map<OfferId, Int> {
 fn entry_for(lists: Lists, ledger: Ledger, positions: Map<OfferId, Int>, graduate: Text) -> Entry {
   proved require every id: OfferId { positions.has(id) == rounds.is_waiting(lists, ledger, id) }
 
+  claim (result.standing() is :left) == lists.left.has(graduate)
+
   // The commands refuse lists that have dropped a division with an offer.
   claim if every id, _ in ledger.offers { lists.divisions.has(id.division) } {
-    (result.standing() is :hired | :unplaced) == is_final(lists, ledger, graduate)
+    result.is_settled() == is_final(lists, ledger, graduate)
+      and (result.standing() is :hired | :unplaced)
+        == (is_final(lists, ledger, graduate) and not lists.left.has(graduate))
   }
 
   held = lists.divisions.keys().filter(division => ledger.holds(OfferId { division, graduate }))
@@ -83,15 +92,13 @@ fn entry_for(lists: Lists, ledger: Ledger, positions: Map<OfferId, Int>, graduat
     }
   }
 
-  Entry { job, offers, waiting_for }
+  Entry { has_left: lists.left.has(graduate), job, offers, waiting_for }
 }
 
 pub fn is_complete(lists: Lists, ledger: Ledger) -> Bool {
   if not lists.divisions.all((name, _) => rounds.has_closed(lists, ledger, name)) { return false }
   positions = waiting_positions(lists, ledger)
-  lists.choices.all((graduate, _) => {
-    entry_for(lists, ledger, positions, graduate).standing() is :hired | :unplaced
-  })
+  lists.choices.all((graduate, _) => entry_for(lists, ledger, positions, graduate).is_settled())
 }
 
 pub fn as_csv(lists: Lists, ledger: Ledger) -> Text {

@@ -1,4 +1,5 @@
 import ./examples { deadline, ledger_of, lists_of }
+import ./ledger { Status }
 
 test "the job is the newest acceptance, and the other offers come newest first" {
   lists = lists_of(
@@ -45,6 +46,21 @@ test "a job that's no longer among their choices is only final once upgrades hav
   expect as_csv(lists, ledger).lines()[1] == "ann,provisional,Risk,,Tech 1"
   lists.upgrades_until = deadline
   expect as_csv(lists, ledger).lines()[1] == "ann,hired,Risk,,"
+}
+
+test "someone who has left keeps their columns, and holds up the end only while they have an offer" {
+  var lists = lists_of([("Risk", 1, "ann"), ("Tech", 1, "ann")], [("ann", "Tech Risk")])
+  lists.left.add("ann")
+  for name in ["Risk", "Tech"] { lists.divisions[name].closes = deadline }
+  (upgrade, row, is_over) = each(
+    (Status.uncertain, "ann,left,Risk,Tech,", false),
+    (Status.open(deadline), "ann,left,Risk,Tech,", false),
+    (Status.accepted, "ann,left,Tech,Risk,", false),
+    (Status.withdrawn, "ann,left,Risk,,", true),
+  )
+  var ledger = ledger_of([("Risk", "ann", :accepted), ("Tech", "ann", upgrade)])
+  ledger.note_time(deadline)
+  expect as_csv(lists, ledger).lines()[1] == row and is_complete(lists, ledger) == is_over
 }
 
 test "a name with no comma or double quote is written as it is" {
