@@ -1912,6 +1912,9 @@ fn write_lists(lists: Lists) {
     Peers.places[name] = listed.places
     if listed.closes is some(date) { close_division(name, time.format(date)) }
   }
+
+  Peers.left = Set()
+  for graduate in lists.left { mark(graduate) }
 }
 
 // Moves a name to a random position in a list, or takes it off, or adds it.
@@ -1979,6 +1982,19 @@ fn shake_dates(edit lists: Lists, now: Moment, edit rng: random.Rng) {
       lists.divisions[name].closes = date
     } else {
       lists.upgrades_until = date
+    }
+  }
+
+  write_lists(lists)
+}
+
+// Marks a few graduates as having left, and brings a few back.
+fn shake_marks(edit lists: Lists, edit rng: random.Rng) {
+  for (graduate, _) in season_graduates {
+    match rng.below(6) {
+      0 => lists.left.add(graduate)
+      1 | 2 => _ = lists.left.swap_remove(graduate)
+      else => {}
     }
   }
 
@@ -2089,7 +2105,7 @@ fn expect_standings(model: Model, output: Str) {
 }
 
 // A seed gives busier seasons than a generated list of steps does.
-fn play_against_model(seed: u64, has_dates: Bool) {
+fn play_against_model(seed: u64, has_dates: Bool, has_marks: Bool = false) {
   with_intake(season_divisions, season_graduates, () => {
     var rng = random.new(seed), lists = lists_of(season_divisions, season_graduates)
     var on_record = Set<Text>()  // the offers that this ledger has seen give way
@@ -2098,6 +2114,7 @@ fn play_against_model(seed: u64, has_dates: Bool) {
       pass_some_days(edit lists, edit rng)
       now = if has_dates { let_clock_slip(edit rng) } else { Clock.now() }
       if has_dates { shake_dates(edit lists, now, edit rng) }
+      if has_marks { shake_marks(edit lists, edit rng) }
       if read_file("intake/ledger.json") is none { on_record = Set() }
       before = observe(lists)
       var model = copy before
@@ -2152,6 +2169,11 @@ test "through edits, refusals, kills and jobs given up, each run matches the mod
 test "so it does while closing dates come and go, and the service's clock slips" (seed: u64) {
   set_time_limit(120s)
   play_against_model(seed, has_dates: true)
+}
+
+test "so it does while graduates leave and come back" (seed: u64, has_dates: Bool) {
+  set_time_limit(120s)
+  play_against_model(seed, has_dates, has_marks: true)
 }
 
 // This harm is checked without the model. The lists stay as they are, but all else may go wrong.

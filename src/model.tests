@@ -43,9 +43,8 @@ pub fn Model.has_work_left(self) -> Bool {
 // Returns the graduates whom the division has to wait for.
 pub fn Model.waits_for(self, division: Str) -> Set<Text> {
   if @is_closed(division) { return Set() }
-  Set.of(
-    @in_doubt.map(offer => offer.graduate).filter(doubted => @lists.choices[doubted].has(division))
-  )
+  staying = @in_doubt.map(offer => offer.graduate).filter(doubted => not @lists.left.has(doubted))
+  Set.of(staying.filter(doubted => @lists.choices[doubted].has(division)))
 }
 
 // Returns whom a division that's over its places has to name, lowest ranked first.
@@ -104,6 +103,7 @@ pub fn Model.roster_row(self, graduate: Str) -> Text {
     standing = if standing == "unplaced" { "hired" } else { "provisional" }
   }
 
+  if @lists.left.has(graduate) { standing = "left" }
   "{graduate},{standing},{job},{others.join("; ")},{waiting_for.join("; ")}"
 }
 
@@ -114,9 +114,8 @@ pub fn Model.closing_lines(self) -> List<Text> {
   closed = @lists.divisions.keys().filter(division => @is_closed(division))
   if closed.size > 0 { lines.push("Closed: {closed.join(", ")}") }
   rows = @lists.choices.keys().map(graduate => @roster_row(graduate))
-  if closed.size == @lists.divisions.size and rows.all(row => is_final(row)) {
-    lines.push("The intake is complete.")
-  }
+  is_done = rows.all(row => is_final(row) or (row.contains(",left,") and row.ends_with(",,")))
+  if closed.size == @lists.divisions.size and is_done { lines.push("The intake is complete.") }
 
   lines
 }
@@ -147,11 +146,13 @@ fn Model.close_one(edit self, now: Moment, accepts_at_last_moment: [Text], stuck
       other.graduate == offer.graduate and other.status == "accepted" and other.round > offer.round
     })
 
+    has_left = @lists.left.has(offer.graduate)
     ending = match offer.status {
       "accepted" if has_moved_on => "released"
-      "open" if has_moved_on or offer.expires_at < now => {
+      "open" if has_left or has_moved_on or offer.expires_at < now => {
         if accepts_at_last_moment.has(offer.graduate) { "accepted" } else { "withdrawn" }
       }
+      "uncertain" if has_left => "withdrawn"
       "uncertain" if has_moved_on or not @is_listed(offer.division, offer.graduate) => "withdrawn"
       else => continue
     }
@@ -170,7 +171,7 @@ fn Model.close_one(edit self, now: Moment, accepts_at_last_moment: [Text], stuck
 
 fn Model.is_eligible(self, division: Str, graduate: Str) -> Bool {
   if not @is_listed(division, graduate) or @has(division, graduate) { return false }
-  if @is_closed(division) { return false }
+  if @is_closed(division) or @lists.left.has(graduate) { return false }
   if @is_past(@lists.upgrades_until) and @has_a_job(graduate) { return false }
   choices = @lists.choices[graduate]
   preferred = choices[..choices.find(division) else panic("they list each other")]
