@@ -105,8 +105,24 @@ def roster():
     return list(csv.DictReader(printed_by("roster").splitlines()))
 
 
-# The intake winds down. First upgrades end, and the free places go to people with no job.
+# The service is mended. Then a third of the graduates leave, and only their open offers are withdrawn.
 service.post = post
+printed_by("run")
+left = set(rng.sample(sorted(choices), GRADUATES // 3))
+marked = [{**graduate, "left": graduate["id"] in left} for graduate in lists["graduates"]]
+Path("lists.json").write_text(json.dumps({**lists, "graduates": marked}))
+earlier, jobs, was_open = set(service.offers), having("accepted"), having("open")
+output = printed_by("run")
+taken_back = was_open - having("open")
+assert taken_back and taken_back == {(division, id) for division, id in was_open if id in left}
+assert output.count(": withdrawn\n") == len(taken_back) and having("accepted") == jobs
+assert not any(id in left for _, id in set(service.offers) - earlier)
+assert Counter(division for division, _ in having("open", "accepted")) == {name: PLACES for name in names}
+assert {row["graduate"] for row in roster() if row["standing"] == "left"} == left
+assert printed_by("status").count("    Ranked ") == len(service.offers)
+
+# The marks are removed, and the intake winds down. First upgrades end, and the free places go to
+# people with no job.
 for key in sorted(having("open")):
     service.offers[key]["status"] = rng.choice(["accepted", "declined"])
 lists["upgrades_until"] = service.time()
