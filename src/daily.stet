@@ -41,6 +41,9 @@ pub fn run(service: Service, path: Path, lists: Lists, before: Ledger) -> Run {
       and saved.promised(id.division) <= division.places
   }
 
+  // No offer, new or uncertain, is sent to someone who has left.
+  claim before Service.send(_, id, _, _) { not lists.left.has(id.graduate) }
+
   // An offer is only taken back if the ledger's rules have just said so, going by today's replies,
   // today's lists and the service's clock.
   claim before Service.withdraw(_, id, round) {
@@ -57,6 +60,15 @@ pub fn run(service: Service, path: Path, lists: Lists, before: Ledger) -> Run {
     last Ledger.should_release(asked, id) returned true and is_current(asked, before)
   }
 
+  // Nobody loses an offer because someone else has left: it would have gone with no marks at all.
+  claim before Service.withdraw(_, id, _) {
+    lists.left.has(id.graduate)
+      or (last Ledger.should_withdraw(asked, id, now, is_on_lists, _) returned _
+        and (asked.has_expired(id, now)
+          or asked.keeps_another_job(id)
+          or (status_in(asked, id) == Status.uncertain and not is_on_lists)))
+  }
+
   // A round is planned from today's lists and replies, and only the divisions that have to wait do.
   claim before rounds.plan(planned_for, planned_from, waiting) {
     identical(planned_for, lists)
@@ -67,10 +79,11 @@ pub fn run(service: Service, path: Path, lists: Lists, before: Ledger) -> Run {
       }
   }
 
-  // By then, an expired offer only holds a place if its withdrawal is in doubt.
+  // By then, an offer that has expired, or is unanswered by someone who has left, only holds a
+  // place if its withdrawal is in doubt.
   claim before rounds.plan(_, planned_from, _) {
     last Service.list returned listing and every id: OfferId {
-      is_in_doubt(id) or not planned_from.has_expired(id, listing.now)
+      is_in_doubt(id) or not has_lapsed(lists, planned_from, id, listing.now)
     }
   }
 
@@ -222,6 +235,11 @@ fn passes_a_date(lists: Lists, before: Ledger, after: Ledger) -> Bool {
   dates.any(date => after.has_passed(date) and not before.has_passed(date))
 }
 
+// The offer is unanswered, and its deadline has passed or its graduate has left.
+spec fn has_lapsed(lists: Lists, ledger: Ledger, id: OfferId, now: Moment) -> Bool {
+  ledger.has_expired(id, now) or (lists.left.has(id.graduate) and ledger.is_unanswered(id))
+}
+
 // The division is among the choices of someone who hasn't left, and whose withdrawal or release is
 // in doubt.
 spec fn is_chosen_in_doubt(lists: Lists, name: Text) -> Bool {
@@ -300,13 +318,15 @@ fn Run.close_offers(edit self, service: Service, lists: Lists, now: Moment) {
   }
 
   claim if succeeds {
-    every id: OfferId { @in_doubt.has(id) or not @ledger.has_expired(id, now) }
+    every id: OfferId { @in_doubt.has(id) or not has_lapsed(lists, @ledger, id, now) }
   }
 
   newest_first = @ledger.oldest_first().reversed()
   for at, id in newest_first {
     invariant every other: OfferId {
-      if @ledger.has_expired(other, now) { @in_doubt.has(other) or newest_first[at..].has(other) }
+      if has_lapsed(lists, @ledger, other, now) {
+        @in_doubt.has(other) or newest_first[at..].has(other)
+      }
     }
 
     invariant is_closed_from((old self).ledger, @ledger)
@@ -329,9 +349,9 @@ fn Run.close_offers(edit self, service: Service, lists: Lists, now: Moment) {
 
     // The proof is slow and unsteady without this step.
     prove every other: OfferId {
-      if @ledger.has_expired(other, now) and not @in_doubt.has(other) {
+      if has_lapsed(lists, @ledger, other, now) and not @in_doubt.has(other) {
         other != id
-          and at_start.has_expired(other, now)
+          and has_lapsed(lists, at_start, other, now)
           and not doubted_at_start.has(other)
           and newest_first[at + 1..].has(other)
       }
@@ -349,6 +369,7 @@ fn Run.send_offers(edit self, service: Service, lists: Lists) {
   claim before Service.send(_, id, round, reply_days) {
     (old self).ledger.offers.get(id) == Offer { round, status: :uncertain }
       and lists.list_each_other(id.division, id.graduate)
+      and not lists.left.has(id.graduate)
       and reply_days == lists.reply_days
   }
 

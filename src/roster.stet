@@ -96,6 +96,13 @@ fn entry_for(lists: Lists, ledger: Ledger, positions: Map<OfferId, Int>, graduat
 }
 
 pub fn is_complete(lists: Lists, ledger: Ledger) -> Bool {
+  // Those who have left are no exception: an unanswered offer of theirs could still be accepted.
+  claim if every id, _ in ledger.offers { lists.divisions.has(id.division) } {
+    result
+      == ((every name, _ in lists.divisions { rounds.has_closed(lists, ledger, name) })
+        and every graduate, _ in lists.choices { is_final(lists, ledger, graduate) })
+  }
+
   if not lists.divisions.all((name, _) => rounds.has_closed(lists, ledger, name)) { return false }
   positions = waiting_positions(lists, ledger)
   lists.choices.all((graduate, _) => entry_for(lists, ledger, positions, graduate).is_settled())

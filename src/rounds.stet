@@ -162,6 +162,9 @@ pub fn plan(lists: Lists, before: Ledger, waiting: Set<Text>) -> Ledger {
     }
   }
 
+  // Nobody who has left gets one.
+  claim every id, _ in result.offers { before.offers.has(id) or not lists.left.has(id.graduate) }
+
   // A graduate gets at most one new offer, and it's later than every earlier one.
   claim every id, offer in result.offers {
     before.offers.has(id) or every other_id, other in result.offers {
