@@ -13,9 +13,9 @@ each service, and set `OFFER_SERVICE_URL` and `OFFER_SERVICE_TOKEN`. [SERVICE.md
 service's API, and [NOTES.md](NOTES.md) the finer rules.
 
 A graduate is **eligible** for a division if each has listed the other, it hasn't made them an offer
-before, they hold no accepted, open or uncertain offer that they prefer, and no
-[closing date](#winding-an-intake-down) rules them out. An offer is **uncertain** from when it's saved
-until the service confirms it, and keeps its place meanwhile.
+before, they hold no accepted, open or uncertain offer that they prefer, they haven't
+[left](#when-a-graduate-leaves), and no [closing date](#winding-an-intake-down) rules them out. An offer
+is **uncertain** from when it's saved until the service confirms it, and keeps its place meanwhile.
 
 | Exit code | Meaning |
 |-|-|
@@ -56,6 +56,28 @@ The second run prints this, with a deadline a week away:
     Markets        1         0     1          0     0        1
     Risk           2         1     1          0     0        1
 
+## When a graduate leaves
+Add `"left": true` to their entry in lists.json, and keep them in the file.
+
+    {"id": "di", "choices": ["Risk"], "left": true}
+
+They're now eligible for nothing, and no division waits for them. The next run withdraws their open and
+uncertain offers, whatever the deadlines, and passes the places on unless the division has closed.
+
+    Replies and withdrawals
+      Risk, di: withdrawn
+
+    New offers
+      Risk, ed: open until 2027-01-15T09:00:00.000Z
+        Ranked 4, and their choice 1. Takes the place freed when the offer to di was withdrawn.
+        Of those ranked higher, 2 had this offer, 1 had left.
+
+**The mark doesn't end a job that they've accepted,** even just ahead of the withdrawal. The roster shows
+it, as in `di,left,Risk,,`. To free that place, ask them to decline the job on the service.
+
+Remove the mark, or set it to `false`, to put them back at their own rank, except with divisions that
+have already made them an offer. Places that went out meanwhile stay out.
+
 ## Winding an intake down
 **1. Put the dates in lists.json.** Each is optional, and is a time with its zone.
 
@@ -73,7 +95,7 @@ on. A date has passed once a run has read that time or a later one from the serv
 slips back reopens nothing, but moving or removing the date does.
 
 **2. Keep running daily,** until the last of these lines appears after the table. By then every
-division has closed, and everyone is `hired` or `unplaced`.
+division has closed, and everyone is `hired` or `unplaced`, or has `left` and has nothing in `offers`.
 
     Upgrades have ended.
     Closed: Markets, Risk
@@ -95,6 +117,7 @@ position among its eligible graduates.
 
 | Standing | They have | Final? |
 |-|-|-|
+| `left` | been marked as having left, whatever else they have | While they're marked: send neither |
 | `hired` | a job, no other offer, and nothing to wait for | Yes: send a contract |
 | `provisional` | a job, and another offer or a division to wait for | No |
 | `offered` | an offer, but no job | No |
@@ -112,6 +135,7 @@ A final outcome only changes if they give up the job, or someone changes the fol
 - **A call that arrives a whole run late can end a job that the roster called `hired`.** That takes a
   release that times out, a graduate who then gives up their new job, and a next run that finds the old
   one still accepted. With daily runs, the release would have to be a day late.
+- **A run reads the marks once, at its start.** One that's added during a run counts from the next.
 - **If the same ten calls hang at every run, the service needs mending.** Each run makes its calls in
   the same order and stops at the tenth, so nothing after them is ever tried.
 - **A clock that jumps ahead passes dates for good.** If the service's did, mend it, and then either
@@ -128,8 +152,8 @@ from the service and with the answer to each withdrawal and release so far.
 **Fairness**
 - A round is planned from the folder's lists and today's replies. By then an offer is only open past
   its deadline if its withdrawal has failed in this run.
-- A division waits exactly when it hasn't closed, and is among the choices of a graduate whose
-  withdrawal or release has failed in this run. The round gives it no new offer.
+- A division waits exactly when it hasn't closed, and is among the choices of a graduate who hasn't
+  left, and whose withdrawal or release has failed in this run. The round gives it no new offer.
 - A planned round gives offers only to eligible graduates, at most one each, and passes over nobody
   eligible, whatever really became of the offers of such a graduate. It changes no earlier offer.
   Outside the waiting divisions, it leaves no place empty that someone is eligible for.
@@ -143,22 +167,33 @@ from the service and with the answer to each withdrawal and release so far.
   unless the same list lacks a confirmed offer or changes the outcome of another.
 - No run turns a saved acceptance into a withdrawal.
 - A withdrawal is never sent for an offer that's accepted in today's replies. One is sent for an open
-  offer before its deadline, or an accepted place is released, only if those replies show that the
-  graduate has accepted a later offer. Deadlines are compared with the time in the service's list.
+  offer before its deadline only if the graduate has left, or those replies show that they've accepted
+  a later offer. An accepted place is released only in that second case. Deadlines are compared with
+  the time in the service's list.
 - The answer to each withdrawal, release and new offer is in the ledger that the run saves at its
   end, even after an outage. If a withdrawal finds an acceptance, only a release can replace it.
   Apart from the planned round and what the service said, no offer is added, changed or dropped.
+
+**Leaving**
+- No offer, new or uncertain, is sent to someone who has left, and no round gives them one.
+- By the time that a round is planned, they only have an open or uncertain offer if its withdrawal has
+  failed in this run.
+- Anyone else's offer is only withdrawn if it has expired, they've accepted a later one, or it's
+  uncertain and the two no longer list each other. So another graduate's mark is never the cause.
+- A graduate's standing is `left` exactly when they're marked.
 
 **Closing**
 - A round is planned, and the ledger saved, with the latest of the saved time and the times that the
   run has read from the service.
 - A round has no offer from a closed division, or, once upgrades have ended, to anyone who holds a job
   in today's replies. All that's said of acceptances above holds whatever the dates.
-- A graduate's standing is `hired` or `unplaced` exactly when they're eligible for nothing, and hold no
-  offer apart from one job.
+- A graduate's standing is `hired` or `unplaced` exactly when they haven't left, are eligible for
+  nothing, and hold no offer apart from one job.
 - That stays so while the lists and their own offers are unchanged, whatever time passes and whatever
   others do. No round offers them anything, and the rules for withdrawals and releases pick no offer
   of theirs.
+- The intake is complete exactly when every division has closed, and no graduate, even one who has
+  left, holds an offer apart from one job.
 - `status` and `roster` make no calls and save nothing.
 
 ### Where the proofs stop
@@ -182,14 +217,14 @@ accepted counts as a failed call.
   printed, including each offer's reason, which offers are new, and why one was withdrawn. That
   also goes for the closing lines, and the roster's columns, positions and other three standings.
 - That a passed date is saved even by a run that's then killed, or refuses the service's list.
-- That the run releases every place and withdraws every unexpired offer that it should, and sends
-  earlier runs' uncertain offers again.
+- That the run releases every place and withdraws every unexpired offer that it should (apart from
+  those of someone who has left), and sends earlier runs' uncertain offers again.
 - That after a failed call the run still plans and sends its round, unless it has to stop.
 - Which calls count as having had no response in time, and that a run stops at the tenth.
 - Whole seasons, with each run compared with a plain model. The lists are edited between runs, people
   give up jobs, calls of each kind are refused, runs are killed, the ledger is lost, closing dates
-  come and go, and the service's clock slips back.
+  come and go, graduates leave and come back, and the service's clock slips back.
 - Recovery from crashes, power cuts, disk errors, lost or late calls and overlapping runs, against a
   fake service that checks each offer, withdrawal and release as it arrives.
 - Size: 10,000 graduates, 20 divisions and 2,000 places, where a run takes a second or two against a
-  local service.
+  local service, even when a third of them leave at once.
