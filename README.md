@@ -143,7 +143,8 @@ A final outcome only changes if they give up the job, or someone changes the fol
 
 ## What's proved
 Here, **today's replies** are the saved ledger, brought up to date with the list that the run read
-from the service and with the answer to each withdrawal and release so far.
+from the service and with the answer to each withdrawal and release so far. A **round** is one run's new
+offers, and a **release** frees someone's old job once they've accepted another.
 
 **Places**
 - An offer is only sent if the saved ledger holds a place for it, and the division's accepted, open
@@ -152,19 +153,19 @@ from the service and with the answer to each withdrawal and release so far.
 **Fairness**
 - A round is planned from the folder's lists and today's replies. By then an offer is only open past
   its deadline if its withdrawal has failed in this run.
-- A division waits exactly when it hasn't closed, and is among the choices of a graduate who hasn't
-  left, and whose withdrawal or release has failed in this run. The round gives it no new offer.
-- A planned round gives offers only to eligible graduates, at most one each, and passes over nobody
-  eligible, whatever really became of the offers of such a graduate. It changes no earlier offer.
-  Outside the waiting divisions, it leaves no place empty that someone is eligible for.
-- What's saved before sending is exactly that round. Only the uncertain offers there are sent, and
-  only if the two still list each other.
+- If a graduate's withdrawal or release fails, and they haven't left, each open division that they
+  chose **waits**: it has no offer in this round. No other division waits.
+- A round gives offers only to eligible graduates, at most one each, and changes no earlier offer.
+- It passes over nobody eligible, whether or not a failed withdrawal or release really took effect.
+- Outside the waiting divisions, it leaves no place empty that someone is eligible for.
+- The round is saved as planned before anything is sent. Only saved, uncertain offers are sent, and
+  only if the division and the graduate still list each other.
 - A run that finishes with no problem has had each of its withdrawals, releases and new offers
   confirmed by the service.
 
 **Acceptances**
 - When the service reports an acceptance of an offer that holds a place, it's recorded, however late,
-  unless the same list lacks a confirmed offer or changes the outcome of another.
+  unless the run [refuses the service's list](#whats-checked-as-it-runs).
 - No run turns a saved acceptance into a withdrawal.
 - A withdrawal is never sent for an offer that's accepted in today's replies. One is sent for an open
   offer before its deadline only if the graduate has left, or those replies show that they've accepted
@@ -187,9 +188,10 @@ from the service and with the answer to each withdrawal and release so far.
   run has read from the service.
 - A round has no offer from a closed division, or, once upgrades have ended, to anyone who holds a job
   in today's replies. All that's said of acceptances above holds whatever the dates.
-- A graduate's standing is `hired` or `unplaced` exactly when they haven't left, are eligible for
-  nothing, and hold no offer apart from one job.
-- That stays so while the lists and their own offers are unchanged, whatever time passes and whatever
+- A graduate's standing is final exactly when they haven't left, are eligible for nothing, and hold no
+  offer apart from one job. It's then `hired` if they have a job, and `unplaced` if not, but which of
+  those two they get is only tested.
+- It stays final while the lists and their own offers are unchanged, whatever time passes and whatever
   others do. No round offers them anything, and the rules for withdrawals and releases pick no offer
   of theirs.
 - The intake is complete exactly when every division has closed, and no graduate, even one who has
@@ -199,13 +201,17 @@ from the service and with the answer to each withdrawal and release so far.
 ### Where the proofs stop
 - They're about one run, and the lists, ledger and responses as they were read. That those match the
   world rests on the promises in SERVICE.md, and has the limits above.
-- A run that's killed, can't print or save, or finds that the service has contradicted itself
-  doesn't make that last save. That the next run recovers the answers is only tested.
+- They allow a run to stop early, as long as it reports a problem. That it goes on to plan and send its
+  round when it should, with or without failed calls, is only tested.
+- A run doesn't make its last save if it's killed, can't print or save, finds that the service has
+  contradicted itself, or finds an offer for a name that lists.json lacks. So an acceptance that it read
+  may not be in ledger.json yet. That the next run recovers it is only tested, as is that a run reads
+  back what the last one saved.
 - That an outcome stays final is proved of the rules that a run follows. That it stays so through
   whole runs, one after another, is only tested.
-- What it means to hold an offer or a job, for a division to have closed, and for two to list each
-  other, is defined once for both the code and the claims on eligibility. The claim that a round
-  respects the dates has its own wording for jobs and closing. Otherwise only the tests check those.
+- The proofs on eligibility use the code's own definitions of holding an offer or a job, of having
+  closed, and of listing each other, so those are only tested. The proof that a round respects the
+  dates has its own wording for jobs and closing.
 
 ## What's checked as it runs
 The run refuses a list that has an offer twice, lacks a confirmed one or reverses a final status. An
@@ -215,11 +221,10 @@ accepted counts as a failed call.
 ## What's only tested
 - Reading the lists and the ledger, the requests and responses on the wire, exit codes, and all that's
   printed, including each offer's reason, which offers are new, and why one was withdrawn. That
-  also goes for the closing lines, and the roster's columns, positions and other three standings.
+  also goes for the closing lines, and the roster's columns, positions and every standing but `left`.
 - That a passed date is saved even by a run that's then killed, or refuses the service's list.
 - That the run releases every place and withdraws every unexpired offer that it should (apart from
   those of someone who has left), and sends earlier runs' uncertain offers again.
-- That after a failed call the run still plans and sends its round, unless it has to stop.
 - Which calls count as having had no response in time, and that a run stops at the tenth.
 - Whole seasons, with each run compared with a plain model. The lists are edited between runs, people
   give up jobs, calls of each kind are refused, runs are killed, the ledger is lost, closing dates
