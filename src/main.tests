@@ -1734,6 +1734,138 @@ test "whatever fails in the run after a mark, each of their places is passed dow
   })
 }
 
+// ## Putting back an old ledger
+
+fn run_next_day() -> CommandResult {
+  wait(day)
+  run_command("run intake")
+}
+
+fn ledger_text() -> Text {
+  read_file("intake/ledger.json") else panic("the ledger is missing")
+}
+
+// Risk's offer to ann is uncertain in a backup. The ledger is then lost, and she's offered Markets,
+// which she prefers, in the same round. With an extra round, Markets's offer has the earlier one.
+// The story starts with that offer open, and the backup put back.
+fn with_backup_put_back(has_extra_round: Bool, story: fn()) {
+  with_intake(
+    [("Markets", 1, "bob ann"), ("Risk", 1, "cy ann"), ("Tech", 1, "di ed")],
+    [("ann", "Markets Risk"), ("bob", "Markets"), ("cy", "Risk"), ("di", "Tech"), ("ed", "Tech")],
+    () => {
+      for name in ["Markets", "Risk", "Tech"] { close_division(name, "2027-04-01T00:00:00Z") }
+      _ = run_cleanly()
+      Peers.unreachable = ["ann", "ed"]
+      if has_extra_round {
+        Peers.reply("di", "declined", "Tech")
+        expect run_next_day().exit_code == 1
+      }
+
+      Peers.reply("cy", "declined", "Risk")
+      expect run_next_day().exit_code == 1
+      backup = ledger_text()
+      Peers.unreachable = []
+
+      remove_file("intake/ledger.json")
+      Peers.reply("bob", "declined", "Markets")
+      expect run_next_day().exit_code == 0 and offers_to("ann") == "Markets open"
+      write_file("intake/ledger.json", backup)
+      story()
+    },
+  )
+}
+
+fn offers_to(graduate: Str) -> Text {
+  Peers.offers
+    .filter(offer => offer.graduate == graduate)
+    .map(offer => "{offer.division} {offer.status}")
+    .sorted()
+    .join(", ")
+}
+
+test "an old ledger's uncertain offer isn't sent to someone who has taken a better job since" {
+  has_extra_round = each(false, true)
+  with_backup_put_back(has_extra_round, () => {
+    Peers.reply("ann", "accepted", "Markets")
+    output = run_cleanly()
+    expect offers_to("ann") == "Markets accepted, Risk withdrawn"
+    expect not Peers.delivered.has("Risk, ann")
+    expect output.contains("Risk           1         0     0          0     1        0\n")
+    expect roster_rows().has("ann,hired,Markets,,")
+    expect roster_rows().has("ed,offered,,Tech,") == has_extra_round
+
+    expect run_cleanly_at("2027-04-02T09:00:00Z").ends_with("The intake is complete.\n")
+    expect offers_to("ann") == "Markets accepted, Risk withdrawn"
+  })
+}
+
+test "it's sent if they declined that job" {
+  with_backup_put_back(each(false, true), () => {
+    Peers.reply("ann", "declined", "Markets")
+    _ = run_cleanly()
+    expect offers_to("ann") == "Markets declined, Risk open"
+  })
+}
+
+test "it's sent if they haven't answered, and they keep the better job in either order" {
+  with_backup_put_back(each(false, true), () => {
+    _ = run_cleanly()
+    Peers.reply("ann", "accepted", "Risk")
+    _ = run_cleanly()
+    expect offers_to("ann") == "Markets open, Risk accepted"
+
+    if each(true, false) {
+      Peers.reply("ann", "accepted", "Markets")
+    } else {
+      wait(8 * day)
+      Peers.accepts_at_last_moment = ["ann"]
+    }
+
+    _ = run_cleanly()
+    expect offers_to("ann") == "Markets accepted, Risk released"
+  })
+}
+
+test "a run that can't tell which of two jobs to keep releases neither, and says so" {
+  with_backup_put_back(true, () => {
+    _ = run_cleanly()
+    for division in ["Markets", "Risk"] { Peers.reply("ann", "accepted", division) }
+
+    // With no reasons left, this looks just like an upgrade to Risk and then a change of mind.
+    remove_file("intake/ledger.json")
+    for _ in 0..2 {
+      outcome = run_next_day()
+      expect offers_to("ann") == "Markets accepted, Risk accepted"
+      expect outcome.exit_code == 1
+        and outcome.stderr
+          == "offer-rounds: ann holds jobs in Markets and Risk, and the records can't tell which "
+            + "to keep, so ask them to decline one\n"
+    }
+
+    Peers.reply("ann", "declined", "Risk")
+    _ = run_cleanly()
+    expect roster_rows().has("ann,hired,Markets,,")
+  })
+}
+
+test "reordering someone's choices doesn't undo an upgrade that the ledger decided" {
+  with_two_divisions(() => {
+    _ = run_cleanly()
+    Peers.reply("bob", "accepted", "Risk")
+    Peers.reply("ann", "declined", "Tech")
+    if each(false, true) { remove_file("intake/ledger.json") }
+    Peers.unreachable = ["bob"]
+    expect run_command("run intake").exit_code == 1
+    Peers.unreachable = []
+
+    edit_lists(`"bob","choices":["Tech","Risk"]`, `"bob","choices":["Risk","Tech"]`)
+    _ = run_cleanly()
+    Peers.reply("bob", "accepted", "Tech")
+    _ = run_cleanly()
+    expect offers_to("bob") == "Risk released, Tech accepted"
+  })
+}
+
 // ## Mistakes in the files and settings
 
 test "lists that are missing or wrong are reported" {
@@ -1781,7 +1913,7 @@ test "a damaged ledger is left alone, and nothing is sent" {
 
 test "so is one that's well formed but can't be right" {
   with_upgrade_offered(() => {
-    saved = read_file("intake/ledger.json") else panic("the ledger is missing")
+    saved = ledger_text()
     (from, to, message) = each(
       (`"freed_by":"ann"`, `"freed_by":"cy"`, "Tech's offer to cy is mentioned, but is missing"),
       (`"round":2`, `"round":4294967295`, "Tech's offer to bob has an impossible round"),
