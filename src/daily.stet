@@ -60,6 +60,20 @@ pub fn run(service: Service, path: Path, lists: Lists, before: Ledger) -> Run {
     last Ledger.should_release(asked, id) returned true and is_current(asked, before)
   }
 
+  // Nobody loses a job for one that they rank lower today, unless the ledger's own reasons show
+  // that it was offered as the better of the two.
+  claim before Service.release(_, id) {
+    last Ledger.should_release(asked, id) returned _
+      and lists.choices.get(id.graduate) is some(choices)
+      and any kept: OfferId {
+        kept.graduate == id.graduate
+          and kept != id
+          and asked.is_accepted(kept)
+          and (not is_lower_choice(choices, kept.division, id.division)
+            or was_decided_as_better(asked, kept, id))
+      }
+  }
+
   // Nobody loses an offer because someone else has left: it would have gone with no marks at all.
   claim before Service.withdraw(_, id, _) {
     lists.left.has(id.graduate)
@@ -163,6 +177,9 @@ pub fn run(service: Service, path: Path, lists: Lists, before: Ledger) -> Run {
     Service.withdraw never failed and Service.release never failed
   }
 
+  // And it leaves nobody with two jobs.
+  claim if succeeds and result.problems.is_empty() { has_one_job_each(result.ledger) }
+
   var today = Run { ledger: before }
   listing = service.list()
   today.ledger.note_time(listing.now)
@@ -233,6 +250,28 @@ fn passes_a_date(lists: Lists, before: Ledger, after: Ledger) -> Bool {
   var dates = lists.divisions.map((_, division) => division.closes)
   dates.push(lists.upgrades_until)
   dates.any(date => after.has_passed(date) and not before.has_passed(date))
+}
+
+// `other` is among the choices, and `division` comes after it or isn't.
+spec fn is_lower_choice(choices: [Text], division: Text, other: Text) -> Bool {
+  choices.find(other) is some(position) and not choices[..position + 1].has(division)
+}
+
+// This ledger decided the later offer, and had the earlier one when it did.
+spec fn was_decided_as_better(ledger: Ledger, later: OfferId, earlier: OfferId) -> Bool {
+  ledger.offers.get(later) is some(offer)
+    and ledger.offers.get(earlier) is some(other)
+    and offer.round > other.round
+    and ledger.reasons.get(later) is some(reason)
+    and (ledger.reasons.has(earlier) or reason.upgrade_from == earlier.division)
+}
+
+spec fn has_one_job_each(ledger: Ledger) -> Bool {
+  every id: OfferId, other: OfferId {
+    if id.graduate == other.graduate and ledger.is_accepted(id) and ledger.is_accepted(other) {
+      id == other
+    }
+  }
 }
 
 // The offer is unanswered, and its deadline has passed or its graduate has left.

@@ -2343,3 +2343,99 @@ test "someone who is hired or unplaced stays so, unless they give up the job" (s
     }
   })
 }
+
+// ## Generated seasons with lost and restored ledgers
+
+fn jobs_of(graduate: Str, offers: [FakeOffer]) -> List<Text> {
+  offers
+    .filter(offer => offer.graduate == graduate and offer.status == "accepted")
+    .map(offer => offer.division)
+}
+
+fn has_better_job(lists: Lists, offer: FakeOffer, offers: [FakeOffer]) -> Bool {
+  choices = lists.choices[offer.graduate]
+  position = choices.find(offer.division) else panic("offers go to those who chose the division")
+  jobs_of(offer.graduate, offers).any(job => choices[..position].has(job))
+}
+
+// Places open up to ann and bob in any order, as those above them decline. Tech's offers are just
+// there to use up rounds.
+const queued_divisions: [(Str, Int, Str)] = [
+  ("Audit", 1, "cy ann bob"),
+  ("Markets", 1, "di ann bob"),
+  ("Risk", 1, "ed bob ann"),
+  ("Tech", 3, "cy di ed flo gus hal"),
+]
+
+const queued_graduates: [(Str, Str)] = [
+  ("ann", "Markets Risk Audit"),
+  ("bob", "Audit Risk Markets"),
+  ("cy", "Audit Tech"),
+  ("di", "Markets Tech"),
+  ("ed", "Risk Tech"),
+  ("flo", "Tech"),
+  ("gus", "Tech"),
+  ("hal", "Tech"),
+]
+
+fn reply_in_queues(edit rng: random.Rng) {
+  for offer in copy Peers.offers {
+    if offer.status != "open" or rng.below(3) > 0 { continue }
+    accepts = offer.graduate is "ann" | "bob" and rng.below(8) > 0
+    Peers.reply(offer.graduate, if accepts { "accepted" } else { "declined" }, offer.division)
+  }
+}
+
+// Loses the ledger, puts back one of the backups, or leaves it alone.
+fn shake_ledger(backups: [Text], edit rng: random.Rng) {
+  backup = rng.choice(backups.last_items(4)) else return
+  match rng.below(3) {
+    0 => remove_file("intake/ledger.json")
+    1 => write_file("intake/ledger.json", backup)
+    else => {}
+  }
+}
+
+// These harms are judged by the graduates' own choices, and never by rounds.
+test "whichever ledger a run finds, nobody loses an offer for a worse job, or quietly keeps two" (
+  seed: u64,
+) {
+  set_time_limit(120s)
+  with_intake(queued_divisions, queued_graduates, () => {
+    var rng = random.new(seed), backups = List<Text>()
+    lists = lists_of(queued_divisions, queued_graduates)
+    for _ in 0..14 {
+      reply_in_queues(edit rng)
+      shake_ledger(backups, edit rng)
+      Peers.unreachable = lists.choices.keys().filter(_ => rng.below(2) == 0)
+      Peers.accepts_at_last_moment = lists.choices.keys().filter(_ => rng.below(2) == 0)
+      before = copy Peers.offers
+      outcome = run_next_day()
+      expect outcome.exit_code <= 1
+      backups.push(ledger_text())
+
+      for at, offer in Peers.offers {
+        was = before.get(at)?.status else "uncertain"
+        match (was[..], offer.status[..]) {
+          ("uncertain", "open") => expect not has_better_job(lists, offer, before)
+          ("open", "withdrawn") if offer.expires_at < Clock.now() => {}
+          ("uncertain" | "open" | "accepted", "withdrawn" | "released") => {
+            expect has_better_job(lists, offer, Peers.offers)
+          }
+          else => {}
+        }
+      }
+
+      for graduate, _ in lists.choices {
+        jobs = jobs_of(graduate, Peers.offers)
+        if jobs.size < 2 { continue }
+        expect outcome.exit_code == 1 and outcome.stderr.lines().any(line => {
+          line.contains(graduate) and jobs.all(job => line.contains(job))
+        })
+
+        // Any reason of theirs would have shown that their choices still stand.
+        expect saved_ledger().reasons.all((id, _) => id.graduate != graduate)
+      }
+    }
+  })
+}
