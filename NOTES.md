@@ -13,8 +13,8 @@
    graduate whose withdrawal or release is in doubt, whichever way it turns out. This is judged when
    the offer is first saved, and not again if a later run has to send it.
 3. **An acceptance that reaches the server before a withdrawal is honored,** even after the
-   deadline. The one exception is someone who accepts two offers. They keep the later offer, which
-   they preferred when it was made, whichever they accepted first. Having left is no exception.
+   deadline. The one exception is someone who accepts two offers. They keep the better one
+   (README.md), whichever they accepted first. Having left is no exception.
 4. **Nobody loses their job by being offered a better one.** The old place is freed only once they
    have accepted the new one. This is judged by the replies as the run read them.
 5. **No offer goes out unrecorded or twice,** whatever crashes or gets lost.
@@ -28,6 +28,9 @@
 10. **No run sends an offer to someone who is marked as having left,** even an uncertain one whose
     withdrawal has failed. This is judged by the lists as the run read them, at its start.
 11. **Marking one graduate never takes back anyone else's offer.**
+12. **With the lists unchanged, no lost or restored ledger makes a run release a job for one that the
+    graduate ranked lower.**
+13. **A run that finds someone holding two jobs releases one, or says why not.**
 
 ## Other rules
 - The service's API is the one in SERVICE.md.
@@ -78,6 +81,14 @@
   move ledger.json away once no call can still be on its way.
 - Offers that only the service knows are adopted, so a missing or old ledger is rebuilt, without the
   lost reasons. The run lists them apart from its new offers.
+- A reason fits today's choices if its division has the same number among them, and any job that it's an
+  upgrade from isn't above it. So a reordering that keeps those isn't noticed.
+- When two offers are compared, a division that's no longer chosen comes last. If neither is chosen, the
+  later offer is the better.
+- If a run can't tell whether a job is better than an unanswered offer, that offer stands, and is sent
+  if it's uncertain.
+- A run that stops early says so, and doesn't name those who still hold two jobs. If a second job only
+  shows when its offer is sent again, the run names both and exits with 1, and the next releases one.
 - An uncertain offer is reported as new by the run that confirms it, unless it's withdrawn by then.
 - An offer is shown as withdrawn for a division they prefer only if a run saved the answer to that
   withdrawal, whether or not they've left. Any other is shown as just withdrawn.

@@ -56,6 +56,15 @@ The second run prints this, with a deadline a week away:
     Markets        1         0     1          0     0        1
     Risk           2         1     1          0     0        1
 
+## If the ledger is lost, or an old one is put back
+The next run adopts the offers that only the service knows, without their reasons.
+
+Accepting an offer ends any worse one that the graduate holds, even an uncertain one from an old ledger.
+The **better** of two offers is normally the later, which they preferred when it was made. But offers
+from different ledgers can be out of order. So their choices in today's lists decide if the two have
+the same round. They also decide if some of the graduate's offers were adopted, and the others have
+reasons that still fit those choices.
+
 ## When a graduate leaves
 Add `"left": true` to their entry in lists.json, and keep them in the file.
 
@@ -132,6 +141,10 @@ A final outcome only changes if they give up the job, or someone changes the fol
   graduate's choices have been reordered since.
 - **An old job is released on the replies as the run read them.** Someone who gives up their new job
   between that reading and the release ends with neither.
+- **After a lost or restored ledger, a run can't always tell which of two jobs to keep.** That happens
+  when the later offer is the lower choice today, and the reasons that are left don't show whether the
+  offers were out of order or the choices have changed. Each run then releases neither, names the
+  graduate and both divisions on standard error, and exits with 1. Ask them to decline one on the service.
 - **A call that arrives a whole run late can end a job that the roster called `hired`.** That takes a
   release that times out, a graduate who then gives up their new job, and a next run that finds the old
   one still accepted. With daily runs, the release would have to be a day late.
@@ -169,8 +182,11 @@ offers, and a **release** frees someone's old job once they've accepted another.
 - No run turns a saved acceptance into a withdrawal.
 - A withdrawal is never sent for an offer that's accepted in today's replies. One is sent for an open
   offer before its deadline only if the graduate has left, or those replies show that they've accepted
-  a later offer. An accepted place is released only in that second case. Deadlines are compared with
+  a better offer. An accepted place is released only in that second case. Deadlines are compared with
   the time in the service's list.
+- A job is only released for one that the graduate ranks lower today if the ledger's own reasons show
+  that it was offered as the better of the two.
+- A run that finishes with no problem leaves nobody with two jobs.
 - The answer to each withdrawal, release and new offer is in the ledger that the run saves at its
   end, even after an outage. If a withdrawal finds an acceptance, only a release can replace it.
   Apart from the planned round and what the service said, no offer is added, changed or dropped.
@@ -179,7 +195,7 @@ offers, and a **release** frees someone's old job once they've accepted another.
 - No offer, new or uncertain, is sent to someone who has left, and no round gives them one.
 - By the time that a round is planned, they only have an open or uncertain offer if its withdrawal has
   failed in this run.
-- Anyone else's offer is only withdrawn if it has expired, they've accepted a later one, or it's
+- Anyone else's offer is only withdrawn if it has expired, they've accepted a better one, or it's
   uncertain and the two no longer list each other. So another graduate's mark is never the cause.
 - A graduate's standing is `left` exactly when they're marked.
 
@@ -209,6 +225,8 @@ offers, and a **release** frees someone's old job once they've accepted another.
   back what the last one saved.
 - That an outcome stays final is proved of the rules that a run follows. That it stays so through
   whole runs, one after another, is only tested.
+- Which of two offers is the better is the code's own definition, so beyond the limit on releases
+  above, it's only tested.
 - The proofs on eligibility use the code's own definitions of holding an offer or a job, of having
   closed, and of listing each other, so those are only tested. The proof that a round respects the
   dates has its own wording for jobs and closing.
@@ -229,6 +247,7 @@ accepted counts as a failed call.
 - Whole seasons, with each run compared with a plain model. The lists are edited between runs, people
   give up jobs, calls of each kind are refused, runs are killed, the ledger is lost, closing dates
   come and go, graduates leave and come back, and the service's clock slips back.
+- That with the lists unchanged, no lost or restored ledger costs anyone an offer for a worse job.
 - Recovery from crashes, power cuts, disk errors, lost or late calls and overlapping runs, against a
   fake service that checks each offer, withdrawal and release as it arrives.
 - Size: 10,000 graduates, 20 divisions and 2,000 places, where a run takes a second or two against a

@@ -47,7 +47,9 @@ pub fn run(service: Service, path: Path, lists: Lists, before: Ledger) -> Run {
   // An offer is only taken back if the ledger's rules have just said so, going by today's replies,
   // today's lists and the service's clock.
   claim before Service.withdraw(_, id, round) {
-    last Ledger.should_withdraw(asked, id, now, is_on_lists, has_left) returned true
+    last Ledger.should_withdraw(asked, id, now, is_on_lists, has_left, choices) returned true
+      and lists.choices.get(id.graduate) is some(listed_choices)
+      and choices == listed_choices
       and is_current(asked, before)
       and round_in(asked, id) == round
       and last Service.list returned listing
@@ -57,29 +59,30 @@ pub fn run(service: Service, path: Path, lists: Lists, before: Ledger) -> Run {
   }
 
   claim before Service.release(_, id) {
-    last Ledger.should_release(asked, id) returned true and is_current(asked, before)
+    last Ledger.should_release(asked, id, choices) returned true
+      and is_current(asked, before)
+      and lists.choices.get(id.graduate) is some(listed_choices)
+      and choices == listed_choices
   }
 
   // Nobody loses a job for one that they rank lower today, unless the ledger's own reasons show
   // that it was offered as the better of the two.
   claim before Service.release(_, id) {
-    last Ledger.should_release(asked, id) returned _
-      and lists.choices.get(id.graduate) is some(choices)
-      and any kept: OfferId {
-        kept.graduate == id.graduate
-          and kept != id
-          and asked.is_accepted(kept)
-          and (not is_lower_choice(choices, kept.division, id.division)
-            or was_decided_as_better(asked, kept, id))
-      }
+    last Ledger.should_release(asked, id, choices) returned _ and any kept: OfferId {
+      kept.graduate == id.graduate
+        and kept != id
+        and asked.is_accepted(kept)
+        and (not is_lower_choice(choices, kept.division, id.division)
+          or was_decided_as_better(asked, kept, id))
+    }
   }
 
   // Nobody loses an offer because someone else has left: it would have gone with no marks at all.
   claim before Service.withdraw(_, id, _) {
     lists.left.has(id.graduate)
-      or (last Ledger.should_withdraw(asked, id, now, is_on_lists, _) returned _
+      or (last Ledger.should_withdraw(asked, id, now, is_on_lists, _, choices) returned _
         and (asked.has_expired(id, now)
-          or asked.keeps_another_job(id)
+          or asked.keeps_another_job(id, choices)
           or (status_in(asked, id) == Status.uncertain and not is_on_lists)))
   }
 
@@ -236,6 +239,8 @@ pub fn run(service: Service, path: Path, lists: Lists, before: Ledger) -> Run {
         }
       }
     }
+
+    today.problems.append(second_jobs(lists, today.ledger, today.in_doubt))
   } catch Outage(outage) {
     today.problems.push("{outage.cause}, so the rest waits for the next run")
   }
@@ -336,7 +341,8 @@ fn Run.note_waiting_divisions(edit self, lists: Lists) -> Set<Text> {
   waiting
 }
 
-// The newest go first, because a withdrawal may find an acceptance that supersedes an older offer.
+// A withdrawal may find an acceptance that supersedes another offer. That's nearly always an older
+// one, so the newest go first. A second pass covers rounds that a restored ledger put out of order.
 fn Run.close_offers(edit self, service: Service, lists: Lists, now: Moment) {
   claim fails Contradiction or is_closed_from((old self).ledger, @ledger)
   claim keeps_time((old self).ledger, @ledger)
@@ -361,10 +367,11 @@ fn Run.close_offers(edit self, service: Service, lists: Lists, now: Moment) {
   }
 
   newest_first = @ledger.oldest_first().reversed()
-  for at, id in newest_first {
+  two_passes = newest_first + newest_first
+  for at, id in two_passes {
     invariant every other: OfferId {
       if has_lapsed(lists, @ledger, other, now) {
-        @in_doubt.has(other) or newest_first[at..].has(other)
+        @in_doubt.has(other) or two_passes[at..].has(other)
       }
     }
 
@@ -379,12 +386,14 @@ fn Run.close_offers(edit self, service: Service, lists: Lists, now: Moment) {
 
     spec at_start = @ledger
     spec doubted_at_start = @in_doubt
+    if not @ledger.holds(id) or @in_doubt.has(id) { continue }
     is_on_lists = lists.list_each_other(id.division, id.graduate)
-    if @ledger.should_withdraw(id, now, is_on_lists, has_left: lists.left.has(id.graduate)) {
-      @withdraw(service, id)
+    choices = lists.choices[id.graduate]
+    if @ledger.should_withdraw(id, now, is_on_lists, lists.left.has(id.graduate), choices) {
+      @withdraw(service, id, choices)
     }
 
-    if @ledger.should_release(id) { @release(service, id) }
+    if @ledger.should_release(id, choices) { @release(service, id) }
 
     // The proof is slow and unsteady without this step.
     prove every other: OfferId {
@@ -392,7 +401,7 @@ fn Run.close_offers(edit self, service: Service, lists: Lists, now: Moment) {
         other != id
           and has_lapsed(lists, at_start, other, now)
           and not doubted_at_start.has(other)
-          and newest_first[at + 1..].has(other)
+          and two_passes[at + 1..].has(other)
       }
     }
   }
@@ -468,7 +477,7 @@ fn Run.send_offers(edit self, service: Service, lists: Lists) {
       id = OfferId { division: name, graduate }
       some(Offer { status: :uncertain, .. }) = @ledger.offers.get(id) else continue
       if lists.left.has(graduate)
-          or @ledger.is_superseded(id)
+          or @ledger.is_superseded(id, lists.choices[graduate])
           or not lists.list_each_other(id.division, graduate) {
         continue  // Its withdrawal has just failed.
       }
@@ -477,6 +486,28 @@ fn Run.send_offers(edit self, service: Service, lists: Lists) {
     }
   }
 }
+
+// Says why anyone still holds two jobs, unless a failed release has said so already.
+fn second_jobs(lists: Lists, ledger: Ledger, in_doubt: Set<OfferId>) -> List<Text> {
+  var lines = List<Text>()
+  for graduate, jobs in ledger.jobs_by_graduate() {
+    if jobs.size < 2 { continue }
+    kept = jobs.filter(id => not ledger.is_superseded(id, lists.choices[graduate]))
+    if kept.size > 1 {
+      lines.push(
+        "{graduate} holds jobs in {divisions_of(kept)}, and the records can't tell which to keep, "
+          + "so ask them to decline one"
+      )
+    } else if not jobs.any(id => in_doubt.has(id)) {
+      // The answer to an offer that was sent again has shown that it's accepted.
+      lines.push("{graduate} holds jobs in {divisions_of(jobs)}, so the next run releases one")
+    }
+  }
+
+  lines
+}
+
+fn divisions_of(offers: [OfferId]) -> Text { offers.map(id => id.division).sorted().join(" and ") }
 
 // Uncertain offers never expire, so a division that's over its places may be stuck until its lists
 // are edited. The run withdraws none itself, since the cut may be a typing mistake.
@@ -508,7 +539,7 @@ spec fn is_waiting_to_go(lists: Lists, ledger: Ledger, id: OfferId) -> Bool {
 // Each makes a call about one offer, and records the answer. If there's none, the offer stays as it
 // was and keeps its place, since the call may or may not have taken effect.
 
-fn Run.withdraw(edit self, service: Service, id: OfferId) {
+fn Run.withdraw(edit self, service: Service, id: OfferId, choices: [Text]) {
   require @ledger.offers.has(id)
   claim changes_only(id, (old self).ledger, @ledger) and keeps_time((old self).ledger, @ledger)
   claim if Service.withdraw(_, id, _) returned :accepted and (old self).ledger.holds(id) {
@@ -537,7 +568,9 @@ fn Run.withdraw(edit self, service: Service, id: OfferId) {
   }
 
   @ledger.record(id, status)
-  if status is :withdrawn and @ledger.is_superseded(id) { @ledger.withdrawn_for_better.add(id) }
+  if status is :withdrawn and @ledger.is_superseded(id, choices) {
+    @ledger.withdrawn_for_better.add(id)
+  }
 }
 
 fn Run.release(edit self, service: Service, id: OfferId) {

@@ -14,8 +14,8 @@ pub shared type FakeService {
   pub offers: List<FakeOffer> = [],
   // The labels of the offers that have reached their graduates.
   pub delivered: List<Text> = [],
-  // The labels of the offers that were ended when the graduate had accepted a later one.
-  pub gave_way: List<Text> = [],
+  // Each offer that was withdrawn or released, with each job that its graduate had then.
+  pub ended_beside: List<(FakeOffer, FakeOffer)> = [],
   // The graduates whom the lists mark as having left.
   pub left: Set<Text> = Set(),
   // These graduates accept an offer just before its withdrawal arrives.
@@ -146,11 +146,11 @@ fn FakeService.release(edit self, request: PeerRequest) -> FakeResponse {
 fn FakeService.end(edit self, at: Int, status: Str) {
   @offers[at].status = status
   ended = copy @offers[at]
-  has_moved_on = @offers.any(other => {
-    other.graduate == ended.graduate and other.status == "accepted" and other.round > ended.round
-  })
-
-  if has_moved_on { @gave_way.push(ended.label()) }
+  for job in @offers {
+    if job.graduate == ended.graduate and job.status == "accepted" {
+      @ended_beside.push((ended, job))
+    }
+  }
 }
 
 fn FakeService.named_by(self, request: PeerRequest) -> Int {

@@ -36,7 +36,7 @@ pub data Ledger {
   offers: Map<OfferId, Offer> = Map(),
   // An offer that was adopted from the service has no reason.
   reasons: Map<OfferId, Reason> = Map(),
-  // The offers that were withdrawn once the graduate had accepted a later one. Their other offers
+  // The offers that were withdrawn once the graduate had accepted a better one. Their other offers
   // can't show that afterward, since a job may be accepted or given up at any time.
   withdrawn_for_better: Set<OfferId> = Set(),
   // The latest time that any run has read from the service. The closing dates go by this.
@@ -219,26 +219,70 @@ pub fn Ledger.catch_up(edit self, listed: Map<OfferId, Offer>) {
   }
 }
 
-// ## What to ask of the service
+// ## Which of two offers is the better
+// Each function here takes the graduate's choices in today's lists.
 
-// Returns whether the graduate has accepted a later offer. They preferred that one when it was
-// made. Going by rounds and not by today's lists means that editing their choices can't make two
-// runs release one acceptance each.
-pub fn Ledger.is_superseded(self, id: OfferId) -> Bool {
+// Returns whether the graduate is known to prefer one of the offers that they hold to another. If
+// this is false both ways round, the records can't tell.
+//
+// They preferred a later offer when it was made, as long as the ledger that decided it had the
+// earlier one. A lost or restored ledger may not have, so there the choices have to agree.
+pub fn Ledger.prefers(self, better: OfferId, worse: OfferId, choices: [Text]) -> Bool {
+  require @offers.has(better) and @offers.has(worse)
+
+  (round, worse_round) = (@offers[better].round, @offers[worse].round)
+  (position, worse_position) = (position_in(choices, better), position_in(choices, worse))
+  if position == worse_position { return round > worse_round }
+  if round == worse_round or @goes_by_choices(better.graduate, choices) {
+    return position < worse_position
+  }
+
+  round > worse_round
+    and (position < worse_position
+      or (@reasons.get(better) is some(reason)
+        and (@reasons.has(worse) or reason.upgrade_from == worse.division)))
+}
+
+// A division that they no longer choose comes last.
+fn position_in(choices: [Text], id: OfferId) -> Int { choices.find(id.division) else choices.size }
+
+// Some of the graduate's offers were adopted, so their rounds may be out of order, and the reasons
+// for the rest show the choices as they still are.
+fn Ledger.goes_by_choices(self, graduate: Text, choices: [Text]) -> Bool {
+  @offers.any((id, _) => id.graduate == graduate and not @reasons.has(id))
+    and @reasons.any((id, _) => id.graduate == graduate)
+    and @reasons.all((id, reason) => id.graduate != graduate or reason.fits(id.division, choices))
+}
+
+// Returns whether the graduate has accepted an offer that they prefer to this one.
+pub fn Ledger.is_superseded(self, id: OfferId, choices: [Text]) -> Bool {
   require @offers.has(id)
 
-  round = @offers[id].round
   @offers.any((other, offer) => {
-    offer.round > round and offer.status is :accepted and other.graduate == id.graduate
+    offer.status is :accepted and other.graduate == id.graduate and @prefers(other, id, choices)
   })
 }
 
-// The graduate has accepted a later offer. So whatever is released, their latest acceptance stays.
-pub spec fn Ledger.keeps_another_job(self, id: OfferId) -> Bool {
-  @offers.get(id) is some(this) and any other_id, other in @offers {
-    other_id.graduate == id.graduate and other.status is :accepted and other.round > this.round
+// The graduate has accepted a better offer. So whatever is released, an acceptance stays.
+pub spec fn Ledger.keeps_another_job(self, id: OfferId, choices: [Text]) -> Bool {
+  @offers.has(id) and any other_id, other in @offers {
+    other_id.graduate == id.graduate
+      and other.status is :accepted
+      and @prefers(other_id, id, choices)
   }
 }
+
+// Returns the accepted offers of each graduate who has any.
+pub fn Ledger.jobs_by_graduate(self) -> Map<Text, List<OfferId>> {
+  var jobs = Map<Text, List<OfferId>>()
+  for id, offer in @offers {
+    if offer.status is :accepted { jobs.get_or_insert(id.graduate, []).push(id) }
+  }
+
+  jobs
+}
+
+// ## What to ask of the service
 
 pub spec fn Ledger.has_expired(self, id: OfferId, now: Moment) -> Bool {
   @offers.get(id) is some(offer) and offer.status is :open(deadline) and now > deadline
@@ -257,34 +301,35 @@ pub fn Ledger.should_withdraw(
   now: Moment,
   is_on_lists: Bool,
   has_left: Bool,
+  choices: [Text],
 ) -> Bool {
   require @offers.has(id)
   claim if result { @offers[id].status is :open(_) | :uncertain }
 
   // Nobody's time to reply is cut short, unless they have a job or have left.
   claim if result and @offers[id].status is :open(deadline) and now <= deadline {
-    has_left or @keeps_another_job(id)
+    has_left or @keeps_another_job(id, choices)
   }
 
   // An expired offer is always withdrawn, and so is an unanswered one to someone who has left. An
   // uncertain one never expires.
   claim if @has_expired(id, now) or (has_left and @is_unanswered(id)) { result }
   claim if @offers[id].status is :uncertain {
-    result == (has_left or not is_on_lists or @keeps_another_job(id))
+    result == (has_left or not is_on_lists or @keeps_another_job(id, choices))
   }
 
   match @offers[id].status {
-    :uncertain => has_left or not is_on_lists or @is_superseded(id)
-    :open(deadline) => has_left or now > deadline or @is_superseded(id)
+    :uncertain => has_left or not is_on_lists or @is_superseded(id, choices)
+    :open(deadline) => has_left or now > deadline or @is_superseded(id, choices)
     :accepted | :declined | :withdrawn | :released => false
   }
 }
 
-pub fn Ledger.should_release(self, id: OfferId) -> Bool {
+pub fn Ledger.should_release(self, id: OfferId, choices: [Text]) -> Bool {
   require @offers.has(id)
-  claim result == (@offers[id].status is :accepted and @keeps_another_job(id))
+  claim result == (@offers[id].status is :accepted and @keeps_another_job(id, choices))
 
-  @offers[id].status is :accepted and @is_superseded(id)
+  @offers[id].status is :accepted and @is_superseded(id, choices)
 }
 
 pub fn Ledger.oldest_first(self) -> List<OfferId> {

@@ -2,6 +2,8 @@ import ./examples { deadline, ledger_of }
 
 fn ann(division: Str) -> OfferId { OfferId { division, graduate: "ann" } }
 
+const choices: List<Text> = ["Markets", "Tech", "Risk", "Audit"]
+
 test "an uncertain offer that the service doesn't list keeps its place" {
   var ledger = ledger_of([("Risk", "ann", :uncertain)])
   ledger.catch_up(Map())
@@ -38,8 +40,20 @@ test "a place that was freed can't be claimed back" {
 
 test "an open offer is withdrawn once its deadline has passed" {
   ledger = ledger_of([("Risk", "ann", :open(deadline))])
-  expect not ledger.should_withdraw(ann("Risk"), deadline, is_on_lists: true, has_left: false)
-  expect ledger.should_withdraw(ann("Risk"), deadline + 1ms, is_on_lists: true, has_left: false)
+  expect not ledger.should_withdraw(
+    ann("Risk"),
+    deadline,
+    is_on_lists: true,
+    has_left: false,
+    choices,
+  )
+  expect ledger.should_withdraw(
+    ann("Risk"),
+    deadline + 1ms,
+    is_on_lists: true,
+    has_left: false,
+    choices,
+  )
 }
 
 test "accepting a later offer ends the earlier ones, and leaves a still later one open" {
@@ -49,10 +63,16 @@ test "accepting a later offer ends the earlier ones, and leaves a still later on
     ("Tech", "ann", :accepted),
     ("Markets", "ann", :open(deadline)),
   ])
-  expect ledger.should_release(ann("Audit"))
-  expect ledger.should_withdraw(ann("Risk"), deadline, is_on_lists: true, has_left: false)
-  expect not ledger.should_release(ann("Tech"))
-  expect not ledger.should_withdraw(ann("Markets"), deadline, is_on_lists: true, has_left: false)
+  expect ledger.should_release(ann("Audit"), choices)
+  expect ledger.should_withdraw(ann("Risk"), deadline, is_on_lists: true, has_left: false, choices)
+  expect not ledger.should_release(ann("Tech"), choices)
+  expect not ledger.should_withdraw(
+    ann("Markets"),
+    deadline,
+    is_on_lists: true,
+    has_left: false,
+    choices,
+  )
 }
 
 test "someone else's acceptance, or an unanswered offer, releases nothing" {
@@ -61,7 +81,7 @@ test "someone else's acceptance, or an unanswered offer, releases nothing" {
     ("Tech", "bob", :accepted),
     ("Tech", "ann", :open(deadline)),
   ])
-  expect not ledger.should_release(ann("Risk"))
+  expect not ledger.should_release(ann("Risk"), choices)
 }
 
 test "an uncertain offer is withdrawn if it's superseded or off the lists, but never expires" {
@@ -70,26 +90,44 @@ test "an uncertain offer is withdrawn if it's superseded or off the lists, but n
     ("Tech", "ann", :accepted),
     ("Markets", "ann", :uncertain),
   ])
-  expect ledger.should_withdraw(ann("Risk"), deadline, is_on_lists: true, has_left: false)
-  expect ledger.should_withdraw(ann("Markets"), deadline, is_on_lists: false, has_left: false)
+  expect ledger.should_withdraw(ann("Risk"), deadline, is_on_lists: true, has_left: false, choices)
+  expect ledger.should_withdraw(
+    ann("Markets"),
+    deadline,
+    is_on_lists: false,
+    has_left: false,
+    choices,
+  )
   expect not ledger.should_withdraw(
     ann("Markets"),
     deadline + 9000h,
     is_on_lists: true,
     has_left: false,
+    choices,
   )
 }
 
 test "an offer that has been delivered stands, even off the lists" {
   ledger = ledger_of([("Risk", "ann", each(Status.open(deadline), Status.accepted))])
-  expect not ledger.should_withdraw(ann("Risk"), deadline, is_on_lists: false, has_left: false)
+  expect not ledger.should_withdraw(
+    ann("Risk"),
+    deadline,
+    is_on_lists: false,
+    has_left: false,
+    choices,
+  )
 }
 
 test "leaving ends an open or uncertain offer at once, but not an accepted one" {
   status = each(Status.open(deadline), Status.uncertain, Status.accepted, Status.declined)
   ledger = ledger_of([("Risk", "ann", status)])
-  expect ledger.should_withdraw(ann("Risk"), deadline - 24h, is_on_lists: true, has_left: true)
-    == (status is :open(_) | :uncertain)
+  expect ledger.should_withdraw(
+    ann("Risk"),
+    deadline - 24h,
+    is_on_lists: true,
+    has_left: true,
+    choices,
+  ) == (status is :open(_) | :uncertain)
 }
 
 test "a date passes at its very moment, and stays passed if the clock slips back" {
@@ -103,4 +141,12 @@ test "a date passes at its very moment, and stays passed if the clock slips back
   }
 
   expect not ledger.has_passed(none)
+}
+
+test "of two jobs from one round, the lower choice is released, and with no choices neither is" {
+  var ledger = ledger_of([("Risk", "ann", :accepted), ("Tech", "ann", :accepted)])
+  ledger.offers[ann("Tech")].round = 1
+  expect ledger.should_release(ann("Risk"), choices)
+  expect not ledger.should_release(ann("Tech"), choices)
+  expect not ledger.should_release(ann(each("Risk", "Tech")), [])
 }

@@ -1848,6 +1848,30 @@ test "a run that can't tell which of two jobs to keep releases neither, and says
   })
 }
 
+test "a second job that only shows when its offer is sent again is reported, and then settled" {
+  with_backup_put_back(true, () => {
+    _ = run_cleanly()
+    Peers.reply("ann", "accepted", "Risk")
+    _ = run_cleanly()
+
+    // Markets's offer arrives late, and is accepted, just after the run has read the list.
+    at = Peers.offers.find_where(offer => offer.label() == "Markets, ann") else panic("it was made")
+    late = FakeOffer { ..Peers.offers.remove(at), status: "accepted" }
+    var saved = saved_ledger()
+    saved.offers[OfferId { division: "Markets", graduate: "ann" }].status = :uncertain
+    write_file("intake/ledger.json", json.encode(saved))
+    Peers.bad_responses["Markets, ann"] = FakeResponse { body: json.encode(late) }
+    outcome = run_next_day()
+    expect outcome.exit_code == 1
+      and outcome.stderr
+        == "offer-rounds: ann holds jobs in Markets and Risk, so the next run releases one\n"
+
+    Peers.offers.push(late)
+    _ = run_cleanly()
+    expect offers_to("ann") == "Markets accepted, Risk released"
+  })
+}
+
 test "reordering someone's choices doesn't undo an upgrade that the ledger decided" {
   with_two_divisions(() => {
     _ = run_cleanly()
@@ -2142,6 +2166,7 @@ fn saved_ledger() -> Ledger {
 fn observe(lists: Lists) -> Model {
   var seen = Model { lists, offers: Peers.offers }
   if saved_ledger().latest_time is some(latest) { seen.times_read.push(latest) }
+  for id, reason in saved_ledger().reasons { seen.reasons["{id.division}, {id.graduate}"] = reason }
   for id, offer in saved_ledger().offers {
     if seen.has(id.division, id.graduate) { continue }
     expect offer.status is :uncertain
@@ -2199,6 +2224,14 @@ fn said_to_give_way(output: Str) -> Set<Text> {
   labels_in(output.lines().filter(line => line.ends_with("having accepted a division they prefer")))
 }
 
+// Returns the labels of the offers that have been ended for a better job since this was last
+// called.
+fn newly_given_way(before: Model) -> Set<Text> {
+  pairs = Peers.ended_beside.filter(((ended, job)) => before.prefers(job, ended))
+  Peers.ended_beside = []
+  Set.of(pairs.map(((ended, _)) => ended.label()))
+}
+
 fn said_to_be_new(output: Str) -> Set<Text> {
   section = (output.cut_text("New offers\n").1 else "").cut_text("\n\n").0
   labels_in(section.lines().filter(line => not line.starts_with("    ")))
@@ -2240,7 +2273,8 @@ fn expect_standings(model: Model, output: Str) {
 fn play_against_model(seed: u64, has_dates: Bool, has_marks: Bool = false) {
   with_intake(season_divisions, season_graduates, () => {
     var rng = random.new(seed), lists = lists_of(season_divisions, season_graduates)
-    var on_record = Set<Text>()  // the offers that this ledger has seen give way
+    var given_way = Set<Text>()  // the offers that were ended for a better job
+    var on_record = Set<Text>()  // those that this ledger has seen give way
     var announced = Set<Text>()  // the offers that a run has reported as new
     for _ in 0..10 {
       pass_some_days(edit lists, edit rng)
@@ -2254,11 +2288,12 @@ fn play_against_model(seed: u64, has_dates: Bool, has_marks: Bool = false) {
       if rng.below(4) == 0 {
         // It saves the model's round whole, or saves no new offer.
         run_badly(edit rng)
+        given_way.add_all(newly_given_way(before))
         offers = observe(lists).offers
         expect offers.size == before.offers.size or offers.size == model.offers.size
         expect offers.all(offer => model.has(offer.division, offer.graduate))
       } else {
-        (gave_way_before, delivered_before) = (Peers.gave_way.size, Peers.delivered.size)
+        delivered_before = Peers.delivered.size
         outcome = run_command("run intake")
         expect observe(lists).summary() == model.summary()
         expect outcome.exit_code == if model.has_work_left() { 1 } else { 0 }
@@ -2266,9 +2301,10 @@ fn play_against_model(seed: u64, has_dates: Bool, has_marks: Bool = false) {
         expect_standings(model, outcome.stdout)
 
         // It says which offers gave way to a better job, and says that of no others.
-        gave_way = Set.of(Peers.gave_way[gave_way_before..])
+        gave_way = newly_given_way(before)
+        given_way.add_all(gave_way)
         expect said_to_give_way(outcome.stdout).has_all(gave_way)
-        expect Set.of(Peers.gave_way).has_all(said_to_give_way(outcome.stdout))
+        expect given_way.has_all(said_to_give_way(outcome.stdout))
         on_record.add_all(gave_way)
 
         // Each offer that goes out is reported as new just once, and no other offer ever is.
@@ -2288,7 +2324,7 @@ fn play_against_model(seed: u64, has_dates: Bool, has_marks: Bool = false) {
 
       expect_no_harm(before, observe(lists))
       in_status = said_to_give_way(run_command("status intake").stdout)
-      expect in_status.has_all(on_record) and Set.of(Peers.gave_way).has_all(in_status)
+      expect in_status.has_all(on_record) and given_way.has_all(in_status)
     }
   })
 }

@@ -2,14 +2,17 @@
 // program, and has to stay that way.
 import ./fake_service { FakeOffer }
 import ./lists { Lists }
+import ./reasons { Reason }
 
 // `offers` has the service's offers, and those that haven't reached it as "uncertain".
-// `in_doubt` has those that the run couldn't withdraw or release.
+// `in_doubt` has those that the run couldn't withdraw or release. `reasons` has those that were
+// saved before the run, by label.
 pub data Model {
   lists: Lists,
   offers: List<FakeOffer>,
   in_doubt: List<FakeOffer> = [],
   times_read: List<Moment> = [],
+  reasons: Map<Text, Reason> = Map(),
 }
 
 // Makes a run at `now` in which every call arrives. The three lists are as in FakeService.
@@ -38,6 +41,29 @@ pub fn Model.run(
 pub fn Model.has_work_left(self) -> Bool {
   not @in_doubt.is_empty()
     or @offers.any(offer => offer.status == "uncertain" or @is_over(offer.division))
+    or @lists.choices.keys().any(graduate => @jobs_of(graduate).size > 1)
+}
+
+// Returns whether a run can tell that the graduate would rather have the first of two offers.
+pub fn Model.prefers(self, first: FakeOffer, second: FakeOffer) -> Bool {
+  choices = @lists.choices[first.graduate]
+  by_choices = choices.filter(name => name == first.division or name == second.division).first()
+  (later, earlier) = if first.round > second.round { (first, second) } else { (second, first) }
+  if first.round == second.round { return by_choices == first.division }
+  if by_choices != earlier.division { return later == first }
+
+  // The rounds and the choices disagree.
+  theirs = @offers.filter(offer => offer.graduate == first.graduate)
+  explained = theirs.filter(offer => @reasons.has(offer.label()))
+  is_unchanged = explained.all(offer => {
+    reason = @reasons[offer.label()]
+    choices.get(reason.choice - 1) == offer.division
+      and not choices.first_items(reason.choice).has(reason.upgrade_from else "")
+  })
+
+  if 0 < explained.size < theirs.size and is_unchanged { return earlier == first }
+  reason = @reasons.get(later.label()) else return false
+  later == first and (@reasons.has(earlier.label()) or reason.upgrade_from == earlier.division)
 }
 
 // Returns the graduates whom the division has to wait for.
@@ -68,9 +94,11 @@ pub fn Model.has(self, division: Str, graduate: Str) -> Bool {
   @offers.any(offer => offer.division == division and offer.graduate == graduate)
 }
 
-pub fn Model.has_a_job(self, graduate: Str) -> Bool {
-  @offers.any(offer => offer.graduate == graduate and offer.status == "accepted")
+pub fn Model.jobs_of(self, graduate: Str) -> List<FakeOffer> {
+  @offers.filter(offer => offer.graduate == graduate and offer.status == "accepted")
 }
+
+pub fn Model.has_a_job(self, graduate: Str) -> Bool { not @jobs_of(graduate).is_empty() }
 
 pub fn Model.summary(self) -> Text {
   @offers
@@ -140,12 +168,9 @@ fn Model.is_listed(self, division: Str, graduate: Str) -> Bool {
 
 // Ends one offer that's over, and returns false if there's none.
 fn Model.close_one(edit self, now: Moment, accepts_at_last_moment: [Text], stuck: [Text]) -> Bool {
-  for at in 0..@offers.size {
+  for at in List.filled_by(@offers.size, at => at).sorted_by(at => -@offers[at].round) {
     offer = copy @offers[at]
-    has_moved_on = @offers.any(other => {
-      other.graduate == offer.graduate and other.status == "accepted" and other.round > offer.round
-    })
-
+    has_moved_on = @jobs_of(offer.graduate).any(job => job != offer and @prefers(job, offer))
     has_left = @lists.left.has(offer.graduate)
     ending = match offer.status {
       "accepted" if has_moved_on => "released"

@@ -13,6 +13,13 @@ pub data Reason is Json {
   above: Above,
 }
 
+// Returns whether these could be the choices that the division's offer was made from.
+pub fn Reason.fits(self, division: Str, choices: [Text]) -> Bool {
+  choices.find(division) is some(position)
+    and @choice == position + 1
+    and not choices[..position].any(better => @upgrade_from == better)
+}
+
 // How many of those who rank higher weren't eligible, by cause.
 pub data Above is Json {
   already_offered: Int = 0,

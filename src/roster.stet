@@ -174,9 +174,10 @@ pub proof fn stays_final(
     id.graduate != graduate or (saved.offers.get(id) == offer and offer.status is not :uncertain)
   }
 
-  claim every id: OfferId, now: Moment, is_on_lists: Bool, has_left: Bool {
+  claim every id: OfferId, now: Moment, is_on_lists: Bool, has_left: Bool, choices: List<Text> {
     if id.graduate == graduate and later.offers.has(id) {
-      not later.should_withdraw(id, now, is_on_lists, has_left) and not later.should_release(id)
+      not later.should_withdraw(id, now, is_on_lists, has_left, choices)
+        and not later.should_release(id, choices)
     }
   }
 }
