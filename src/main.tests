@@ -1721,6 +1721,70 @@ test "so does one that they accept just ahead of its withdrawal, which frees the
   })
 }
 
+test "run and status warn of a job that someone who has left holds, until they decline it" {
+  with_intake([("Risk", 1, "ann bob")], [("ann", "Risk"), ("bob", "Risk")], () => {
+    _ = run_cleanly_at(january_7)
+    Peers.reply("ann", "accepted", "Risk")
+    mark("ann")
+    ending = """
+
+      Division  Places  Accepted  Open  Uncertain  Free  Waiting
+      Risk           1         1     0          0     0        1
+
+      ann has left, but holds a job in Risk until they decline it.
+
+      """
+    expect run_cleanly_at(january_8) == "Replies and withdrawals\n  Risk, ann: accepted\n" + ending
+    expect shown_by("status")
+      == "Offers\n  Risk, ann: accepted\n"
+        + "    Ranked 1, and their choice 1. Takes an unfilled place.\n"
+        + ending
+
+    Peers.reply("ann", "declined", "Risk")
+    _ = run_cleanly_at("2027-01-09T09:00:00Z")
+    expect shown_by("status") == """
+      Offers
+        Risk, ann: declined
+          Ranked 1, and their choice 1. Takes an unfilled place.
+        Risk, bob: open until 2027-01-16T09:00:00.000Z
+          Ranked 2, and their choice 1. Takes the place freed when the offer to ann was declined.
+          Of those ranked higher, 1 had this offer.
+
+      Division  Places  Accepted  Open  Uncertain  Free  Waiting
+      Risk           1         0     1          0     0        0
+
+      """
+  })
+}
+
+test "the warnings are in the order of the lists, and come before the closing lines" {
+  with_intake(
+    [("Markets", 1, "ann cy"), ("Risk", 2, "di bob")],
+    [("di", "Risk"), ("cy", "Markets"), ("bob", "Risk"), ("ann", "Markets")],
+    () => {
+      _ = run_cleanly_at(january_7)
+      for offer in copy Peers.offers { Peers.reply(offer.graduate, "accepted", offer.division) }
+      for graduate in ["ann", "cy", "di"] { mark(graduate) }
+      for name in ["Markets", "Risk"] { close_division(name, january_8) }
+      end_upgrades(january_8)
+      ending = """
+        Division  Places  Accepted  Open  Uncertain  Free  Waiting
+        Markets        1         1     0          0     0        0
+        Risk           2         2     0          0     0        0
+
+        di has left, but holds a job in Risk until they decline it.
+        ann has left, but holds a job in Markets until they decline it.
+        Upgrades have ended.
+        Closed: Markets, Risk
+        The intake is complete.
+
+        """
+      expect run_cleanly_at(january_8).ends_with(ending)
+      expect shown_by("status").ends_with(ending)
+    },
+  )
+}
+
 test "whatever fails in the run after a mark, each of their places is passed down once" {
   with_two_divisions(() => {
     _ = run_cleanly()
