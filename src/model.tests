@@ -138,10 +138,16 @@ pub fn Model.roster_row(self, graduate: Str) -> Text {
 // Returns the lines that follow the table.
 pub fn Model.closing_lines(self) -> List<Text> {
   var lines = List<Text>()
+  rows = @lists.choices.keys().map(graduate => @roster_row(graduate))
+  for row in rows {
+    if row.split(',').list() is [graduate, "left", job, ..] and job != "" {
+      lines.push("{graduate} has left, but holds a job in {job} until they decline it.")
+    }
+  }
+
   if @is_past(@lists.upgrades_until) { lines.push("Upgrades have ended.") }
   closed = @lists.divisions.keys().filter(division => @is_closed(division))
   if closed.size > 0 { lines.push("Closed: {closed.join(", ")}") }
-  rows = @lists.choices.keys().map(graduate => @roster_row(graduate))
   is_done = rows.all(row => is_final(row) or (row.contains(",left,") and row.ends_with(",,")))
   if closed.size == @lists.divisions.size and is_done { lines.push("The intake is complete.") }
 
