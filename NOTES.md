@@ -1,10 +1,7 @@
 # Notes
 
 ## Open questions
-1. **Should marking someone as having left end a job that they've accepted?** The ticket takes back
-   "their offers", but SPEC.md and rule 3 always honor an acceptance, and a release can't be undone
-   if the mark was a slip. So the job stands, and keeps its place until they decline it on the
-   service. The roster shows it beside `left`, and it doesn't keep the intake from being complete.
+None.
 
 ## Rules that must always hold
 1. **No division promises more jobs than it has.** Accepted, open and uncertain offers together
@@ -61,7 +58,7 @@
 - The lists can be edited between runs, but a division or graduate with any offer has to stay in the
   file under the same name. To take a graduate out, mark them as having left.
 - Someone who has left is eligible for nothing, and a run withdraws their open and uncertain offers.
-  If they've accepted two, the older is released, as anyone's is.
+  A mark never ends an accepted job, but if they've accepted two, the worse is released, as anyone's is.
 - The place of someone who has left is passed on like any other, so not while its withdrawal is
   unconfirmed, or its division is closed, over its places or waiting for someone else.
 - If a mark is removed before a run has withdrawn an offer, that offer stands.

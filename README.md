@@ -82,7 +82,10 @@ uncertain offers, whatever the deadlines, and passes the places on unless the di
         Of those ranked higher, 2 had this offer, 1 had left.
 
 **The mark doesn't end a job that they've accepted,** even just ahead of the withdrawal. The roster shows
-it, as in `di,left,Risk,,`. To free that place, ask them to decline the job on the service.
+it, as in `di,left,Risk,,`. To free that place, ask them to decline the job on the service. Until then,
+`run` and `status` have a line for each such graduate after the table, though the intake can still complete.
+
+    di has left, but holds a job in Risk until they decline it.
 
 Remove the mark, or set it to `false`, to put them back at their own rank, except with divisions that
 have already made them an offer. Places that went out meanwhile stay out.

@@ -31,13 +31,13 @@ pub fn of_run(lists: Lists, before: Ledger, after: Ledger) -> Text {
     + section("New offers", sent)
     + section("Uncertain offers, which keep their places", uncertain)
     + places(lists, after)
-    + closing_lines(lists, after)
+    + footer(lists, after)
 }
 
 // Returns every offer that has been made, and how the places stand.
 pub fn of_status(lists: Lists, ledger: Ledger) -> Text {
   offers = in_order(ledger).map(id => explained_line(ledger, id)).join("")
-  section("Offers", offers) + places(lists, ledger) + closing_lines(lists, ledger)
+  section("Offers", offers) + places(lists, ledger) + footer(lists, ledger)
 }
 
 fn in_order(ledger: Ledger) -> List<OfferId> {
@@ -122,12 +122,30 @@ fn places(lists: Lists, ledger: Ledger) -> Text {
   unicode.format_table(rows, [:left, :right, :right, :right, :right, :right, :right])
 }
 
-// Says how far the intake has wound down, after a blank line, or nothing if it hasn't begun to.
+// Returns the lines that follow the table, after a blank one, or nothing if there are none.
+fn footer(lists: Lists, ledger: Ledger) -> Text {
+  lines = jobs_of_leavers(lists, ledger) + closing_lines(lists, ledger)
+  if lines.is_empty() { "" } else { "\n{lines}" }
+}
+
+// A mark never ends an accepted job, so only the graduate can free its place.
+fn jobs_of_leavers(lists: Lists, ledger: Ledger) -> Text {
+  var lines = ""
+  for graduate, _ in lists.choices {
+    if lists.left.has(graduate) and roster.job_of(lists, ledger, graduate) is some(division) {
+      lines += "{graduate} has left, but holds a job in {division} until they decline it.\n"
+    }
+  }
+
+  lines
+}
+
+// Says how far the intake has wound down, if it has begun to.
 fn closing_lines(lists: Lists, ledger: Ledger) -> Text {
   var lines = ""
   if ledger.has_passed(lists.upgrades_until) { lines += "Upgrades have ended.\n" }
   closed = lists.divisions.keys().filter(name => rounds.has_closed(lists, ledger, name))
   if not closed.is_empty() { lines += "Closed: {closed.join(", ")}\n" }
   if roster.is_complete(lists, ledger) { lines += "The intake is complete.\n" }
-  if lines.is_empty() { "" } else { "\n{lines}" }
+  lines
 }

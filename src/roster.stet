@@ -65,8 +65,7 @@ fn entry_for(lists: Lists, ledger: Ledger, positions: Map<OfferId, Int>, graduat
         == (is_final(lists, ledger, graduate) and not lists.left.has(graduate))
   }
 
-  held = lists.divisions.keys().filter(division => ledger.holds(OfferId { division, graduate }))
-  newest_first = held.sorted_by(division => -ledger.offers[OfferId { division, graduate }].round)
+  newest_first = held_newest_first(lists, ledger, graduate)
   prove every id: OfferId {
     if id.graduate == graduate and ledger.holds(id) and lists.divisions.has(id.division) {
       newest_first.has(id.division)
@@ -74,8 +73,7 @@ fn entry_for(lists: Lists, ledger: Ledger, positions: Map<OfferId, Int>, graduat
   }
 
   prove every division in newest_first { ledger.holds(OfferId { division, graduate }) }
-  job: Text? =
-    newest_first.first_where(division => ledger.is_accepted(OfferId { division, graduate }))
+  job = first_job(ledger, graduate, newest_first)
   offers = newest_first.filter(division => job != division)
   prove every id: OfferId {
     if id.graduate == graduate and ledger.holds(id) and lists.divisions.has(id.division) {
@@ -93,6 +91,21 @@ fn entry_for(lists: Lists, ledger: Ledger, positions: Map<OfferId, Int>, graduat
   }
 
   Entry { has_left: lists.left.has(graduate), job, offers, waiting_for }
+}
+
+// Returns the divisions where the graduate holds an offer.
+fn held_newest_first(lists: Lists, ledger: Ledger, graduate: Text) -> List<Text> {
+  held = lists.divisions.keys().filter(division => ledger.holds(OfferId { division, graduate }))
+  held.sorted_by(division => -ledger.offers[OfferId { division, graduate }].round)
+}
+
+fn first_job(ledger: Ledger, graduate: Text, divisions: [Text]) -> Text? {
+  divisions.first_where(division => ledger.is_accepted(OfferId { division, graduate }))
+}
+
+// Returns the division that the roster shows as the graduate's job.
+pub fn job_of(lists: Lists, ledger: Ledger, graduate: Text) -> Text? {
+  first_job(ledger, graduate, held_newest_first(lists, ledger, graduate))
 }
 
 pub fn is_complete(lists: Lists, ledger: Ledger) -> Bool {
