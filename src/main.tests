@@ -1,5 +1,6 @@
 // These tests run the real main against a fake offer service, on a simulated machine whose clock
 // starts on 2027-03-01 at 09:00 UTC.
+import file_details
 import json
 import random
 import tasks
@@ -7,7 +8,7 @@ import time
 import server/scenarios {
   Behavior, CommandResult, FakeResponse, OutgoingCall, Peers, checkpoint, day, start_command,
   remove_file, move_clock, peer_address, read_file, run_command, set_peer, set_peer_behavior, wait,
-  write_file,
+  write_file, main_host,
 }
 import ./examples { lists_json, lists_of }
 import ./fake_service { FakeOffer, FakeService }
@@ -1284,6 +1285,34 @@ test "the roster needs no ledger or settings, and quotes commas and double quote
       "Al ""Red"" Day",waiting,,,"Risk, EMEA 1"
 
       """
+  })
+}
+
+const no_ledger_warning = "offer-rounds: there's no ledger.json, so this shows no offers. "
+  + "If any have gone out, run first\n"
+
+test "roster and status say that the ledger is missing, or that a broken link is in its place" {
+  with_intake([("Risk", 1, "ann bob")], [("ann", "Risk"), ("bob", "Risk")], () => {
+    _ = run_cleanly()
+    Peers.reply("ann", "accepted", "Risk")
+    edit_lists(`["ann","bob"]`, `["bob"]`)
+    remove_file("intake/ledger.json")
+    if each(false, true) {
+      main_host().edit_disk(disk => with Fs, Disk, FileInfo, FileControl = edit disk {
+        file_details.make_symlink("gone.json", "intake/ledger.json") catch e { panic("{e}") }
+      })
+    }
+
+    expect run_command("roster intake") == CommandResult {
+      stdout: "graduate,standing,job,offers,waiting_for\nann,unplaced,,,\nbob,waiting,,,Risk 1\n",
+      stderr: no_ledger_warning,
+    }
+
+    expect run_command("status intake") == CommandResult {
+      stdout: "Division  Places  Accepted  Open  Uncertain  Free  Waiting\n"
+        + "Risk           1         0     0          0     1        1\n",
+      stderr: no_ledger_warning,
+    }
   })
 }
 
