@@ -1175,11 +1175,16 @@ test "after closing, an uncertain upgrade is sent, gets its time to reply and ca
 
 // ## The roster
 
-// Returns what `status` or `roster` prints, which has to come with no call and no change.
+const no_ledger_warning = "offer-rounds: there's no ledger.json, so this shows no offers. "
+  + "If any have gone out, run first\n"
+
+// Returns what `status` or `roster` prints, which has to come with no call and no change, and with
+// a warning just when there's no ledger.
 fn shown_by(command: Str) -> Text {
   (since, saved) = (checkpoint(), read_file("intake/ledger.json"))
   outcome = run_command("{command} intake")
-  expect outcome.stderr == "" and outcome.exit_code == 0
+  expect outcome.exit_code == 0
+  expect outcome.stderr == if saved is none { no_ledger_warning } else { "" }
   expect since.outgoing_calls("").is_empty() and read_file("intake/ledger.json") == saved
   outcome.stdout
 }
@@ -1287,9 +1292,6 @@ test "the roster needs no ledger or settings, and quotes commas and double quote
       """
   })
 }
-
-const no_ledger_warning = "offer-rounds: there's no ledger.json, so this shows no offers. "
-  + "If any have gone out, run first\n"
 
 test "roster and status say that the ledger is missing, or that a broken link is in its place" {
   with_intake([("Risk", 1, "ann bob")], [("ann", "Risk"), ("bob", "Risk")], () => {
