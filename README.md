@@ -57,7 +57,9 @@ The second run prints this, with a deadline a week away:
     Risk           2         1     1          0     0        1
 
 ## If the ledger is lost, or an old one is put back
-The next run adopts the offers that only the service knows, without their reasons.
+The next run adopts the offers that only the service knows, without their reasons. While there's no
+ledger, `status` and `roster` show no offers, and say so on standard error. They still exit with 0, since
+that's also how a new intake looks. **Don't hand over such a roster:** run first.
 
 Accepting an offer ends any worse one that the graduate holds, even an uncertain one from an old ledger.
 The **better** of two offers is normally the later, which they preferred when it was made. But offers

@@ -11,11 +11,9 @@ pub fn read_lists(folder: Path) -> Lists {
   lists.parse(source) catch e { fail Unusable { message: "lists.json: {e.message}" } }
 }
 
-pub fn load(folder: Path) -> Ledger {
-  saved = io.read("{folder}/ledger.json") catch io.Error { reason: :missing, .. } {
-    return Ledger {}
-  }
-
+// Returns none if there's no ledger, which may mean a new intake or a lost file.
+pub fn load(folder: Path) -> Ledger? {
+  saved = io.read("{folder}/ledger.json") catch io.Error { reason: :missing, .. } { return none }
   ledger = json.decode_saved<Ledger>(saved) catch e {
     fail Unusable { message: "ledger.json: {e}" }
   }

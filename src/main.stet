@@ -47,7 +47,7 @@ fn run(path: Path) -> u8 {
       and from == path
       and identical(given_lists, read)
       and last folder.load returned loaded
-      and identical(given_ledger, loaded)
+      and identical(given_ledger, loaded else Ledger {})
   }
 
   // The ledger that it ends with is saved there, unless the command fails, and nothing else is.
@@ -67,7 +67,7 @@ fn run(path: Path) -> u8 {
   }
 
   lists = folder.read_lists(path)
-  before = folder.load(path)
+  before = folder.load(path) else Ledger {}
   today = with Http = client.new_pool(quiet: true) { daily.run(offer_service, path, lists, before) }
   for problem in today.problems { _ = complain(exit_unfinished, problem) }
 
@@ -80,7 +80,15 @@ fn run(path: Path) -> u8 {
 // Prints a report on today's lists and the saved ledger.
 fn show(path: Path, describe: fn(Lists, Ledger) -> Text) -> u8 {
   lists = folder.read_lists(path)
-  saved = folder.load(path)
+  loaded = folder.load(path)
+  if loaded is none {
+    _ = complain(
+      0,
+      "there's no ledger.json, so this shows no offers. If any have gone out, run first",
+    )
+  }
+
+  saved = loaded else Ledger {}
   folder.check_names(lists, saved)
   io.write_stdout(describe(lists, saved))
   0

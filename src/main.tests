@@ -946,6 +946,7 @@ test "a run stops at its tenth call with no response, and the next one carries o
         Risk          12         0     0          0    12       12
 
         """,
+      stderr: no_ledger_warning,
     }
 
     labels: List<Text> = numbered(12).map(id => "Risk, {id}")
