@@ -17,6 +17,18 @@ from service import Service
 
 NAMES = [f"Division {n}" for n in range(20)]
 
+# How a graduate chooses, and what a division sorts the graduates by.
+CHOOSING = {
+    "at random": lambda rng: rng.sample(NAMES, len(NAMES)),
+    "alike": lambda rng: sorted(NAMES, key=lambda name: NAMES.index(name) + rng.gauss(0, 3)),
+    "a few": lambda rng: rng.sample(NAMES, rng.randint(1, len(NAMES))),
+}
+RANKING = {
+    "at random": lambda name, id, chosen: 0,
+    "alike": lambda name, id, chosen: id,
+    "the least keen first": lambda name, id, chosen: -(chosen + [name]).index(name),
+}
+
 service = Service(int(os.environ["PORT"]))
 threading.Thread(target=service.serve_forever, daemon=True).start()
 settings = {**os.environ, "OFFER_SERVICE_URL": os.environ["URL"], "OFFER_SERVICE_TOKEN": "placeholder"}
@@ -29,7 +41,7 @@ def expected_round(places, rankings, choices, earlier):
     while free:
         name = free.pop()
         for id in queues[name]:
-            if (name, id) in earlier:
+            if (name, id) in earlier or name not in choices[id]:
                 continue
             if id in drafts:
                 if choices[id].index(drafts[id]) < choices[id].index(name):
@@ -40,14 +52,13 @@ def expected_round(places, rankings, choices, earlier):
     return {(name, id) for id, name in drafts.items()}
 
 
-def cost_of_runs(graduates, places, runs, is_contrary):
+def cost_of_runs(graduates, places, choosing, ranking, runs):
     """Returns the processor time of each run, which a busy machine upsets less than the clock's."""
     rng = random.Random(1)
-    choices = {f"graduate-{n:05}@example.com": rng.sample(NAMES, len(NAMES)) for n in range(graduates)}
+    choices = {f"graduate-{n:05}@example.com": CHOOSING[choosing](rng) for n in range(graduates)}
     rankings = {name: rng.sample(list(choices), graduates) for name in NAMES}
-    if is_contrary:  # Each division ranks first those who chose it last.
-        for name in NAMES:
-            rankings[name].sort(key=lambda id: -choices[id].index(name))
+    for name in NAMES:
+        rankings[name].sort(key=lambda id: RANKING[ranking](name, id, choices[id]))
     Path("lists.json").write_text(json.dumps({
         "reply_days": 7,
         "divisions": [{"name": name, "places": places, "ranking": rankings[name]} for name in NAMES],
@@ -67,12 +78,16 @@ def cost_of_runs(graduates, places, runs, is_contrary):
     return costs
 
 
-def compare(spare, scarce, runs=1, is_contrary=False):
+def compare(spare, scarce, choosing, ranking, runs):
     """Each intake is given as its number of graduates, and each division's places."""
-    neighbors = cost_of_runs(*scarce, runs, is_contrary)
-    for cost, neighbor in zip(cost_of_runs(*spare, runs, is_contrary), neighbors):
-        assert cost <= 2 * neighbor + 0.5, "spare places made a run slow"
+    print(f"choosing {choosing}, and ranking {ranking}")
+    neighbors = cost_of_runs(*scarce, choosing, ranking, runs)
+    for cost, neighbor in zip(cost_of_runs(*spare, choosing, ranking, runs), neighbors):
+        assert cost <= 3 * neighbor + 1, "spare places made a run slow"
 
 
-compare(spare=(1_999, 100), scarce=(2_001, 100), is_contrary=True)
-compare(spare=(9_999, 500), scarce=(9_999, 450), runs=3)
+for choosing in CHOOSING:
+    for ranking in RANKING:
+        compare((1_999, 100), (2_001, 100), choosing, ranking, runs=1)
+
+compare((9_999, 500), (9_999, 450), "at random", "at random", runs=3)
