@@ -256,4 +256,5 @@ accepted counts as a failed call.
 - Recovery from crashes, power cuts, disk errors, lost or late calls and overlapping runs, against a
   fake service that checks each offer, withdrawal and release as it arrives.
 - Size: 10,000 graduates, 20 divisions and 2,000 places, where a run takes a second or two against a
-  local service, even when a third of them leave at once.
+  local service, even when a third of them leave at once. With 10,000 places, a run with slightly too
+  many takes about as long as one with too few.

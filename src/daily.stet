@@ -1,7 +1,9 @@
 // The daily run, which reads the replies, closes the offers that are over and sends new ones.
 import error
 import ./folder
-import ./ledger { Contradiction, Ledger, Offer, OfferId, Status, holds_place, keeps_acceptances }
+import ./ledger {
+  Contradiction, Graduate, Ledger, Offer, OfferId, Status, holds_place, keeps_acceptances,
+}
 import ./lists { Lists }
 import ./reasons
 import ./replies {
@@ -47,32 +49,31 @@ pub fn run(service: Service, path: Path, lists: Lists, before: Ledger) -> Run {
   // An offer is only taken back if the ledger's rules have just said so, going by today's replies,
   // today's lists and the service's clock.
   claim before Service.withdraw(_, id, round) {
-    last Ledger.should_withdraw(asked, id, now, is_on_lists, has_left, choices) returned true
-      and lists.choices.get(id.graduate) is some(listed_choices)
-      and choices == listed_choices
+    last Ledger.should_withdraw(asked, id, now, is_on_lists, has_left, graduate) returned true
+      and describes(graduate, id.graduate, lists, asked)
       and is_current(asked, before)
       and round_in(asked, id) == round
       and last Service.list returned listing
       and now == listing.now
-      and is_on_lists == lists.list_each_other(id.division, id.graduate)
+      and (status_in(asked, id) != Status.uncertain
+        or is_on_lists == lists.list_each_other(id.division, id.graduate))
       and has_left == lists.left.has(id.graduate)
   }
 
   claim before Service.release(_, id) {
-    last Ledger.should_release(asked, id, choices) returned true
+    last Ledger.should_release(asked, id, graduate) returned true
+      and describes(graduate, id.graduate, lists, asked)
       and is_current(asked, before)
-      and lists.choices.get(id.graduate) is some(listed_choices)
-      and choices == listed_choices
   }
 
   // Nobody loses a job for one that they rank lower today, unless the ledger's own reasons show
   // that it was offered as the better of the two.
   claim before Service.release(_, id) {
-    last Ledger.should_release(asked, id, choices) returned _ and any kept: OfferId {
+    last Ledger.should_release(asked, id, graduate) returned _ and any kept: OfferId {
       kept.graduate == id.graduate
         and kept != id
         and asked.is_accepted(kept)
-        and (not is_lower_choice(choices, kept.division, id.division)
+        and (not is_lower_choice(graduate.choices, kept.division, id.division)
           or was_decided_as_better(asked, kept, id))
     }
   }
@@ -80,9 +81,9 @@ pub fn run(service: Service, path: Path, lists: Lists, before: Ledger) -> Run {
   // Nobody loses an offer because someone else has left: it would have gone with no marks at all.
   claim before Service.withdraw(_, id, _) {
     lists.left.has(id.graduate)
-      or (last Ledger.should_withdraw(asked, id, now, is_on_lists, _, choices) returned _
+      or (last Ledger.should_withdraw(asked, id, now, is_on_lists, _, graduate) returned _
         and (asked.has_expired(id, now)
-          or asked.keeps_another_job(id, choices)
+          or asked.keeps_another_job(id, graduate)
           or (status_in(asked, id) == Status.uncertain and not is_on_lists)))
   }
 
@@ -257,6 +258,13 @@ fn passes_a_date(lists: Lists, before: Ledger, after: Ledger) -> Bool {
   dates.any(date => after.has_passed(date) and not before.has_passed(date))
 }
 
+// The record has that graduate's choices and offers.
+spec fn describes(graduate: Graduate, name: Text, lists: Lists, ledger: Ledger) -> Bool {
+  lists.choices.get(name) == graduate.choices and every id: OfferId {
+    graduate.offers.has(id) == (id.graduate == name and ledger.offers.has(id))
+  }
+}
+
 // `other` is among the choices, and `division` comes after it or isn't.
 spec fn is_lower_choice(choices: [Text], division: Text, other: Text) -> Bool {
   choices.find(other) is some(position) and not choices[..position + 1].has(division)
@@ -366,6 +374,7 @@ fn Run.close_offers(edit self, service: Service, lists: Lists, now: Moment) {
     every id: OfferId { @in_doubt.has(id) or not has_lapsed(lists, @ledger, id, now) }
   }
 
+  offers_to = @ledger.by_graduate()
   newest_first = @ledger.oldest_first().reversed()
   two_passes = newest_first + newest_first
   for at, id in two_passes {
@@ -387,13 +396,16 @@ fn Run.close_offers(edit self, service: Service, lists: Lists, now: Moment) {
     spec at_start = @ledger
     spec doubted_at_start = @in_doubt
     if not @ledger.holds(id) or @in_doubt.has(id) { continue }
-    is_on_lists = lists.list_each_other(id.division, id.graduate)
-    choices = lists.choices[id.graduate]
-    if @ledger.should_withdraw(id, now, is_on_lists, lists.left.has(id.graduate), choices) {
-      @withdraw(service, id, choices)
+    graduate = Graduate { choices: lists.choices[id.graduate], offers: offers_to[id.graduate] }
+
+    // Searching a ranking is slow, and a confirmed offer stands either way.
+    is_on_lists =
+      @ledger.offers[id].status is not :uncertain or lists.list_each_other(id.division, id.graduate)
+    if @ledger.should_withdraw(id, now, is_on_lists, lists.left.has(id.graduate), graduate) {
+      @withdraw(service, id, graduate)
     }
 
-    if @ledger.should_release(id, choices) { @release(service, id) }
+    if @ledger.should_release(id, graduate) { @release(service, id) }
 
     // The proof is slow and unsteady without this step.
     prove every other: OfferId {
@@ -433,6 +445,7 @@ fn Run.send_offers(edit self, service: Service, lists: Lists) {
       and every id: OfferId { not is_waiting_to_go(lists, @ledger, id) }
   }
 
+  offers_to = @ledger.by_graduate()
   spec saved = @ledger
   for name, division in lists.divisions {
     invariant if @problems.is_empty() {
@@ -476,9 +489,10 @@ fn Run.send_offers(edit self, service: Service, lists: Lists) {
 
       id = OfferId { division: name, graduate }
       some(Offer { status: :uncertain, .. }) = @ledger.offers.get(id) else continue
+      them = Graduate { choices: lists.choices[graduate], offers: offers_to[graduate] }
       if lists.left.has(graduate)
-          or @ledger.is_superseded(id, lists.choices[graduate])
-          or not lists.list_each_other(id.division, graduate) {
+          or @ledger.is_superseded(id, them)
+          or not lists.has_chosen(graduate, name) {
         continue  // Its withdrawal has just failed.
       }
 
@@ -490,9 +504,11 @@ fn Run.send_offers(edit self, service: Service, lists: Lists) {
 // Says why anyone still holds two jobs, unless a failed release has said so already.
 fn second_jobs(lists: Lists, ledger: Ledger, in_doubt: Set<OfferId>) -> List<Text> {
   var lines = List<Text>()
-  for graduate, jobs in ledger.jobs_by_graduate() {
+  for graduate, offers in ledger.by_graduate() {
+    jobs = offers.filter(id => ledger.is_accepted(id))
     if jobs.size < 2 { continue }
-    kept = jobs.filter(id => not ledger.is_superseded(id, lists.choices[graduate]))
+    them = Graduate { choices: lists.choices[graduate], offers }
+    kept = jobs.filter(id => not ledger.is_superseded(id, them))
     if kept.size > 1 {
       lines.push(
         "{graduate} holds jobs in {divisions_of(kept)}, and the records can't tell which to keep, "
@@ -539,7 +555,7 @@ spec fn is_waiting_to_go(lists: Lists, ledger: Ledger, id: OfferId) -> Bool {
 // Each makes a call about one offer, and records the answer. If there's none, the offer stays as it
 // was and keeps its place, since the call may or may not have taken effect.
 
-fn Run.withdraw(edit self, service: Service, id: OfferId, choices: [Text]) {
+fn Run.withdraw(edit self, service: Service, id: OfferId, graduate: Graduate) {
   require @ledger.offers.has(id)
   claim changes_only(id, (old self).ledger, @ledger) and keeps_time((old self).ledger, @ledger)
   claim if Service.withdraw(_, id, _) returned :accepted and (old self).ledger.holds(id) {
@@ -568,7 +584,7 @@ fn Run.withdraw(edit self, service: Service, id: OfferId, choices: [Text]) {
   }
 
   @ledger.record(id, status)
-  if status is :withdrawn and @ledger.is_superseded(id, choices) {
+  if status is :withdrawn and @ledger.is_superseded(id, graduate) {
     @ledger.withdrawn_for_better.add(id)
   }
 }

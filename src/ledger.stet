@@ -220,22 +220,26 @@ pub fn Ledger.catch_up(edit self, listed: Map<OfferId, Offer>) {
 }
 
 // ## Which of two offers is the better
-// Each function here takes the graduate's choices in today's lists.
+
+// A graduate's choices in today's lists, and every offer that they've had.
+pub data Graduate { choices: List<Text>, offers: List<OfferId> }
+
+pub fn Ledger.by_graduate(self) -> Map<Text, List<OfferId>> {
+  @offers.keys().group_by(id => id.graduate)
+}
 
 // Returns whether the graduate is known to prefer one of the offers that they hold to another. If
 // this is false both ways round, the records can't tell.
 //
 // They preferred a later offer when it was made, as long as the ledger that decided it had the
 // earlier one. A lost or restored ledger may not have, so there the choices have to agree.
-pub fn Ledger.prefers(self, better: OfferId, worse: OfferId, choices: [Text]) -> Bool {
+pub fn Ledger.prefers(self, graduate: Graduate, better: OfferId, worse: OfferId) -> Bool {
   require @offers.has(better) and @offers.has(worse)
 
   (round, worse_round) = (@offers[better].round, @offers[worse].round)
-  (position, worse_position) = (position_in(choices, better), position_in(choices, worse))
+  (position, worse_position) = (graduate.position_of(better), graduate.position_of(worse))
   if position == worse_position { return round > worse_round }
-  if round == worse_round or @goes_by_choices(better.graduate, choices) {
-    return position < worse_position
-  }
+  if round == worse_round or @goes_by_choices(graduate) { return position < worse_position }
 
   round > worse_round
     and (position < worse_position
@@ -244,42 +248,35 @@ pub fn Ledger.prefers(self, better: OfferId, worse: OfferId, choices: [Text]) ->
 }
 
 // A division that they no longer choose comes last.
-fn position_in(choices: [Text], id: OfferId) -> Int { choices.find(id.division) else choices.size }
+fn Graduate.position_of(self, id: OfferId) -> Int { @choices.find(id.division) else @choices.size }
 
 // Some of the graduate's offers were adopted, so their rounds may be out of order, and the reasons
 // for the rest show the choices as they still are.
-fn Ledger.goes_by_choices(self, graduate: Text, choices: [Text]) -> Bool {
-  @offers.any((id, _) => id.graduate == graduate and not @reasons.has(id))
-    and @reasons.any((id, _) => id.graduate == graduate)
-    and @reasons.all((id, reason) => id.graduate != graduate or reason.fits(id.division, choices))
+fn Ledger.goes_by_choices(self, graduate: Graduate) -> Bool {
+  graduate.offers.any(id => not @reasons.has(id))
+    and graduate.offers.any(id => @reasons.has(id))
+    and graduate.offers.all(id => {
+      not @reasons.has(id) or @reasons[id].fits(id.division, graduate.choices)
+    })
 }
 
 // Returns whether the graduate has accepted an offer that they prefer to this one.
-pub fn Ledger.is_superseded(self, id: OfferId, choices: [Text]) -> Bool {
+pub fn Ledger.is_superseded(self, id: OfferId, graduate: Graduate) -> Bool {
   require @offers.has(id)
 
-  @offers.any((other, offer) => {
-    offer.status is :accepted and other.graduate == id.graduate and @prefers(other, id, choices)
+  graduate.offers.any(other => {
+    other.graduate == id.graduate and @is_accepted(other) and @prefers(graduate, other, id)
   })
 }
 
 // The graduate has accepted a better offer. So whatever is released, an acceptance stays.
-pub spec fn Ledger.keeps_another_job(self, id: OfferId, choices: [Text]) -> Bool {
-  @offers.has(id) and any other_id, other in @offers {
-    other_id.graduate == id.graduate
-      and other.status is :accepted
-      and @prefers(other_id, id, choices)
+pub spec fn Ledger.keeps_another_job(self, id: OfferId, graduate: Graduate) -> Bool {
+  @offers.has(id) and any other in graduate.offers {
+    other != id
+      and other.graduate == id.graduate
+      and @is_accepted(other)
+      and @prefers(graduate, other, id)
   }
-}
-
-// Returns the accepted offers of each graduate who has any.
-pub fn Ledger.jobs_by_graduate(self) -> Map<Text, List<OfferId>> {
-  var jobs = Map<Text, List<OfferId>>()
-  for id, offer in @offers {
-    if offer.status is :accepted { jobs.get_or_insert(id.graduate, []).push(id) }
-  }
-
-  jobs
 }
 
 // ## What to ask of the service
@@ -301,35 +298,35 @@ pub fn Ledger.should_withdraw(
   now: Moment,
   is_on_lists: Bool,
   has_left: Bool,
-  choices: [Text],
+  graduate: Graduate,
 ) -> Bool {
   require @offers.has(id)
   claim if result { @offers[id].status is :open(_) | :uncertain }
 
   // Nobody's time to reply is cut short, unless they have a job or have left.
   claim if result and @offers[id].status is :open(deadline) and now <= deadline {
-    has_left or @keeps_another_job(id, choices)
+    has_left or @keeps_another_job(id, graduate)
   }
 
   // An expired offer is always withdrawn, and so is an unanswered one to someone who has left. An
   // uncertain one never expires.
   claim if @has_expired(id, now) or (has_left and @is_unanswered(id)) { result }
   claim if @offers[id].status is :uncertain {
-    result == (has_left or not is_on_lists or @keeps_another_job(id, choices))
+    result == (has_left or not is_on_lists or @keeps_another_job(id, graduate))
   }
 
   match @offers[id].status {
-    :uncertain => has_left or not is_on_lists or @is_superseded(id, choices)
-    :open(deadline) => has_left or now > deadline or @is_superseded(id, choices)
+    :uncertain => has_left or not is_on_lists or @is_superseded(id, graduate)
+    :open(deadline) => has_left or now > deadline or @is_superseded(id, graduate)
     :accepted | :declined | :withdrawn | :released => false
   }
 }
 
-pub fn Ledger.should_release(self, id: OfferId, choices: [Text]) -> Bool {
+pub fn Ledger.should_release(self, id: OfferId, graduate: Graduate) -> Bool {
   require @offers.has(id)
-  claim result == (@offers[id].status is :accepted and @keeps_another_job(id, choices))
+  claim result == (@offers[id].status is :accepted and @keeps_another_job(id, graduate))
 
-  @offers[id].status is :accepted and @is_superseded(id, choices)
+  @offers[id].status is :accepted and @is_superseded(id, graduate)
 }
 
 pub fn Ledger.oldest_first(self) -> List<OfferId> {

@@ -2,7 +2,21 @@ import ./examples { deadline, ledger_of }
 
 fn ann(division: Str) -> OfferId { OfferId { division, graduate: "ann" } }
 
-const choices: List<Text> = ["Markets", "Tech", "Risk", "Audit"]
+fn Ledger.about_ann(self) -> Graduate {
+  Graduate { choices: ["Markets", "Tech", "Risk", "Audit"], offers: @by_graduate()["ann"] }
+}
+
+fn Ledger.withdraws(
+  self,
+  division: Str,
+  now: Moment,
+  is_on_lists: Bool = true,
+  has_left: Bool = false,
+) -> Bool {
+  @should_withdraw(ann(division), now, is_on_lists, has_left, @about_ann())
+}
+
+fn Ledger.releases(self, division: Str) -> Bool { @should_release(ann(division), @about_ann()) }
 
 test "an uncertain offer that the service doesn't list keeps its place" {
   var ledger = ledger_of([("Risk", "ann", :uncertain)])
@@ -40,20 +54,8 @@ test "a place that was freed can't be claimed back" {
 
 test "an open offer is withdrawn once its deadline has passed" {
   ledger = ledger_of([("Risk", "ann", :open(deadline))])
-  expect not ledger.should_withdraw(
-    ann("Risk"),
-    deadline,
-    is_on_lists: true,
-    has_left: false,
-    choices,
-  )
-  expect ledger.should_withdraw(
-    ann("Risk"),
-    deadline + 1ms,
-    is_on_lists: true,
-    has_left: false,
-    choices,
-  )
+  expect not ledger.withdraws("Risk", deadline)
+  expect ledger.withdraws("Risk", deadline + 1ms)
 }
 
 test "accepting a later offer ends the earlier ones, and leaves a still later one open" {
@@ -63,16 +65,10 @@ test "accepting a later offer ends the earlier ones, and leaves a still later on
     ("Tech", "ann", :accepted),
     ("Markets", "ann", :open(deadline)),
   ])
-  expect ledger.should_release(ann("Audit"), choices)
-  expect ledger.should_withdraw(ann("Risk"), deadline, is_on_lists: true, has_left: false, choices)
-  expect not ledger.should_release(ann("Tech"), choices)
-  expect not ledger.should_withdraw(
-    ann("Markets"),
-    deadline,
-    is_on_lists: true,
-    has_left: false,
-    choices,
-  )
+  expect ledger.releases("Audit")
+  expect ledger.withdraws("Risk", deadline)
+  expect not ledger.releases("Tech")
+  expect not ledger.withdraws("Markets", deadline)
 }
 
 test "someone else's acceptance, or an unanswered offer, releases nothing" {
@@ -81,7 +77,7 @@ test "someone else's acceptance, or an unanswered offer, releases nothing" {
     ("Tech", "bob", :accepted),
     ("Tech", "ann", :open(deadline)),
   ])
-  expect not ledger.should_release(ann("Risk"), choices)
+  expect not ledger.releases("Risk")
 }
 
 test "an uncertain offer is withdrawn if it's superseded or off the lists, but never expires" {
@@ -90,44 +86,21 @@ test "an uncertain offer is withdrawn if it's superseded or off the lists, but n
     ("Tech", "ann", :accepted),
     ("Markets", "ann", :uncertain),
   ])
-  expect ledger.should_withdraw(ann("Risk"), deadline, is_on_lists: true, has_left: false, choices)
-  expect ledger.should_withdraw(
-    ann("Markets"),
-    deadline,
-    is_on_lists: false,
-    has_left: false,
-    choices,
-  )
-  expect not ledger.should_withdraw(
-    ann("Markets"),
-    deadline + 9000h,
-    is_on_lists: true,
-    has_left: false,
-    choices,
-  )
+  expect ledger.withdraws("Risk", deadline)
+  expect ledger.withdraws("Markets", deadline, is_on_lists: false)
+  expect not ledger.withdraws("Markets", deadline + 9000h)
 }
 
 test "an offer that has been delivered stands, even off the lists" {
   ledger = ledger_of([("Risk", "ann", each(Status.open(deadline), Status.accepted))])
-  expect not ledger.should_withdraw(
-    ann("Risk"),
-    deadline,
-    is_on_lists: false,
-    has_left: false,
-    choices,
-  )
+  expect not ledger.withdraws("Risk", deadline, is_on_lists: false)
 }
 
 test "leaving ends an open or uncertain offer at once, but not an accepted one" {
   status = each(Status.open(deadline), Status.uncertain, Status.accepted, Status.declined)
   ledger = ledger_of([("Risk", "ann", status)])
-  expect ledger.should_withdraw(
-    ann("Risk"),
-    deadline - 24h,
-    is_on_lists: true,
-    has_left: true,
-    choices,
-  ) == (status is :open(_) | :uncertain)
+  expect ledger.withdraws("Risk", deadline - 24h, has_left: true)
+    == (status is :open(_) | :uncertain)
 }
 
 test "a date passes at its very moment, and stays passed if the clock slips back" {
@@ -146,7 +119,8 @@ test "a date passes at its very moment, and stays passed if the clock slips back
 test "of two jobs from one round, the lower choice is released, and with no choices neither is" {
   var ledger = ledger_of([("Risk", "ann", :accepted), ("Tech", "ann", :accepted)])
   ledger.offers[ann("Tech")].round = 1
-  expect ledger.should_release(ann("Risk"), choices)
-  expect not ledger.should_release(ann("Tech"), choices)
-  expect not ledger.should_release(ann(each("Risk", "Tech")), [])
+  expect ledger.releases("Risk")
+  expect not ledger.releases("Tech")
+  with_no_choices = Graduate { ..ledger.about_ann(), choices: [] }
+  expect not ledger.should_release(ann(each("Risk", "Tech")), with_no_choices)
 }

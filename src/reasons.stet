@@ -34,6 +34,7 @@ pub fn explain(lists: Lists, before: Ledger, edit planned: Ledger) {
   claim identical(planned.offers, (old planned).offers)
   claim planned.latest_time == (old planned).latest_time
 
+  earlier = before.by_graduate()
   for name, division in lists.divisions {
     var freed = Deque<Text>(), above = Above {}
     for graduate in freed_places(before, name, division.places) { freed.push_back(graduate) }
@@ -47,7 +48,7 @@ pub fn explain(lists: Lists, before: Ledger, edit planned: Ledger) {
           rank: index + 1,
           choice: position + 1,
           freed_by: freed.pop_front(),
-          upgrade_from: accepted_division(before, graduate),
+          upgrade_from: newest_job(before, earlier.get(graduate) else []),
           above,
         }
       }
@@ -82,8 +83,6 @@ fn freed_places(ledger: Ledger, name: Str, places: Int) -> List<Text> {
   copy freed.last_items(free)
 }
 
-fn accepted_division(ledger: Ledger, graduate: Str) -> Text? {
-  accepted =
-    ledger.offers.filter((id, offer) => offer.status is :accepted and id.graduate == graduate)
-  accepted.keys().max_by(id => accepted[id].round)?.division
+fn newest_job(ledger: Ledger, offers: [OfferId]) -> Text? {
+  offers.filter(id => ledger.is_accepted(id)).max_by(id => ledger.offers[id].round)?.division
 }

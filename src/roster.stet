@@ -1,5 +1,5 @@
 // Says where each graduate stands, and whose outcome is final.
-import ./ledger { Ledger, OfferId }
+import ./ledger { Graduate, Ledger, OfferId }
 import ./lists { Lists }
 import ./rounds
 
@@ -187,10 +187,10 @@ pub proof fn stays_final(
     id.graduate != graduate or (saved.offers.get(id) == offer and offer.status is not :uncertain)
   }
 
-  claim every id: OfferId, now: Moment, is_on_lists: Bool, has_left: Bool, choices: List<Text> {
+  claim every id: OfferId, now: Moment, is_on_lists: Bool, has_left: Bool, them: Graduate {
     if id.graduate == graduate and later.offers.has(id) {
-      not later.should_withdraw(id, now, is_on_lists, has_left, choices)
-        and not later.should_release(id, choices)
+      not later.should_withdraw(id, now, is_on_lists, has_left, them)
+        and not later.should_release(id, them)
     }
   }
 }

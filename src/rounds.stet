@@ -182,84 +182,128 @@ pub fn plan(lists: Lists, before: Ledger, waiting: Set<Text>) -> Ledger {
   claim every id, _ in result.offers { before.offers.has(id) or not waiting.has(id.division) }
   claim every name, _ in lists.divisions { waiting.has(name) or is_exhausted(lists, result, name) }
 
-  round = before.next_round()
-  var ledger = copy before
+  var drafts = Drafts.new(lists, before)
   loop {
     // The drafts keep the rules at every step, and not only once they've settled.
-    invariant is_fair_round(lists, before, ledger, round)
-    invariant every id, _ in ledger.offers { before.offers.has(id) or not waiting.has(id.division) }
+    invariant drafts.are_sound(lists, before)
+    invariant every id, _ in drafts.ledger.offers {
+      before.offers.has(id) or not waiting.has(id.division)
+    }
 
     var is_settled = true
     for name, _ in lists.divisions {
       invariant if is_settled {
         every done, _ in lists.divisions {
-          _rest.has(done) or waiting.has(done) or is_exhausted(lists, ledger, done)
+          _rest.has(done) or waiting.has(done) or is_exhausted(lists, drafts.ledger, done)
         }
       }
 
       if waiting.has(name) { continue }
-      if fill(lists, edit ledger, name, round, proof_only(before)) { is_settled = false }
+      if drafts.fill(lists, name, proof_only(before)) { is_settled = false }
     }
 
-    if is_settled { return ledger }
+    if is_settled { return drafts.added_to(before) }
   }
 }
 
-// Drafts an offer for each of the division's free places, and returns whether it drafted any.
-fn fill(
-  lists: Lists,
-  edit ledger: Ledger,
-  name: Text,
+// A round that's being planned. With spare places, it can take many times more drafts than it has
+// offers, so no draft may cost a pass over the offers or a ranking.
+type Drafts {
   round: Int,
-  before: ProofOnly<Ledger>,
-) -> Bool {
-  require lists.divisions.has(name)
-  proved require is_fair_round(lists, before, ledger, round)
-  claim is_fair_round(lists, before, ledger, round)
-  claim every id, _ in ledger.offers { (old ledger).offers.has(id) or id.division == name }
-  claim result or (identical(ledger, old ledger) and is_exhausted(lists, ledger, name))
+  ledger: Ledger,  // the earlier offers and the drafts that stand, in no order
+  queues: Map<Text, Queue>,
+  made: List<OfferId> = [],  // every draft so far, oldest first
+}
 
-  division = lists.divisions[name]
-  var free = division.places - ledger.promised(name), has_drafted = false
-  for rank, graduate in division.ranking {
-    invariant free <= division.places - ledger.promised(name)
-    invariant has_drafted
-      or (identical(ledger, old ledger) and free == division.places - ledger.promised(name))
-    invariant every higher in 0..rank {
-      not is_eligible(lists, ledger, OfferId { division: name, graduate: division.ranking[higher] })
+// A division's free places, and how far down its ranking nobody is eligible any more.
+data Queue { free: Int, passed: Size = 0 }
+
+spec fn Drafts.are_sound(self, lists: Lists, before: Ledger) -> Bool {
+  is_fair_round(lists, before, @ledger, @round)
+    and (every id, _ in @ledger.offers { before.offers.has(id) or @made.has(id) })
+    and every name, division in lists.divisions {
+      @queues.get(name) is some(queue)
+        and queue.free == division.places - @ledger.promised(name)
+        and queue.passed <= division.ranking.size
+        and every rank in 0..queue.passed {
+          not is_eligible(lists, @ledger, OfferId {
+            division: name,
+            graduate: division.ranking[rank],
+          })
+        }
+    }
+}
+
+fn Drafts.new(lists: Lists, before: Ledger) -> Drafts {
+  claim result.are_sound(lists, before) and identical(result.ledger, before)
+
+  var queues = Map<Text, Queue>()
+  for name, division in lists.divisions {
+    queues[name] = Queue { free: division.places - before.promised(name) }
+  }
+
+  Drafts { round: before.next_round(), ledger: before, queues }
+}
+
+// Drafts an offer for each of the division's free places, and returns whether it drafted any.
+fn Drafts.fill(edit self, lists: Lists, name: Text, before: ProofOnly<Ledger>) -> Bool {
+  require lists.divisions.has(name)
+  proved require @are_sound(lists, before)
+  claim @are_sound(lists, before)
+  claim every id, _ in @ledger.offers { (old self).ledger.offers.has(id) or id.division == name }
+  claim result or (identical(@ledger, (old self).ledger) and is_exhausted(lists, @ledger, name))
+
+  ranking = lists.divisions[name].ranking
+  var has_drafted = false
+  while @queues[name].free > 0 and @queues[name].passed < ranking.size {
+    id = OfferId { division: name, graduate: ranking[@queues[name].passed] }
+    if obstacle(lists, @ledger, id) is none {
+      @add(lists, id, before)
+      has_drafted = true
     }
 
-    if free <= 0 { break }
-    id = OfferId { division: name, graduate }
-    if obstacle(lists, ledger, id) is not none { continue }
-    draft(edit ledger, id, round, proof_only(lists), before)
-    free -= 1
-    has_drafted = true
+    @queues[name].passed += 1
   }
 
   has_drafted
 }
 
 // The graduate is eligible, so they prefer this draft to any that it replaces.
-fn draft(
-  edit ledger: Ledger,
-  id: OfferId,
-  round: Int,
-  lists: ProofOnly<Lists>,
-  before: ProofOnly<Ledger>,
-) {
-  proved require is_fair_round(lists, before, ledger, round)
-  proved require is_eligible(lists, ledger, id) and passes_nobody_over(lists, ledger, id)
-  proved require ledger.promised(id.division) < lists.divisions[id.division].places
-  claim ledger.offers.has(id)
-  claim every other, _ in ledger.offers { other == id or (old ledger).offers.has(other) }
-  claim ledger.promised(id.division) <= (old ledger).promised(id.division) + 1
-  claim every other: OfferId {
-    if is_eligible(lists, ledger, other) { is_eligible(lists, old ledger, other) }
+fn Drafts.add(edit self, lists: Lists, id: OfferId, before: ProofOnly<Ledger>) {
+  proved require @are_sound(lists, before)
+  proved require is_eligible(lists, @ledger, id) and passes_nobody_over(lists, @ledger, id)
+  proved require @ledger.promised(id.division) < lists.divisions[id.division].places
+  claim @ledger.offers.has(id)
+  claim every other, _ in @ledger.offers { other == id or (old self).ledger.offers.has(other) }
+  claim @queues.get(id.division)?.passed == (old self).queues.get(id.division)?.passed
+  claim @are_sound(lists, before)
+
+  if @held_by(lists, id.graduate) is some(replaced) {
+    @ledger.offers.swap_remove(replaced)
+    @queues[replaced.division].free += 1
   }
 
-  claim is_fair_round(lists, before, ledger, round)
+  @ledger.offers[id] = Offer { round: @round, status: :uncertain }
+  @queues[id.division].free -= 1
+  @made.push(id)
+}
 
-  ledger.offers.retain((other, offer) => offer.round != round or other.graduate != id.graduate)
-  ledger.offers[id] = Offer { round, status: :uncertain }
+fn Drafts.held_by(self, lists: Lists, graduate: Text) -> OfferId? {
+  for division in lists.choices[graduate] {
+    id = OfferId { division, graduate }
+    if @ledger.offers.get(id)?.round == @round { return id }
+  }
+
+  none
+}
+
+// Returns `before` with the drafts that stand, in the order that they were made. Reports, reasons
+// and later runs' calls all follow that order.
+fn Drafts.added_to(self, before: Ledger) -> Ledger {
+  var planned = before
+  for id in @made {
+    if @ledger.offers.get(id) is some(offer) { planned.offers[id] = offer }
+  }
+
+  planned
 }
