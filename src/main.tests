@@ -1986,6 +1986,87 @@ test "reordering someone's choices doesn't undo an upgrade that the ledger decid
   })
 }
 
+// ## Whose place an offer takes
+
+// Risk has offered its two places to ann and bob, and bob has declined.
+fn with_bobs_place_free(story: fn()) {
+  with_intake(
+    [("Risk", 2, "ann bob cy di")],
+    [("ann", "Risk"), ("bob", "Risk"), ("cy", "Risk"), ("di", "Risk")],
+    () => {
+      _ = run_cleanly_at(january_7)
+      Peers.reply("bob", "declined", "Risk")
+      story()
+    },
+  )
+}
+
+fn set_risks_places(places: Int) {
+  edit_lists(`"places":` + "{Peers.places["Risk"]}", `"places":` + "{places}")
+  Peers.places["Risk"] = places
+}
+
+// Returns what each of the output's reasons says that its offer takes.
+fn places_taken(output: Str) -> List<Text> {
+  output.lines().filter_map(line => line.cut_text(". Takes ").1.map(place => "{place}"))
+}
+
+const january_15 = "2027-01-15T09:00:00.000Z"
+const anns_place = "the place freed when the offer to ann was withdrawn."
+const unfilled = "an unfilled place."
+
+test "a reason doesn't name a place that was cut" {
+  with_bobs_place_free(() => {
+    set_risks_places(1)
+    if each(true, false) { expect places_taken(run_cleanly_at(january_8)).is_empty() }
+    expect places_taken(run_cleanly_at(january_15)) == [anns_place]
+    expect offers_to("cy") == "Risk open"
+  })
+}
+
+test "nor does it once the places are restored" {
+  with_bobs_place_free(() => {
+    set_risks_places(1)
+    _ = run_cleanly()
+    set_risks_places(2)
+    expect places_taken(run_cleanly()) == [unfilled]
+  })
+}
+
+test "a reason doesn't name a place that was passed on in a lost ledger" {
+  with_bobs_place_free(() => {
+    _ = run_cleanly_at(january_8)
+    Peers.reply("cy", "accepted", "Risk")
+    remove_file("intake/ledger.json")
+    if each(true, false) { _ = run_cleanly_at("2027-01-09T09:00:00Z") }
+    expect places_taken(run_cleanly_at(january_15)) == [anns_place]
+    expect offers_to("di") == "Risk open"
+  })
+}
+
+test "a reason names nobody if either of two places may have been cut or passed on" {
+  with_bobs_place_free(() => {
+    if each(true, false) {
+      set_risks_places(1)
+    } else {
+      _ = run_cleanly()
+      remove_file("intake/ledger.json")
+    }
+
+    Peers.reply("ann", "declined", "Risk")
+    expect places_taken(run_cleanly()) == [unfilled]
+  })
+}
+
+test "a rebuilt ledger still names a place that no later offer can have taken" {
+  with_bobs_place_free(() => {
+    _ = run_cleanly()
+    Peers.reply("cy", "declined", "Risk")
+    remove_file("intake/ledger.json")
+    expect places_taken(run_cleanly()) == ["the place freed when the offer to cy was declined."]
+  })
+}
+
 // ## Mistakes in the files and settings
 
 test "lists that are missing or wrong are reported" {
