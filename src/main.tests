@@ -2652,3 +2652,68 @@ test "whichever ledger a run finds, nobody loses an offer for a worse job, or qu
     }
   })
 }
+
+// ## Generated seasons with changes in places
+
+// A season leaves out one of these, since no record could show a cut that was then both undone and
+// lost with the ledger.
+type Upset = cuts | raises | losses
+
+// These harms are judged by counting free places, with no rule for which one is cut or taken.
+test "reasons never name a place twice, or more freed places than stayed free" (
+  seed: u64,
+  left_out: Upset,
+) {
+  set_time_limit(120s)
+  ranking = "a b c d e f g h i j k l m n o p"
+  graduates = ranking.words().map(graduate => (graduate, "Risk"[..]))
+  with_intake([("Risk", 4, ranking)], graduates, () => {
+    var rng = random.new(seed), lists = lists_of([("Risk", 4, ranking)], graduates)
+    var backups = List<Text>(), is_undisturbed = true
+    var named = Set<Text>()
+
+    // For each run so far, whose offers had ended, and how many of its free places are unnamed.
+    var history = List<(List<Text>, Int)>()
+    for _ in 0..12 {
+      reply_to_some(edit rng)
+      match Upset.all.get(rng.below(6)) {
+        some(upset) if upset == left_out => {}
+        some(:cuts) => if lists.divisions["Risk"].places > 1 {
+          lists.divisions["Risk"].places -= 1
+          is_undisturbed = false
+        }
+        some(:raises) => lists.divisions["Risk"].places += 1
+        some(:losses) => {
+          shake_ledger(backups, edit rng)
+          is_undisturbed = false
+        }
+        none => {}
+      }
+
+      // While it's closed, freed places pile up.
+      lists.divisions["Risk"].closes = if rng.below(3) == 0 { moment(long_ago) } else { none }
+      write_lists(lists)
+      wait([0, 0, 7][rng.below(3)] * day)
+      sent_before = Peers.offers.size
+      expect run_next_day().exit_code <= 1
+      backups.push(ledger_text())
+
+      ended = Peers.offers.filter(offer => offer.status is "declined" | "withdrawn")
+      for offer in copy Peers.offers[sent_before..] {
+        id = OfferId { division: "Risk", graduate: offer.graduate }
+        if saved_ledger().reasons[id].freed_by is some(graduate) {
+          expect named.add(graduate) and ended.any(other => other.graduate == graduate)
+          for edit earlier in history {
+            if earlier.0.has(graduate) { earlier.1 -= 1 }
+            expect earlier.1 >= 0
+          }
+        } else if is_undisturbed {
+          expect named.size == ended.size
+        }
+      }
+
+      free = lists.divisions["Risk"].places - (Peers.offers.size - ended.size)
+      history.push((ended.map(offer => offer.graduate), max(free, 0)))
+    }
+  })
+}
