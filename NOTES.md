@@ -28,6 +28,8 @@ None.
 12. **With the lists unchanged, no lost or restored ledger makes a run release a job for one that the
     graduate ranked lower.**
 13. **A run that finds someone holding two jobs releases one, or says why not.**
+14. **A new reason never names a place that was cut, or that someone else has taken.** A cut that's been
+    undone only counts if this ledger saw it.
 
 ## Other rules
 - The service's API is the one in SERVICE.md.
@@ -73,6 +75,9 @@ None.
   has uncertain offers to graduates whom it still ranks, standard error names them, lowest ranked
   first, with the two ways out: restore the places, or take someone off the ranking, which withdraws
   their offer for good. A run that stops before that division's turn doesn't mention the cut.
+- For the reasons, a cut falls first on unfilled places, then on those that were free at the last run,
+  then on those that replies have freed since, and last on those that this run frees. If it takes only
+  some of one group, none of that group is named.
 - If the service loses an offer or reverses a final status, the run stops with 1 and changes nothing
   more, though a date that the list's time has passed stays passed. To take the service's word for it,
   move ledger.json away once no call can still be on its way.

@@ -150,6 +150,9 @@ A final outcome only changes if they give up the job, or someone changes the fol
   when the later offer is the lower choice today, and the reasons that are left don't show whether the
   offers were out of order or the choices have changed. Each run then releases neither, names the
   graduate and both divisions on standard error, and exits with 1. Ask them to decline one on the service.
+- **After a cut in places, or a lost or restored ledger, a reason can't always tell whose place an offer
+  takes.** It then says "Takes an unfilled place." If a cut is undone before any run has saved it, or
+  that run's ledger is lost, the place counts as never having been cut.
 - **A call that arrives a whole run late can end a job that the roster called `hired`.** That takes a
   release that times out, a graduate who then gives up their new job, and a next run that finds the old
   one still accepted. With daily runs, the release would have to be a day late.
@@ -253,6 +256,7 @@ accepted counts as a failed call.
   give up jobs, calls of each kind are refused, runs are killed, the ledger is lost, closing dates
   come and go, graduates leave and come back, and the service's clock slips back.
 - That with the lists unchanged, no lost or restored ledger costs anyone an offer for a worse job.
+- That no reason names a place that was cut or has been taken.
 - Recovery from crashes, power cuts, disk errors, lost or late calls and overlapping runs, against a
   fake service that checks each offer, withdrawal and release as it arrives.
 - Size: 10,000 graduates, 20 divisions and 2,000 places, where a run takes a second or two against a

@@ -12,6 +12,7 @@ import ./replies {
 }
 import ./rounds
 import ./service { Service }
+import ./vacancies
 
 pub data Run {
   ledger: Ledger,
@@ -197,6 +198,7 @@ pub fn run(service: Service, path: Path, lists: Lists, before: Ledger) -> Run {
 
   today.ledger.catch_up(listing.offers)
   folder.check_names(lists, today.ledger)
+  today.ledger.untraced = vacancies.untraced_after_replies(lists, before, today.ledger)
   {
     today.close_offers(service, lists, listing.now)
     waiting = today.note_waiting_divisions(lists)

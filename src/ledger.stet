@@ -41,6 +41,9 @@ pub data Ledger {
   withdrawn_for_better: Set<OfferId> = Set(),
   // The latest time that any run has read from the service. The closing dates go by this.
   latest_time: Moment? = none,
+  // The ended offers whose places may have been cut, or taken by an adopted offer, so that no
+  // reason can name them. This is none in a ledger that was saved before runs kept track.
+  untraced: Set<OfferId>? = none,
 }
 
 pub Ledger is Json { is_saved = true }

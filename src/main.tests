@@ -2067,6 +2067,17 @@ test "a rebuilt ledger still names a place that no later offer can have taken" {
   })
 }
 
+test "a ledger that an older version rebuilt doesn't name a place that was passed on" {
+  with_bobs_place_free(() => {
+    _ = run_cleanly()
+    remove_file("intake/ledger.json")
+    _ = run_cleanly()
+    write_file("intake/ledger.json", json.encode(Ledger { ..saved_ledger(), untraced: none }))
+    set_risks_places(3)
+    expect places_taken(run_cleanly()) == [unfilled]
+  })
+}
+
 // ## Mistakes in the files and settings
 
 test "lists that are missing or wrong are reported" {

@@ -1,8 +1,9 @@
 // Works out why each of a round's offers is made. Nothing here affects who gets one.
 import json { Json }
-import ./ledger { Ledger, OfferId, holds_place }
+import ./ledger { Ledger, OfferId }
 import ./lists { Lists }
 import ./rounds
+import ./vacancies
 
 // The facts when an offer was made. Ranks and choices count from 1.
 pub data Reason is Json {
@@ -35,9 +36,12 @@ pub fn explain(lists: Lists, before: Ledger, edit planned: Ledger) {
   claim planned.latest_time == (old planned).latest_time
 
   earlier = before.by_graduate()
+  untraced = vacancies.untraced_after_closing(lists, before)
+  freed = vacancies.freed(before, untraced)
+  planned.untraced = untraced
   for name, division in lists.divisions {
-    var freed = Deque<Text>(), above = Above {}
-    for graduate in freed_places(before, name, division.places) { freed.push_back(graduate) }
+    var last_holders = Deque<Text>(), above = Above {}
+    for id in freed.get(name) else [] { last_holders.push_back(id.graduate) }
 
     for index, graduate in division.ranking {
       id = OfferId { division: name, graduate }
@@ -47,7 +51,7 @@ pub fn explain(lists: Lists, before: Ledger, edit planned: Ledger) {
         planned.reasons[id] = Reason {
           rank: index + 1,
           choice: position + 1,
-          freed_by: freed.pop_front(),
+          freed_by: last_holders.pop_front(),
           upgrade_from: newest_job(before, earlier.get(graduate) else []),
           above,
         }
@@ -63,24 +67,6 @@ pub fn explain(lists: Lists, before: Ledger, edit planned: Ledger) {
       }
     }
   }
-}
-
-// Returns the graduates whose places in the division are free and haven't been passed on.
-fn freed_places(ledger: Ledger, name: Str, places: Int) -> List<Text> {
-  var passed_on = Set<Text>()
-  for id, reason in ledger.reasons {
-    if id.division == name and reason.freed_by is some(graduate) { passed_on.add(graduate) }
-  }
-
-  var freed = List<Text>()
-  for id, offer in ledger.offers {
-    if id.division != name or holds_place(offer.status) { continue }
-    if not passed_on.has(id.graduate) { freed.push(id.graduate) }
-  }
-
-  // Older ones may have been cut since, or passed on in a ledger that was lost.
-  free = max(places - ledger.promised(name), 0)
-  copy freed.last_items(free)
 }
 
 fn newest_job(ledger: Ledger, offers: [OfferId]) -> Text? {
