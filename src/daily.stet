@@ -443,16 +443,16 @@ fn Run.send_offers(edit self, service: Service, lists: Lists) {
   }
 
   claim if succeeds and @problems.is_empty() {
-    (old self).problems.is_empty()
-      and every id: OfferId { not is_waiting_to_go(lists, @ledger, id) }
+    (old self).problems.is_empty() and every id: OfferId {
+      @in_doubt.has(id) or not is_waiting_to_go(lists, @ledger, id)
+    }
   }
 
-  offers_to = @ledger.by_graduate()
   spec saved = @ledger
   for name, division in lists.divisions {
     invariant if @problems.is_empty() {
       (old self).problems.is_empty() and every id: OfferId {
-        if is_waiting_to_go(lists, @ledger, id) { _rest.has(id.division) }
+        if is_waiting_to_go(lists, @ledger, id) and not @in_doubt.has(id) { _rest.has(id.division) }
       }
     }
 
@@ -476,7 +476,7 @@ fn Run.send_offers(edit self, service: Service, lists: Lists) {
     for rank, graduate in division.ranking {
       invariant if @problems.is_empty() {
         had_no_problems and every id: OfferId {
-          if is_waiting_to_go(lists, @ledger, id) {
+          if is_waiting_to_go(lists, @ledger, id) and not @in_doubt.has(id) {
             is_waiting_to_go(lists, at_start, id)
               and (id.division != name or division.ranking[rank..].has(id.graduate))
           }
@@ -491,10 +491,7 @@ fn Run.send_offers(edit self, service: Service, lists: Lists) {
 
       id = OfferId { division: name, graduate }
       some(Offer { status: :uncertain, .. }) = @ledger.offers.get(id) else continue
-      them = Graduate { choices: lists.choices[graduate], offers: offers_to[graduate] }
-      if lists.left.has(graduate)
-          or @ledger.is_superseded(id, them)
-          or not lists.has_chosen(graduate, name) {
+      if @in_doubt.has(id) or not lists.still_wants(graduate, name) {
         continue  // Its withdrawal has just failed.
       }
 
@@ -542,15 +539,12 @@ fn advice_on_cut(ledger: Ledger, division: Str, ranking: [Text]) -> List<Text> {
   ]
 }
 
-// The offer is uncertain, still on the lists, and the latest of a graduate who hasn't left.
+// The offer is uncertain and still on the lists, and its graduate hasn't left.
 spec fn is_waiting_to_go(lists: Lists, ledger: Ledger, id: OfferId) -> Bool {
   ledger.offers.get(id) is some(offer)
     and offer.status is :uncertain
     and not lists.left.has(id.graduate)
     and lists.list_each_other(id.division, id.graduate)
-    and every other_id, other in ledger.offers {
-      other_id.graduate != id.graduate or other.round <= offer.round
-    }
 }
 
 // ## One call
