@@ -236,6 +236,10 @@ pub fn run(service: Service, path: Path, lists: Lists, before: Ledger) -> Run {
     spec unsent = today.ledger
     today.send_offers(service, lists)
     prove if today.problems.is_empty() {
+      every id: OfferId { not today.in_doubt.has(id) }
+    }
+
+    prove if today.problems.is_empty() {
       every id: OfferId {
         if is_waiting_to_go(lists, unsent, id) {
           today.ledger.offers.get(id) is some(offer) and offer.status is not :uncertain
@@ -502,9 +506,26 @@ fn Run.send_offers(edit self, service: Service, lists: Lists) {
 
 // Says why anyone still holds two jobs, unless a failed release has said so already.
 fn second_jobs(lists: Lists, ledger: Ledger, in_doubt: Set<OfferId>) -> List<Text> {
+  claim if result.is_empty() and every id: OfferId { not in_doubt.has(id) } {
+    has_one_job_each(ledger)
+  }
+
   var lines = List<Text>()
-  for graduate, offers in ledger.by_graduate() {
+  offers_to = ledger.by_graduate()
+  for graduate, offers in offers_to {
+    invariant if lines.is_empty() and every id: OfferId { not in_doubt.has(id) } {
+      every id: OfferId, other: OfferId {
+        if id.graduate == other.graduate and ledger.is_accepted(id) and ledger.is_accepted(other) {
+          id == other or _rest.has(id.graduate)
+        }
+      }
+    }
+
     jobs = offers.filter(id => ledger.is_accepted(id))
+    prove every id: OfferId {
+      if id.graduate == graduate and ledger.is_accepted(id) { jobs.has(id) }
+    }
+
     if jobs.size < 2 { continue }
     them = Graduate { choices: lists.choices[graduate], offers }
     kept = jobs.filter(id => not ledger.is_superseded(id, them))

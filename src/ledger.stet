@@ -228,6 +228,11 @@ pub fn Ledger.catch_up(edit self, listed: Map<OfferId, Offer>) {
 pub data Graduate { choices: List<Text>, offers: List<OfferId> }
 
 pub fn Ledger.by_graduate(self) -> Map<Text, List<OfferId>> {
+  claim every id, _ in @offers { result.has(id.graduate) }
+  claim every name, theirs in result {
+    every id: OfferId { theirs.has(id) == (id.graduate == name and @offers.has(id)) }
+  }
+
   @offers.keys().group_by(id => id.graduate)
 }
 

@@ -202,7 +202,26 @@ pub fn plan(lists: Lists, before: Ledger, waiting: Set<Text>) -> Ledger {
       if drafts.fill(lists, name, proof_only(before)) { is_settled = false }
     }
 
-    if is_settled { return drafts.added_to(before) }
+    if is_settled {
+      planned = drafts.added_to(before)
+      proof order_makes_no_difference(lists, before, drafts.ledger, planned, drafts.round)
+      return planned
+    }
+  }
+}
+
+proof fn order_makes_no_difference(lists: Lists, before: Ledger, a: Ledger, b: Ledger, round: Int) {
+  require every id: OfferId { b.offers.get(id) == a.offers.get(id) }
+  require every name: Text { b.promised(name) == a.promised(name) }
+  require b.latest_time == a.latest_time and is_fair_round(lists, before, a, round)
+  claim is_fair_round(lists, before, b, round)
+  claim every name: Text {
+    if is_exhausted(lists, a, name) { is_exhausted(lists, b, name) }
+  }
+
+  prove every id: OfferId { is_eligible(lists, b, id) == is_eligible(lists, a, id) }
+  prove every id: OfferId {
+    if passes_nobody_over(lists, a, id) { passes_nobody_over(lists, b, id) }
   }
 }
 
@@ -283,12 +302,43 @@ fn Drafts.add(edit self, lists: Lists, id: OfferId, before: ProofOnly<Ledger>) {
     @queues[replaced.division].free += 1
   }
 
+  prove every other, offer in @ledger.offers {
+    other.graduate != id.graduate or offer.round < @round
+  }
+
+  prove every name, division in lists.divisions {
+    @queues.get(name) is some(queue)
+      and queue.free == division.places - @ledger.promised(name)
+      and queue.passed == (old self).queues[name].passed
+      and @ledger.promised(name) <= (old self).ledger.promised(name)
+  }
+
   @ledger.offers[id] = Offer { round: @round, status: :uncertain }
   @queues[id.division].free -= 1
   @made.push(id)
+  prove every name, division in lists.divisions {
+    @queues.get(name) is some(queue)
+      and queue.free == division.places - @ledger.promised(name)
+      and queue.passed == (old self).queues[name].passed
+  }
+
+  prove every other: OfferId {
+    if is_eligible(lists, @ledger, other) { is_eligible(lists, (old self).ledger, other) }
+  }
+
+  prove is_fair_round(lists, before, @ledger, @round)
 }
 
 fn Drafts.held_by(self, lists: Lists, graduate: Text) -> OfferId? {
+  require lists.choices.has(graduate)
+  claim if result is some(id) {
+    id.graduate == graduate and @ledger.offers.get(id)?.round == @round
+  } else {
+    every division in lists.choices[graduate] {
+      @ledger.offers.get(OfferId { division, graduate })?.round != @round
+    }
+  }
+
   for division in lists.choices[graduate] {
     id = OfferId { division, graduate }
     if @ledger.offers.get(id)?.round == @round { return id }
@@ -300,10 +350,27 @@ fn Drafts.held_by(self, lists: Lists, graduate: Text) -> OfferId? {
 // Returns `before` with the drafts that stand, in the order that they were made. Reports, reasons
 // and later runs' calls all follow that order.
 fn Drafts.added_to(self, before: Ledger) -> Ledger {
+  proved require every id, offer in before.offers { @ledger.offers.get(id) == offer }
+  proved require every id, _ in @ledger.offers { before.offers.has(id) or @made.has(id) }
+  claim every id: OfferId { result.offers.get(id) == @ledger.offers.get(id) }
+  claim every name: Text { result.promised(name) == @ledger.promised(name) }
+  claim result.latest_time == before.latest_time
+
   var planned = before
-  for id in @made {
+  for at, id in @made {
+    invariant planned.latest_time == before.latest_time
+    invariant every other: OfferId {
+      if before.offers.has(other) or @made[..at].has(other) {
+        planned.offers.get(other) == @ledger.offers.get(other)
+      } else {
+        not planned.offers.has(other)
+      }
+    }
+
     if @ledger.offers.get(id) is some(offer) { planned.offers[id] = offer }
   }
 
+  prove every id: OfferId { planned.offers.get(id) == @ledger.offers.get(id) }
+  proof permutation_of_equal_maps(planned.offers, @ledger.offers)
   planned
 }
