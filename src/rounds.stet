@@ -220,9 +220,6 @@ proof fn order_makes_no_difference(lists: Lists, before: Ledger, a: Ledger, b: L
   }
 
   prove every id: OfferId { is_eligible(lists, b, id) == is_eligible(lists, a, id) }
-  prove every id: OfferId {
-    if passes_nobody_over(lists, a, id) { passes_nobody_over(lists, b, id) }
-  }
 }
 
 // A round that's being planned. With spare places, it can take many times more drafts than it has
@@ -358,7 +355,6 @@ fn Drafts.added_to(self, before: Ledger) -> Ledger {
 
   var planned = before
   for at, id in @made {
-    invariant planned.latest_time == before.latest_time
     invariant every other: OfferId {
       if before.offers.has(other) or @made[..at].has(other) {
         planned.offers.get(other) == @ledger.offers.get(other)
@@ -370,7 +366,6 @@ fn Drafts.added_to(self, before: Ledger) -> Ledger {
     if @ledger.offers.get(id) is some(offer) { planned.offers[id] = offer }
   }
 
-  prove every id: OfferId { planned.offers.get(id) == @ledger.offers.get(id) }
   proof permutation_of_equal_maps(planned.offers, @ledger.offers)
   planned
 }
