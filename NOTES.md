@@ -1,7 +1,9 @@
 # Notes
 
 ## Open questions
-None.
+1. **May a reason name a place whose cut was undone, if no surviving ledger saw the cut?** The records
+   then look just as if there had been no cut. Ruling it out would mean naming hardly any place after a
+   lost or restored ledger, so the place is named, and rule 14 has that exception.
 
 ## Rules that must always hold
 1. **No division promises more jobs than it has.** Accepted, open and uncertain offers together

@@ -151,8 +151,8 @@ A final outcome only changes if they give up the job, or someone changes the fol
   offers were out of order or the choices have changed. Each run then releases neither, names the
   graduate and both divisions on standard error, and exits with 1. Ask them to decline one on the service.
 - **After a cut in places, or a lost or restored ledger, a reason can't always tell whose place an offer
-  takes.** It then says "Takes an unfilled place." If a cut is undone before any run has saved it, or
-  that run's ledger is lost, the place counts as never having been cut.
+  takes.** It then says "Takes an unfilled place." If a cut is undone before any run has recorded it, or
+  after that run's ledger was lost, the place counts as never having been cut.
 - **A call that arrives a whole run late can end a job that the roster called `hired`.** That takes a
   release that times out, a graduate who then gives up their new job, and a next run that finds the old
   one still accepted. With daily runs, the release would have to be a day late.

@@ -210,6 +210,7 @@ pub fn plan(lists: Lists, before: Ledger, waiting: Set<Text>) -> Ledger {
   }
 }
 
+// The rules don't depend on the order of a ledger's offers.
 proof fn order_makes_no_difference(lists: Lists, before: Ledger, a: Ledger, b: Ledger, round: Int) {
   require every id: OfferId { b.offers.get(id) == a.offers.get(id) }
   require every name: Text { b.promised(name) == a.promised(name) }
@@ -326,6 +327,7 @@ fn Drafts.add(edit self, lists: Lists, id: OfferId, before: ProofOnly<Ledger>) {
   prove is_fair_round(lists, before, @ledger, @round)
 }
 
+// Returns the graduate's draft, if they have one.
 fn Drafts.held_by(self, lists: Lists, graduate: Text) -> OfferId? {
   require lists.choices.has(graduate)
   claim if result is some(id) {
