@@ -1,36 +1,36 @@
 # Graduate Offer Rounds
-A command that issues a bank's graduate job offers from ranked lists. Run daily, it reads the replies
-from an offer service, withdraws expired offers, and passes free places down the waiting lists. It
-prints what changed, why each new offer went out, and how each division's places stand.
+This command issues a bank's graduate job offers. Each division ranks the graduates, and each graduate
+ranks the divisions in return. You run it once a day. It reads the replies from an offer service,
+withdraws the offers that have expired, and offers each free place to the next person in line, without
+promising more jobs than exist. It then prints what changed, and why each new offer went out.
 
     offer-rounds run FOLDER       # the daily run
     offer-rounds status FOLDER    # every offer and its reason as of the last run, with no calls
     offer-rounds roster FOLDER    # where each graduate stands, as CSV, with no calls
 
-You write `FOLDER/lists.json`, as in [demo/intake/lists.json](demo/intake/lists.json), with the best
-first in each ranking and list of choices. The program keeps `FOLDER/ledger.json`. Use one folder for
-each service, and set `OFFER_SERVICE_URL` and `OFFER_SERVICE_TOKEN`. [SERVICE.md](SERVICE.md) has the
-service's API, and [NOTES.md](NOTES.md) the finer rules.
-
-A graduate is **eligible** for a division if each has listed the other, it hasn't made them an offer
-before, they hold no accepted, open or uncertain offer that they prefer, they haven't
-[left](#when-a-graduate-leaves), and no [closing date](#winding-an-intake-down) rules them out. An offer
-is **uncertain** from when it's saved until the service confirms it, and keeps its place meanwhile.
-
-| Exit code | Meaning |
-|-|-|
-| 0 | Everything was done |
-| 1 | Something was left undone, and standard error says what. It's safe to run again |
-| 2 | An argument, a setting or a file can't be used |
-
-Each call gets up to three tries of 10 seconds. Once ten of a run's withdrawals, releases and offers
-have ended for lack of a response in time, in a row or not, the run makes no more calls. It prints
-and saves what it has, says why it stopped, and exits with 1. The next run carries on, counting from
-zero. Refusals and other failures don't count. There's no other limit on a run's time, or on the size
-of the service's list, which is held in memory.
-
 ## Try it
-    stet build                    # writes the program to tmp/main
+Each intake of graduates has a folder. You write its `lists.json`, and the program keeps its record of
+the offers beside that, in `ledger.json`. This is all of [demo/intake/lists.json](demo/intake/lists.json).
+The best comes first in each ranking and list of choices, and a graduate has `reply_days` to answer.
+
+    {
+      "reply_days": 7,
+      "divisions": [
+        {"name": "Markets", "places": 1, "ranking": ["ann", "bob", "cy"]},
+        {"name": "Risk", "places": 2, "ranking": ["ann", "bob", "di", "cy"]}
+      ],
+      "graduates": [
+        {"id": "ann", "choices": ["Markets"]},
+        {"id": "bob", "choices": ["Markets", "Risk"]},
+        {"id": "cy", "choices": ["Risk", "Markets"]},
+        {"id": "di", "choices": ["Risk"]}
+      ]
+    }
+
+Run these lines from the top of the project. They build the program as `tmp/main`, start a toy offer
+service, and make two runs, between which ann declines her offer and bob accepts his.
+
+    stet build
     python3 demo/service.py 8470 &
     sleep 1
     export OFFER_SERVICE_URL=http://127.0.0.1:8470 OFFER_SERVICE_TOKEN=demo
@@ -56,16 +56,31 @@ The second run prints this, with a deadline a week away:
     Markets        1         0     1          0     0        1
     Risk           2         1     1          0     0        1
 
-## If the ledger is lost, or an old one is put back
-The next run adopts the offers that only the service knows, without their reasons. While there's no
-ledger, `status` and `roster` show no offers, and say so on standard error. They still exit with 0, since
-that's also how a new intake looks. **Don't hand over such a roster:** run first.
+## Daily use
+Set `OFFER_SERVICE_URL` and `OFFER_SERVICE_TOKEN` for your own service, whose API is in
+[SERVICE.md](SERVICE.md), and use one folder for each service. Each run takes three steps.
 
-Accepting an offer ends any worse one that the graduate holds, even an uncertain one from an old ledger.
-The **better** of two offers is normally the later, which they preferred when it was made. But offers
-from different ledgers can be out of order. So their choices in today's lists decide if the two have
-the same round. They also decide if some of the graduate's offers were adopted, and the others have
-reasons that still fit those choices.
+1. It reads the replies.
+2. It **withdraws** each open offer that's past its deadline by the service's clock. If someone has
+   accepted a better offer, it withdraws their worse ones too, and **releases** their old job.
+3. It offers each free place to the highest-ranked graduate who is eligible. One run's new offers are a
+   **round**, and a graduate gets at most one of them.
+
+A graduate is **eligible** for a division if each has listed the other, it hasn't made them an offer
+before, they hold no accepted, open or uncertain offer that they prefer, they haven't
+[left](#when-a-graduate-leaves), and no [closing date](#winding-an-intake-down) rules them out. So someone
+with a job or an offer can still get an **upgrade** to a division that they prefer. The table counts
+the eligible graduates as Waiting. An offer is **uncertain** from when it's saved until the service
+confirms it, and keeps its place meanwhile.
+
+You can edit the lists between runs, but a division or graduate with any offer has to stay in the file
+under the same name. [NOTES.md](NOTES.md) has the finer rules.
+
+| Exit code | Meaning |
+|-|-|
+| 0 | Everything was done |
+| 1 | Something was [left undone](#when-something-goes-wrong), and standard error says what. It's safe to run again |
+| 2 | An argument, a setting or a file can't be used |
 
 ## When a graduate leaves
 Add `"left": true` to their entry in lists.json, and keep them in the file.
@@ -90,7 +105,8 @@ it, as in `di,left,Risk,,`. To free that place, ask them to decline the job on t
     di has left, but holds a job in Risk until they decline it.
 
 Remove the mark, or set it to `false`, to put them back at their own rank, except with divisions that
-have already made them an offer. Places that went out meanwhile stay out.
+have already made them an offer. An offer that no run has withdrawn yet stands, and places that went out
+meanwhile stay out.
 
 ## Winding an intake down
 **1. Put the dates in lists.json.** Each is optional, and is a time with its zone.
@@ -140,6 +156,37 @@ position among its eligible graduates.
 
 A final outcome only changes if they give up the job, or someone changes the folder's files.
 
+## When something goes wrong
+**If an offer can't be sent,** it stays uncertain, and each run sends it again. To free the place of
+someone who can't be reached, take them off the ranking, or the division off their choices. The next run
+then withdraws that offer for good.
+
+**If a withdrawal or release fails,** the offer keeps its place. Unless that graduate has left, each open
+division that they chose is **paused**: it makes no new offers in that run, so that it can't pass them
+over. Standard error names each such division, and for whom it waits.
+
+**If the service hangs,** each call gets up to three tries of 10 seconds. A call that fails doesn't stop
+the others, unless the service's list can't be read either, or it's the run's tenth to get no response in
+time. Refusals and other failures don't count toward the ten. A run that stops prints and saves what it
+has, says why it stopped, and exits with 1. The next run carries on, counting from zero.
+
+**If a division's places are cut below what it has promised,** nothing is taken back. It sends no offers,
+even uncertain ones, and each run exits with 1 until it's within its places again. Standard error names
+the graduates on its ranking whose offers are uncertain, lowest ranked first. You can restore the places,
+or take one of them off the ranking.
+
+### If the ledger is lost, or an old one is put back
+The next run **adopts** the offers that only the service knows, without their reasons, and lists them apart
+from its new offers. While there's no ledger, `status` and `roster` show no offers, and say so on standard
+error. They still exit with 0, since that's also how a new intake looks. **Don't hand over such a roster:**
+run first.
+
+Accepting an offer ends any worse one that the graduate holds, even an uncertain one from an old ledger.
+The **better** of two offers is normally the later, which they preferred when it was made. But offers
+from different ledgers can be out of order. So their choices in today's lists decide if the two have
+the same round. They also decide if some of the graduate's offers were adopted, and the others have
+reasons that still fit those choices.
+
 ## Limits
 - **Fairness is judged when an offer is first saved.** If it stays uncertain, a later run sends it
   with its first reason, even if someone ranked higher has become eligible, or the ranking or the
@@ -163,102 +210,47 @@ A final outcome only changes if they give up the job, or someone changes the fol
   remove `latest_time` from ledger.json or move the dates.
 
 ## What's proved
-Here, **today's replies** are the saved ledger, brought up to date with the list that the run read
-from the service and with the answer to each withdrawal and release so far. A **round** is one run's new
-offers, and a **release** frees someone's old job once they've accepted another.
+These hold for any one run, going by the lists, the ledger and the service's responses as it read them.
+`stet prove --list-claims` gives the exact claims.
 
-**Places**
-- An offer is only sent if the saved ledger holds a place for it, and the division's accepted, open
-  and uncertain offers there are within its places.
+- **Places.** An offer is only sent once the saved ledger holds a place for it, and the division's
+  accepted, open and uncertain offers there are within its places.
+- **Fairness.** A round gives offers only to eligible graduates, at most one each. It passes over nobody
+  eligible, whether or not a failed withdrawal or release really took effect. Outside the paused
+  divisions, it leaves no place empty that someone is eligible for.
+- **Acceptances.** An acceptance that the service reports for an offer that holds a place is recorded,
+  however late, unless the run refuses the service's list. A saved one never turns into a withdrawal.
+- **Taking offers back.** An offer is only withdrawn if it's unanswered, and it has expired, its graduate
+  has left or accepted a better one, or it's uncertain and the two no longer list each other. A job is
+  only released once they've accepted a better one. That can only be a lower choice today if the
+  ledger's reasons show that it was offered as the better.
+- **Leaving and closing.** No offer is sent to someone who has left. A round has no offer from a closed
+  division, or, once upgrades have ended, to anyone with a job.
+- **A run with no problem** has had each withdrawal, release and new offer confirmed, and leaves nobody
+  with two jobs.
+- **The roster.** A standing is `left` exactly when the graduate is marked. Anyone else's is final exactly
+  when they're eligible for nothing and hold no offer apart from one job. While the lists and their own
+  offers are unchanged, the rules then offer them nothing and take nothing back. The intake is complete
+  exactly when every division has closed, and nobody holds an offer apart from one job.
+- **`status` and `roster`** make no calls and save nothing.
 
-**Fairness**
-- A round is planned from the folder's lists and today's replies. By then an offer is only open past
-  its deadline if its withdrawal has failed in this run.
-- If a graduate's withdrawal or release fails, and they haven't left, each open division that they
-  chose **waits**: it has no offer in this round. No other division waits.
-- A round gives offers only to eligible graduates, at most one each, and changes no earlier offer.
-- It passes over nobody eligible, whether or not a failed withdrawal or release really took effect.
-- Outside the waiting divisions, it leaves no place empty that someone is eligible for.
-- The round is saved as planned before anything is sent. Only saved, uncertain offers are sent, and
-  only if the division and the graduate still list each other.
-- A run that finishes with no problem has had each of its withdrawals, releases and new offers
-  confirmed by the service.
-
-**Acceptances**
-- When the service reports an acceptance of an offer that holds a place, it's recorded, however late,
-  unless the run [refuses the service's list](#whats-checked-as-it-runs).
-- No run turns a saved acceptance into a withdrawal.
-- A withdrawal is never sent for an offer that's accepted in today's replies. One is sent for an open
-  offer before its deadline only if the graduate has left, or those replies show that they've accepted
-  a better offer. An accepted place is released only in that second case. Deadlines are compared with
-  the time in the service's list.
-- A job is only released for one that the graduate ranks lower today if the ledger's own reasons show
-  that it was offered as the better of the two.
-- A run that finishes with no problem leaves nobody with two jobs.
-- The answer to each withdrawal, release and new offer is in the ledger that the run saves at its
-  end, even after an outage. If a withdrawal finds an acceptance, only a release can replace it.
-  Apart from the planned round and what the service said, no offer is added, changed or dropped.
-
-**Leaving**
-- No offer, new or uncertain, is sent to someone who has left, and no round gives them one.
-- By the time that a round is planned, they only have an open or uncertain offer if its withdrawal has
-  failed in this run.
-- Anyone else's offer is only withdrawn if it has expired, they've accepted a better one, or it's
-  uncertain and the two no longer list each other. So another graduate's mark is never the cause.
-- A graduate's standing is `left` exactly when they're marked.
-
-**Closing**
-- A round is planned, and the ledger saved, with the latest of the saved time and the times that the
-  run has read from the service.
-- A round has no offer from a closed division, or, once upgrades have ended, to anyone who holds a job
-  in today's replies. All that's said of acceptances above holds whatever the dates.
-- A graduate's standing is final exactly when they haven't left, are eligible for nothing, and hold no
-  offer apart from one job. It's then `hired` if they have a job, and `unplaced` if not, but which of
-  those two they get is only tested.
-- It stays final while the lists and their own offers are unchanged, whatever time passes and whatever
-  others do. No round offers them anything, and the rules for withdrawals and releases pick no offer
-  of theirs.
-- The intake is complete exactly when every division has closed, and no graduate, even one who has
-  left, holds an offer apart from one job.
-- `status` and `roster` make no calls and save nothing.
-
-### Where the proofs stop
-- They're about one run, and the lists, ledger and responses as they were read. That those match the
-  world rests on the promises in SERVICE.md, and has the limits above.
-- They allow a run to stop early, as long as it reports a problem. That it goes on to plan and send its
-  round when it should, with or without failed calls, is only tested.
-- A run doesn't make its last save if it's killed, can't print or save, finds that the service has
-  contradicted itself, or finds an offer for a name that lists.json lacks. So an acceptance that it read
-  may not be in ledger.json yet. That the next run recovers it is only tested, as is that a run reads
-  back what the last one saved.
-- That an outcome stays final is proved of the rules that a run follows. That it stays so through
-  whole runs, one after another, is only tested.
-- Which of two offers is the better is the code's own definition, so beyond the limit on releases
-  above, it's only tested.
-- The proofs on eligibility use the code's own definitions of holding an offer or a job, of having
-  closed, and of listing each other, so those are only tested. The proof that a round respects the
-  dates has its own wording for jobs and closing.
-
-## What's checked as it runs
-The run refuses a list that has an offer twice, lacks a confirmed one or reverses a final status. An
-answer about another offer, a withdrawal that leaves its offer open or a release that leaves it
-accepted counts as a failed call.
+The proofs rest on the promises in SERVICE.md, and some of those are checked on every call. A run refuses
+a list that has an offer twice, lacks a confirmed one or reverses a final status. An answer about another
+offer, a withdrawal that leaves its offer open or a release that leaves it accepted counts as a failed call.
 
 ## What's only tested
-- Reading the lists and the ledger, the requests and responses on the wire, exit codes, and all that's
-  printed, including each offer's reason, which offers are new, and why one was withdrawn. That
-  also goes for the closing lines, and the roster's columns, positions and every standing but `left`.
-- That a passed date is saved even by a run that's then killed, or refuses the service's list.
-- That the run releases every place and withdraws every unexpired offer that it should (apart from
-  those of someone who has left), and sends earlier runs' uncertain offers again.
-- Which calls count as having had no response in time, and that a run stops at the tenth.
-- Whole seasons, with each run compared with a plain model. The lists are edited between runs, people
-  give up jobs, calls of each kind are refused, runs are killed, the ledger is lost, closing dates
-  come and go, graduates leave and come back, and the service's clock slips back.
-- That with the lists unchanged, no lost or restored ledger costs anyone an offer for a worse job.
-- That no reason names a place that was cut or has been taken.
-- Recovery from crashes, power cuts, disk errors, lost or late calls and overlapping runs, against a
-  fake service that checks each offer, withdrawal and release as it arrives.
-- Size: 10,000 graduates, 20 divisions and 2,000 places, where a run takes a second or two against a
-  local service, even when a third of them leave at once. With 10,000 places, a run with slightly too
-  many takes about as long as one with too few.
+- The proofs let a run stop early if it reports a problem. So it's only tested that a run makes every
+  call that it should, and that it stops at the tenth with no response.
+- A run that's killed, or fails before its last save, may not have saved an acceptance that it read. That
+  the next run recovers it is only tested.
+- The proofs use the code's own definitions of the better offer, of holding an offer or a job, of having
+  closed, and of listing each other, so those are only tested.
+- So are reading the files, the requests and responses on the wire, the exit codes and all that's printed.
+  That includes each offer's reason, and whether a final standing is `hired` or `unplaced`.
+- Whatever takes more than one run is only tested. That covers recovering from crashes, power cuts, disk
+  errors, lost or late calls and overlapping runs, keeping dates passed and outcomes final, and not
+  trading a job for a worse one after a lost or restored ledger. The tests compare whole seasons with a
+  plain model, against a fake service that checks each call as it arrives.
+- Size is tested with 10,000 graduates, 20 divisions and 2,000 places, where a run takes a second or two
+  against a local service. With 10,000 places, a run with slightly too many takes about as long as one
+  with too few.
