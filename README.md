@@ -188,26 +188,52 @@ the same round. They also decide if some of the graduate's offers were adopted, 
 reasons that still fit those choices.
 
 ## Limits
+### Offers and jobs
 - **Fairness is judged when an offer is first saved.** If it stays uncertain, a later run sends it
   with its first reason, even if someone ranked higher has become eligible, or the ranking or the
   graduate's choices have been reordered since.
+- **An offer that can't be delivered blocks that graduate's lower choices,** which may leave a place empty
+  with no word on standard error.
+- **A division that's paused in its last run before closing** keeps its free places empty for good.
 - **An old job is released on the replies as the run read them.** Someone who gives up their new job
-  between that reading and the release ends with neither.
+  between that reading and the release ends with neither, and the roster can say `hired` until the next run.
+- **A call that arrives a whole run late can end a job that the roster called `hired`.** That takes a
+  release that times out, a graduate who then gives up their new job, and a next run that finds the old
+  one still accepted. With daily runs, the release would have to be a day late.
+
+### The lists and the roster
+- **A run reads the marks once, at its start.** One that's added during a run counts from the next.
+- **One run with a mistaken mark costs that graduate their unanswered offers for good.**
+- **A job keeps its place after its graduate has left,** so whoever is next in line may end up `unplaced`.
+- **If you take someone's job out of their choices, any division that's still there counts as an upgrade,**
+  which they can get ahead of someone with no job.
+- **A cut in places takes nothing back, so an intake can be complete with more hires than places.** `run`
+  then exits with 1, but `status` only shows a negative Free, and `roster` gives no warning.
+- **The roster prints ids such as `=1+1` and `007` as they are,** and a spreadsheet may take them for a
+  formula and a number.
+
+### The service
+- **A list that takes over 10 seconds to arrive stops every run,** even if it's arriving steadily. The list
+  only grows, and is held in memory. There's no other limit on its size.
+- **A service that asks for a wait on every write can hold the folder for hours,** since refusals don't
+  count toward the ten, and a run has no time limit of its own.
+- **A rate limit can spread one round over several days,** since a run stops once the list is refused too.
+- **If the same ten calls hang at every run, the service needs mending.** Each run makes its calls in
+  the same order and stops at the tenth, so nothing after them is ever tried.
+- **A clock that jumps ahead expires offers and passes dates for good.** If the service's did, mend it, and
+  then either remove `latest_time` from ledger.json or move the dates. That reopens the divisions, but
+  not the offers that were withdrawn.
+
+### Lost ledgers and reasons
 - **After a lost or restored ledger, a run can't always tell which of two jobs to keep.** That happens
   when the later offer is the lower choice today, and the reasons that are left don't show whether the
   offers were out of order or the choices have changed. Each run then releases neither, names the
   graduate and both divisions on standard error, and exits with 1. Ask them to decline one on the service.
 - **After a cut in places, or a lost or restored ledger, a reason can't always tell whose place an offer
-  takes.** It then says "Takes an unfilled place." If a cut is undone before any run has recorded it, or
-  after that run's ledger was lost, the place counts as never having been cut.
-- **A call that arrives a whole run late can end a job that the roster called `hired`.** That takes a
-  release that times out, a graduate who then gives up their new job, and a next run that finds the old
-  one still accepted. With daily runs, the release would have to be a day late.
-- **A run reads the marks once, at its start.** One that's added during a run counts from the next.
-- **If the same ten calls hang at every run, the service needs mending.** Each run makes its calls in
-  the same order and stops at the tenth, so nothing after them is ever tried.
-- **A clock that jumps ahead passes dates for good.** If the service's did, mend it, and then either
-  remove `latest_time` from ledger.json or move the dates.
+  takes.** It then says "Takes an unfilled place."
+- **In two cases, a reason can name the wrong place.** If a cut is undone and no surviving ledger saw it,
+  the place counts as never having been cut. And if two ledgers each decided the same offer, because one
+  was lost or put back, a later reason can name a place that the other ledger passed on.
 
 ## What's proved
 These hold for any one run, going by the lists, the ledger and the service's responses as it read them.
