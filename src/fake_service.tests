@@ -2,6 +2,8 @@
 import json
 import time
 import server/scenarios { FakeResponse, PeerRequest, Peers }
+import ./examples { lists_of }
+import ./lists { Lists }
 
 pub data FakeOffer { division: Text, graduate: Text, round: Int, status: Text, expires_at: Moment }
 pub FakeOffer is json.Json
@@ -10,14 +12,13 @@ pub FakeOffer is json.Json
 pub fn FakeOffer.label(self) -> Text { "{@division}, {@graduate}" }
 
 pub shared type FakeService {
-  pub places: Map<Text, Int> = Map(),
+  // The lists as the test last wrote them. The checks go by their places and marks.
+  pub lists: Lists = lists_of([], []),
   pub offers: List<FakeOffer> = [],
   // The labels of the offers that have reached their graduates.
   pub delivered: List<Text> = [],
   // Each offer that was withdrawn or released, with each job that its graduate had then.
   pub ended_beside: List<(FakeOffer, FakeOffer)> = [],
-  // The graduates whom the lists mark as having left.
-  pub left: Set<Text> = Set(),
   // These graduates accept an offer just before its withdrawal arrives.
   pub accepts_at_last_moment: List<Text> = [],
   // These graduates give up their new job just before the release of their old one arrives.
@@ -85,7 +86,7 @@ fn offer_in(request: PeerRequest, status: Str, expires_at: Moment) -> FakeOffer 
 fn FakeService.create(edit self, request: PeerRequest) -> FakeResponse {
   division = request.text_at("division")
   graduate = request.text_at("graduate")
-  expect not @left.has(graduate)  // No offer is sent to someone who has left.
+  expect not @lists.left.has(graduate)  // No offer is sent to someone who has left.
   if @find(division, graduate) is some(at) {
     return FakeResponse { body: json.encode(@offers[at]) }
   }
@@ -95,7 +96,7 @@ fn FakeService.create(edit self, request: PeerRequest) -> FakeResponse {
   // No division promises more jobs than it has.
   promised =
     @offers.count(offer => offer.division == division and offer.status is "open" | "accepted")
-  expect promised < @places[division]
+  expect promised < @lists.divisions[division].places
 
   offer = offer_in(request, "open", @now(request) + 24h * request.int_at("reply_days"))
   @offers.push(offer)
@@ -118,7 +119,7 @@ fn FakeService.withdraw(edit self, request: PeerRequest) -> FakeResponse {
     // Nobody's time to reply is cut short, unless they've accepted another job or have left.
     expect @now(request) > @offers[at].expires_at
       or @has_another_job(@offers[at])
-      or @left.has(@offers[at].graduate)
+      or @lists.left.has(@offers[at].graduate)
     @end(at, "withdrawn")
   }
 

@@ -1,4 +1,21 @@
-import ./examples { lists_json }
+import ./examples { words }
+
+// Takes the same arguments as `examples.lists_of`, but they may have mistakes that no Lists could.
+fn lists_json(divisions: [(Str, Int, Str)], graduates: [(Str, Str)]) -> Text {
+  division_objects = divisions.map(((name, places, ranking)) => {
+    json.object().put("name", name).put("places", places).put("ranking", words(ranking)).finish()
+  })
+
+  graduate_objects = graduates.map(((id, choices)) => {
+    json.object().put("id", id).put("choices", words(choices)).finish()
+  })
+
+  json.object()
+    .put("reply_days", 7)
+    .raw_list("divisions", division_objects)
+    .raw_list("graduates", graduate_objects)
+    .finish()
+}
 
 fn mistake_in(source: Str) -> Text {
   _ = parse(source) catch e { return e.message }

@@ -10,7 +10,7 @@ import server/scenarios {
   remove_file, move_clock, peer_address, read_file, run_command, set_peer, set_peer_behavior, wait,
   write_file, main_host,
 }
-import ./examples { lists_json, lists_of }
+import ./examples { json_of, lists_of, words }
 import ./fake_service { FakeOffer, FakeService }
 import ./ledger { Ledger, Offer, OfferId, Status }
 import ./lists { Lists }
@@ -20,12 +20,12 @@ import ./reasons { Above, Reason }
 with scenarios, Peers = FakeService {}
 
 fn with_intake(divisions: [(Str, Int, Str)], graduates: [(Str, Str)], story: fn()) {
-  for (name, places, _) in divisions { Peers.places[name] = places }
+  Peers.lists = lists_of(divisions, graduates)
   settings: [Str] = [
     "OFFER_SERVICE_URL={peer_address("offers")}",
     "OFFER_SERVICE_TOKEN=placeholder-token",
   ]
-  source = lists_json(divisions, graduates)
+  source = json_of(Peers.lists)
   scenarios.run(
     main,
     autostart: false,
@@ -51,11 +51,38 @@ fn run_cleanly() -> Text {
   outcome.stdout
 }
 
-fn edit_lists(from: Str, to: Str) {
-  source = read_file("intake/lists.json") else panic("the lists are missing")
-  expect source.contains(from)
-  write_file("intake/lists.json", source.replace(from, to))
+// Every change to the lists comes through here, which keeps the fake service's checks in step.
+fn write_lists(lists: Lists) {
+  Peers.lists = lists
+  write_file("intake/lists.json", json_of(lists))
 }
+
+fn edit_lists(change: fn(edit Lists)) {
+  var lists = copy Peers.lists
+  change(edit lists)
+  write_lists(lists)
+}
+
+fn set_places(division: Str, places: Int) {
+  edit_lists(lists => lists.divisions[division].places = places)
+}
+
+fn set_ranking(division: Str, ranking: Str) {
+  edit_lists(lists => lists.divisions[division].ranking = words(ranking))
+}
+
+fn set_choices(graduate: Str, choices: Str) {
+  edit_lists(lists => lists.choices[graduate] = words(choices))
+}
+
+fn end_upgrades(date: Str) { edit_lists(lists => lists.upgrades_until = moment(date)) }
+
+fn close_division(division: Str, date: Str) {
+  edit_lists(lists => lists.divisions[division].closes = moment(date))
+}
+
+fn mark(graduate: Str) { edit_lists(lists => _ = lists.left.add(graduate)) }
+fn unmark(graduate: Str) { edit_lists(lists => expect lists.left.swap_remove(graduate)) }
 
 // ## Ordinary days
 
@@ -129,7 +156,7 @@ test "an offer expires by the service's clock, even if this machine's is behind"
 
 test "the lists set the time to reply" {
   with_two_divisions(() => {
-    edit_lists(`"reply_days":7`, `"reply_days":10`)
+    edit_lists(lists => lists.reply_days = 10)
     expect run_cleanly().contains("Risk, bob: open until 2027-03-11T09:00")
   })
 }
@@ -364,7 +391,7 @@ test "an offer that's withdrawn before it ever arrives isn't reported as new" {
   with_intake([("Risk", 1, "ann bob")], [("ann", "Risk"), ("bob", "Risk")], () => {
     Peers.unreachable = ["ann"]
     expect run_command("run intake").exit_code == 1
-    edit_lists(`"ann","choices":["Risk"]`, `"ann","choices":[]`)
+    set_choices("ann", "")
     expect without_seconds(run_cleanly()) == """
       Replies and withdrawals
         Risk, ann: withdrawn
@@ -431,8 +458,7 @@ test "taking an unreachable graduate off the lists passes their place down" {
   with_three_places(() => {
     Peers.unreachable = ["ann"]
     expect run_command("run intake").exit_code == 1
-    (from, to) = each((`["ann",`, "["), (`"ann","choices":["Risk"]`, `"ann","choices":[]`))
-    edit_lists(from, to)
+    if each(true, false) { set_ranking("Risk", "bob cy di") } else { set_choices("ann", "") }
 
     // Until the withdrawal is confirmed, the offer is neither sent nor passed down.
     Peers.unreachable = []
@@ -500,7 +526,7 @@ test "a round that an outage cut short goes out as planned, even if the lists ar
     Peers.fails_after = 1
     expect run_command("run intake").exit_code == 1
     Peers.fails_after = none
-    edit_lists(`["ann","bob","cy","di"]`, `["di","ann","bob","cy"]`)
+    set_ranking("Risk", "di ann bob cy")
     _ = run_cleanly()
     expect Peers.summary() == "Risk ann open, Risk bob open, Risk cy open"
   })
@@ -528,8 +554,7 @@ test "after a cut in places, nothing is sent until the division is back within t
     Peers.unreachable = ["cy"]
     expect run_command("run intake").exit_code == 1
     Peers.unreachable = []
-    Peers.places["Risk"] = 2
-    edit_lists(`"places":3`, `"places":2`)
+    set_places("Risk", 2)
     outcome = run_command("run intake")
     expect outcome.exit_code == 1
     expect outcome.stderr
@@ -548,12 +573,11 @@ test "after a cut, uncertain offers wait until someone is taken off the lists" {
     Peers.unreachable = ["ann", "bob", "cy"]
     expect run_command("run intake").exit_code == 1
     Peers.unreachable = []
-    Peers.places["Risk"] = 2
-    edit_lists(`"places":3`, `"places":2`)
+    set_places("Risk", 2)
     wait(100 * day)
     expect run_command("run intake").exit_code == 1 and Peers.offers.is_empty()
 
-    edit_lists(`"bob","cy",`, `"bob",`)
+    set_ranking("Risk", "ann bob di")
     _ = run_cleanly()
     expect Peers.summary() == "Risk ann open, Risk bob open, Risk cy withdrawn"
   })
@@ -597,12 +621,11 @@ test "a cut that strands uncertain offers names them and the two ways out, and b
           + two_ways_out
 
       if each(true, false) {
-        edit_lists(`"bob","cy"]`, `"bob"]`)
+        set_ranking("Risk", "ann bob")
         _ = run_cleanly()
         expect Peers.summary() == "Risk ann open, Risk bob open, Risk cy withdrawn, Tech cy open"
       } else {
-        Peers.places["Risk"] = 3
-        edit_lists(`"places":2`, `"places":3`)
+        set_places("Risk", 3)
         _ = run_cleanly()
         expect Peers.summary() == "Risk ann open, Risk bob open, Risk cy open"
       }
@@ -615,8 +638,8 @@ test "a cut with no uncertain offer to anyone still ranked names nobody" {
     Peers.unreachable = ["cy"]
     expect run_command("run intake").exit_code == 1
     Peers.stuck = ["Risk, cy"]
-    edit_lists(`"places":3`, `"places":2`)
-    edit_lists(`"bob","cy",`, `"bob",`)
+    set_places("Risk", 2)
+    set_ranking("Risk", "ann bob di")
     expect run_command("run intake").stderr == """
       offer-rounds: couldn't withdraw Risk's offer to cy: the peer refused it: 422
       offer-rounds: Risk makes no new offers, and waits for cy
@@ -897,8 +920,7 @@ test "with several graduates stuck, all their choices wait, and uncertain offers
       Peers.unreachable = ["cy"]
       expect run_command("run intake").exit_code == 1
       Peers.unreachable = []
-      Peers.places["Risk"] = 3
-      edit_lists(`"places":2`, `"places":3`)
+      set_places("Risk", 3)
       Peers.stuck = ["Audit, ann", "Risk, bob"]
       wait(8 * day)
       outcome = run_command("run intake")
@@ -1098,15 +1120,6 @@ test "that includes a time that's read after a failed call" {
   })
 }
 
-fn end_upgrades(date: Str) {
-  edit_lists(`"reply_days"`, `"upgrades_until":` + json.quote(date) + `,"reply_days"`)
-}
-
-fn close_division(name: Str, date: Str) {
-  field = `"name":` + json.quote(name)
-  edit_lists(field, field + `,"closes":` + json.quote(date))
-}
-
 const long_ago = "2020-01-01T00:00:00Z"
 
 fn close_both_divisions() {
@@ -1114,9 +1127,21 @@ fn close_both_divisions() {
   for name in ["Risk", "Tech"] { close_division(name, long_ago) }
 }
 
+test "a date passes at the time that its zone gives" {
+  with_intake([], [], () => {
+    source = `{"reply_days": 7, "graduates": [], "divisions": [`
+      + `{"name": "Risk", "closes": "2027-03-01T10:00:00+01:00", "places": 1, "ranking": []}]}`
+    write_file("intake/lists.json", source)
+    expect not run_cleanly_at("2027-03-01T08:59:59Z").contains("Closed: Risk")
+    expect run_cleanly_at("2027-03-01T09:00:00Z").contains("Closed: Risk")
+  })
+}
+
 test "a date that can't be read is refused before any call" {
   with_two_divisions(() => {
-    close_division("Risk", "2027-03-01")
+    source = `{"reply_days": 7, "graduates": [{"id": "ann", "choices": ["Risk"]}], "divisions": [`
+      + `{"name": "Risk", "closes": "2027-03-01", "places": 1, "ranking": ["ann"]}]}`
+    write_file("intake/lists.json", source)
     since = checkpoint()
     outcome = run_command(each("run intake", "status intake", "roster intake"))
     expect outcome.exit_code == 2 and outcome.stdout == "" and outcome.stderr.contains("closes")
@@ -1229,7 +1254,7 @@ fn with_closing_intake(story: fn()) {
     () => {
       end_upgrades("2027-02-01T09:00:00Z")
       close_division("Risk", "2027-02-15T09:00:00Z")
-      close_division("Markets", "2027-03-01T10:00:00+01:00")
+      close_division("Markets", "2027-03-01T09:00:00Z")
       write_file("intake/ledger.json", ledger_without_time)
       Peers.offers = first_round_offers()
       story()
@@ -1254,9 +1279,8 @@ test "the roster has each graduate's standing" {
 
 test "with an older ledger, no date has passed until the next run" {
   with_closing_intake(() => {
-    for date in ["2027-02-01T09:00:00Z", "2027-02-15T09:00:00Z", "2027-03-01T10:00:00+01:00"] {
-      edit_lists(date, long_ago)
-    }
+    end_upgrades(long_ago)
+    for name in ["Markets", "Risk"] { close_division(name, long_ago) }
 
     expect shown_by("status") == """
       Offers
@@ -1298,7 +1322,7 @@ test "roster and status say that the ledger is missing, or that a broken link is
   with_intake([("Risk", 1, "ann bob")], [("ann", "Risk"), ("bob", "Risk")], () => {
     _ = run_cleanly()
     Peers.reply("ann", "accepted", "Risk")
-    edit_lists(`["ann","bob"]`, `["bob"]`)
+    set_ranking("Risk", "bob")
     remove_file("intake/ledger.json")
     if each(false, true) {
       main_host().edit_disk(disk => with Fs, Disk, FileInfo, FileControl = edit disk {
@@ -1411,7 +1435,7 @@ test "a clock that slips back reopens nothing, but removing the date does" {
     expect run_cleanly_at("2027-02-14T09:00:00Z").ends_with("Closed: Risk\n")
     expect Peers.delivered == ["Markets, cy", "Markets, ed"]
 
-    edit_lists(`,"closes":"2027-02-15T09:00:00Z"`, "")
+    edit_lists(lists => lists.divisions["Risk"].closes = none)
     expect not run_cleanly().contains("Closed")
     expect Peers.delivered == ["Markets, cy", "Markets, ed", "Risk, ed"]
     expect Peers.summary().contains("Markets ed open")
@@ -1480,31 +1504,26 @@ test "whatever fails in the run that closes the intake, the next one completes i
 
 // ## Leaving the intake
 
-// Adds a field to the graduate's entry. Its value is given as JSON.
-fn set_mark(graduate: Str, left: Str) {
-  field = `"id":` + json.quote(graduate)
-  edit_lists(field, field + `,"left":` + left)
+test "a mark of false counts as no mark" {
+  with_intake([("Risk", 1, "ann")], [("ann", "Risk")], () => {
+    source = `{"reply_days": 7, "divisions": [{"name": "Risk", "places": 1, "ranking": ["ann"]}], `
+      + `"graduates": [{"id": "ann", "left": false, "choices": ["Risk"]}]}`
+    write_file("intake/lists.json", source)
+    _ = run_cleanly()
+    expect roster_rows() == ["ann,offered,,Risk,"]
+  })
 }
 
 test "a mark that isn't true or false is refused before any call" {
   with_intake([("Risk", 1, "ann")], [("ann", "Risk")], () => {
-    set_mark("ann", `"yes"`)
+    source = `{"reply_days": 7, "divisions": [{"name": "Risk", "places": 1, "ranking": ["ann"]}], `
+      + `"graduates": [{"id": "ann", "left": "yes", "choices": ["Risk"]}]}`
+    write_file("intake/lists.json", source)
     since = checkpoint()
     outcome = run_command(each("run intake", "status intake", "roster intake"))
     expect outcome.exit_code == 2 and outcome.stdout == "" and outcome.stderr.contains("left")
     expect since.outgoing_calls("").is_empty()
   })
-}
-
-fn mark(graduate: Str) {
-  set_mark(graduate, "true")
-  Peers.left.add(graduate)
-}
-
-fn unmark(graduate: Str) {
-  field = `"id":` + json.quote(graduate)
-  edit_lists(field + `,"left":true`, field)
-  _ = Peers.left.swap_remove(graduate)
 }
 
 test "a reason counts those who have left last, and in no other count, unless they had the offer" {
@@ -1567,7 +1586,6 @@ fn with_leavers(dis_status: Str, latest_time: Str, story: fn()) {
     ],
     () => {
       for graduate in ["cy", "di", "flo"] { mark(graduate) }
-      set_mark("ed", "false")
       saved = ledger_without_time.replace(still_open, dis_status).trim_suffix("}")
         + `,"latest_time":`
         + json.quote(latest_time)
@@ -1978,7 +1996,7 @@ test "reordering someone's choices doesn't undo an upgrade that the ledger decid
     expect run_command("run intake").exit_code == 1
     Peers.unreachable = []
 
-    edit_lists(`"bob","choices":["Tech","Risk"]`, `"bob","choices":["Risk","Tech"]`)
+    set_choices("bob", "Risk Tech")
     _ = run_cleanly()
     Peers.reply("bob", "accepted", "Tech")
     _ = run_cleanly()
@@ -2001,11 +2019,6 @@ fn with_bobs_place_free(story: fn()) {
   )
 }
 
-fn set_risks_places(places: Int) {
-  edit_lists(`"places":` + "{Peers.places["Risk"]}", `"places":` + "{places}")
-  Peers.places["Risk"] = places
-}
-
 // Returns what each of the output's reasons says that its offer takes.
 fn places_taken(output: Str) -> List<Text> {
   output.lines().filter_map(line => line.cut_text(". Takes ").1.map(place => "{place}"))
@@ -2017,7 +2030,7 @@ const unfilled = "an unfilled place."
 
 test "a reason doesn't name a place that was cut" {
   with_bobs_place_free(() => {
-    set_risks_places(1)
+    set_places("Risk", 1)
     if each(true, false) { expect places_taken(run_cleanly_at(january_8)).is_empty() }
     expect places_taken(run_cleanly_at(january_15)) == [anns_place]
     expect offers_to("cy") == "Risk open"
@@ -2026,9 +2039,9 @@ test "a reason doesn't name a place that was cut" {
 
 test "nor does it once the places are restored" {
   with_bobs_place_free(() => {
-    set_risks_places(1)
+    set_places("Risk", 1)
     _ = run_cleanly()
-    set_risks_places(2)
+    set_places("Risk", 2)
     expect places_taken(run_cleanly()) == [unfilled]
   })
 }
@@ -2047,7 +2060,7 @@ test "a reason doesn't name a place that was passed on in a lost ledger" {
 test "a reason names nobody if either of two places may have been cut or passed on" {
   with_bobs_place_free(() => {
     if each(true, false) {
-      set_risks_places(1)
+      set_places("Risk", 1)
     } else {
       _ = run_cleanly()
       remove_file("intake/ledger.json")
@@ -2073,7 +2086,7 @@ test "a ledger that an older version rebuilt doesn't name a place that was passe
     remove_file("intake/ledger.json")
     _ = run_cleanly()
     write_file("intake/ledger.json", json.encode(Ledger { ..saved_ledger(), untraced: none }))
-    set_risks_places(3)
+    set_places("Risk", 3)
     expect places_taken(run_cleanly()) == [unfilled]
   })
 }
@@ -2104,11 +2117,19 @@ test "a run without the service's settings is refused" {
 test "a division or graduate can't be renamed after an offer" {
   with_two_divisions(() => {
     _ = run_cleanly()
-    (name, message) = each(
-      ("Risk", "Risk has made offers, so it has to be listed"),
-      ("ann", "ann has had an offer, so has to be listed"),
+    without_risk = lists_of(
+      [("Other", 1, "ann bob cy"), ("Tech", 1, "ann bob cy")],
+      [("ann", "Tech Other"), ("bob", "Tech Other"), ("cy", "Other Tech")],
     )
-    edit_lists(name, "Other")
+    without_ann = lists_of(
+      [("Risk", 1, "Other bob cy"), ("Tech", 1, "Other bob cy")],
+      [("Other", "Tech Risk"), ("bob", "Tech Risk"), ("cy", "Risk Tech")],
+    )
+    (renamed, message) = each(
+      (without_risk, "Risk has made offers, so it has to be listed"),
+      (without_ann, "ann has had an offer, so has to be listed"),
+    )
+    write_lists(renamed)
     expect run_command(each("run intake", "status intake", "roster intake"))
       == CommandResult { exit_code: 2, stderr: "offer-rounds: lists.json: {message}\n" }
   })
@@ -2240,26 +2261,6 @@ test "after any season, each graduate has just the best job that they accepted" 
 }
 
 // ## Generated seasons with edits, against a model
-
-fn write_lists(lists: Lists) {
-  divisions = lists.divisions.map((name, listed) => (name, listed.places, listed.ranking.join(" ")))
-  graduates = lists.choices.map((id, choices) => (id, choices.join(" ")))
-  write_file(
-    "intake/lists.json",
-    lists_json(
-      divisions.map(entry => (entry.0[..], Int(entry.1), entry.2[..])),
-      graduates.map(entry => (entry.0[..], entry.1[..])),
-    ),
-  )
-  if lists.upgrades_until is some(date) { end_upgrades(time.format(date)) }
-  for name, listed in lists.divisions {
-    Peers.places[name] = listed.places
-    if listed.closes is some(date) { close_division(name, time.format(date)) }
-  }
-
-  Peers.left = Set()
-  for graduate in lists.left { mark(graduate) }
-}
 
 // Moves a name to a random position in a list, or takes it off, or adds it.
 fn shake(edit names: List<Text>, name: Str, edit rng: random.Rng) {

@@ -1,4 +1,4 @@
-import ./examples { deadline, ledger_of, lists_of }
+import ./examples { deadline, json_of, ledger_of, lists_of }
 import ./ledger { Status }
 
 test "the job is the newest acceptance, and the other offers come newest first" {
@@ -65,5 +65,6 @@ test "someone who has left keeps their columns, and holds up the end only while 
 
 test "a name with no comma or double quote is written as it is" {
   name = each(" ann ", "=ann", "o'neil; jo", "\u{feff}ann")
-  expect as_csv(lists_of([], [(name, "")]), Ledger {}).ends_with("\n{name},unplaced,,,\n")
+  parsed = lists.parse(json_of(lists_of([], [(name, "")])))
+  expect as_csv(parsed, Ledger {}).ends_with("\n{name},unplaced,,,\n")
 }
