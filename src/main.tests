@@ -84,6 +84,23 @@ fn close_division(division: Str, date: Str) {
 fn mark(graduate: Str) { edit_lists(lists => _ = lists.left.add(graduate)) }
 fn unmark(graduate: Str) { edit_lists(lists => expect lists.left.swap_remove(graduate)) }
 
+fn ledger_text() -> Text {
+  read_file("intake/ledger.json") else panic("the ledger is missing")
+}
+
+fn saved_ledger() -> Ledger {
+  saved = read_file("intake/ledger.json") else return Ledger {}
+  json.decode_saved<Ledger>(saved) catch e { panic("the ledger can't be read: {e}") }
+}
+
+fn write_ledger(ledger: Ledger) { write_file("intake/ledger.json", json.encode(ledger)) }
+
+fn edit_ledger(change: fn(edit Ledger)) {
+  var ledger = saved_ledger()
+  change(edit ledger)
+  write_ledger(ledger)
+}
+
 // ## Ordinary days
 
 test "the first run fills the places, and a second sends nothing more" {
@@ -801,7 +818,7 @@ fn write_first_round(offers: [(Str, Str, Int, Status)]) {
     }
   }
 
-  write_file("intake/ledger.json", json.encode(ledger))
+  write_ledger(ledger)
 }
 
 // Ann's Markets offer has expired, and the service refuses its withdrawal. Risk and Tech each have
@@ -1229,18 +1246,8 @@ const ledger_without_time = `{"offers":[`
   + `{"rank":2,"choice":1,"above":{"already_offered":1,"holds_better":0,"not_chosen":0}}]`
   + `],"withdrawn_for_better":[]}`
 
-// Returns the offers in that ledger, as the service has them.
-fn first_round_offers() -> List<FakeOffer> {
-  expires_at = moment("2027-01-14T09:00:00Z")
-  [
-    FakeOffer { division: "Markets", graduate: "ann", round: 1, status: "accepted", expires_at },
-    FakeOffer { division: "Risk", graduate: "bob", round: 1, status: "accepted", expires_at },
-    FakeOffer { division: "Risk", graduate: "di", round: 1, status: "open", expires_at },
-  ]
-}
-
 // Ann has accepted Markets, bob has accepted Risk but prefers Markets, and di's offer is open.
-fn with_closing_intake(story: fn()) {
+fn with_old_ledger(story: fn()) {
   with_intake(
     [("Markets", 1, "ann bob cy ed"), ("Risk", 2, "bob di ed flo")],
     [
@@ -1252,14 +1259,43 @@ fn with_closing_intake(story: fn()) {
       ("flo", ""),
     ],
     () => {
-      end_upgrades("2027-02-01T09:00:00Z")
-      close_division("Risk", "2027-02-15T09:00:00Z")
-      close_division("Markets", "2027-03-01T09:00:00Z")
       write_file("intake/ledger.json", ledger_without_time)
-      Peers.offers = first_round_offers()
+      expires_at = moment("2027-01-14T09:00:00Z")
+      di = FakeOffer { division: "Risk", graduate: "di", round: 1, status: "open", expires_at }
+      Peers.offers = [
+        FakeOffer { ..di, division: "Markets", graduate: "ann", status: "accepted" },
+        FakeOffer { ..di, graduate: "bob", status: "accepted" },
+        di,
+      ]
       story()
     },
   )
+}
+
+// The same intake has closing dates, none of which has passed.
+fn with_closing_intake(story: fn()) {
+  with_old_ledger(() => {
+    end_upgrades("2027-02-01T09:00:00Z")
+    close_division("Risk", "2027-02-15T09:00:00Z")
+    close_division("Markets", "2027-03-01T09:00:00Z")
+    story()
+  })
+}
+
+test "a ledger that was saved before there were marks opens, and its time counts" {
+  with_intake([("Risk", 1, "ann")], [("ann", "Risk")], () => {
+    saved = `{"offers":[[{"division":"Risk","graduate":"ann"},{"round":1,"status":"uncertain"}]],`
+      + `"reasons":[[{"division":"Risk","graduate":"ann"},`
+      + `{"rank":1,"choice":1,"above":{"already_offered":0,"holds_better":0,"not_chosen":0}}]],`
+      + `"withdrawn_for_better":[],"latest_time":"2027-01-08T09:00:00.000Z"}`
+    write_file("intake/ledger.json", saved)
+    close_division("Risk", january_8)
+    expect shown_by("status").ends_with("\nClosed: Risk\n")
+
+    mark("ann")
+    expect run_cleanly_at(january_7).ends_with("\nClosed: Risk\nThe intake is complete.\n")
+    expect Peers.summary() == "Risk ann withdrawn"
+  })
 }
 
 test "the roster has each graduate's standing" {
@@ -1571,33 +1607,21 @@ test "removing the mark puts them back at their own rank, and places that went o
   )
 }
 
-// Ann and bob have jobs. Cy, di and flo have left, and di's offer has the given status in a ledger
-// from before there were marks.
-fn with_leavers(dis_status: Str, latest_time: Str, story: fn()) {
-  with_intake(
-    [("Markets", 1, "ann bob cy ed"), ("Risk", 2, "bob di cy ed flo")],
-    [
-      ("ann", "Markets"),
-      ("bob", "Markets Risk"),
-      ("cy", "Markets"),
-      ("di", "Risk"),
-      ("ed", "Risk Markets"),
-      ("flo", ""),
-    ],
-    () => {
-      for graduate in ["cy", "di", "flo"] { mark(graduate) }
-      saved = ledger_without_time.replace(still_open, dis_status).trim_suffix("}")
-        + `,"latest_time":`
-        + json.quote(latest_time)
-        + "}"
-      write_file("intake/ledger.json", saved)
-      Peers.offers = first_round_offers()
-      story()
-    },
-  )
+// Ann and bob have jobs. Cy, di and flo have left, and di's offer has the given status.
+fn with_leavers(dis_status: Status, latest_time: Str, story: fn()) {
+  with_old_ledger(() => {
+    set_ranking("Risk", "bob di cy ed flo")
+    for graduate in ["cy", "di", "flo"] { mark(graduate) }
+    edit_ledger(ledger => {
+      ledger.offers[OfferId { division: "Risk", graduate: "di" }].status = dis_status
+      ledger.latest_time = moment(latest_time)
+    })
+
+    story()
+  })
 }
 
-const still_open = `{"open":"2027-01-14T09:00:00.000Z"}`
+const still_open = Status.open(moment("2027-01-14T09:00:00Z"))
 const january_7 = "2027-01-07T09:00:00.000Z"
 const january_8 = "2027-01-08T09:00:00.000Z"
 
@@ -1661,7 +1685,7 @@ test "the intake isn't complete while someone who has left still has an offer" {
 }
 
 test "it's complete once that offer has been withdrawn" {
-  with_leavers(`"withdrawn"`, january_8, () => {
+  with_leavers(:withdrawn, january_8, () => {
     for name in ["Markets", "Risk"] { close_division(name, january_8) }
     offers = offers_before_the_run.replace("open until 2027-01-14T09:00:00.000Z", "withdrawn")
     ending = """
@@ -1708,7 +1732,7 @@ test "removing the marks after that takes nothing back, and doesn't repeat an of
 }
 
 test "an uncertain offer is withdrawn too, and in a closed division its place stays empty" {
-  with_leavers(`"uncertain"`, january_7, () => {
+  with_leavers(:uncertain, january_7, () => {
     Peers.offers.retain(offer => offer.graduate != "di")
     close_division("Risk", january_8)
     output = run_cleanly_at(january_8)
@@ -1855,10 +1879,6 @@ fn run_next_day() -> CommandResult {
   run_command("run intake")
 }
 
-fn ledger_text() -> Text {
-  read_file("intake/ledger.json") else panic("the ledger is missing")
-}
-
 // Risk's offer to ann is uncertain in a backup. The ledger is then lost, and she's offered Markets,
 // which she prefers, in the same round. With an extra round, Markets's offer has the earlier one.
 // The story starts with that offer open, and the backup put back.
@@ -1971,9 +1991,8 @@ test "a second job that only shows when its offer is sent again is reported, and
     // Markets's offer arrives late, and is accepted, just after the run has read the list.
     at = Peers.offers.find_where(offer => offer.label() == "Markets, ann") else panic("it was made")
     late = FakeOffer { ..Peers.offers.remove(at), status: "accepted" }
-    var saved = saved_ledger()
-    saved.offers[OfferId { division: "Markets", graduate: "ann" }].status = :uncertain
-    write_file("intake/ledger.json", json.encode(saved))
+    id = OfferId { division: "Markets", graduate: "ann" }
+    edit_ledger(ledger => ledger.offers[id].status = :uncertain)
     Peers.bad_responses["Markets, ann"] = FakeResponse { body: json.encode(late) }
     outcome = run_next_day()
     expect outcome.exit_code == 1
@@ -2085,7 +2104,7 @@ test "a ledger that an older version rebuilt doesn't name a place that was passe
     _ = run_cleanly()
     remove_file("intake/ledger.json")
     _ = run_cleanly()
-    write_file("intake/ledger.json", json.encode(Ledger { ..saved_ledger(), untraced: none }))
+    edit_ledger(ledger => ledger.untraced = none)
     set_places("Risk", 3)
     expect places_taken(run_cleanly()) == [unfilled]
   })
@@ -2146,14 +2165,18 @@ test "a damaged ledger is left alone, and nothing is sent" {
 
 test "so is one that's well formed but can't be right" {
   with_upgrade_offered(() => {
-    saved = ledger_text()
-    (from, to, message) = each(
-      (`"freed_by":"ann"`, `"freed_by":"cy"`, "Tech's offer to cy is mentioned, but is missing"),
-      (`"round":2`, `"round":4294967295`, "Tech's offer to bob has an impossible round"),
-      (`"round":2`, `"round":9223372036854775807`, "Tech's offer to bob has an impossible round"),
+    (freed_by, round, message) = each(
+      ("cy", 2, "Tech's offer to cy is mentioned, but is missing"),
+      ("ann", 4_294_967_295, "Tech's offer to bob has an impossible round"),
+      ("ann", Int.max_value(), "Tech's offer to bob has an impossible round"),
     )
-    damaged = saved.replace(from, to)
-    write_file("intake/ledger.json", damaged)
+    upgrade = OfferId { division: "Tech", graduate: "bob" }
+    edit_ledger(ledger => {
+      ledger.reasons[upgrade].freed_by = freed_by
+      ledger.offers[upgrade].round = round
+    })
+
+    damaged = ledger_text()
     expect run_command(each("run intake", "status intake", "roster intake"))
       == CommandResult { exit_code: 2, stderr: "offer-rounds: ledger.json: {message}\n" }
     expect read_file("intake/ledger.json") == damaged
@@ -2173,7 +2196,7 @@ test "any damaged ledger is either refused before a call, or gives a report" (da
       :set_freed_by(pick, graduate) => ledger.reasons[ids[pick % ids.size]].freed_by = graduate
     }
 
-    write_file("intake/ledger.json", json.encode(ledger))
+    write_ledger(ledger)
     since = checkpoint()
     for command in ["status intake", "run intake"] {
       outcome = run_command(command)
@@ -2344,11 +2367,6 @@ fn shake_marks(edit lists: Lists, edit rng: random.Rng) {
   }
 
   write_lists(lists)
-}
-
-fn saved_ledger() -> Ledger {
-  saved = read_file("intake/ledger.json") else return Ledger {}
-  json.decode_saved<Ledger>(saved) catch e { panic("the ledger can't be read: {e}") }
 }
 
 // Returns the offers that the service has, and the saved ones that haven't reached it.
