@@ -212,7 +212,7 @@ test "taking an upgrade frees the old place, for whoever ranks highest" {
   })
 }
 
-test "so does taking it just ahead of its withdrawal" {
+test "taking an upgrade just ahead of its withdrawal frees the old place" {
   with_upgrade_offered(() => {
     wait(8 * day)
     Peers.accepts_at_last_moment = ["bob"]
@@ -275,7 +275,7 @@ test "someone who gives up their new job before a run keeps the old one" {
 }
 
 // This is the limit of rule 4 that NOTES.md gives. The service has no call that could prevent it.
-test "someone who gives it up during the run has neither, and the next run shows that" {
+test "someone who gives up their new job during a run has neither, and the next run shows that" {
   with_upgrade_offered(() => {
     Peers.reply("bob", "accepted", "Tech")
     Peers.gives_up_at_last_moment = ["bob"]
@@ -537,7 +537,7 @@ test "an uncertain offer still goes out once someone higher is eligible, and the
   })
 }
 
-// So is this, though the service has never been sent cy's offer.
+// This is the limit of rule 2 too, though the service has never been sent cy's offer.
 test "a round that an outage cut short goes out as planned, even if the lists are reordered" {
   with_three_places(() => {
     Peers.fails_after = 1
@@ -893,7 +893,7 @@ test "a refused withdrawal only holds up the divisions that its graduate chose" 
   })
 }
 
-test "whatever else fails meanwhile, the divisions that wait make no offer, and Tech makes one" {
+test "whatever else fails beside a stuck withdrawal, only the division that isn't paused offers" {
   with_ann_stuck("Markets Risk", () => {
     _ = simulate(() => run_command("run intake"))
     expect run_command("run intake").exit_code == 1
@@ -901,7 +901,7 @@ test "whatever else fails meanwhile, the divisions that wait make no offer, and 
   })
 }
 
-test "emptying their choices lets every division go on, though the offer keeps its place" {
+test "a stuck offer to someone with no choices keeps its place, but pauses no division" {
   with_ann_stuck("", () => {
     outcome = run_command("run intake")
     expect Peers.delivered == ["Risk, di", "Tech, flo"]
@@ -1006,7 +1006,7 @@ test "a run stops at its tenth call with no response, and the next one carries o
   })
 }
 
-test "a response that starts and then stalls counts too" {
+test "a response that starts and then stalls counts toward the ten timeouts" {
   with_twelve_places(() => {
     _ = run_cleanly()
     wait(8 * day)
@@ -1128,7 +1128,7 @@ test "the ledger keeps the latest time that any run has read from the service" {
   })
 }
 
-test "that includes a time that's read after a failed call" {
+test "the ledger keeps a time that's read after a failed call" {
   with_two_divisions(() => {
     started = Clock.now()
     Peers.bad_responses["Risk, bob"] = no_response
@@ -1389,14 +1389,14 @@ fn with_markets_given_up(story: fn()) {
   })
 }
 
-test "a second before upgrades end, a freed place still goes out as one" {
+test "a second before upgrades end, a freed place still goes out as an upgrade" {
   with_markets_given_up(() => {
     expect not run_cleanly_at("2027-02-01T08:59:59Z").contains("Upgrades have ended.")
     expect Peers.delivered == ["Markets, bob"]
   })
 }
 
-test "from then on it goes to someone with no job, and those who have one are hired" {
+test "once upgrades end, a freed place goes to someone with no job, and those with one are hired" {
   with_markets_given_up(() => {
     output = run_cleanly_at("2027-02-01T09:00:00Z")
     expect Peers.delivered == ["Markets, cy"]
@@ -1454,7 +1454,7 @@ test "the intake is complete once the last division has closed and the last offe
   })
 }
 
-test "it isn't complete while an upgrade is unanswered, or the old job's release is stuck" {
+test "the intake isn't complete while an upgrade is unanswered, or the old job's release is stuck" {
   with_upgrade_offered(() => {
     close_both_divisions()
     expect run_cleanly().ends_with("Closed: Risk, Tech\n")
@@ -1589,7 +1589,7 @@ test "a reason counts those who have left last, and in no other count, unless th
   )
 }
 
-test "removing the mark puts them back at their own rank, and places that went out stay out" {
+test "a leaver who comes back has their own rank, and places that went out stay out" {
   with_intake(
     [("Risk", 1, "ann bob cy")],
     [("ann", "Risk"), ("bob", "Risk"), ("cy", "Risk")],
@@ -1684,7 +1684,7 @@ test "the intake isn't complete while someone who has left still has an offer" {
   })
 }
 
-test "it's complete once that offer has been withdrawn" {
+test "the intake is complete once the offer to someone who has left has been withdrawn" {
   with_leavers(:withdrawn, january_8, () => {
     for name in ["Markets", "Risk"] { close_division(name, january_8) }
     offers = offers_before_the_run.replace("open until 2027-01-14T09:00:00.000Z", "withdrawn")
@@ -1699,7 +1699,7 @@ test "it's complete once that offer has been withdrawn" {
   })
 }
 
-test "the next run withdraws their offer before its deadline, and passes the place down" {
+test "a leaver's offer is withdrawn before its deadline, and its place is passed down" {
   with_leavers(still_open, january_7, () => {
     expect run_cleanly_at(january_8) == """
       Replies and withdrawals
@@ -1720,7 +1720,7 @@ test "the next run withdraws their offer before its deadline, and passes the pla
   })
 }
 
-test "removing the marks after that takes nothing back, and doesn't repeat an offer" {
+test "a leaver who comes back after a withdrawal gets no second offer, and nobody loses theirs" {
   with_leavers(still_open, january_7, () => {
     _ = run_cleanly_at(january_8)
     for graduate in ["cy", "di"] { unmark(graduate) }
@@ -1731,7 +1731,7 @@ test "removing the marks after that takes nothing back, and doesn't repeat an of
   })
 }
 
-test "an uncertain offer is withdrawn too, and in a closed division its place stays empty" {
+test "a leaver's uncertain offer is withdrawn, and in a closed division its place stays empty" {
   with_leavers(:uncertain, january_7, () => {
     Peers.offers.retain(offer => offer.graduate != "di")
     close_division("Risk", january_8)
@@ -1785,7 +1785,7 @@ test "someone who leaves loses an unanswered upgrade, but the job that they acce
   })
 }
 
-test "so does one that they accept just ahead of its withdrawal, which frees their old job" {
+test "an upgrade that a leaver accepts just ahead of its withdrawal stands, and frees the old job" {
   with_upgrade_offered(() => {
     mark("bob")
     Peers.accepts_at_last_moment = ["bob"]
@@ -1831,7 +1831,7 @@ test "run and status warn of a job that someone who has left holds, until they d
   })
 }
 
-test "the warnings are in the order of the lists, and come before the closing lines" {
+test "warnings of leavers' jobs are in the order of the lists, and come before the closing lines" {
   with_intake(
     [("Markets", 1, "ann cy"), ("Risk", 2, "di bob")],
     [("di", "Risk"), ("cy", "Markets"), ("bob", "Risk"), ("ann", "Markets")],
@@ -1859,7 +1859,7 @@ test "the warnings are in the order of the lists, and come before the closing li
   )
 }
 
-test "whatever fails in the run after a mark, each of their places is passed down once" {
+test "whatever fails in the run after a mark, each of the leaver's places is passed down once" {
   with_two_divisions(() => {
     _ = run_cleanly()
     Peers.reply("ann", "declined", "Tech")
@@ -1933,7 +1933,7 @@ test "an old ledger's uncertain offer isn't sent to someone who has taken a bett
   })
 }
 
-test "it's sent if they declined that job" {
+test "an old ledger's uncertain offer is sent to someone who has declined a better one since" {
   with_backup_put_back(each(false, true), () => {
     Peers.reply("ann", "declined", "Markets")
     _ = run_cleanly()
@@ -1941,7 +1941,7 @@ test "it's sent if they declined that job" {
   })
 }
 
-test "it's sent if they haven't answered, and they keep the better job in either order" {
+test "an old ledger's uncertain offer is sent while a better one is open, and the better job wins" {
   with_backup_put_back(each(false, true), () => {
     _ = run_cleanly()
     Peers.reply("ann", "accepted", "Risk")
@@ -2056,7 +2056,7 @@ test "a reason doesn't name a place that was cut" {
   })
 }
 
-test "nor does it once the places are restored" {
+test "a reason doesn't name a place that was cut and then restored" {
   with_bobs_place_free(() => {
     set_places("Risk", 1)
     _ = run_cleanly()
@@ -2163,7 +2163,7 @@ test "a damaged ledger is left alone, and nothing is sent" {
   })
 }
 
-test "so is one that's well formed but can't be right" {
+test "a ledger that's well formed but can't be right is refused and left alone" {
   with_upgrade_offered(() => {
     (freed_by, round, message) = each(
       ("cy", 2, "Tech's offer to cy is mentioned, but is missing"),
@@ -2541,12 +2541,12 @@ test "through edits, refusals, kills and jobs given up, each run matches the mod
   play_against_model(seed, has_dates: false)
 }
 
-test "so it does while closing dates come and go, and the service's clock slips" (seed: u64) {
+test "each run matches the model while closing dates come and go, and the clock slips" (seed: u64) {
   set_time_limit(120s)
   play_against_model(seed, has_dates: true)
 }
 
-test "so it does while graduates leave and come back" (seed: u64, has_dates: Bool) {
+test "each run matches the model while graduates leave and come back" (seed: u64, has_dates: Bool) {
   set_time_limit(120s)
   play_against_model(seed, has_dates, has_marks: true)
 }

@@ -31,7 +31,7 @@ test "an accepted, open or uncertain offer keeps its place" {
   expect new_offers(one_division(), ledger_of([("Risk", "ann", status)])) == ["Risk cy"]
 }
 
-test "any other offer's place is passed down, and isn't offered to them again" {
+test "an ended offer's place is passed down, and isn't offered to that graduate again" {
   status = each(Status.declined, Status.withdrawn, Status.released)
   expect new_offers(one_division(), ledger_of([("Risk", "ann", status)])) == ["Risk cy", "Risk di"]
 }
