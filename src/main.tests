@@ -1,107 +1,43 @@
-// These tests run the real main against a fake offer service, on a simulated machine whose clock
-// starts on 2027-03-01 at 09:00 UTC.
+// Starts the real main for the scenes in scenes/, which has a file for each subject. They run
+// against a fake offer service, on a simulated machine whose clock starts on 2027-03-01 at 09:00
+// UTC.
 import file_details
 import json
 import random
 import tasks
-import time
 import server/scenarios {
-  Behavior, CommandResult, FakeResponse, OutgoingCall, Peers, checkpoint, day, start_command,
-  remove_file, move_clock, peer_address, read_file, run_command, set_peer, set_peer_behavior, wait,
-  write_file, main_host,
+  Behavior, CommandResult, FakeResponse, Peers, checkpoint, day, main_host, read_file, remove_file,
+  run_command, set_peer, set_peer_behavior, start_command, wait, write_file,
 }
-import ./examples { json_of, lists_of, words }
+import ./examples { lists_of }
 import ./fake_service { FakeOffer, FakeService }
-import ./ledger { Ledger, Offer, OfferId, Status }
+import ./ledger { OfferId, Status }
 import ./lists { Lists }
 import ./model { Model, is_final }
-import ./reasons { Above, Reason }
+import ./scenes/helpers/chance {
+  Few, reply_to_some, season_divisions, season_graduates, shake_ledger,
+}
+import ./scenes/helpers/commands {
+  kill_during_withdrawal, labels_of, no_ledger_warning, no_response, offers_to, roster_rows,
+  run_cleanly, run_cleanly_at, run_next_day, said_to_be_new, said_to_give_way, shown_by,
+  two_ways_out, without_seconds,
+}
+import ./scenes/helpers/dates { january_15, january_7, january_8, long_ago, moment }
+import ./scenes/helpers/edits {
+  close_division, edit_ledger, edit_lists, end_upgrades, ledger_text, mark, saved_ledger,
+  set_choices, set_places, set_ranking, unmark, write_first_round, write_ledger, write_lists,
+}
+import ./scenes/helpers/intakes {
+  close_both_divisions, with_ann_stuck, with_closing_intake, with_intake, with_old_ledger,
+  with_three_places, with_two_divisions, with_upgrade_offered,
+}
 
 with scenarios, Peers = FakeService {}
 
-fn with_intake(divisions: [(Str, Int, Str)], graduates: [(Str, Str)], story: fn()) {
-  Peers.lists = lists_of(divisions, graduates)
-  settings: [Str] = [
-    "OFFER_SERVICE_URL={peer_address("offers")}",
-    "OFFER_SERVICE_TOKEN=placeholder-token",
-  ]
-  source = json_of(Peers.lists)
-  scenarios.run(
-    main,
-    autostart: false,
-    settings: settings,
-    files: [("intake/lists.json", source)],
-    story,
-  )
+// Plays the story on a machine that has the program, these settings and these files.
+pub fn with_program(settings: [Str], files: [(Str, [u8])], story: fn()) {
+  scenarios.run(main, autostart: false, settings: settings, files: files, story)
 }
-
-// Both divisions have one place and rank the graduates alike. Only cy prefers Risk.
-fn with_two_divisions(story: fn()) {
-  with_intake(
-    [("Risk", 1, "ann bob cy"), ("Tech", 1, "ann bob cy")],
-    [("ann", "Tech Risk"), ("bob", "Tech Risk"), ("cy", "Risk Tech")],
-    story,
-  )
-}
-
-// Makes a run that has to finish with no problems, and returns what it printed.
-fn run_cleanly() -> Text {
-  outcome = run_command("run intake")
-  expect outcome.stderr == "" and outcome.exit_code == 0
-  outcome.stdout
-}
-
-// Every change to the lists comes through here, which keeps the fake service's checks in step.
-fn write_lists(lists: Lists) {
-  Peers.lists = lists
-  write_file("intake/lists.json", json_of(lists))
-}
-
-fn edit_lists(change: fn(edit Lists)) {
-  var lists = copy Peers.lists
-  change(edit lists)
-  write_lists(lists)
-}
-
-fn set_places(division: Str, places: Int) {
-  edit_lists(lists => lists.divisions[division].places = places)
-}
-
-fn set_ranking(division: Str, ranking: Str) {
-  edit_lists(lists => lists.divisions[division].ranking = words(ranking))
-}
-
-fn set_choices(graduate: Str, choices: Str) {
-  edit_lists(lists => lists.choices[graduate] = words(choices))
-}
-
-fn end_upgrades(date: Str) { edit_lists(lists => lists.upgrades_until = moment(date)) }
-
-fn close_division(division: Str, date: Str) {
-  edit_lists(lists => lists.divisions[division].closes = moment(date))
-}
-
-fn mark(graduate: Str) { edit_lists(lists => _ = lists.left.add(graduate)) }
-fn unmark(graduate: Str) { edit_lists(lists => expect lists.left.swap_remove(graduate)) }
-
-fn ledger_text() -> Text {
-  read_file("intake/ledger.json") else panic("the ledger is missing")
-}
-
-fn saved_ledger() -> Ledger {
-  saved = read_file("intake/ledger.json") else return Ledger {}
-  json.decode_saved<Ledger>(saved) catch e { panic("the ledger can't be read: {e}") }
-}
-
-fn write_ledger(ledger: Ledger) { write_file("intake/ledger.json", json.encode(ledger)) }
-
-fn edit_ledger(change: fn(edit Ledger)) {
-  var ledger = saved_ledger()
-  change(edit ledger)
-  write_ledger(ledger)
-}
-
-// ## Ordinary days
 
 test "the first run fills the places, and a second sends nothing more" {
   with_two_divisions(() => {
@@ -189,20 +125,6 @@ test "a deadline that the service has extended counts" {
   })
 }
 
-// ## Upgrades
-
-// Bob has accepted Risk, and has an open offer from Tech, which he prefers.
-fn with_upgrade_offered(story: fn()) {
-  with_two_divisions(() => {
-    _ = run_cleanly()
-    Peers.reply("bob", "accepted", "Risk")
-    Peers.reply("ann", "declined", "Tech")
-    _ = run_cleanly()
-    expect Peers.summary() == "Risk bob accepted, Tech ann declined, Tech bob open"
-    story()
-  })
-}
-
 test "taking an upgrade frees the old place, for whoever ranks highest" {
   with_upgrade_offered(() => {
     Peers.reply("bob", "accepted", "Tech")
@@ -284,15 +206,6 @@ test "someone who gives up their new job during a run has neither, and the next 
     expect Peers.summary()
       == "Risk ann open, Risk bob released, Tech ann declined, Tech bob declined, Tech cy open"
   })
-}
-
-// ## What's printed
-
-// Deadlines depend on how long the simulated calls take, so this leaves out their seconds.
-fn without_seconds(output: Str) -> Text {
-  output.lines()
-    .map(line => if line.contains("open until") { "{line.cut_last(':').0}" } else { "{line}" })
-    .join("\n")
 }
 
 test "a run says what changed, and why each new offer went out" {
@@ -446,16 +359,6 @@ test "after the ledger is lost, earlier offers aren't reported as new" {
   })
 }
 
-// ## Failures
-
-fn with_three_places(story: fn()) {
-  with_intake(
-    [("Risk", 3, "ann bob cy di")],
-    [("ann", "Risk"), ("bob", "Risk"), ("cy", "Risk"), ("di", "Risk")],
-    story,
-  )
-}
-
 test "an offer that's refused keeps its place, and doesn't hold up the others" {
   with_three_places(() => {
     Peers.unreachable = ["ann"]
@@ -562,9 +465,6 @@ test "an outage ends the run, and the next one carries on" {
     expect Peers.summary() == "Risk ann open, Risk bob open, Risk cy open"
   })
 }
-
-const two_ways_out = "offer-rounds: to let Risk go on, restore the places, "
-  + "or take someone off the ranking, which withdraws their offer for good\n"
 
 test "after a cut in places, nothing is sent until the division is back within them" {
   with_three_places(() => {
@@ -801,57 +701,6 @@ test "two runs at once send each offer once" {
   })
 }
 
-// ## A withdrawal or release that's stuck
-
-// Writes a ledger of first choices from round 1. Each offer is (division, graduate, rank, status).
-fn write_first_round(offers: [(Str, Str, Int, Status)]) {
-  var ledger = Ledger {}
-  for (division, graduate, rank, status) in offers {
-    id = OfferId { division, graduate }
-    ledger.offers[id] = Offer { round: 1, status }
-    ledger.reasons[id] = Reason {
-      rank,
-      choice: 1,
-      freed_by: none,
-      upgrade_from: none,
-      above: Above { already_offered: rank - 1 },
-    }
-  }
-
-  write_ledger(ledger)
-}
-
-// Ann's Markets offer has expired, and the service refuses its withdrawal. Risk and Tech each have
-// a place that was declined.
-fn with_ann_stuck(anns_choices: Str, story: fn()) {
-  with_intake(
-    [("Markets", 1, "ann bob"), ("Risk", 1, "cy ann di"), ("Tech", 1, "ed di flo")],
-    [
-      ("ann", anns_choices),
-      ("bob", "Markets"),
-      ("cy", "Risk"),
-      ("di", "Risk Tech"),
-      ("ed", "Tech"),
-      ("flo", "Tech"),
-    ],
-    () => {
-      expires_at = moment("2027-01-14T09:00:00Z")
-      write_first_round([
-        ("Markets", "ann", 1, :open(expires_at)),
-        ("Risk", "cy", 1, :declined),
-        ("Tech", "ed", 1, :declined),
-      ])
-      Peers.offers = [
-        FakeOffer { division: "Markets", graduate: "ann", round: 1, status: "open", expires_at },
-        FakeOffer { division: "Risk", graduate: "cy", round: 1, status: "declined", expires_at },
-        FakeOffer { division: "Tech", graduate: "ed", round: 1, status: "declined", expires_at },
-      ]
-      Peers.stuck = ["Markets, ann"]
-      story()
-    },
-  )
-}
-
 test "status shows a stuck offer as open, whatever the graduate's choices" {
   with_ann_stuck(each("Markets Risk", ""), () => {
     expect run_command("status intake") == CommandResult {
@@ -952,10 +801,6 @@ test "with several graduates stuck, all their choices wait, and uncertain offers
   )
 }
 
-// ## A service that hangs
-
-const no_response = FakeResponse { delay_ms: 3_600_000 }
-
 const too_many_timeouts =
   "offer-rounds: 10 calls got no response in time, so the rest waits for the next run\n"
 
@@ -964,17 +809,6 @@ fn numbered(count: Int) -> List<Text> { List.filled_by(count, at => "g{at + 1}")
 fn with_twelve_places(story: fn()) {
   graduates = numbered(12)
   with_intake([("Risk", 12, graduates.join(" "))], graduates.map(id => (id[..], "Risk")), story)
-}
-
-// Returns the label of each offer that the calls are about, in order and without the retries.
-fn labels_of(writes: [OutgoingCall]) -> List<Text> {
-  var labels = List<Text>()
-  for call in writes {
-    id = json.decode<OfferId>(call.body) catch e { panic("a write names its offer: {e}") }
-    _ = labels.push_unique("{id.division}, {id.graduate}")
-  }
-
-  labels
 }
 
 test "a run stops at its tenth call with no response, and the next one carries on" {
@@ -1111,15 +945,6 @@ test "whichever calls hang or fail, a run makes them all, or none after the tent
   })
 }
 
-// ## Closing the intake
-
-fn moment(text: Str) -> Moment { time.parse(text) else panic("{text} isn't a time") }
-
-fn run_cleanly_at(service_time: Str) -> Text {
-  Peers.stopped_at = moment(service_time)
-  run_cleanly()
-}
-
 test "the ledger keeps the latest time that any run has read from the service" {
   with_two_divisions(() => {
     _ = run_cleanly_at("2027-01-08T09:00:00.000001Z")
@@ -1137,13 +962,6 @@ test "the ledger keeps a time that's read after a failed call" {
   })
 }
 
-const long_ago = "2020-01-01T00:00:00Z"
-
-fn close_both_divisions() {
-  end_upgrades(long_ago)
-  for name in ["Risk", "Tech"] { close_division(name, long_ago) }
-}
-
 test "a date passes at the time that its zone gives" {
   with_intake([], [], () => {
     source = `{"reply_days": 7, "graduates": [], "divisions": [`
@@ -1151,18 +969,6 @@ test "a date passes at the time that its zone gives" {
     write_file("intake/lists.json", source)
     expect not run_cleanly_at("2027-03-01T08:59:59Z").contains("Closed: Risk")
     expect run_cleanly_at("2027-03-01T09:00:00Z").contains("Closed: Risk")
-  })
-}
-
-test "a date that can't be read is refused before any call" {
-  with_two_divisions(() => {
-    source = `{"reply_days": 7, "graduates": [{"id": "ann", "choices": ["Risk"]}], "divisions": [`
-      + `{"name": "Risk", "closes": "2027-03-01", "places": 1, "ranking": ["ann"]}]}`
-    write_file("intake/lists.json", source)
-    since = checkpoint()
-    outcome = run_command(each("run intake", "status intake", "roster intake"))
-    expect outcome.exit_code == 2 and outcome.stdout == "" and outcome.stderr.contains("closes")
-    expect since.outgoing_calls("").is_empty()
   })
 }
 
@@ -1213,72 +1019,6 @@ test "after closing, an uncertain upgrade is sent, gets its time to reply and ca
     Peers.accepts_at_last_moment = ["bob"]
     _ = run_cleanly()
     expect Peers.summary() == "Risk bob released, Tech ann declined, Tech bob accepted"
-  })
-}
-
-// ## The roster
-
-const no_ledger_warning = "offer-rounds: there's no ledger.json, so this shows no offers. "
-  + "If any have gone out, run first\n"
-
-// Returns what `status` or `roster` prints, which has to come with no call and no change, and with
-// a warning just when there's no ledger.
-fn shown_by(command: Str) -> Text {
-  (since, saved) = (checkpoint(), read_file("intake/ledger.json"))
-  outcome = run_command("{command} intake")
-  expect outcome.exit_code == 0
-  expect outcome.stderr == if saved is none { no_ledger_warning } else { "" }
-  expect since.outgoing_calls("").is_empty() and read_file("intake/ledger.json") == saved
-  outcome.stdout
-}
-
-// This was saved before there were closing dates.
-const ledger_without_time = `{"offers":[`
-  + `[{"division":"Markets","graduate":"ann"},{"round":1,"status":"accepted"}],`
-  + `[{"division":"Risk","graduate":"bob"},{"round":1,"status":"accepted"}],`
-  + `[{"division":"Risk","graduate":"di"},{"round":1,"status":{"open":"2027-01-14T09:00:00.000Z"}}]`
-  + `],"reasons":[`
-  + `[{"division":"Markets","graduate":"ann"},`
-  + `{"rank":1,"choice":1,"above":{"already_offered":0,"holds_better":0,"not_chosen":0}}],`
-  + `[{"division":"Risk","graduate":"bob"},`
-  + `{"rank":1,"choice":2,"above":{"already_offered":0,"holds_better":0,"not_chosen":0}}],`
-  + `[{"division":"Risk","graduate":"di"},`
-  + `{"rank":2,"choice":1,"above":{"already_offered":1,"holds_better":0,"not_chosen":0}}]`
-  + `],"withdrawn_for_better":[]}`
-
-// Ann has accepted Markets, bob has accepted Risk but prefers Markets, and di's offer is open.
-fn with_old_ledger(story: fn()) {
-  with_intake(
-    [("Markets", 1, "ann bob cy ed"), ("Risk", 2, "bob di ed flo")],
-    [
-      ("ann", "Markets"),
-      ("bob", "Markets Risk"),
-      ("cy", "Markets"),
-      ("di", "Risk"),
-      ("ed", "Risk Markets"),
-      ("flo", ""),
-    ],
-    () => {
-      write_file("intake/ledger.json", ledger_without_time)
-      expires_at = moment("2027-01-14T09:00:00Z")
-      di = FakeOffer { division: "Risk", graduate: "di", round: 1, status: "open", expires_at }
-      Peers.offers = [
-        FakeOffer { ..di, division: "Markets", graduate: "ann", status: "accepted" },
-        FakeOffer { ..di, graduate: "bob", status: "accepted" },
-        di,
-      ]
-      story()
-    },
-  )
-}
-
-// The same intake has closing dates, none of which has passed.
-fn with_closing_intake(story: fn()) {
-  with_old_ledger(() => {
-    end_upgrades("2027-02-01T09:00:00Z")
-    close_division("Risk", "2027-02-15T09:00:00Z")
-    close_division("Markets", "2027-03-01T09:00:00Z")
-    story()
   })
 }
 
@@ -1343,7 +1083,7 @@ test "the roster needs no ledger or settings, and quotes commas and double quote
     + `{"id": "zoë", "choices": ["Tech", "Risk, EMEA"]},`
     + `{"id": "Lee, Jo", "choices": ["Tech"]},`
     + `{"id": "Al \"Red\" Day", "choices": ["Risk, EMEA"]}]}`
-  scenarios.run(main, autostart: false, files: [("intake/lists.json", source)], () => {
+  with_program([], [("intake/lists.json", source)], () => {
     expect shown_by("roster") == """
       graduate,standing,job,offers,waiting_for
       zoë,waiting,,,"Tech 1; Risk, EMEA 2"
@@ -1378,8 +1118,6 @@ test "roster and status say that the ledger is missing, or that a broken link is
     }
   })
 }
-
-// ## Winding an intake down
 
 fn with_markets_given_up(story: fn()) {
   with_closing_intake(() => {
@@ -1479,17 +1217,6 @@ test "a clock that slips back reopens nothing, but removing the date does" {
   })
 }
 
-// Makes a run that reads the replies, and is killed as it tries to withdraw that offer.
-fn kill_during_withdrawal(label: Str) {
-  Peers.bad_responses[label] = no_response
-  since = checkpoint()
-  process = start_command("run intake")
-  wait(5s)
-  process.signal(:kill)
-  expect labels_of(since.outgoing_calls("POST")) == [label]
-  Peers.bad_responses = Map()
-}
-
 test "a date stays passed even if the run that read the time was killed, or refused the list" {
   with_two_divisions(() => {
     date = "2027-01-15T09:00:00Z"
@@ -1538,8 +1265,6 @@ test "whatever fails in the run that closes the intake, the next one completes i
   })
 }
 
-// ## Leaving the intake
-
 test "a mark of false counts as no mark" {
   with_intake([("Risk", 1, "ann")], [("ann", "Risk")], () => {
     source = `{"reply_days": 7, "divisions": [{"name": "Risk", "places": 1, "ranking": ["ann"]}], `
@@ -1547,18 +1272,6 @@ test "a mark of false counts as no mark" {
     write_file("intake/lists.json", source)
     _ = run_cleanly()
     expect roster_rows() == ["ann,offered,,Risk,"]
-  })
-}
-
-test "a mark that isn't true or false is refused before any call" {
-  with_intake([("Risk", 1, "ann")], [("ann", "Risk")], () => {
-    source = `{"reply_days": 7, "divisions": [{"name": "Risk", "places": 1, "ranking": ["ann"]}], `
-      + `"graduates": [{"id": "ann", "left": "yes", "choices": ["Risk"]}]}`
-    write_file("intake/lists.json", source)
-    since = checkpoint()
-    outcome = run_command(each("run intake", "status intake", "roster intake"))
-    expect outcome.exit_code == 2 and outcome.stdout == "" and outcome.stderr.contains("left")
-    expect since.outgoing_calls("").is_empty()
   })
 }
 
@@ -1622,8 +1335,6 @@ fn with_leavers(dis_status: Status, latest_time: Str, story: fn()) {
 }
 
 const still_open = Status.open(moment("2027-01-14T09:00:00Z"))
-const january_7 = "2027-01-07T09:00:00.000Z"
-const january_8 = "2027-01-08T09:00:00.000Z"
 
 const offers_before_the_run = """
   Offers
@@ -1872,13 +1583,6 @@ test "whatever fails in the run after a mark, each of the leaver's places is pas
   })
 }
 
-// ## Putting back an old ledger
-
-fn run_next_day() -> CommandResult {
-  wait(day)
-  run_command("run intake")
-}
-
 // Risk's offer to ann is uncertain in a backup. The ledger is then lost, and she's offered Markets,
 // which she prefers, in the same round. With an extra round, Markets's offer has the earlier one.
 // The story starts with that offer open, and the backup put back.
@@ -1907,14 +1611,6 @@ fn with_backup_put_back(has_extra_round: Bool, story: fn()) {
       story()
     },
   )
-}
-
-fn offers_to(graduate: Str) -> Text {
-  Peers.offers
-    .filter(offer => offer.graduate == graduate)
-    .map(offer => "{offer.division} {offer.status}")
-    .sorted()
-    .join(", ")
 }
 
 test "an old ledger's uncertain offer isn't sent to someone who has taken a better job since" {
@@ -2023,8 +1719,6 @@ test "reordering someone's choices doesn't undo an upgrade that the ledger decid
   })
 }
 
-// ## Whose place an offer takes
-
 // Risk has offered its two places to ann and bob, and bob has declined.
 fn with_bobs_place_free(story: fn()) {
   with_intake(
@@ -2043,7 +1737,6 @@ fn places_taken(output: Str) -> List<Text> {
   output.lines().filter_map(line => line.cut_text(". Takes ").1.map(place => "{place}"))
 }
 
-const january_15 = "2027-01-15T09:00:00.000Z"
 const anns_place = "the place freed when the offer to ann was withdrawn."
 const unfilled = "an unfilled place."
 
@@ -2110,107 +1803,6 @@ test "a ledger that an older version rebuilt doesn't name a place that was passe
   })
 }
 
-// ## Mistakes in the files and settings
-
-test "lists that are missing or wrong are reported" {
-  with_intake([("Risk", 1, "zed")], [], () => {
-    expect run_command("run intake") == CommandResult {
-      exit_code: 2,
-      stderr: "offer-rounds: lists.json: zed, in the ranking of Risk, is unknown\n",
-    }
-
-    expect run_command("status nowhere") == CommandResult {
-      exit_code: 2,
-      stderr: "offer-rounds: nowhere/lists.json: no such file or folder\n",
-    }
-  })
-}
-
-test "a run without the service's settings is refused" {
-  scenarios.run(main, autostart: false, () => {
-    outcome = run_command("run intake")
-    expect outcome.exit_code == 2 and outcome.stderr.contains("OFFER_SERVICE_URL")
-  })
-}
-
-test "a division or graduate can't be renamed after an offer" {
-  with_two_divisions(() => {
-    _ = run_cleanly()
-    without_risk = lists_of(
-      [("Other", 1, "ann bob cy"), ("Tech", 1, "ann bob cy")],
-      [("ann", "Tech Other"), ("bob", "Tech Other"), ("cy", "Other Tech")],
-    )
-    without_ann = lists_of(
-      [("Risk", 1, "Other bob cy"), ("Tech", 1, "Other bob cy")],
-      [("Other", "Tech Risk"), ("bob", "Tech Risk"), ("cy", "Risk Tech")],
-    )
-    (renamed, message) = each(
-      (without_risk, "Risk has made offers, so it has to be listed"),
-      (without_ann, "ann has had an offer, so has to be listed"),
-    )
-    write_lists(renamed)
-    expect run_command(each("run intake", "status intake", "roster intake"))
-      == CommandResult { exit_code: 2, stderr: "offer-rounds: lists.json: {message}\n" }
-  })
-}
-
-test "a damaged ledger is left alone, and nothing is sent" {
-  with_two_divisions(() => {
-    write_file("intake/ledger.json", "nonsense")
-    outcome = run_command("run intake")
-    expect outcome.exit_code == 2 and outcome.stderr.starts_with("offer-rounds: ledger.json: ")
-    expect read_file("intake/ledger.json") == "nonsense" and Peers.offers.is_empty()
-  })
-}
-
-test "a ledger that's well formed but can't be right is refused and left alone" {
-  with_upgrade_offered(() => {
-    (freed_by, round, message) = each(
-      ("cy", 2, "Tech's offer to cy is mentioned, but is missing"),
-      ("ann", 4_294_967_295, "Tech's offer to bob has an impossible round"),
-      ("ann", Int.max_value(), "Tech's offer to bob has an impossible round"),
-    )
-    upgrade = OfferId { division: "Tech", graduate: "bob" }
-    edit_ledger(ledger => {
-      ledger.reasons[upgrade].freed_by = freed_by
-      ledger.offers[upgrade].round = round
-    })
-
-    damaged = ledger_text()
-    expect run_command(each("run intake", "status intake", "roster intake"))
-      == CommandResult { exit_code: 2, stderr: "offer-rounds: ledger.json: {message}\n" }
-    expect read_file("intake/ledger.json") == damaged
-  })
-}
-
-type Damage = lose_offer(Few) | lose_reason(Few) | set_round(Few, Int) | set_freed_by(Few, Text)
-
-test "any damaged ledger is either refused before a call, or gives a report" (damage: Damage) {
-  with_upgrade_offered(() => {
-    var ledger = saved_ledger()
-    ids = ledger.offers.keys()
-    match damage {
-      :lose_offer(pick) => _ = ledger.offers.swap_remove(ids[pick % ids.size])
-      :lose_reason(pick) => _ = ledger.reasons.swap_remove(ids[pick % ids.size])
-      :set_round(pick, round) => ledger.offers[ids[pick % ids.size]].round = round
-      :set_freed_by(pick, graduate) => ledger.reasons[ids[pick % ids.size]].freed_by = graduate
-    }
-
-    write_ledger(ledger)
-    since = checkpoint()
-    for command in ["status intake", "run intake"] {
-      outcome = run_command(command)
-      if outcome.exit_code == 2 {
-        expect outcome.stderr.starts_with("offer-rounds: ledger.json: ")
-        expect since.outgoing_calls("POST").is_empty() and saved_ledger() == ledger
-      } else {
-        expect outcome.exit_code == 0 and outcome.stdout.contains("Division  Places")
-        expect said_to_be_new(outcome.stdout).size == since.outgoing_calls("POST /offers").size
-      }
-    }
-  })
-}
-
 test "nothing is sent if the replies can't be read" {
   with_two_divisions(() => {
     set_peer("offers", :status(401))
@@ -2220,24 +1812,7 @@ test "nothing is sent if the replies can't be read" {
   })
 }
 
-// ## Generated seasons
-
-const season_divisions: [(Str, Int, Str)] = [
-  ("Audit", 2, "di cy bob ann eve"),
-  ("Risk", 1, "ann bob cy di eve"),
-  ("Tech", 1, "eve ann di bob"),
-]
-
-const season_graduates: [(Str, Str)] = [
-  ("ann", "Tech Risk Audit"),
-  ("bob", "Risk Tech Audit"),
-  ("cy", "Tech Risk Audit"),
-  ("di", "Tech Risk Audit"),
-  ("eve", "Audit Tech"),
-]
-
 type Step = run | flaky_run | wait_days(Few) | accept(Few) | decline(Few)
-type Few = Int where 0 <= it <= 8
 
 // Replies to one of the open offers, if there are any, and returns it.
 fn reply_to_one(pick: Few, status: Str) -> FakeOffer? {
@@ -2283,22 +1858,10 @@ test "after any season, each graduate has just the best job that they accepted" 
   })
 }
 
-// ## Generated seasons with edits, against a model
-
 // Moves a name to a random position in a list, or takes it off, or adds it.
 fn shake(edit names: List<Text>, name: Str, edit rng: random.Rng) {
   names.retain(other => other != name)
   if rng.below(3) > 0 { names.insert(rng.below(names.size + 1), name) }
-}
-
-fn reply_to_some(edit rng: random.Rng) {
-  for offer in copy Peers.offers {
-    match (offer.status[..], rng.below(8)) {
-      ("open", 0..=2) => Peers.reply(offer.graduate, "accepted", offer.division)
-      ("open" | "accepted", 3) => Peers.reply(offer.graduate, "declined", offer.division)
-      else => {}
-    }
-  }
 }
 
 // Chooses which of the next run's calls are refused, or find an acceptance.
@@ -2424,24 +1987,12 @@ fn expect_no_harm(before: Model, after: Model) {
   }
 }
 
-fn labels_in(lines: [Str]) -> Set<Text> { Set.of(lines.map(line => "{line.cut(':').0.trim()}")) }
-
-// Returns the labels of the offers that the output puts down to a better job.
-fn said_to_give_way(output: Str) -> Set<Text> {
-  labels_in(output.lines().filter(line => line.ends_with("having accepted a division they prefer")))
-}
-
 // Returns the labels of the offers that have been ended for a better job since this was last
 // called.
 fn newly_given_way(before: Model) -> Set<Text> {
   pairs = Peers.ended_beside.filter(((ended, job)) => before.prefers(job, ended))
   Peers.ended_beside = []
   Set.of(pairs.map(((ended, _)) => ended.label()))
-}
-
-fn said_to_be_new(output: Str) -> Set<Text> {
-  section = (output.cut_text("New offers\n").1 else "").cut_text("\n\n").0
-  labels_in(section.lines().filter(line => not line.starts_with("    ")))
 }
 
 // Returns the names that follow `words` on their line, in order.
@@ -2467,8 +2018,6 @@ fn expect_explained(model: Model, stderr: Str) {
     expect stderr.contains(two_ways_out.replace("Risk", name)) == not named.is_empty()
   }
 }
-
-fn roster_rows() -> List<Text> { shown_by("roster").lines()[1..].map(row => "{row}") }
 
 fn expect_standings(model: Model, output: Str) {
   expect roster_rows() == model.lists.choices.keys().map(graduate => model.roster_row(graduate))
@@ -2587,8 +2136,6 @@ test "someone who is hired or unplaced stays so, unless they give up the job" (s
   })
 }
 
-// ## Generated seasons with lost and restored ledgers
-
 fn jobs_of(graduate: Str, offers: [FakeOffer]) -> List<Text> {
   offers
     .filter(offer => offer.graduate == graduate and offer.status == "accepted")
@@ -2626,16 +2173,6 @@ fn reply_in_queues(edit rng: random.Rng) {
     if offer.status != "open" or rng.below(3) > 0 { continue }
     accepts = offer.graduate is "ann" | "bob" and rng.below(8) > 0
     Peers.reply(offer.graduate, if accepts { "accepted" } else { "declined" }, offer.division)
-  }
-}
-
-// Loses the ledger, puts back one of the backups, or leaves it alone.
-fn shake_ledger(backups: [Text], edit rng: random.Rng) {
-  backup = rng.choice(backups.last_items(4)) else return
-  match rng.below(3) {
-    0 => remove_file("intake/ledger.json")
-    1 => write_file("intake/ledger.json", backup)
-    else => {}
   }
 }
 
@@ -2682,8 +2219,6 @@ test "whichever ledger a run finds, nobody loses an offer for a worse job, or qu
     }
   })
 }
-
-// ## Generated seasons with changes in places
 
 // A season leaves out one of these, since no record could show a cut that was then both undone and
 // lost with the ledger.
@@ -2744,6 +2279,131 @@ test "reasons never name a place twice, or more freed places than stayed free" (
 
       free = lists.divisions["Risk"].places - (Peers.offers.size - ended.size)
       history.push((ended.map(offer => offer.graduate), max(free, 0)))
+    }
+  })
+}
+
+// ## Mistakes in the files and settings
+
+test "lists that are missing or wrong are reported" {
+  with_intake([("Risk", 1, "zed")], [], () => {
+    expect run_command("run intake") == CommandResult {
+      exit_code: 2,
+      stderr: "offer-rounds: lists.json: zed, in the ranking of Risk, is unknown\n",
+    }
+
+    expect run_command("status nowhere") == CommandResult {
+      exit_code: 2,
+      stderr: "offer-rounds: nowhere/lists.json: no such file or folder\n",
+    }
+  })
+}
+
+test "a date that can't be read is refused before any call" {
+  with_two_divisions(() => {
+    source = `{"reply_days": 7, "graduates": [{"id": "ann", "choices": ["Risk"]}], "divisions": [`
+      + `{"name": "Risk", "closes": "2027-03-01", "places": 1, "ranking": ["ann"]}]}`
+    write_file("intake/lists.json", source)
+    since = checkpoint()
+    outcome = run_command(each("run intake", "status intake", "roster intake"))
+    expect outcome.exit_code == 2 and outcome.stdout == "" and outcome.stderr.contains("closes")
+    expect since.outgoing_calls("").is_empty()
+  })
+}
+
+test "a mark that isn't true or false is refused before any call" {
+  with_intake([("Risk", 1, "ann")], [("ann", "Risk")], () => {
+    source = `{"reply_days": 7, "divisions": [{"name": "Risk", "places": 1, "ranking": ["ann"]}], `
+      + `"graduates": [{"id": "ann", "left": "yes", "choices": ["Risk"]}]}`
+    write_file("intake/lists.json", source)
+    since = checkpoint()
+    outcome = run_command(each("run intake", "status intake", "roster intake"))
+    expect outcome.exit_code == 2 and outcome.stdout == "" and outcome.stderr.contains("left")
+    expect since.outgoing_calls("").is_empty()
+  })
+}
+
+test "a run without the service's settings is refused" {
+  with_program([], [], () => {
+    outcome = run_command("run intake")
+    expect outcome.exit_code == 2 and outcome.stderr.contains("OFFER_SERVICE_URL")
+  })
+}
+
+test "a division or graduate can't be renamed after an offer" {
+  with_two_divisions(() => {
+    _ = run_cleanly()
+    without_risk = lists_of(
+      [("Other", 1, "ann bob cy"), ("Tech", 1, "ann bob cy")],
+      [("ann", "Tech Other"), ("bob", "Tech Other"), ("cy", "Other Tech")],
+    )
+    without_ann = lists_of(
+      [("Risk", 1, "Other bob cy"), ("Tech", 1, "Other bob cy")],
+      [("Other", "Tech Risk"), ("bob", "Tech Risk"), ("cy", "Risk Tech")],
+    )
+    (renamed, message) = each(
+      (without_risk, "Risk has made offers, so it has to be listed"),
+      (without_ann, "ann has had an offer, so has to be listed"),
+    )
+    write_lists(renamed)
+    expect run_command(each("run intake", "status intake", "roster intake"))
+      == CommandResult { exit_code: 2, stderr: "offer-rounds: lists.json: {message}\n" }
+  })
+}
+
+test "a damaged ledger is left alone, and nothing is sent" {
+  with_two_divisions(() => {
+    write_file("intake/ledger.json", "nonsense")
+    outcome = run_command("run intake")
+    expect outcome.exit_code == 2 and outcome.stderr.starts_with("offer-rounds: ledger.json: ")
+    expect read_file("intake/ledger.json") == "nonsense" and Peers.offers.is_empty()
+  })
+}
+
+test "a ledger that's well formed but can't be right is refused and left alone" {
+  with_upgrade_offered(() => {
+    (freed_by, round, message) = each(
+      ("cy", 2, "Tech's offer to cy is mentioned, but is missing"),
+      ("ann", 4_294_967_295, "Tech's offer to bob has an impossible round"),
+      ("ann", Int.max_value(), "Tech's offer to bob has an impossible round"),
+    )
+    upgrade = OfferId { division: "Tech", graduate: "bob" }
+    edit_ledger(ledger => {
+      ledger.reasons[upgrade].freed_by = freed_by
+      ledger.offers[upgrade].round = round
+    })
+
+    damaged = ledger_text()
+    expect run_command(each("run intake", "status intake", "roster intake"))
+      == CommandResult { exit_code: 2, stderr: "offer-rounds: ledger.json: {message}\n" }
+    expect read_file("intake/ledger.json") == damaged
+  })
+}
+
+type Damage = lose_offer(Few) | lose_reason(Few) | set_round(Few, Int) | set_freed_by(Few, Text)
+
+test "any damaged ledger is either refused before a call, or gives a report" (damage: Damage) {
+  with_upgrade_offered(() => {
+    var ledger = saved_ledger()
+    ids = ledger.offers.keys()
+    match damage {
+      :lose_offer(pick) => _ = ledger.offers.swap_remove(ids[pick % ids.size])
+      :lose_reason(pick) => _ = ledger.reasons.swap_remove(ids[pick % ids.size])
+      :set_round(pick, round) => ledger.offers[ids[pick % ids.size]].round = round
+      :set_freed_by(pick, graduate) => ledger.reasons[ids[pick % ids.size]].freed_by = graduate
+    }
+
+    write_ledger(ledger)
+    since = checkpoint()
+    for command in ["status intake", "run intake"] {
+      outcome = run_command(command)
+      if outcome.exit_code == 2 {
+        expect outcome.stderr.starts_with("offer-rounds: ledger.json: ")
+        expect since.outgoing_calls("POST").is_empty() and saved_ledger() == ledger
+      } else {
+        expect outcome.exit_code == 0 and outcome.stdout.contains("Division  Places")
+        expect said_to_be_new(outcome.stdout).size == since.outgoing_calls("POST /offers").size
+      }
     }
   })
 }
