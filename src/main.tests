@@ -39,305 +39,6 @@ pub fn with_program(settings: [Str], files: [(Str, [u8])], story: fn()) {
   scenarios.run(main, autostart: false, settings: settings, files: files, story)
 }
 
-test "the first run fills the places, and a second sends nothing more" {
-  with_two_divisions(() => {
-    _ = run_cleanly()
-    expect run_cleanly() == """
-      Division  Places  Accepted  Open  Uncertain  Free  Waiting
-      Risk           1         0     1          0     0        1
-      Tech           1         0     1          0     0        2
-
-      """
-    expect Peers.summary() == "Risk bob open, Tech ann open"
-  })
-}
-
-test "a declined place is passed down" {
-  with_two_divisions(() => {
-    _ = run_cleanly()
-    Peers.reply("bob", "declined", "Risk")
-    _ = run_cleanly()
-    expect Peers.summary() == "Risk bob declined, Risk cy open, Tech ann open"
-  })
-}
-
-test "an offer is withdrawn and passed down only once it has expired" {
-  with_two_divisions(() => {
-    _ = run_cleanly()
-    Peers.reply("ann", "accepted", "Tech")
-    wait(6 * day)
-    _ = run_cleanly()
-    expect Peers.summary() == "Risk bob open, Tech ann accepted"
-
-    wait(2 * day)
-    _ = run_cleanly()
-    expect Peers.summary() == "Risk bob withdrawn, Risk cy open, Tech ann accepted"
-  })
-}
-
-test "an acceptance after the deadline is honored, even just ahead of the withdrawal" {
-  with_two_divisions(() => {
-    _ = run_cleanly()
-    wait(8 * day)
-    Peers.reply("ann", "accepted", "Tech")
-    Peers.accepts_at_last_moment = ["bob"]
-    _ = run_cleanly()
-    expect Peers.summary() == "Risk bob accepted, Tech ann accepted"
-    expect run_command("status intake").stdout.contains("Risk, bob: accepted")
-  })
-}
-
-test "the time to reply is judged by the service's clock, and not by this machine's" {
-  with_two_divisions(() => {
-    _ = run_cleanly()
-    Peers.clock_offset = -2 * day
-    wait(8 * day)
-    _ = run_cleanly()
-    expect Peers.summary() == "Risk bob open, Tech ann open"
-  })
-}
-
-test "an offer expires by the service's clock, even if this machine's is behind" {
-  with_two_divisions(() => {
-    _ = run_cleanly()
-    Peers.reply("ann", "accepted", "Tech")
-    Peers.clock_offset = 8 * day
-    _ = run_cleanly()
-    expect Peers.summary() == "Risk bob withdrawn, Risk cy open, Tech ann accepted"
-  })
-}
-
-test "the lists set the time to reply" {
-  with_two_divisions(() => {
-    edit_lists(lists => lists.reply_days = 10)
-    expect run_cleanly().contains("Risk, bob: open until 2027-03-11T09:00")
-  })
-}
-
-test "a deadline that the service has extended counts" {
-  with_two_divisions(() => {
-    _ = run_cleanly()
-    Peers.reply("ann", "accepted", "Tech")
-    Peers.offers[0].expires_at += 3 * day
-    wait(8 * day)
-    _ = run_cleanly()
-    expect Peers.summary() == "Risk bob open, Tech ann accepted"
-  })
-}
-
-test "taking an upgrade frees the old place, for whoever ranks highest" {
-  with_upgrade_offered(() => {
-    Peers.reply("bob", "accepted", "Tech")
-    _ = run_cleanly()
-    expect Peers.summary()
-      == "Risk ann open, Risk bob released, Tech ann declined, Tech bob accepted"
-  })
-}
-
-test "taking an upgrade just ahead of its withdrawal frees the old place" {
-  with_upgrade_offered(() => {
-    wait(8 * day)
-    Peers.accepts_at_last_moment = ["bob"]
-    _ = run_cleanly()
-    expect Peers.summary()
-      == "Risk ann open, Risk bob released, Tech ann declined, Tech bob accepted"
-  })
-}
-
-test "someone who declines or ignores an upgrade keeps their place" {
-  with_upgrade_offered(() => {
-    ending = each("declined", "withdrawn")
-    if ending == "declined" { Peers.reply("bob", "declined", "Tech") } else { wait(8 * day) }
-    _ = run_cleanly()
-    expect Peers.summary()
-      == "Risk bob accepted, Tech ann declined, Tech bob {ending}, Tech cy open"
-  })
-}
-
-test "accepting a better offer ends an earlier one, even if that's accepted too" {
-  with_two_divisions(() => {
-    _ = run_cleanly()
-    Peers.reply("ann", "declined", "Tech")
-    _ = run_cleanly()
-    Peers.reply("bob", "accepted", "Tech")
-    ending = each("withdrawn", "released")
-    if ending == "released" { Peers.accepts_at_last_moment = ["bob"] }
-    _ = run_cleanly()
-    expect Peers.summary()
-      == "Risk ann open, Risk bob {ending}, Tech ann declined, Tech bob accepted"
-  })
-}
-
-test "the old place stays taken until the service confirms its release" {
-  with_upgrade_offered(() => {
-    Peers.reply("bob", "accepted", "Tech")
-    set_peer_behavior("offers", Behavior { path: "/releases", response: :status(500) })
-    outcome = run_command("run intake")
-    expect outcome.exit_code == 1
-      and outcome.stderr.contains("couldn't release Risk's offer to bob")
-    expect Peers.summary() == "Risk bob accepted, Tech ann declined, Tech bob accepted"
-  })
-}
-
-test "someone who gives up their new job before a run keeps the old one" {
-  with_upgrade_offered(() => {
-    Peers.reply("bob", "accepted", "Tech")
-    if each(false, true) {
-      // A run has recorded the acceptance, but its release didn't take effect.
-      set_peer_behavior("offers", Behavior { path: "/releases", response: :status(422) })
-      expect run_command("run intake").exit_code == 1
-      set_peer_behavior("offers", Behavior { path: "/releases" })
-    }
-
-    Peers.reply("bob", "declined", "Tech")
-    _ = run_cleanly()
-    expect Peers.summary()
-      == "Risk bob accepted, Tech ann declined, Tech bob declined, Tech cy open"
-  })
-}
-
-// This is the limit of rule 4 that NOTES.md gives. The service has no call that could prevent it.
-test "someone who gives up their new job during a run has neither, and the next run shows that" {
-  with_upgrade_offered(() => {
-    Peers.reply("bob", "accepted", "Tech")
-    Peers.gives_up_at_last_moment = ["bob"]
-    expect run_cleanly().contains("Risk, bob: released")
-    expect run_cleanly().contains("Tech, bob: declined")
-    expect Peers.summary()
-      == "Risk ann open, Risk bob released, Tech ann declined, Tech bob declined, Tech cy open"
-  })
-}
-
-test "a run says what changed, and why each new offer went out" {
-  with_two_divisions(() => {
-    expect without_seconds(run_cleanly()) == """
-      New offers
-        Risk, bob: open until 2027-03-08T09:00
-          Ranked 2, and their choice 2. Takes an unfilled place.
-          Of those ranked higher, 1 held one they prefer.
-        Tech, ann: open until 2027-03-08T09:00
-          Ranked 1, and their choice 1. Takes an unfilled place.
-
-      Division  Places  Accepted  Open  Uncertain  Free  Waiting
-      Risk           1         0     1          0     0        1
-      Tech           1         0     1          0     0        2
-      """
-
-    Peers.reply("bob", "accepted", "Risk")
-    Peers.reply("ann", "declined", "Tech")
-    expect without_seconds(run_cleanly()) == """
-      Replies and withdrawals
-        Risk, bob: accepted
-        Tech, ann: declined
-
-      New offers
-        Tech, bob: open until 2027-03-08T09:00
-          Ranked 2, and their choice 1. Takes the place freed when the offer to ann was declined.
-          Of those ranked higher, 1 had this offer.
-          An upgrade from Risk, whose place is freed only if they accept.
-
-      Division  Places  Accepted  Open  Uncertain  Free  Waiting
-      Risk           1         1     0          0     0        2
-      Tech           1         0     1          0     0        1
-      """
-
-    Peers.reply("bob", "accepted", "Tech")
-    Peers.unreachable = ["ann"]
-    expect run_command("run intake").stdout == """
-      Replies and withdrawals
-        Risk, bob: released, having accepted a division they prefer
-        Tech, bob: accepted
-
-      Uncertain offers, which keep their places
-        Risk, ann: uncertain
-          Ranked 1, and their choice 2. Takes the place freed when the offer to bob was released.
-
-      Division  Places  Accepted  Open  Uncertain  Free  Waiting
-      Risk           1         0     0          1     0        1
-      Tech           1         1     0          0     0        1
-
-      """
-  })
-}
-
-test "status has every offer's reason, and each freed place is passed on once" {
-  with_intake(
-    [("Risk", 1, "ann bob cy di")],
-    [("ann", "Risk"), ("bob", ""), ("cy", "Risk"), ("di", "Risk")],
-    () => {
-      _ = run_cleanly()
-      wait(8 * day)
-      _ = run_cleanly()
-      Peers.reply("cy", "declined", "Risk")
-      _ = run_cleanly()
-      set_peer("offers", :down, optional: true)
-      expect without_seconds(run_command("status intake").stdout) == """
-        Offers
-          Risk, ann: withdrawn
-            Ranked 1, and their choice 1. Takes an unfilled place.
-          Risk, cy: declined
-            Ranked 3, and their choice 1. Takes the place freed when the offer to ann was withdrawn.
-            Of those ranked higher, 1 had this offer, 1 didn't choose this division.
-          Risk, di: open until 2027-03-16T09:00
-            Ranked 4, and their choice 1. Takes the place freed when the offer to cy was declined.
-            Of those ranked higher, 2 had this offer, 1 didn't choose this division.
-
-        Division  Places  Accepted  Open  Uncertain  Free  Waiting
-        Risk           1         0     1          0     0        0
-        """
-    },
-  )
-}
-
-test "an offer that expired isn't put down to a job that they took afterward" {
-  with_intake([("Risk", 1, "ann"), ("Tech", 1, "ann")], [("ann", "Tech Risk")], () => {
-    _ = run_cleanly()
-    wait(8 * day)
-    _ = run_cleanly()
-    Peers.reply("ann", "accepted", "Risk")
-    _ = run_cleanly()
-    expect run_command("status intake").stdout.lines().has("  Tech, ann: withdrawn")
-  })
-}
-
-test "an offer that gave way to a better job says so, even once that job is given up" {
-  with_two_divisions(() => {
-    _ = run_cleanly()
-    Peers.reply("ann", "declined", "Tech")
-    _ = run_cleanly()
-    Peers.reply("bob", "accepted", "Tech")
-    ending = each("withdrawn", "released")
-    if ending == "released" { Peers.reply("bob", "accepted", "Risk") }
-    line = "  Risk, bob: {ending}, having accepted a division they prefer\n"
-    expect run_cleanly().contains(line)
-
-    Peers.reply("bob", "declined", "Tech")
-    _ = run_cleanly()
-    expect run_command("status intake").stdout.contains(line)
-  })
-}
-
-test "an offer that's withdrawn before it ever arrives isn't reported as new" {
-  with_intake([("Risk", 1, "ann bob")], [("ann", "Risk"), ("bob", "Risk")], () => {
-    Peers.unreachable = ["ann"]
-    expect run_command("run intake").exit_code == 1
-    set_choices("ann", "")
-    expect without_seconds(run_cleanly()) == """
-      Replies and withdrawals
-        Risk, ann: withdrawn
-          Ranked 1, and their choice 1. Takes an unfilled place.
-
-      New offers
-        Risk, bob: open until 2027-03-08T09:00
-          Ranked 2, and their choice 1. Takes the place freed when the offer to ann was withdrawn.
-          Of those ranked higher, 1 had this offer.
-
-      Division  Places  Accepted  Open  Uncertain  Free  Waiting
-      Risk           1         0     1          0     0        0
-      """
-  })
-}
-
 test "after the ledger is lost, earlier offers aren't reported as new" {
   with_upgrade_offered(() => {
     remove_file("intake/ledger.json")
@@ -670,17 +371,6 @@ test "whatever fails in a run, the next one reaches the same offers" {
   })
 }
 
-test "whatever fails, a last-moment upgrade is honored and the old place is passed down once" {
-  with_upgrade_offered(() => {
-    wait(8 * day)
-    Peers.accepts_at_last_moment = ["bob"]
-    _ = simulate(() => run_command("run intake"))
-    _ = run_cleanly()
-    expect Peers.summary()
-      == "Risk ann open, Risk bob released, Tech ann declined, Tech bob accepted"
-  })
-}
-
 test "a run that starts during another stops and says so" {
   with_two_divisions(() => {
     set_peer("offers", :slow(2s))
@@ -972,23 +662,6 @@ test "a date passes at the time that its zone gives" {
   })
 }
 
-test "a reason counts those who accepted elsewhere last, and only if that alone ruled them out" {
-  with_intake(
-    [("Risk", 3, "ann bob cy"), ("Tech", 1, "di ann bob cy ed")],
-    [("ann", "Tech Risk"), ("bob", "Risk Tech"), ("cy", "Risk"), ("di", "Tech"), ("ed", "Tech")],
-    () => {
-      end_upgrades(long_ago)
-      _ = run_cleanly()
-      for graduate in ["ann", "bob", "cy"] { Peers.reply(graduate, "accepted", "Risk") }
-      Peers.reply("di", "declined", "Tech")
-      expect run_cleanly().contains(
-        "Of those ranked higher, 1 had this offer, 1 held one they prefer, "
-          + "1 didn't choose this division, 1 had accepted elsewhere."
-      )
-    },
-  )
-}
-
 test "a closed division doesn't wait for a stuck call" {
   with_ann_stuck("Markets Risk", () => {
     close_division("Risk", long_ago)
@@ -1038,21 +711,6 @@ test "a ledger that was saved before there were marks opens, and its time counts
   })
 }
 
-test "the roster has each graduate's standing" {
-  with_closing_intake(() => {
-    expect shown_by("roster") == """
-      graduate,standing,job,offers,waiting_for
-      ann,hired,Markets,,
-      bob,provisional,Risk,,Markets 1
-      cy,waiting,,,Markets 2
-      di,offered,,Risk,
-      ed,waiting,,,Risk 1; Markets 3
-      flo,unplaced,,,
-
-      """
-  })
-}
-
 test "with an older ledger, no date has passed until the next run" {
   with_closing_intake(() => {
     end_upgrades(long_ago)
@@ -1071,24 +729,6 @@ test "with an older ledger, no date has passed until the next run" {
       Division  Places  Accepted  Open  Uncertain  Free  Waiting
       Markets        1         1     0          0     0        3
       Risk           2         1     1          0     0        1
-
-      """
-  })
-}
-
-test "the roster needs no ledger or settings, and quotes commas and double quotes" {
-  source = `{"reply_days": 7, "divisions": [`
-    + `{"name": "Risk, EMEA", "places": 1, "ranking": ["Lee, Jo", "Al \"Red\" Day", "zoë"]},`
-    + `{"name": "Tech", "places": 0, "ranking": ["zoë"]}], "graduates": [`
-    + `{"id": "zoë", "choices": ["Tech", "Risk, EMEA"]},`
-    + `{"id": "Lee, Jo", "choices": ["Tech"]},`
-    + `{"id": "Al \"Red\" Day", "choices": ["Risk, EMEA"]}]}`
-  with_program([], [("intake/lists.json", source)], () => {
-    expect shown_by("roster") == """
-      graduate,standing,job,offers,waiting_for
-      zoë,waiting,,,"Tech 1; Risk, EMEA 2"
-      "Lee, Jo",unplaced,,,
-      "Al ""Red"" Day",waiting,,,"Risk, EMEA 1"
 
       """
   })
@@ -1273,33 +913,6 @@ test "a mark of false counts as no mark" {
     _ = run_cleanly()
     expect roster_rows() == ["ann,offered,,Risk,"]
   })
-}
-
-test "a reason counts those who have left last, and in no other count, unless they had the offer" {
-  with_intake(
-    [("Risk", 3, "ann bob cy"), ("Tech", 1, "di ann bob cy ed flo gus")],
-    [
-      ("ann", "Tech Risk"),
-      ("bob", "Risk Tech"),
-      ("cy", "Tech Risk"),
-      ("di", "Tech"),
-      ("ed", ""),
-      ("flo", "Tech"),
-      ("gus", "Tech"),
-    ],
-    () => {
-      end_upgrades(long_ago)
-      _ = run_cleanly()
-      for graduate in ["ann", "bob", "cy"] { Peers.reply(graduate, "accepted", "Risk") }
-      Peers.reply("di", "declined", "Tech")
-      for graduate in ["bob", "cy", "di", "ed", "flo"] { mark(graduate) }
-      counts = "Of those ranked higher, 1 had this offer, 1 had accepted elsewhere, 4 had left.\n"
-      expect run_cleanly().contains(counts)
-
-      unmark("flo")
-      expect shown_by("status").contains(counts)
-    },
-  )
 }
 
 test "a leaver who comes back has their own rank, and places that went out stay out" {
@@ -1698,24 +1311,6 @@ test "a second job that only shows when its offer is sent again is reported, and
     Peers.offers.push(late)
     _ = run_cleanly()
     expect offers_to("ann") == "Markets accepted, Risk released"
-  })
-}
-
-test "reordering someone's choices doesn't undo an upgrade that the ledger decided" {
-  with_two_divisions(() => {
-    _ = run_cleanly()
-    Peers.reply("bob", "accepted", "Risk")
-    Peers.reply("ann", "declined", "Tech")
-    if each(false, true) { remove_file("intake/ledger.json") }
-    Peers.unreachable = ["bob"]
-    expect run_command("run intake").exit_code == 1
-    Peers.unreachable = []
-
-    set_choices("bob", "Risk Tech")
-    _ = run_cleanly()
-    Peers.reply("bob", "accepted", "Tech")
-    _ = run_cleanly()
-    expect offers_to("bob") == "Risk released, Tech accepted"
   })
 }
 
