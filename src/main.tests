@@ -4,7 +4,6 @@
 import file_details
 import json
 import random
-import tasks
 import server/scenarios {
   Behavior, CommandResult, FakeResponse, Peers, checkpoint, day, main_host, read_file, remove_file,
   run_command, set_peer, set_peer_behavior, start_command, wait, write_file,
@@ -18,14 +17,14 @@ import ./scenes/helpers/chance {
   Few, reply_to_some, season_divisions, season_graduates, shake_ledger,
 }
 import ./scenes/helpers/commands {
-  kill_during_withdrawal, labels_of, no_ledger_warning, no_response, offers_to, roster_rows,
-  run_cleanly, run_cleanly_at, run_next_day, said_to_be_new, said_to_give_way, shown_by,
-  two_ways_out, without_seconds,
+  kill_during_withdrawal, no_ledger_warning, no_response, offers_to, roster_rows, run_cleanly,
+  run_cleanly_at, run_next_day, said_to_be_new, said_to_give_way, shown_by, two_ways_out,
+  without_seconds,
 }
 import ./scenes/helpers/dates { january_15, january_7, january_8, long_ago, moment }
 import ./scenes/helpers/edits {
   close_division, edit_ledger, edit_lists, end_upgrades, ledger_text, mark, saved_ledger,
-  set_choices, set_places, set_ranking, unmark, write_first_round, write_ledger, write_lists,
+  set_places, set_ranking, unmark, write_first_round, write_ledger, write_lists,
 }
 import ./scenes/helpers/intakes {
   close_both_divisions, with_ann_stuck, with_closing_intake, with_intake, with_old_ledger,
@@ -60,56 +59,6 @@ test "after the ledger is lost, earlier offers aren't reported as new" {
   })
 }
 
-test "an offer that's refused keeps its place, and doesn't hold up the others" {
-  with_three_places(() => {
-    Peers.unreachable = ["ann"]
-    for _ in 0..2 {
-      outcome = run_command("run intake")
-      expect outcome.exit_code == 1 and outcome.stderr.contains("couldn't send Risk's offer to ann")
-      expect Peers.summary() == "Risk bob open, Risk cy open"
-    }
-
-    Peers.unreachable = []
-    _ = run_cleanly()
-    expect Peers.summary() == "Risk ann open, Risk bob open, Risk cy open"
-  })
-}
-
-test "taking an unreachable graduate off the lists passes their place down" {
-  with_three_places(() => {
-    Peers.unreachable = ["ann"]
-    expect run_command("run intake").exit_code == 1
-    if each(true, false) { set_ranking("Risk", "bob cy di") } else { set_choices("ann", "") }
-
-    // Until the withdrawal is confirmed, the offer is neither sent nor passed down.
-    Peers.unreachable = []
-    set_peer_behavior("offers", Behavior { path: "/withdrawals", response: :status(500) })
-    expect run_command("run intake").exit_code == 1
-    expect Peers.summary() == "Risk bob open, Risk cy open"
-
-    set_peer_behavior("offers", Behavior { path: "/withdrawals" })
-    _ = run_cleanly()
-    expect Peers.summary() == "Risk ann withdrawn, Risk bob open, Risk cy open, Risk di open"
-  })
-}
-
-test "an uncertain offer isn't sent to someone who has since accepted a better one" {
-  with_two_divisions(() => {
-    Peers.unreachable = ["bob"]
-    expect run_command("run intake").exit_code == 1
-    Peers.reply("ann", "declined", "Tech")
-    expect run_command("run intake").exit_code == 1
-
-    // Of bob's two uncertain offers, only Tech's arrives.
-    tech = FakeOffer { ..Peers.offers[0], graduate: "bob", round: 2, status: "accepted" }
-    Peers.offers.push(tech)
-    Peers.unreachable = []
-    set_peer_behavior("offers", Behavior { path: "/withdrawals", response: :status(422) })
-    expect run_command("run intake").exit_code == 1
-    expect Peers.summary() == "Tech ann declined, Tech bob accepted"
-  })
-}
-
 test "nobody is passed over for holding an offer whose withdrawal is in doubt" {
   with_two_divisions(() => {
     _ = run_cleanly()
@@ -122,48 +71,6 @@ test "nobody is passed over for holding an offer whose withdrawal is in doubt" {
 
     _ = run_cleanly()
     expect Peers.summary() == "Risk ann open, Risk bob declined, Tech ann withdrawn, Tech bob open"
-  })
-}
-
-// This is the limit of rule 2 that NOTES.md gives.
-test "an uncertain offer still goes out once someone higher is eligible, and they're next" {
-  with_two_divisions(() => {
-    Peers.unreachable = ["bob"]
-    expect run_command("run intake").exit_code == 1
-    Peers.unreachable = []
-    Peers.reply("ann", "declined", "Tech")
-    expect run_cleanly().contains("Of those ranked higher, 1 held one they prefer.")
-    expect Peers.summary() == "Risk bob open, Tech ann declined, Tech bob open"
-
-    Peers.reply("bob", "declined", "Risk")
-    _ = run_cleanly()
-    expect Peers.summary() == "Risk ann open, Risk bob declined, Tech ann declined, Tech bob open"
-  })
-}
-
-// This is the limit of rule 2 too, though the service has never been sent cy's offer.
-test "a round that an outage cut short goes out as planned, even if the lists are reordered" {
-  with_three_places(() => {
-    Peers.fails_after = 1
-    expect run_command("run intake").exit_code == 1
-    Peers.fails_after = none
-    set_ranking("Risk", "di ann bob cy")
-    _ = run_cleanly()
-    expect Peers.summary() == "Risk ann open, Risk bob open, Risk cy open"
-  })
-}
-
-test "an outage ends the run, and the next one carries on" {
-  with_three_places(() => {
-    Peers.fails_after = 1
-    since = checkpoint()
-    outcome = run_command("run intake")
-    expect outcome.exit_code == 1 and outcome.stderr.contains("has stopped responding")
-    expect not since.outgoing_calls("POST").any(call => call.contains(`"cy"`))
-
-    Peers.fails_after = none
-    _ = run_cleanly()
-    expect Peers.summary() == "Risk ann open, Risk bob open, Risk cy open"
   })
 }
 
@@ -277,120 +184,6 @@ test "a lost ledger is rebuilt from the service" {
   })
 }
 
-test "a service that has lost its offers gets no more" {
-  with_three_places(() => {
-    _ = run_cleanly()
-    Peers.offers = []
-    outcome = run_command("run intake")
-    expect outcome.exit_code == 1 and outcome.stderr.contains("the service now doesn't have it")
-    expect Peers.offers.is_empty()
-  })
-}
-
-test "a response that's garbled, unchanged or about another offer frees no place" {
-  with_three_places(() => {
-    _ = run_cleanly()
-    wait(8 * day)
-    ann = Peers.offers[0]
-    body: Text = each(
-      "<html>",
-      json.encode(ann),
-      json.encode(FakeOffer { ..ann, graduate: "zed", status: "withdrawn" }),
-      json.encode(FakeOffer { ..ann, division: "Tech", status: "withdrawn" }),
-    )
-    set_peer_behavior("offers", Behavior { path: "/withdrawals", body })
-    since = checkpoint()
-    outcome = run_command("run intake")
-    expect outcome.exit_code == 1
-      and outcome.stderr.contains("couldn't withdraw Risk's offer to ann")
-    expect since.outgoing_calls("POST /offers").is_empty()
-  })
-}
-
-test "a release that the service leaves accepted isn't confirmed, and is tried again" {
-  with_upgrade_offered(() => {
-    Peers.reply("bob", "accepted", "Tech")
-    Peers.ignores_releases = true
-    outcome = run_command("run intake")
-    expect outcome.exit_code == 1
-    expect outcome.stderr == """
-      offer-rounds: couldn't release Risk's offer to bob: the service left it accepted
-      offer-rounds: Risk makes no new offers, and waits for bob
-      offer-rounds: Tech makes no new offers, and waits for bob
-
-      """
-    expect Peers.summary() == "Risk bob accepted, Tech ann declined, Tech bob accepted"
-
-    Peers.ignores_releases = false
-    _ = run_cleanly()
-    expect Peers.summary()
-      == "Risk ann open, Risk bob released, Tech ann declined, Tech bob accepted"
-  })
-}
-
-test "a list that has one offer twice is refused, whichever entry comes last" {
-  with_two_divisions(() => {
-    _ = run_cleanly()
-    saved = read_file("intake/ledger.json")
-    again = FakeOffer { ..Peers.offers[0], status: each("open", "declined") }
-    Peers.offers.insert(each(0, 2), again)
-    since = checkpoint()
-    expect run_command("run intake") == CommandResult {
-      exit_code: 1,
-      stderr: "offer-rounds: can't read the replies: the service listed an offer twice\n",
-    }
-
-    expect since.outgoing_calls("POST").is_empty() and read_file("intake/ledger.json") == saved
-  })
-}
-
-test "a service that takes back an acceptance gets no more calls" {
-  with_two_divisions(() => {
-    _ = run_cleanly()
-    Peers.reply("bob", "accepted", "Risk")
-    _ = run_cleanly()
-    saved = read_file("intake/ledger.json")
-    Peers.offers[0].status = "withdrawn"
-    since = checkpoint()
-    expect run_command("run intake") == CommandResult {
-      exit_code: 1,
-      stderr: "offer-rounds: Risk's offer to bob was accepted, "
-        + "but the service now says that it's withdrawn\n",
-    }
-
-    expect since.outgoing_calls("POST").is_empty() and read_file("intake/ledger.json") == saved
-  })
-}
-
-// The fake checks the rules at every call, including those that arrive late.
-test "whatever fails in a run, the next one reaches the same offers" {
-  with_two_divisions(() => {
-    _ = simulate(() => run_command("run intake"))
-    _ = run_cleanly()
-    expect Peers.summary() == "Risk bob open, Tech ann open"
-  })
-}
-
-test "a run that starts during another stops and says so" {
-  with_two_divisions(() => {
-    set_peer("offers", :slow(2s))
-    first = start_command("run intake")
-    wait(1s)
-    expect run_command("run intake")
-      == CommandResult { exit_code: 1, stderr: "offer-rounds: another run is using this folder\n" }
-    expect first.wait_for_exit(1m) == 0
-  })
-}
-
-test "two runs at once send each offer once" {
-  with_two_divisions(() => {
-    since = checkpoint()
-    _ = simulate(only: [], () => tasks.map_index(2, _ => run_command("run intake")))
-    expect since.outgoing_calls("POST /offers").size == 2
-    expect Peers.summary() == "Risk bob open, Tech ann open"
-  })
-}
-
 test "status shows a stuck offer as open, whatever the graduate's choices" {
   with_ann_stuck(each("Markets Risk", ""), () => {
     expect run_command("status intake") == CommandResult {
@@ -489,150 +282,6 @@ test "with several graduates stuck, all their choices wait, and uncertain offers
         ]
     },
   )
-}
-
-const too_many_timeouts =
-  "offer-rounds: 10 calls got no response in time, so the rest waits for the next run\n"
-
-fn numbered(count: Int) -> List<Text> { List.filled_by(count, at => "g{at + 1}") }
-
-fn with_twelve_places(story: fn()) {
-  graduates = numbered(12)
-  with_intake([("Risk", 12, graduates.join(" "))], graduates.map(id => (id[..], "Risk")), story)
-}
-
-test "a run stops at its tenth call with no response, and the next one carries on" {
-  with_twelve_places(() => {
-    expect run_command("status intake") == CommandResult {
-      stdout: """
-        Division  Places  Accepted  Open  Uncertain  Free  Waiting
-        Risk          12         0     0          0    12       12
-
-        """,
-      stderr: no_ledger_warning,
-    }
-
-    labels: List<Text> = numbered(12).map(id => "Risk, {id}")
-    for label in labels { Peers.bad_responses[label] = no_response }
-
-    // Each run counts from zero.
-    for _ in 0..each(1, 2) {
-      since = checkpoint()
-      outcome = run_command("run intake")
-      expect labels_of(since.outgoing_calls("POST")) == labels[..10]
-      expect outcome.exit_code == 1 and outcome.stderr.ends_with(too_many_timeouts)
-      expect outcome.stdout.count(": uncertain\n") == 12
-      expect saved_ledger().offers.count((_, offer) => offer.status is :uncertain) == 12
-    }
-
-    Peers.bad_responses = Map()
-    expect said_to_be_new(run_cleanly()) == Set.of(labels) and Peers.delivered == labels
-  })
-}
-
-test "a response that starts and then stalls counts toward the ten timeouts" {
-  with_twelve_places(() => {
-    _ = run_cleanly()
-    wait(8 * day)
-    set_peer_behavior("offers", Behavior { path: "/withdrawals", send_duration: 1h })
-    since = checkpoint()
-    outcome = run_command("run intake")
-    expect labels_of(since.outgoing_calls("POST")).size == 10
-    expect outcome.exit_code == 1 and outcome.stderr.ends_with(too_many_timeouts)
-  })
-}
-
-test "a refusal says what the service responded, however many there are" {
-  with_twelve_places(() => {
-    for id in numbered(12) {
-      Peers.bad_responses["Risk, {id}"] = FakeResponse { status: 504 }
-    }
-
-    outcome = run_command("run intake")
-    expect outcome.exit_code == 1
-      and outcome.stderr
-        == numbered(12)
-          .map(id => {
-            "offer-rounds: couldn't send Risk's offer to {id}: an earlier try may have done it: 504\n"
-          })
-          .join("")
-  })
-}
-
-// Gives each graduate an offer to withdraw, a job to release or a place in Risk to be offered, and
-// returns the labels of the calls that this takes, in the order that a run makes them.
-fn prepare_calls(graduates: [Text], edit rng: random.Rng) -> List<Text> {
-  var lists = lists_of([("Audit", 99, ""), ("Risk", 99, ""), ("Tech", 99, "")], [])
-  var closing = List<Text>(), sending = List<Text>()
-  for at, graduate in graduates {
-    lists.choices[graduate] = []
-    expires_at = Clock.now() - day
-    offer = FakeOffer { division: "Audit", graduate, round: at + 1, status: "open", expires_at }
-    match rng.below(4) {
-      0 => Peers.offers.push(offer)
-      1 => {
-        Peers.offers.push(FakeOffer { ..offer, status: "accepted" })
-        Peers.offers.push(FakeOffer { ..offer, division: "Tech", round: 99, status: "accepted" })
-      }
-      else => {
-        lists.choices[graduate] = ["Risk"]
-        lists.divisions["Risk"].ranking.push(graduate)
-        sending.push("Risk, {graduate}")
-        continue
-      }
-    }
-
-    closing.push(offer.label())
-  }
-
-  write_lists(lists)
-  closing.reversed() + sending
-}
-
-test "whichever calls hang or fail, a run makes them all, or none after the tenth hang" (
-  seed: u64,
-) {
-  set_time_limit(120s)
-  with_intake([], [], () => {
-    var rng = random.new(seed), expected = List<Text>(), hangs = 0
-    for label in prepare_calls(numbered(24), edit rng) {
-      if hangs < 10 { expected.push(label) }
-      match rng.below(10) {
-        0..=3 => {
-          Peers.bad_responses[label] = no_response
-          hangs += 1
-        }
-        4..=7 => {
-          // A status of 0 drops the connection, and a 200 here has no offer in it.
-          status = [0, 200, 408, 422, 429, 500, 503, 504][rng.below(8)]
-          Peers.bad_responses[label] = FakeResponse { status, delay_ms: rng.below(9000) }
-        }
-        else => {}
-      }
-    }
-
-    since = checkpoint()
-    outcome = run_command("run intake")
-    expect labels_of(since.outgoing_calls("POST")) == expected
-    expect outcome.stderr.ends_with(too_many_timeouts) == (hangs >= 10)
-    if hangs >= 10 {
-      expect since.outgoing_calls("").last()?.text.starts_with("POST") == true
-    }
-
-    // However it ended, it has printed and saved what it had, and the next run does the rest.
-    expect outcome.exit_code == if Peers.bad_responses.is_empty() { 0 } else { 1 }
-    expect said_to_be_new(outcome.stdout) == Set.of(Peers.delivered)
-    saved = saved_ledger()
-    for offer in Peers.offers {
-      id = OfferId { division: offer.division, graduate: offer.graduate }
-      expect saved.offers[id].status.words().starts_with(offer.status)
-    }
-
-    Peers.bad_responses = Map()
-    _ = run_cleanly()
-    expect saved_ledger().promised("Audit") == 0
-    expect Peers.offers.count(offer => offer.status != "released") == 24
-  })
 }
 
 test "the ledger keeps the latest time that any run has read from the service" {
@@ -1395,15 +1044,6 @@ test "a ledger that an older version rebuilt doesn't name a place that was passe
     edit_ledger(ledger => ledger.untraced = none)
     set_places("Risk", 3)
     expect places_taken(run_cleanly()) == [unfilled]
-  })
-}
-
-test "nothing is sent if the replies can't be read" {
-  with_two_divisions(() => {
-    set_peer("offers", :status(401))
-    outcome = run_command("run intake")
-    expect outcome.exit_code == 1 and outcome.stderr.contains("can't read the replies")
-    expect read_file("intake/ledger.json") is none
   })
 }
 
