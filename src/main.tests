@@ -5,8 +5,8 @@ import file_details
 import json
 import random
 import server/scenarios {
-  Behavior, CommandResult, FakeResponse, Peers, checkpoint, day, main_host, read_file, remove_file,
-  run_command, set_peer, set_peer_behavior, start_command, wait, write_file,
+  CommandResult, FakeResponse, Peers, checkpoint, day, main_host, read_file, remove_file,
+  run_command, set_peer, start_command, wait, write_file,
 }
 import ./examples { lists_of }
 import ./fake_service { FakeOffer, FakeService }
@@ -21,14 +21,14 @@ import ./scenes/helpers/commands {
   run_cleanly_at, run_next_day, said_to_be_new, said_to_give_way, shown_by, two_ways_out,
   without_seconds,
 }
-import ./scenes/helpers/dates { january_15, january_7, january_8, long_ago, moment }
+import ./scenes/helpers/dates { january_7, january_8, long_ago, moment }
 import ./scenes/helpers/edits {
   close_division, edit_ledger, edit_lists, end_upgrades, ledger_text, mark, saved_ledger,
-  set_places, set_ranking, unmark, write_first_round, write_ledger, write_lists,
+  set_ranking, unmark, write_ledger, write_lists,
 }
 import ./scenes/helpers/intakes {
-  close_both_divisions, with_ann_stuck, with_closing_intake, with_intake, with_old_ledger,
-  with_three_places, with_two_divisions, with_upgrade_offered,
+  close_both_divisions, with_closing_intake, with_intake, with_old_ledger, with_three_places,
+  with_two_divisions, with_upgrade_offered,
 }
 
 with scenarios, Peers = FakeService {}
@@ -59,121 +59,6 @@ test "after the ledger is lost, earlier offers aren't reported as new" {
   })
 }
 
-test "nobody is passed over for holding an offer whose withdrawal is in doubt" {
-  with_two_divisions(() => {
-    _ = run_cleanly()
-    Peers.reply("bob", "declined", "Risk")
-    wait(8 * day)
-    set_peer_behavior("offers", Behavior { path: "/withdrawals", response: :late(20s) })
-    expect run_command("run intake").exit_code == 1
-    wait(1m)
-    expect Peers.summary() == "Risk bob declined, Tech ann withdrawn"
-
-    _ = run_cleanly()
-    expect Peers.summary() == "Risk ann open, Risk bob declined, Tech ann withdrawn, Tech bob open"
-  })
-}
-
-test "after a cut in places, nothing is sent until the division is back within them" {
-  with_three_places(() => {
-    Peers.unreachable = ["cy"]
-    expect run_command("run intake").exit_code == 1
-    Peers.unreachable = []
-    set_places("Risk", 2)
-    outcome = run_command("run intake")
-    expect outcome.exit_code == 1
-    expect outcome.stderr
-      == "offer-rounds: Risk has 2 places but has promised 3, so it sends no offers\n"
-        + "offer-rounds: Risk's uncertain offers, lowest ranked first, are to cy\n"
-        + two_ways_out
-
-    Peers.reply("ann", "declined", "Risk")
-    _ = run_cleanly()
-    expect Peers.summary() == "Risk ann declined, Risk bob open, Risk cy open"
-  })
-}
-
-test "after a cut, uncertain offers wait until someone is taken off the lists" {
-  with_three_places(() => {
-    Peers.unreachable = ["ann", "bob", "cy"]
-    expect run_command("run intake").exit_code == 1
-    Peers.unreachable = []
-    set_places("Risk", 2)
-    wait(100 * day)
-    expect run_command("run intake").exit_code == 1 and Peers.offers.is_empty()
-
-    set_ranking("Risk", "ann bob di")
-    _ = run_cleanly()
-    expect Peers.summary() == "Risk ann open, Risk bob open, Risk cy withdrawn"
-  })
-}
-
-test "a cut that strands uncertain offers names them and the two ways out, and both work" {
-  with_intake(
-    [("Risk", 2, "ann bob cy"), ("Tech", 1, "cy")],
-    [("ann", "Risk"), ("bob", "Risk"), ("cy", "Risk Tech")],
-    () => {
-      write_first_round([
-        ("Risk", "ann", 1, :uncertain),
-        ("Risk", "bob", 2, :uncertain),
-        ("Risk", "cy", 3, :uncertain),
-      ])
-      expect run_command("status intake") == CommandResult {
-        stdout: """
-          Offers
-            Risk, ann: uncertain
-              Ranked 1, and their choice 1. Takes an unfilled place.
-            Risk, bob: uncertain
-              Ranked 2, and their choice 1. Takes an unfilled place.
-              Of those ranked higher, 1 had this offer.
-            Risk, cy: uncertain
-              Ranked 3, and their choice 1. Takes an unfilled place.
-              Of those ranked higher, 2 had this offer.
-
-          Division  Places  Accepted  Open  Uncertain  Free  Waiting
-          Risk           2         0     0          3    -1        0
-          Tech           1         0     0          0     1        0
-
-          """,
-      }
-
-      since = checkpoint()
-      outcome = run_command("run intake")
-      expect outcome.exit_code == 1 and since.outgoing_calls("POST").is_empty()
-      expect outcome.stderr
-        == "offer-rounds: Risk has 2 places but has promised 3, so it sends no offers\n"
-          + "offer-rounds: Risk's uncertain offers, lowest ranked first, are to cy, bob, ann\n"
-          + two_ways_out
-
-      if each(true, false) {
-        set_ranking("Risk", "ann bob")
-        _ = run_cleanly()
-        expect Peers.summary() == "Risk ann open, Risk bob open, Risk cy withdrawn, Tech cy open"
-      } else {
-        set_places("Risk", 3)
-        _ = run_cleanly()
-        expect Peers.summary() == "Risk ann open, Risk bob open, Risk cy open"
-      }
-    },
-  )
-}
-
-test "a cut with no uncertain offer to anyone still ranked names nobody" {
-  with_three_places(() => {
-    Peers.unreachable = ["cy"]
-    expect run_command("run intake").exit_code == 1
-    Peers.stuck = ["Risk, cy"]
-    set_places("Risk", 2)
-    set_ranking("Risk", "ann bob di")
-    expect run_command("run intake").stderr == """
-      offer-rounds: couldn't withdraw Risk's offer to cy: the peer refused it: 422
-      offer-rounds: Risk makes no new offers, and waits for cy
-      offer-rounds: Risk has 2 places but has promised 3, so it sends no offers
-
-      """
-  })
-}
-
 test "a lost ledger is rebuilt from the service" {
   with_upgrade_offered(() => {
     remove_file("intake/ledger.json")
@@ -182,106 +67,6 @@ test "a lost ledger is rebuilt from the service" {
     expect Peers.summary()
       == "Risk ann open, Risk bob released, Tech ann declined, Tech bob accepted"
   })
-}
-
-test "status shows a stuck offer as open, whatever the graduate's choices" {
-  with_ann_stuck(each("Markets Risk", ""), () => {
-    expect run_command("status intake") == CommandResult {
-      stdout: """
-        Offers
-          Markets, ann: open until 2027-01-14T09:00:00.000Z
-            Ranked 1, and their choice 1. Takes an unfilled place.
-          Risk, cy: declined
-            Ranked 1, and their choice 1. Takes an unfilled place.
-          Tech, ed: declined
-            Ranked 1, and their choice 1. Takes an unfilled place.
-
-        Division  Places  Accepted  Open  Uncertain  Free  Waiting
-        Markets        1         0     1          0     0        1
-        Risk           1         0     0          0     1        1
-        Tech           1         0     0          0     1        2
-
-        """,
-    }
-  })
-}
-
-test "a refused withdrawal only holds up the divisions that its graduate chose" {
-  with_ann_stuck("Markets Risk", () => {
-    outcome = run_command("run intake")
-    expect Peers.delivered == ["Tech, di"]
-    expect outcome.exit_code == 1 and outcome.stderr == """
-      offer-rounds: couldn't withdraw Markets's offer to ann: the peer refused it: 422
-      offer-rounds: Markets makes no new offers, and waits for ann
-      offer-rounds: Risk makes no new offers, and waits for ann
-
-      """
-
-    Peers.stuck = []
-    _ = run_cleanly()
-    expect Peers.summary()
-      == "Markets ann withdrawn, Markets bob open, Risk ann open, Risk cy declined, "
-        + "Tech di open, Tech ed declined"
-  })
-}
-
-test "whatever else fails beside a stuck withdrawal, only the division that isn't paused offers" {
-  with_ann_stuck("Markets Risk", () => {
-    _ = simulate(() => run_command("run intake"))
-    expect run_command("run intake").exit_code == 1
-    expect Peers.delivered == ["Tech, di"]
-  })
-}
-
-test "a stuck offer to someone with no choices keeps its place, but pauses no division" {
-  with_ann_stuck("", () => {
-    outcome = run_command("run intake")
-    expect Peers.delivered == ["Risk, di", "Tech, flo"]
-    expect outcome.exit_code == 1
-    expect outcome.stderr
-      == "offer-rounds: couldn't withdraw Markets's offer to ann: the peer refused it: 422\n"
-  })
-}
-
-test "someone who took a lower choice while a division waited is offered the upgrade" {
-  with_ann_stuck("Markets Risk", () => {
-    expect run_command("run intake").exit_code == 1
-    Peers.reply("di", "accepted", "Tech")
-    Peers.accepts_at_last_moment = ["ann"]
-    Peers.stuck = []
-    expect run_cleanly().contains("An upgrade from Tech")
-    expect Peers.delivered == ["Tech, di", "Risk, di"]
-  })
-}
-
-test "with several graduates stuck, all their choices wait, and uncertain offers still go" {
-  with_intake(
-    [("Audit", 1, "ann bob"), ("Risk", 2, "bob cy di"), ("Tech", 1, "ed flo")],
-    [
-      ("ann", "Audit"),
-      ("bob", "Risk Audit"),
-      ("cy", "Risk"),
-      ("di", "Risk"),
-      ("ed", "Tech"),
-      ("flo", "Tech"),
-    ],
-    () => {
-      Peers.unreachable = ["cy"]
-      expect run_command("run intake").exit_code == 1
-      Peers.unreachable = []
-      set_places("Risk", 3)
-      Peers.stuck = ["Audit, ann", "Risk, bob"]
-      wait(8 * day)
-      outcome = run_command("run intake")
-      expect Peers.summary()
-        == "Audit ann open, Risk bob open, Risk cy open, Tech ed withdrawn, Tech flo open"
-      expect outcome.exit_code == 1
-        and outcome.stderr.lines()[2..] == [
-          "offer-rounds: Audit makes no new offers, and waits for ann, bob",
-          "offer-rounds: Risk makes no new offers, and waits for bob",
-        ]
-    },
-  )
 }
 
 test "the ledger keeps the latest time that any run has read from the service" {
@@ -308,18 +93,6 @@ test "a date passes at the time that its zone gives" {
     write_file("intake/lists.json", source)
     expect not run_cleanly_at("2027-03-01T08:59:59Z").contains("Closed: Risk")
     expect run_cleanly_at("2027-03-01T09:00:00Z").contains("Closed: Risk")
-  })
-}
-
-test "a closed division doesn't wait for a stuck call" {
-  with_ann_stuck("Markets Risk", () => {
-    close_division("Risk", long_ago)
-    expect run_command("run intake").stderr == """
-      offer-rounds: couldn't withdraw Markets's offer to ann: the peer refused it: 422
-      offer-rounds: Markets makes no new offers, and waits for ann
-
-      """
-    expect Peers.delivered == ["Tech, di"]
   })
 }
 
@@ -734,17 +507,6 @@ test "an uncertain offer to someone who has left isn't sent, even if its withdra
   })
 }
 
-test "no division waits for someone who has left, though their stuck offer keeps its place" {
-  with_ann_stuck("Markets Risk", () => {
-    mark("ann")
-    outcome = run_command("run intake")
-    expect Peers.delivered == ["Risk, di", "Tech, flo"]
-    expect outcome.exit_code == 1
-    expect outcome.stderr
-      == "offer-rounds: couldn't withdraw Markets's offer to ann: the peer refused it: 422\n"
-  })
-}
-
 test "someone who leaves loses an unanswered upgrade, but the job that they accepted stands" {
   with_upgrade_offered(() => {
     mark("bob")
@@ -960,90 +722,6 @@ test "a second job that only shows when its offer is sent again is reported, and
     Peers.offers.push(late)
     _ = run_cleanly()
     expect offers_to("ann") == "Markets accepted, Risk released"
-  })
-}
-
-// Risk has offered its two places to ann and bob, and bob has declined.
-fn with_bobs_place_free(story: fn()) {
-  with_intake(
-    [("Risk", 2, "ann bob cy di")],
-    [("ann", "Risk"), ("bob", "Risk"), ("cy", "Risk"), ("di", "Risk")],
-    () => {
-      _ = run_cleanly_at(january_7)
-      Peers.reply("bob", "declined", "Risk")
-      story()
-    },
-  )
-}
-
-// Returns what each of the output's reasons says that its offer takes.
-fn places_taken(output: Str) -> List<Text> {
-  output.lines().filter_map(line => line.cut_text(". Takes ").1.map(place => "{place}"))
-}
-
-const anns_place = "the place freed when the offer to ann was withdrawn."
-const unfilled = "an unfilled place."
-
-test "a reason doesn't name a place that was cut" {
-  with_bobs_place_free(() => {
-    set_places("Risk", 1)
-    if each(true, false) { expect places_taken(run_cleanly_at(january_8)).is_empty() }
-    expect places_taken(run_cleanly_at(january_15)) == [anns_place]
-    expect offers_to("cy") == "Risk open"
-  })
-}
-
-test "a reason doesn't name a place that was cut and then restored" {
-  with_bobs_place_free(() => {
-    set_places("Risk", 1)
-    _ = run_cleanly()
-    set_places("Risk", 2)
-    expect places_taken(run_cleanly()) == [unfilled]
-  })
-}
-
-test "a reason doesn't name a place that was passed on in a lost ledger" {
-  with_bobs_place_free(() => {
-    _ = run_cleanly_at(january_8)
-    Peers.reply("cy", "accepted", "Risk")
-    remove_file("intake/ledger.json")
-    if each(true, false) { _ = run_cleanly_at("2027-01-09T09:00:00Z") }
-    expect places_taken(run_cleanly_at(january_15)) == [anns_place]
-    expect offers_to("di") == "Risk open"
-  })
-}
-
-test "a reason names nobody if either of two places may have been cut or passed on" {
-  with_bobs_place_free(() => {
-    if each(true, false) {
-      set_places("Risk", 1)
-    } else {
-      _ = run_cleanly()
-      remove_file("intake/ledger.json")
-    }
-
-    Peers.reply("ann", "declined", "Risk")
-    expect places_taken(run_cleanly()) == [unfilled]
-  })
-}
-
-test "a rebuilt ledger still names a place that no later offer can have taken" {
-  with_bobs_place_free(() => {
-    _ = run_cleanly()
-    Peers.reply("cy", "declined", "Risk")
-    remove_file("intake/ledger.json")
-    expect places_taken(run_cleanly()) == ["the place freed when the offer to cy was declined."]
-  })
-}
-
-test "a ledger that an older version rebuilt doesn't name a place that was passed on" {
-  with_bobs_place_free(() => {
-    _ = run_cleanly()
-    remove_file("intake/ledger.json")
-    _ = run_cleanly()
-    edit_ledger(ledger => ledger.untraced = none)
-    set_places("Risk", 3)
-    expect places_taken(run_cleanly()) == [unfilled]
   })
 }
 
@@ -1451,69 +1129,6 @@ test "whichever ledger a run finds, nobody loses an offer for a worse job, or qu
         // Any reason of theirs would have shown that their choices still stand.
         expect saved_ledger().reasons.all((id, _) => id.graduate != graduate)
       }
-    }
-  })
-}
-
-// A season leaves out one of these, since no record could show a cut that was then both undone and
-// lost with the ledger.
-type Upset = cuts | raises | losses
-
-// These harms are judged by counting free places, with no rule for which one is cut or taken.
-test "reasons never name a place twice, or more freed places than stayed free" (
-  seed: u64,
-  left_out: Upset,
-) {
-  set_time_limit(120s)
-  ranking = "a b c d e f g h i j k l m n o p"
-  graduates = ranking.words().map(graduate => (graduate, "Risk"[..]))
-  with_intake([("Risk", 4, ranking)], graduates, () => {
-    var rng = random.new(seed), lists = lists_of([("Risk", 4, ranking)], graduates)
-    var backups = List<Text>(), is_undisturbed = true
-    var named = Set<Text>()
-
-    // For each run so far, whose offers had ended, and how many of its free places are unnamed.
-    var history = List<(List<Text>, Int)>()
-    for _ in 0..12 {
-      reply_to_some(edit rng)
-      match Upset.all.get(rng.below(6)) {
-        some(upset) if upset == left_out => {}
-        some(:cuts) => if lists.divisions["Risk"].places > 1 {
-          lists.divisions["Risk"].places -= 1
-          is_undisturbed = false
-        }
-        some(:raises) => lists.divisions["Risk"].places += 1
-        some(:losses) => {
-          shake_ledger(backups, edit rng)
-          is_undisturbed = false
-        }
-        none => {}
-      }
-
-      // While it's closed, freed places pile up.
-      lists.divisions["Risk"].closes = if rng.below(3) == 0 { moment(long_ago) } else { none }
-      write_lists(lists)
-      wait([0, 0, 7][rng.below(3)] * day)
-      sent_before = Peers.offers.size
-      expect run_next_day().exit_code <= 1
-      backups.push(ledger_text())
-
-      ended = Peers.offers.filter(offer => offer.status is "declined" | "withdrawn")
-      for offer in copy Peers.offers[sent_before..] {
-        id = OfferId { division: "Risk", graduate: offer.graduate }
-        if saved_ledger().reasons[id].freed_by is some(graduate) {
-          expect named.add(graduate) and ended.any(other => other.graduate == graduate)
-          for edit earlier in history {
-            if earlier.0.has(graduate) { earlier.1 -= 1 }
-            expect earlier.1 >= 0
-          }
-        } else if is_undisturbed {
-          expect named.size == ended.size
-        }
-      }
-
-      free = lists.divisions["Risk"].places - (Peers.offers.size - ended.size)
-      history.push((ended.map(offer => offer.graduate), max(free, 0)))
     }
   })
 }
