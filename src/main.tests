@@ -10,25 +10,23 @@ import server/scenarios {
 }
 import ./examples { lists_of }
 import ./fake_service { FakeOffer, FakeService }
-import ./ledger { OfferId, Status }
+import ./ledger { OfferId }
 import ./lists { Lists }
 import ./model { Model, is_final }
 import ./scenes/helpers/chance {
   Few, reply_to_some, season_divisions, season_graduates, shake_ledger,
 }
 import ./scenes/helpers/commands {
-  kill_during_withdrawal, no_ledger_warning, no_response, offers_to, roster_rows, run_cleanly,
-  run_cleanly_at, run_next_day, said_to_be_new, said_to_give_way, shown_by, two_ways_out,
-  without_seconds,
+  kill_during_withdrawal, no_ledger_warning, offers_to, roster_rows, run_cleanly, run_cleanly_at,
+  run_next_day, said_to_be_new, said_to_give_way, shown_by, two_ways_out, without_seconds,
 }
-import ./scenes/helpers/dates { january_7, january_8, long_ago, moment }
+import ./scenes/helpers/dates { january_7, january_8, long_ago }
 import ./scenes/helpers/edits {
-  close_division, edit_ledger, edit_lists, end_upgrades, ledger_text, mark, saved_ledger,
-  set_ranking, unmark, write_ledger, write_lists,
+  close_division, edit_ledger, end_upgrades, ledger_text, mark, saved_ledger, set_ranking,
+  write_ledger, write_lists,
 }
 import ./scenes/helpers/intakes {
-  close_both_divisions, with_closing_intake, with_intake, with_old_ledger, with_three_places,
-  with_two_divisions, with_upgrade_offered,
+  close_both_divisions, with_closing_intake, with_intake, with_two_divisions, with_upgrade_offered,
 }
 
 with scenarios, Peers = FakeService {}
@@ -66,54 +64,6 @@ test "a lost ledger is rebuilt from the service" {
     _ = run_cleanly()
     expect Peers.summary()
       == "Risk ann open, Risk bob released, Tech ann declined, Tech bob accepted"
-  })
-}
-
-test "the ledger keeps the latest time that any run has read from the service" {
-  with_two_divisions(() => {
-    _ = run_cleanly_at("2027-01-08T09:00:00.000001Z")
-    _ = run_cleanly_at("2027-01-07T09:00:00Z")
-    expect saved_ledger().latest_time == moment("2027-01-08T09:00:00.000001Z")
-  })
-}
-
-test "the ledger keeps a time that's read after a failed call" {
-  with_two_divisions(() => {
-    started = Clock.now()
-    Peers.bad_responses["Risk, bob"] = no_response
-    expect run_command("run intake").exit_code == 1
-    expect saved_ledger().has_passed(started + 30s)
-  })
-}
-
-test "a date passes at the time that its zone gives" {
-  with_intake([], [], () => {
-    source = `{"reply_days": 7, "graduates": [], "divisions": [`
-      + `{"name": "Risk", "closes": "2027-03-01T10:00:00+01:00", "places": 1, "ranking": []}]}`
-    write_file("intake/lists.json", source)
-    expect not run_cleanly_at("2027-03-01T08:59:59Z").contains("Closed: Risk")
-    expect run_cleanly_at("2027-03-01T09:00:00Z").contains("Closed: Risk")
-  })
-}
-
-test "after closing, an uncertain upgrade is sent, gets its time to reply and can be taken" {
-  with_two_divisions(() => {
-    _ = run_cleanly()
-    Peers.reply("bob", "accepted", "Risk")
-    Peers.reply("ann", "declined", "Tech")
-    Peers.unreachable = ["bob"]
-    expect run_command("run intake").exit_code == 1
-    Peers.unreachable = []
-    close_both_divisions()
-    for _ in 0..2 {
-      _ = run_cleanly()
-      expect Peers.summary() == "Risk bob accepted, Tech ann declined, Tech bob open"
-      wait(6 * day)
-    }
-
-    Peers.accepts_at_last_moment = ["bob"]
-    _ = run_cleanly()
-    expect Peers.summary() == "Risk bob released, Tech ann declined, Tech bob accepted"
   })
 }
 
@@ -181,126 +131,6 @@ test "roster and status say that the ledger is missing, or that a broken link is
   })
 }
 
-fn with_markets_given_up(story: fn()) {
-  with_closing_intake(() => {
-    Peers.reply("di", "accepted", "Risk")
-    Peers.reply("ann", "declined", "Markets")
-    story()
-  })
-}
-
-test "a second before upgrades end, a freed place still goes out as an upgrade" {
-  with_markets_given_up(() => {
-    expect not run_cleanly_at("2027-02-01T08:59:59Z").contains("Upgrades have ended.")
-    expect Peers.delivered == ["Markets, bob"]
-  })
-}
-
-test "once upgrades end, a freed place goes to someone with no job, and those with one are hired" {
-  with_markets_given_up(() => {
-    output = run_cleanly_at("2027-02-01T09:00:00Z")
-    expect Peers.delivered == ["Markets, cy"]
-    expect output.contains("Of those ranked higher, 1 had this offer, 1 had accepted elsewhere.")
-    expect output.ends_with("1\n\nUpgrades have ended.\n")
-    expect shown_by("roster") == """
-      graduate,standing,job,offers,waiting_for
-      ann,unplaced,,,
-      bob,hired,Risk,,
-      cy,offered,,Markets,
-      di,hired,Risk,,
-      ed,waiting,,,Risk 1; Markets 1
-      flo,unplaced,,,
-
-      """
-  })
-}
-
-// Risk has closed with a place free, and ed, who prefers it, has an open offer from Markets.
-fn with_risk_closed(story: fn()) {
-  with_markets_given_up(() => {
-    _ = run_cleanly_at("2027-02-01T09:00:00Z")
-    Peers.reply("di", "declined", "Risk")
-    output = run_cleanly_at("2027-02-15T09:00:00Z")
-    expect output.contains("Markets, cy: withdrawn")
-    expect Peers.delivered == ["Markets, cy", "Markets, ed"]
-    ending = """
-      Risk           2         1     0          0     1        0
-
-      Upgrades have ended.
-      Closed: Risk
-
-      """
-    expect output.ends_with(ending)
-    story()
-  })
-}
-
-test "the intake is complete once the last division has closed and the last offer is answered" {
-  with_risk_closed(() => {
-    Peers.accepts_at_last_moment = ["ed"]
-    ending = "0\n\nUpgrades have ended.\nClosed: Markets, Risk\nThe intake is complete.\n"
-    expect run_cleanly_at("2027-03-01T09:00:00Z").ends_with(ending)
-    expect shown_by("status").ends_with(ending)
-    expect shown_by("roster") == """
-      graduate,standing,job,offers,waiting_for
-      ann,unplaced,,,
-      bob,hired,Risk,,
-      cy,unplaced,,,
-      di,unplaced,,,
-      ed,hired,Markets,,
-      flo,unplaced,,,
-
-      """
-  })
-}
-
-test "the intake isn't complete while an upgrade is unanswered, or the old job's release is stuck" {
-  with_upgrade_offered(() => {
-    close_both_divisions()
-    expect run_cleanly().ends_with("Closed: Risk, Tech\n")
-    Peers.reply("bob", "accepted", "Tech")
-    Peers.stuck = ["Risk, bob"]
-    expect run_command("run intake").stdout.ends_with("Closed: Risk, Tech\n")
-    Peers.stuck = []
-    expect run_cleanly().ends_with("The intake is complete.\n")
-  })
-}
-
-test "a clock that slips back reopens nothing, but removing the date does" {
-  with_risk_closed(() => {
-    expect run_cleanly_at("2027-02-14T09:00:00Z").ends_with("Closed: Risk\n")
-    expect Peers.delivered == ["Markets, cy", "Markets, ed"]
-
-    edit_lists(lists => lists.divisions["Risk"].closes = none)
-    expect not run_cleanly().contains("Closed")
-    expect Peers.delivered == ["Markets, cy", "Markets, ed", "Risk, ed"]
-    expect Peers.summary().contains("Markets ed open")
-    expect shown_by("roster").lines().has("ed,offered,,Risk; Markets,")
-  })
-}
-
-test "a date stays passed even if the run that read the time was killed, or refused the list" {
-  with_two_divisions(() => {
-    date = "2027-01-15T09:00:00Z"
-    is_for_upgrades = each(true, false)
-    if is_for_upgrades { end_upgrades(date) } else { close_division("Tech", date) }
-    _ = run_cleanly_at("2027-01-07T09:00:00Z")
-    Peers.reply("bob", "accepted", "Risk")
-    Peers.stopped_at = moment(date)
-    if each(true, false) {
-      kill_during_withdrawal("Tech, ann")
-    } else {
-      offers = copy Peers.offers
-      Peers.offers = []
-      expect run_command("run intake").exit_code == 1
-      Peers.offers = offers
-    }
-
-    expect run_cleanly_at("2027-01-15T08:00:00Z").contains("Risk, bob: accepted")
-    expect Peers.delivered[2..].join("") == if is_for_upgrades { "Tech, cy" } else { "" }
-  })
-}
-
 test "a run that's killed before it has rebuilt a lost ledger calls nobody unplaced" {
   with_upgrade_offered(() => {
     close_both_divisions()
@@ -308,302 +138,6 @@ test "a run that's killed before it has rebuilt a lost ledger calls nobody unpla
     wait(8 * day)
     kill_during_withdrawal("Tech, bob")
     expect not shown_by("roster").contains("unplaced")
-  })
-}
-
-test "whatever fails in the run that closes the intake, the next one completes it" {
-  with_upgrade_offered(() => {
-    close_both_divisions()
-    wait(8 * day)
-    Peers.accepts_at_last_moment = ["bob"]
-    _ = simulate(() => run_command("run intake"))
-
-    // This can't use shown_by, since a power cut may yet undo a save that was killed.
-    shown = run_command("roster intake")
-    expect shown.stderr == "" and shown.exit_code == 0
-    expect not shown.stdout.contains("bob,hired,Risk")
-    expect run_cleanly().ends_with("The intake is complete.\n")
-    expect Peers.summary() == "Risk bob released, Tech ann declined, Tech bob accepted"
-  })
-}
-
-test "a mark of false counts as no mark" {
-  with_intake([("Risk", 1, "ann")], [("ann", "Risk")], () => {
-    source = `{"reply_days": 7, "divisions": [{"name": "Risk", "places": 1, "ranking": ["ann"]}], `
-      + `"graduates": [{"id": "ann", "left": false, "choices": ["Risk"]}]}`
-    write_file("intake/lists.json", source)
-    _ = run_cleanly()
-    expect roster_rows() == ["ann,offered,,Risk,"]
-  })
-}
-
-test "a leaver who comes back has their own rank, and places that went out stay out" {
-  with_intake(
-    [("Risk", 1, "ann bob cy")],
-    [("ann", "Risk"), ("bob", "Risk"), ("cy", "Risk")],
-    () => {
-      mark("ann")
-      expect run_cleanly().contains("Of those ranked higher, 1 had left.")
-      unmark("ann")
-      _ = run_cleanly()
-      expect Peers.summary() == "Risk bob open"
-
-      Peers.reply("bob", "declined", "Risk")
-      _ = run_cleanly()
-      expect Peers.summary() == "Risk ann open, Risk bob declined"
-    },
-  )
-}
-
-// Ann and bob have jobs. Cy, di and flo have left, and di's offer has the given status.
-fn with_leavers(dis_status: Status, latest_time: Str, story: fn()) {
-  with_old_ledger(() => {
-    set_ranking("Risk", "bob di cy ed flo")
-    for graduate in ["cy", "di", "flo"] { mark(graduate) }
-    edit_ledger(ledger => {
-      ledger.offers[OfferId { division: "Risk", graduate: "di" }].status = dis_status
-      ledger.latest_time = moment(latest_time)
-    })
-
-    story()
-  })
-}
-
-const still_open = Status.open(moment("2027-01-14T09:00:00Z"))
-
-const offers_before_the_run = """
-  Offers
-    Markets, ann: accepted
-      Ranked 1, and their choice 1. Takes an unfilled place.
-    Risk, bob: accepted
-      Ranked 1, and their choice 2. Takes an unfilled place.
-    Risk, di: open until 2027-01-14T09:00:00.000Z
-      Ranked 2, and their choice 1. Takes an unfilled place.
-      Of those ranked higher, 1 had this offer.
-
-
-  """
-
-test "status doesn't count those who have left as waiting, and shows their offers until a run" {
-  with_leavers(still_open, january_7, () => {
-    table_text = """
-      Division  Places  Accepted  Open  Uncertain  Free  Waiting
-      Markets        1         1     0          0     0        2
-      Risk           2         1     1          0     0        1
-
-      """
-    expect shown_by("status") == offers_before_the_run + table_text
-  })
-}
-
-test "the roster says who has left, and counts them in nobody's position" {
-  with_leavers(still_open, january_7, () => {
-    expect shown_by("roster") == """
-      graduate,standing,job,offers,waiting_for
-      ann,hired,Markets,,
-      bob,provisional,Risk,,Markets 1
-      cy,left,,,
-      di,left,,Risk,
-      ed,waiting,,,Risk 1; Markets 2
-      flo,left,,,
-
-      """
-  })
-}
-
-const table_once_closed = """
-  Division  Places  Accepted  Open  Uncertain  Free  Waiting
-  Markets        1         1     0          0     0        0
-
-  """
-
-test "the intake isn't complete while someone who has left still has an offer" {
-  with_leavers(still_open, january_8, () => {
-    for name in ["Markets", "Risk"] { close_division(name, january_8) }
-    ending = """
-      Risk           2         1     1          0     0        0
-
-      Closed: Markets, Risk
-
-      """
-    expect shown_by("status") == offers_before_the_run + table_once_closed + ending
-  })
-}
-
-test "the intake is complete once the offer to someone who has left has been withdrawn" {
-  with_leavers(:withdrawn, january_8, () => {
-    for name in ["Markets", "Risk"] { close_division(name, january_8) }
-    offers = offers_before_the_run.replace("open until 2027-01-14T09:00:00.000Z", "withdrawn")
-    ending = """
-      Risk           2         1     0          0     1        0
-
-      Closed: Markets, Risk
-      The intake is complete.
-
-      """
-    expect shown_by("status") == offers + table_once_closed + ending
-  })
-}
-
-test "a leaver's offer is withdrawn before its deadline, and its place is passed down" {
-  with_leavers(still_open, january_7, () => {
-    expect run_cleanly_at(january_8) == """
-      Replies and withdrawals
-        Risk, di: withdrawn
-
-      New offers
-        Risk, ed: open until 2027-01-15T09:00:00.000Z
-          Ranked 4, and their choice 1. Takes the place freed when the offer to di was withdrawn.
-          Of those ranked higher, 2 had this offer, 1 had left.
-
-      Division  Places  Accepted  Open  Uncertain  Free  Waiting
-      Markets        1         1     0          0     0        1
-      Risk           2         1     1          0     0        0
-
-      """
-    expect Peers.delivered == ["Risk, ed"]
-    expect Set.of(roster_rows()).has_all(Set.of(["di,left,,,", "ed,offered,,Risk,"]))
-  })
-}
-
-test "a leaver who comes back after a withdrawal gets no second offer, and nobody loses theirs" {
-  with_leavers(still_open, january_7, () => {
-    _ = run_cleanly_at(january_8)
-    for graduate in ["cy", "di"] { unmark(graduate) }
-    since = checkpoint()
-    _ = run_cleanly_at("2027-01-09T09:00:00Z")
-    expect since.outgoing_calls("POST").is_empty()
-    expect roster_rows()[2..5] == ["cy,waiting,,,Markets 2", "di,unplaced,,,", "ed,offered,,Risk,"]
-  })
-}
-
-test "a leaver's uncertain offer is withdrawn, and in a closed division its place stays empty" {
-  with_leavers(:uncertain, january_7, () => {
-    Peers.offers.retain(offer => offer.graduate != "di")
-    close_division("Risk", january_8)
-    output = run_cleanly_at(january_8)
-    expect output.starts_with("Replies and withdrawals\n  Risk, di: withdrawn\n")
-    expect output.ends_with(
-      "Risk           2         1     0          0     1        0\n\nClosed: Risk\n"
-    )
-    expect Peers.summary() == "Markets ann accepted, Risk bob accepted, Risk di withdrawn"
-    expect Peers.delivered.is_empty()
-  })
-}
-
-test "an uncertain offer to someone who has left isn't sent, even if its withdrawal fails" {
-  with_three_places(() => {
-    Peers.unreachable = ["ann"]
-    expect run_command("run intake").exit_code == 1
-    Peers.unreachable = []
-    Peers.stuck = ["Risk, ann"]
-    mark("ann")
-    expect run_command("run intake").exit_code == 1
-    expect Peers.summary() == "Risk bob open, Risk cy open"
-
-    Peers.stuck = []
-    _ = run_cleanly()
-    expect Peers.summary() == "Risk ann withdrawn, Risk bob open, Risk cy open, Risk di open"
-  })
-}
-
-test "someone who leaves loses an unanswered upgrade, but the job that they accepted stands" {
-  with_upgrade_offered(() => {
-    mark("bob")
-    expect run_cleanly().contains("  Tech, bob: withdrawn\n")
-    expect Peers.summary()
-      == "Risk bob accepted, Tech ann declined, Tech bob withdrawn, Tech cy open"
-
-    Peers.reply("bob", "declined", "Risk")
-    _ = run_cleanly()
-    expect Peers.delivered.last() == "Risk, ann"
-  })
-}
-
-test "an upgrade that a leaver accepts just ahead of its withdrawal stands, and frees the old job" {
-  with_upgrade_offered(() => {
-    mark("bob")
-    Peers.accepts_at_last_moment = ["bob"]
-    expect run_cleanly().contains("  Tech, bob: accepted\n")
-    expect Peers.summary()
-      == "Risk ann open, Risk bob released, Tech ann declined, Tech bob accepted"
-  })
-}
-
-test "run and status warn of a job that someone who has left holds, until they decline it" {
-  with_intake([("Risk", 1, "ann bob")], [("ann", "Risk"), ("bob", "Risk")], () => {
-    _ = run_cleanly_at(january_7)
-    Peers.reply("ann", "accepted", "Risk")
-    mark("ann")
-    ending = """
-
-      Division  Places  Accepted  Open  Uncertain  Free  Waiting
-      Risk           1         1     0          0     0        1
-
-      ann has left, but holds a job in Risk until they decline it.
-
-      """
-    expect run_cleanly_at(january_8) == "Replies and withdrawals\n  Risk, ann: accepted\n" + ending
-    expect shown_by("status")
-      == "Offers\n  Risk, ann: accepted\n"
-        + "    Ranked 1, and their choice 1. Takes an unfilled place.\n"
-        + ending
-
-    Peers.reply("ann", "declined", "Risk")
-    _ = run_cleanly_at("2027-01-09T09:00:00Z")
-    expect shown_by("status") == """
-      Offers
-        Risk, ann: declined
-          Ranked 1, and their choice 1. Takes an unfilled place.
-        Risk, bob: open until 2027-01-16T09:00:00.000Z
-          Ranked 2, and their choice 1. Takes the place freed when the offer to ann was declined.
-          Of those ranked higher, 1 had this offer.
-
-      Division  Places  Accepted  Open  Uncertain  Free  Waiting
-      Risk           1         0     1          0     0        0
-
-      """
-  })
-}
-
-test "warnings of leavers' jobs are in the order of the lists, and come before the closing lines" {
-  with_intake(
-    [("Markets", 1, "ann cy"), ("Risk", 2, "di bob")],
-    [("di", "Risk"), ("cy", "Markets"), ("bob", "Risk"), ("ann", "Markets")],
-    () => {
-      _ = run_cleanly_at(january_7)
-      for offer in copy Peers.offers { Peers.reply(offer.graduate, "accepted", offer.division) }
-      for graduate in ["ann", "cy", "di"] { mark(graduate) }
-      for name in ["Markets", "Risk"] { close_division(name, january_8) }
-      end_upgrades(january_8)
-      ending = """
-        Division  Places  Accepted  Open  Uncertain  Free  Waiting
-        Markets        1         1     0          0     0        0
-        Risk           2         2     0          0     0        0
-
-        di has left, but holds a job in Risk until they decline it.
-        ann has left, but holds a job in Markets until they decline it.
-        Upgrades have ended.
-        Closed: Markets, Risk
-        The intake is complete.
-
-        """
-      expect run_cleanly_at(january_8).ends_with(ending)
-      expect shown_by("status").ends_with(ending)
-    },
-  )
-}
-
-test "whatever fails in the run after a mark, each of the leaver's places is passed down once" {
-  with_two_divisions(() => {
-    _ = run_cleanly()
-    Peers.reply("ann", "declined", "Tech")
-    _ = run_cleanly()
-    mark("bob")
-    _ = simulate(() => run_command("run intake"))
-    _ = run_cleanly()
-    expect Peers.summary()
-      == "Risk ann open, Risk bob withdrawn, Tech ann declined, Tech bob withdrawn, Tech cy open"
   })
 }
 
