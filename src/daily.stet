@@ -1,4 +1,4 @@
-// The daily run, which reads the replies, closes the offers that are over and sends new ones.
+// The daily run, which reads the replies, ends the offers that are over and sends new ones.
 import error
 import ./folder
 import ./ledger {
@@ -7,7 +7,7 @@ import ./ledger {
 import ./lists { Lists }
 import ./reasons
 import ./replies {
-  has_closing_answers, has_current_time, is_closed_from, is_current, is_in_doubt, is_sent_from,
+  has_ending_answers, has_current_time, is_ended_from, is_current, is_in_doubt, is_sent_from,
   keeps_time, round_in, status_in,
 }
 import ./rounds
@@ -88,12 +88,13 @@ pub fn run(service: Service, path: Path, lists: Lists, before: Ledger) -> Run {
           or (status_in(asked, id) == Status.uncertain and not is_on_lists)))
   }
 
-  // A round is planned from today's lists and replies, and only the divisions that have to wait do.
-  claim before rounds.plan(planned_for, planned_from, waiting) {
+  // A round is planned from today's lists and replies, and only the divisions that have to pause
+  // do.
+  claim before rounds.plan(planned_for, planned_from, paused) {
     identical(planned_for, lists)
       and is_current(planned_from, before)
       and every name, _ in lists.divisions {
-        waiting.has(name)
+        paused.has(name)
           == (is_chosen_in_doubt(lists, name) and not rounds.has_closed(lists, planned_from, name))
       }
   }
@@ -146,7 +147,7 @@ pub fn run(service: Service, path: Path, lists: Lists, before: Ledger) -> Run {
   }
 
   // Even after an outage, the result has the answer to every call, and no other change.
-  claim if succeeds { has_closing_answers(result.ledger) }
+  claim if succeeds { has_ending_answers(result.ledger) }
   claim if succeeds {
     (last folder.save(_, saved) returned _
         and last rounds.plan returned planned
@@ -197,12 +198,12 @@ pub fn run(service: Service, path: Path, lists: Lists, before: Ledger) -> Run {
   }
 
   today.ledger.catch_up(listing.offers)
-  folder.check_names(lists, today.ledger)
+  folder.check_still_listed(lists, today.ledger)
   today.ledger.untraced = vacancies.untraced_after_replies(lists, before, today.ledger)
   {
-    today.close_offers(service, lists, listing.now)
-    waiting = today.note_waiting_divisions(lists)
-    var planned = rounds.plan(lists, today.ledger, waiting)
+    today.end_offers(service, lists, listing.now)
+    paused = today.pause_divisions(lists)
+    var planned = rounds.plan(lists, today.ledger, paused)
 
     // The proof is slow and unsteady without this step.
     prove every name, _ in lists.divisions {
@@ -225,11 +226,11 @@ pub fn run(service: Service, path: Path, lists: Lists, before: Ledger) -> Run {
 
     reasons.explain(lists, today.ledger, edit planned)
     prove every id, _ in planned.offers {
-      today.ledger.offers.has(id) or is_waiting_to_go(lists, planned, id)
+      today.ledger.offers.has(id) or is_ready_to_send(lists, planned, id)
     }
 
     today.ledger = planned
-    prove has_closing_answers(today.ledger)
+    prove has_ending_answers(today.ledger)
 
     // The offers are saved before any is sent, so that each holds its place whatever happens next.
     folder.save(path, today.ledger)
@@ -241,7 +242,7 @@ pub fn run(service: Service, path: Path, lists: Lists, before: Ledger) -> Run {
 
     prove if today.problems.is_empty() {
       every id: OfferId {
-        if is_waiting_to_go(lists, unsent, id) {
+        if is_ready_to_send(lists, unsent, id) {
           today.ledger.offers.get(id) is some(offer) and offer.status is not :uncertain
         }
       }
@@ -320,7 +321,7 @@ spec fn may_really_be(ledger: Ledger, real: Ledger) -> Bool {
 // Returns the open divisions that make no new offers in this run, and says whom each waits for.
 // Someone whose offer is in doubt would seem to hold it, and so be passed over by their other
 // choices. Someone who has left can't be passed over.
-fn Run.note_waiting_divisions(edit self, lists: Lists) -> Set<Text> {
+fn Run.pause_divisions(edit self, lists: Lists) -> Set<Text> {
   claim identical(@ledger, (old self).ledger)
   claim if @problems.is_empty() { (old self).problems.is_empty() }
   claim every name, _ in lists.divisions {
@@ -329,16 +330,16 @@ fn Run.note_waiting_divisions(edit self, lists: Lists) -> Set<Text> {
         and any id in (old self).in_doubt { lists.still_wants(id.graduate, name) })
   }
 
-  var waiting = Set<Text>()
+  var paused = Set<Text>()
   for name, _ in lists.divisions {
-    invariant every other in waiting {
+    invariant every other in paused {
       not rounds.has_closed(lists, @ledger, other)
         and any id in @in_doubt { lists.still_wants(id.graduate, other) }
     }
 
     invariant every other, _ in lists.divisions {
       _rest.has(other)
-        or waiting.has(other)
+        or paused.has(other)
         or rounds.has_closed(lists, @ledger, other)
         or every id in @in_doubt { not lists.still_wants(id.graduate, other) }
     }
@@ -347,18 +348,18 @@ fn Run.note_waiting_divisions(edit self, lists: Lists) -> Set<Text> {
     doubted = @in_doubt.keys().filter(id => lists.still_wants(id.graduate, name))
     if doubted.is_empty() { continue }
     prove @in_doubt.has(doubted[0]) and lists.still_wants(doubted[0].graduate, name)
-    waiting.add(name)
+    paused.add(name)
     graduates = Set.of(doubted.map(id => id.graduate)).keys().sorted()
     @problems.push("{name} makes no new offers, and waits for {graduates.join(", ")}")
   }
 
-  waiting
+  paused
 }
 
 // A withdrawal may find an acceptance that supersedes another offer. That's nearly always an older
 // one, so the newest go first. A second pass covers rounds that a restored ledger put out of order.
-fn Run.close_offers(edit self, service: Service, lists: Lists, now: Moment) {
-  claim fails Contradiction or is_closed_from((old self).ledger, @ledger)
+fn Run.end_offers(edit self, service: Service, lists: Lists, now: Moment) {
+  claim fails Contradiction or is_ended_from((old self).ledger, @ledger)
   claim keeps_time((old self).ledger, @ledger)
   claim every id: OfferId {
     match status_in((old self).ledger, id) {
@@ -390,7 +391,7 @@ fn Run.close_offers(edit self, service: Service, lists: Lists, now: Moment) {
       }
     }
 
-    invariant is_closed_from((old self).ledger, @ledger)
+    invariant is_ended_from((old self).ledger, @ledger)
     invariant if @problems.is_empty() {
       Service.withdraw never failed and Service.release never failed
     }
@@ -448,7 +449,7 @@ fn Run.send_offers(edit self, service: Service, lists: Lists) {
 
   claim if succeeds and @problems.is_empty() {
     (old self).problems.is_empty() and every id: OfferId {
-      @in_doubt.has(id) or not is_waiting_to_go(lists, @ledger, id)
+      @in_doubt.has(id) or not is_ready_to_send(lists, @ledger, id)
     }
   }
 
@@ -456,7 +457,7 @@ fn Run.send_offers(edit self, service: Service, lists: Lists) {
   for name, division in lists.divisions {
     invariant if @problems.is_empty() {
       (old self).problems.is_empty() and every id: OfferId {
-        if is_waiting_to_go(lists, @ledger, id) and not @in_doubt.has(id) { _rest.has(id.division) }
+        if is_ready_to_send(lists, @ledger, id) and not @in_doubt.has(id) { _rest.has(id.division) }
       }
     }
 
@@ -480,8 +481,8 @@ fn Run.send_offers(edit self, service: Service, lists: Lists) {
     for rank, graduate in division.ranking {
       invariant if @problems.is_empty() {
         had_no_problems and every id: OfferId {
-          if is_waiting_to_go(lists, @ledger, id) and not @in_doubt.has(id) {
-            is_waiting_to_go(lists, at_start, id)
+          if is_ready_to_send(lists, @ledger, id) and not @in_doubt.has(id) {
+            is_ready_to_send(lists, at_start, id)
               and (id.division != name or division.ranking[rank..].has(id.graduate))
           }
         }
@@ -561,7 +562,7 @@ fn advice_on_cut(ledger: Ledger, division: Str, ranking: [Text]) -> List<Text> {
 }
 
 // The offer is uncertain and still on the lists, and its graduate hasn't left.
-spec fn is_waiting_to_go(lists: Lists, ledger: Ledger, id: OfferId) -> Bool {
+spec fn is_ready_to_send(lists: Lists, ledger: Ledger, id: OfferId) -> Bool {
   ledger.offers.get(id) is some(offer)
     and offer.status is :uncertain
     and not lists.left.has(id.graduate)

@@ -32,7 +32,7 @@ pub fn save(folder: Path, ledger: Ledger) {
 
 // Refuses lists that have dropped or renamed someone who has had an offer. A renamed division would
 // give out all its places again, and a renamed graduate could get two jobs.
-pub fn check_names(lists: Lists, ledger: Ledger) {
+pub fn check_still_listed(lists: Lists, ledger: Ledger) {
   claim if succeeds {
     every id, _ in ledger.offers { lists.divisions.has(id.division) }
   }

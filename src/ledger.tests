@@ -47,8 +47,8 @@ test "an acceptance can be given up or released, but can't be withdrawn or reope
 }
 
 test "a place that was freed can't be claimed back" {
-  closed = each(Status.declined, Status.withdrawn, Status.released)
-  var ledger = ledger_of([("Risk", "ann", closed)])
+  ended = each(Status.declined, Status.withdrawn, Status.released)
+  var ledger = ledger_of([("Risk", "ann", ended)])
   expect ledger.record(ann("Risk"), :accepted) fails Contradiction { .. }
 }
 

@@ -59,7 +59,7 @@ pub fn parse(source: [u8]) -> Lists {
 
   var divisions = Map<Text, Division>()
   for division in file.divisions {
-    check_names(division.ranking, graduate_ids, "the ranking of {division.name}")
+    check_distinct_and_known(division.ranking, graduate_ids, "the ranking of {division.name}")
     divisions[division.name] = Division {
       places: division.places,
       ranking: division.ranking,
@@ -69,7 +69,7 @@ pub fn parse(source: [u8]) -> Lists {
 
   var choices = Map<Text, List<Text>>(), left = Set<Text>()
   for graduate in file.graduates {
-    check_names(graduate.choices, division_names, "the choices of {graduate.id}")
+    check_distinct_and_known(graduate.choices, division_names, "the choices of {graduate.id}")
     choices[graduate.id] = graduate.choices
     if graduate.left { left.add(graduate.id) }
   }
@@ -92,7 +92,7 @@ fn distinct(names: [Text], list: Str) -> Set<Text> {
   seen
 }
 
-fn check_names(names: [Text], known: Set<Text>, list: Str) {
+fn check_distinct_and_known(names: [Text], known: Set<Text>, list: Str) {
   for name in distinct(names, list) {
     if not known.has(name) { fail Mistake { message: "{name}, in {list}, is unknown" } }
   }

@@ -61,15 +61,15 @@ fn run(path: Path) -> u8 {
     after daily.run returned _ { folder.save returned _ }
   }
 
-  offer_service = service.from_env() catch e { return complain(exit_unusable, "{e}") }
+  offer_service = service.from_env() catch e { return give_up(exit_unusable, "{e}") }
   _lock = io.lock("{path}/", 0s) catch io.Error { reason: :busy, .. } {
-    return complain(exit_unfinished, "another run is using this folder")
+    return give_up(exit_unfinished, "another run is using this folder")
   }
 
   lists = folder.read_lists(path)
   before = folder.load(path) else Ledger {}
   today = with Http = client.new_pool(quiet: true) { daily.run(offer_service, path, lists, before) }
-  for problem in today.problems { _ = complain(exit_unfinished, problem) }
+  for problem in today.problems { complain(problem) }
 
   // Printing comes first, so that if it fails the next run reports these offers as new.
   io.write_stdout(report.of_run(lists, before, today.ledger))
@@ -82,20 +82,21 @@ fn show(path: Path, describe: fn(Lists, Ledger) -> Text) -> u8 {
   lists = folder.read_lists(path)
   loaded = folder.load(path)
   if loaded is none {
-    _ = complain(
-      0,
-      "there's no ledger.json, so this shows no offers. If any have gone out, run first",
-    )
+    complain("there's no ledger.json, so this shows no offers. If any have gone out, run first")
   }
 
   saved = loaded else Ledger {}
-  folder.check_names(lists, saved)
+  folder.check_still_listed(lists, saved)
   io.write_stdout(describe(lists, saved))
   0
 }
 
-fn complain(exit_code: u8, message: Str) -> u8 {
-  io.report(exit_code, "offer-rounds: {system.unquoted_line(message)}")
+fn complain(message: Str) { Log.line("offer-rounds: {system.unquoted_line(message)}") }
+
+// Says why the command can't go on, and returns its exit code.
+fn give_up(exit_code: u8, message: Str) -> u8 {
+  complain(message)
+  exit_code
 }
 
 fn main() -> u8 {
@@ -106,10 +107,10 @@ fn main() -> u8 {
     :roster(named) => show(named.path(), roster.as_csv)
   } catch failure {
     match failure {
-      folder.Unusable(e) => complain(exit_unusable, e.message)
-      io.Error(e) => complain(exit_unusable, e.unquoted())
-      ledger.Contradiction(e) => complain(exit_unfinished, e.message())
-      error.Error(e) => complain(exit_unfinished, "can't read the replies: {e.operator_message()}")
+      folder.Unusable(e) => give_up(exit_unusable, e.message)
+      io.Error(e) => give_up(exit_unusable, e.unquoted())
+      ledger.Contradiction(e) => give_up(exit_unfinished, e.message())
+      error.Error(e) => give_up(exit_unfinished, "can't read the replies: {e.operator_message()}")
     }
   }
 }

@@ -24,7 +24,7 @@ pub fn Model.run(
   stuck: [Text],
 ) {
   @times_read.push(now)
-  while @close_one(now, accepts_at_last_moment, stuck) {}
+  while @end_one(now, accepts_at_last_moment, stuck) {}
 
   round = (@offers.map(offer => offer.round).max() else 0) + 1
   while @draft_one(round, now) {}
@@ -66,8 +66,8 @@ pub fn Model.prefers(self, first: FakeOffer, second: FakeOffer) -> Bool {
   later == first and (@reasons.has(earlier.label()) or reason.upgrade_from == earlier.division)
 }
 
-// Returns the graduates whom the division has to wait for.
-pub fn Model.waits_for(self, division: Str) -> Set<Text> {
+// Returns the graduates whose offers in doubt pause the division.
+pub fn Model.paused_by(self, division: Str) -> Set<Text> {
   if @is_closed(division) { return Set() }
   staying = @in_doubt.map(offer => offer.graduate).filter(doubted => not @lists.left.has(doubted))
   Set.of(staying.filter(doubted => @lists.choices[doubted].has(division)))
@@ -173,7 +173,7 @@ fn Model.is_listed(self, division: Str, graduate: Str) -> Bool {
 }
 
 // Ends one offer that's over, and returns false if there's none.
-fn Model.close_one(edit self, now: Moment, accepts_at_last_moment: [Text], stuck: [Text]) -> Bool {
+fn Model.end_one(edit self, now: Moment, accepts_at_last_moment: [Text], stuck: [Text]) -> Bool {
   for at in List.filled_by(@offers.size, at => at).sorted_by(at => -@offers[at].round) {
     offer = copy @offers[at]
     has_moved_on = @jobs_of(offer.graduate).any(job => job != offer and @prefers(job, offer))
@@ -216,7 +216,7 @@ fn Model.is_eligible(self, division: Str, graduate: Str) -> Bool {
 fn Model.draft_one(edit self, round: Int, now: Moment) -> Bool {
   for division in @lists.divisions.keys().reversed() {
     listed = copy @lists.divisions[division]
-    if @promised(division) >= listed.places or not @waits_for(division).is_empty() { continue }
+    if @promised(division) >= listed.places or not @paused_by(division).is_empty() { continue }
     graduate = listed.ranking.first_where(ranked => @is_eligible(division, ranked)) else continue
     @offers.retain(offer => offer.graduate != graduate or offer.round != round)
     @offers.push(FakeOffer { division, graduate, round, status: "uncertain", expires_at: now })

@@ -36,7 +36,7 @@ pub fn explain(lists: Lists, before: Ledger, edit planned: Ledger) {
   claim planned.latest_time == (old planned).latest_time
 
   earlier = before.by_graduate()
-  untraced = vacancies.untraced_after_closing(lists, before)
+  untraced = vacancies.untraced_after_endings(lists, before)
   freed = vacancies.freed(before, untraced)
   planned.untraced = untraced
   for name, division in lists.divisions {

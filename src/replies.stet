@@ -7,7 +7,7 @@ pub spec fn status_in(ledger: Ledger, id: OfferId) -> Status? { ledger.offers.ge
 pub spec fn round_in(ledger: Ledger, id: OfferId) -> Int? { ledger.offers.get(id)?.round }
 
 // The service has answered a call to withdraw or release this offer.
-spec fn was_closed(id: OfferId) -> Bool {
+spec fn was_ending_answered(id: OfferId) -> Bool {
   Service.withdraw(_, id, _) returned _ or Service.release(_, id) returned _
 }
 
@@ -18,7 +18,7 @@ pub spec fn is_in_doubt(id: OfferId) -> Bool {
 
 // The ledger has the answer to each withdrawal and release. If a withdrawal found an acceptance,
 // only that offer's release can have replaced it.
-pub spec fn has_closing_answers(ledger: Ledger) -> Bool {
+pub spec fn has_ending_answers(ledger: Ledger) -> Bool {
   (every Service.withdraw(_, id, _) returned answer {
     answer is :accepted or (not holds_place(answer) and status_in(ledger, id) == answer)
   })
@@ -33,10 +33,10 @@ pub spec fn has_closing_answers(ledger: Ledger) -> Bool {
 }
 
 // The ledger is `read` with those answers, and no other change.
-pub spec fn is_closed_from(read: Ledger, ledger: Ledger) -> Bool {
-  has_closing_answers(ledger)
+pub spec fn is_ended_from(read: Ledger, ledger: Ledger) -> Bool {
+  has_ending_answers(ledger)
     and (every id: OfferId {
-      was_closed(id) or status_in(ledger, id) == status_in(read, id)
+      was_ending_answered(id) or status_in(ledger, id) == status_in(read, id)
     })
     and every id: OfferId { round_in(ledger, id) == round_in(read, id) }
 }
@@ -44,9 +44,9 @@ pub spec fn is_closed_from(read: Ledger, ledger: Ledger) -> Bool {
 // The ledger is `before` with the service's latest word on each offer, and no other change.
 pub spec fn is_current(ledger: Ledger, before: Ledger) -> Bool {
   last Service.list returned listing
-    and has_closing_answers(ledger)
+    and has_ending_answers(ledger)
     and (every id: OfferId {
-      was_closed(id)
+      was_ending_answered(id)
         or status_in(ledger, id)
           == if listing.offers.get(id) is some(listed) {
             listed.status

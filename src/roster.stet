@@ -174,7 +174,7 @@ pub proof fn stays_final(
   saved: Ledger,
   later: Ledger,
   graduate: Text,
-  waiting: Set<Text>,
+  paused: Set<Text>,
 ) {
   require is_final(lists, saved, graduate)
   require saved.latest_time is none or later.has_passed(saved.latest_time)
@@ -183,7 +183,7 @@ pub proof fn stays_final(
   }
 
   claim is_final(lists, later, graduate)
-  claim every id, offer in rounds.plan(lists, later, waiting).offers {
+  claim every id, offer in rounds.plan(lists, later, paused).offers {
     id.graduate != graduate or (saved.offers.get(id) == offer and offer.status is not :uncertain)
   }
 

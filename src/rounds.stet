@@ -138,12 +138,12 @@ pub fn waiting_list(lists: Lists, ledger: Ledger, name: Text) -> List<Text> {
   })
 }
 
-// Returns the ledger with this round's offers added as uncertain. The `waiting` divisions are taken
+// Returns the ledger with this round's offers added as uncertain. The `paused` divisions are taken
 // to have no free places.
 //
 // This is deferred acceptance. Each division drafts offers down its ranking, and a graduate keeps
 // only the draft that they prefer, which frees the other place for the next in line.
-pub fn plan(lists: Lists, before: Ledger, waiting: Set<Text>) -> Ledger {
+pub fn plan(lists: Lists, before: Ledger, paused: Set<Text>) -> Ledger {
   // No earlier offer is touched, so an upgrade leaves the old place as it is.
   claim every id, offer in before.offers { result.offers.get(id) == offer }
   claim result.latest_time == before.latest_time
@@ -177,28 +177,28 @@ pub fn plan(lists: Lists, before: Ledger, waiting: Set<Text>) -> Ledger {
     respects_dates(lists, before, result)
   }
 
-  // A waiting division makes no offer. In any other, no place stays empty while someone is
+  // A paused division makes no offer. In any other, no place stays empty while someone is
   // eligible.
-  claim every id, _ in result.offers { before.offers.has(id) or not waiting.has(id.division) }
-  claim every name, _ in lists.divisions { waiting.has(name) or is_exhausted(lists, result, name) }
+  claim every id, _ in result.offers { before.offers.has(id) or not paused.has(id.division) }
+  claim every name, _ in lists.divisions { paused.has(name) or is_exhausted(lists, result, name) }
 
   var drafts = Drafts.new(lists, before)
   loop {
     // The drafts keep the rules at every step, and not only once they've settled.
     invariant drafts.are_sound(lists, before)
     invariant every id, _ in drafts.ledger.offers {
-      before.offers.has(id) or not waiting.has(id.division)
+      before.offers.has(id) or not paused.has(id.division)
     }
 
     var is_settled = true
     for name, _ in lists.divisions {
       invariant if is_settled {
         every done, _ in lists.divisions {
-          _rest.has(done) or waiting.has(done) or is_exhausted(lists, drafts.ledger, done)
+          _rest.has(done) or paused.has(done) or is_exhausted(lists, drafts.ledger, done)
         }
       }
 
-      if waiting.has(name) { continue }
+      if paused.has(name) { continue }
       if drafts.fill(lists, name, proof_only(before)) { is_settled = false }
     }
 

@@ -1,8 +1,8 @@
 import ./examples { deadline, ledger_of, lists_of }
 import ./ledger { Status }
 
-fn new_offers(lists: Lists, before: Ledger, waiting: Set<Text> = Set()) -> List<Text> {
-  plan(lists, before, waiting).offers
+fn new_offers(lists: Lists, before: Ledger, paused: Set<Text> = Set()) -> List<Text> {
+  plan(lists, before, paused).offers
     .filter((id, _) => not before.offers.has(id))
     .map((id, _) => "{id.division} {id.graduate}")
     .sorted()
@@ -55,7 +55,7 @@ test "a division whose places were cut makes no offers" {
   expect new_offers(lists, before).is_empty()
 }
 
-test "a waiting division makes no offers, so the best graduate gets their lower choice" {
+test "a paused division makes no offers, so the best graduate gets their lower choice" {
   expect new_offers(two_divisions(), Ledger {}, Set.of(["Tech"])) == ["Risk ann"]
 }
 

@@ -33,7 +33,7 @@ pub fn untraced_after_replies(lists: Lists, saved: Ledger, caught_up: Ledger) ->
 }
 
 // Returns the untraced offers, once the run has made its withdrawals and releases.
-pub fn untraced_after_closing(lists: Lists, ledger: Ledger) -> Set<OfferId> {
+pub fn untraced_after_endings(lists: Lists, ledger: Ledger) -> Set<OfferId> {
   var untraced = ledger.untraced else Set()
   lose_track(edit untraced, lists, ledger, _ => false)
   untraced

@@ -82,7 +82,7 @@ for day in range(DAYS):
 
 assert having("withdrawn") and having("released")
 
-# Every open offer expires, and the service refuses to close those of someone with few choices.
+# Every open offer expires, and the service refuses to withdraw those of someone with few choices.
 stuck = min((id for _, id in having("open")), key=lambda id: (len(choices[id]), id))
 post = service.post
 service.post = lambda path, body: None if body["graduate"] == stuck else post(path, body)
@@ -93,9 +93,9 @@ assert outcome.returncode == 1
 offering = {division for division, _ in set(service.offers) - earlier}
 promised = Counter(division for division, _ in having("open", "accepted"))
 for name in names:
-    waits = name in choices[stuck]
-    assert (f"{name} makes no new offers, and waits for {stuck}\n" in outcome.stderr) == waits
-    assert name not in offering if waits else promised[name] == PLACES
+    is_paused = name in choices[stuck]
+    assert (f"{name} makes no new offers, and waits for {stuck}\n" in outcome.stderr) == is_paused
+    assert name not in offering if is_paused else promised[name] == PLACES
 assert offering
 
 assert printed_by("status").count("    Ranked ") == len(service.offers)

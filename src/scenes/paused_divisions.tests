@@ -47,7 +47,7 @@ test "status shows a stuck offer as open, whatever the graduate's choices" {
   })
 }
 
-test "a refused withdrawal only holds up the divisions that its graduate chose" {
+test "a refused withdrawal only pauses the divisions that its graduate chose" {
   with_ann_stuck("Markets Risk", () => {
     outcome = run_command("run intake")
     expect Peers.delivered == ["Tech, di"]
@@ -84,7 +84,7 @@ test "a stuck offer to someone with no choices keeps its place, but pauses no di
   })
 }
 
-test "someone who took a lower choice while a division waited is offered the upgrade" {
+test "someone who took a lower choice while a division was paused is offered the upgrade" {
   with_ann_stuck("Markets Risk", () => {
     expect run_command("run intake").exit_code == 1
     Peers.reply("di", "accepted", "Tech")
@@ -95,7 +95,7 @@ test "someone who took a lower choice while a division waited is offered the upg
   })
 }
 
-test "with several graduates stuck, all their choices wait, and uncertain offers still go" {
+test "with several graduates stuck, all their choices pause, and uncertain offers still go" {
   with_intake(
     [("Audit", 1, "ann bob"), ("Risk", 2, "bob cy di"), ("Tech", 1, "ed flo")],
     [
@@ -125,7 +125,7 @@ test "with several graduates stuck, all their choices wait, and uncertain offers
   )
 }
 
-test "a closed division doesn't wait for a stuck call" {
+test "a closed division isn't paused by a stuck call" {
   with_ann_stuck("Markets Risk", () => {
     close_division("Risk", long_ago)
     expect run_command("run intake").stderr == """
@@ -137,7 +137,7 @@ test "a closed division doesn't wait for a stuck call" {
   })
 }
 
-test "no division waits for someone who has left, though their stuck offer keeps its place" {
+test "no division is paused for someone who has left, though their stuck offer keeps its place" {
   with_ann_stuck("Markets Risk", () => {
     mark("ann")
     outcome = run_command("run intake")

@@ -217,7 +217,7 @@ fn names_after(output: Str, words: Str) -> List<Text> {
 fn expect_explained(model: Model, stderr: Str) {
   for name, _ in model.lists.divisions {
     expect names_after(stderr, "{name} makes no new offers, and waits for ").sorted()
-      == model.waits_for(name).keys().sorted()
+      == model.paused_by(name).keys().sorted()
 
     named = names_after(stderr, "{name}'s uncertain offers, lowest ranked first, are to ")
     for offer in model.offers {

@@ -85,7 +85,7 @@ test "a refusal says what the service responded, however many there are" {
 // returns the labels of the calls that this takes, in the order that a run makes them.
 fn prepare_calls(graduates: [Text], edit rng: random.Rng) -> List<Text> {
   var lists = lists_of([("Audit", 99, ""), ("Risk", 99, ""), ("Tech", 99, "")], [])
-  var closing = List<Text>(), sending = List<Text>()
+  var ending = List<Text>(), sending = List<Text>()
   for at, graduate in graduates {
     lists.choices[graduate] = []
     expires_at = Clock.now() - day
@@ -104,11 +104,11 @@ fn prepare_calls(graduates: [Text], edit rng: random.Rng) -> List<Text> {
       }
     }
 
-    closing.push(offer.label())
+    ending.push(offer.label())
   }
 
   write_lists(lists)
-  closing.reversed() + sending
+  ending.reversed() + sending
 }
 
 test "whichever calls hang or fail, a run makes them all, or none after the tenth hang" (
