@@ -1,9 +1,8 @@
 // The daily run, which reads the replies, ends the offers that are over and sends new ones.
 import error
+import ./candidates { Candidate }
 import ./folder
-import ./ledger {
-  Contradiction, Graduate, Ledger, Offer, OfferId, Status, holds_place, keeps_acceptances,
-}
+import ./ledger { Contradiction, Ledger, Offer, OfferId, Status, holds_place, keeps_acceptances }
 import ./lists { Lists }
 import ./reasons
 import ./replies {
@@ -50,31 +49,29 @@ pub fn run(service: Service, path: Path, lists: Lists, before: Ledger) -> Run {
   // An offer is only taken back if the ledger's rules have just said so, going by today's replies,
   // today's lists and the service's clock.
   claim before Service.withdraw(_, id, round) {
-    last Ledger.should_withdraw(asked, id, now, is_on_lists, has_left, graduate) returned true
-      and describes(graduate, id.graduate, lists, asked)
+    last Ledger.should_withdraw(asked, id, candidate, judged_by, now) returned true
+      and identical(judged_by, lists)
+      and describes(candidate, id.graduate, lists, asked)
       and is_current(asked, before)
       and round_in(asked, id) == round
       and last Service.list returned listing
       and now == listing.now
-      and (status_in(asked, id) != Status.uncertain
-        or is_on_lists == lists.list_each_other(id.division, id.graduate))
-      and has_left == lists.left.has(id.graduate)
   }
 
   claim before Service.release(_, id) {
-    last Ledger.should_release(asked, id, graduate) returned true
-      and describes(graduate, id.graduate, lists, asked)
+    last Ledger.should_release(asked, id, candidate) returned true
+      and describes(candidate, id.graduate, lists, asked)
       and is_current(asked, before)
   }
 
   // Nobody loses a job for one that they rank lower today, unless the ledger's own reasons show
   // that it was offered as the better of the two.
   claim before Service.release(_, id) {
-    last Ledger.should_release(asked, id, graduate) returned _ and any kept: OfferId {
+    last Ledger.should_release(asked, id, candidate) returned _ and any kept: OfferId {
       kept.graduate == id.graduate
         and kept != id
         and asked.is_accepted(kept)
-        and (not is_lower_choice(graduate.choices, kept.division, id.division)
+        and (not is_lower_choice(candidate.choices, kept.division, id.division)
           or was_decided_as_better(asked, kept, id))
     }
   }
@@ -82,10 +79,11 @@ pub fn run(service: Service, path: Path, lists: Lists, before: Ledger) -> Run {
   // Nobody loses an offer because someone else has left: it would have gone with no marks at all.
   claim before Service.withdraw(_, id, _) {
     lists.left.has(id.graduate)
-      or (last Ledger.should_withdraw(asked, id, now, is_on_lists, _, graduate) returned _
+      or (last Ledger.should_withdraw(asked, id, candidate, _, now) returned _
         and (asked.has_expired(id, now)
-          or asked.keeps_another_job(id, graduate)
-          or (status_in(asked, id) == Status.uncertain and not is_on_lists)))
+          or asked.keeps_another_job(id, candidate)
+          or (status_in(asked, id) == Status.uncertain
+            and not lists.list_each_other(id.division, id.graduate))))
   }
 
   // A round is planned from today's lists and replies, and only the divisions that have to pause
@@ -265,11 +263,15 @@ fn passes_a_date(lists: Lists, before: Ledger, after: Ledger) -> Bool {
   dates.any(date => after.has_passed(date) and not before.has_passed(date))
 }
 
-// The record has that graduate's choices and offers.
-spec fn describes(graduate: Graduate, name: Text, lists: Lists, ledger: Ledger) -> Bool {
-  lists.choices.get(name) == graduate.choices and every id: OfferId {
-    graduate.offers.has(id) == (id.graduate == name and ledger.offers.has(id))
-  }
+// The record has that graduate's id, mark, choices and offers.
+spec fn describes(candidate: Candidate, graduate: Text, lists: Lists, ledger: Ledger) -> Bool {
+  candidate.id == graduate
+    and candidate.has_left == lists.left.has(graduate)
+    and lists.choices.get(graduate) is some(choices)
+    and candidate.choices == choices
+    and every id: OfferId {
+      candidate.offers.has(id) == (id.graduate == graduate and ledger.offers.has(id))
+    }
 }
 
 // `other` is among the choices, and `division` comes after it or isn't.
@@ -403,16 +405,9 @@ fn Run.end_offers(edit self, service: Service, lists: Lists, now: Moment) {
     spec at_start = @ledger
     spec doubted_at_start = @in_doubt
     if not @ledger.holds(id) or @in_doubt.has(id) { continue }
-    graduate = Graduate { choices: lists.choices[id.graduate], offers: offers_to[id.graduate] }
-
-    // Searching a ranking is slow, and a confirmed offer stands either way.
-    is_on_lists =
-      @ledger.offers[id].status is not :uncertain or lists.list_each_other(id.division, id.graduate)
-    if @ledger.should_withdraw(id, now, is_on_lists, lists.left.has(id.graduate), graduate) {
-      @withdraw(service, id, graduate)
-    }
-
-    if @ledger.should_release(id, graduate) { @release(service, id) }
+    candidate = Candidate(lists, id.graduate, offers_to[id.graduate])
+    if @ledger.should_withdraw(id, candidate, lists, now) { @withdraw(service, id, candidate) }
+    if @ledger.should_release(id, candidate) { @release(service, id) }
 
     // The proof is slow and unsteady without this step.
     prove every other: OfferId {
@@ -528,8 +523,8 @@ fn second_jobs(lists: Lists, ledger: Ledger, in_doubt: Set<OfferId>) -> List<Tex
     }
 
     if jobs.size < 2 { continue }
-    them = Graduate { choices: lists.choices[graduate], offers }
-    kept = jobs.filter(id => not ledger.is_superseded(id, them))
+    candidate = Candidate(lists, graduate, offers)
+    kept = jobs.filter(id => not ledger.is_superseded(id, candidate))
     if kept.size > 1 {
       lines.push(
         "{graduate} holds jobs in {divisions_of(kept)}, and the records can't tell which to keep, "
@@ -573,7 +568,7 @@ spec fn is_ready_to_send(lists: Lists, ledger: Ledger, id: OfferId) -> Bool {
 // Each makes a call about one offer, and records the answer. If there's none, the offer stays as it
 // was and keeps its place, since the call may or may not have taken effect.
 
-fn Run.withdraw(edit self, service: Service, id: OfferId, graduate: Graduate) {
+fn Run.withdraw(edit self, service: Service, id: OfferId, candidate: Candidate) {
   require @ledger.offers.has(id)
   claim changes_only(id, (old self).ledger, @ledger) and keeps_time((old self).ledger, @ledger)
   claim if Service.withdraw(_, id, _) returned :accepted and (old self).ledger.holds(id) {
@@ -602,7 +597,7 @@ fn Run.withdraw(edit self, service: Service, id: OfferId, graduate: Graduate) {
   }
 
   @ledger.record(id, status)
-  if status is :withdrawn and @ledger.is_superseded(id, graduate) {
+  if status is :withdrawn and @ledger.is_superseded(id, candidate) {
     @ledger.withdrawn_for_better.add(id)
   }
 }

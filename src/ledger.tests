@@ -1,22 +1,29 @@
-import ./examples { deadline, ledger_of }
+import ./examples { deadline, ledger_of, lists_of }
 
 fn ann(division: Str) -> OfferId { OfferId { division, graduate: "ann" } }
 
-fn Ledger.about_ann(self) -> Graduate {
-  Graduate { choices: ["Markets", "Tech", "Risk", "Audit"], offers: @by_graduate()["ann"] }
+fn anns_lists() -> Lists {
+  lists_of(
+    [("Audit", 1, "ann"), ("Markets", 1, "ann"), ("Risk", 1, "ann"), ("Tech", 1, "ann")],
+    [("ann", "Markets Tech Risk Audit")],
+  )
 }
 
-fn Ledger.withdraws(
-  self,
-  division: Str,
-  now: Moment,
-  is_on_lists: Bool = true,
-  has_left: Bool = false,
-) -> Bool {
-  @should_withdraw(ann(division), now, is_on_lists, has_left, @about_ann())
+fn unranked_by(division: Str) -> Lists {
+  var lists = anns_lists()
+  lists.divisions[division].ranking = []
+  lists
 }
 
-fn Ledger.releases(self, division: Str) -> Bool { @should_release(ann(division), @about_ann()) }
+fn Ledger.withdraws(self, division: Str, now: Moment, lists: Lists = anns_lists()) -> Bool {
+  offers_to = @by_graduate()
+  @should_withdraw(ann(division), Candidate(lists, "ann", offers_to["ann"]), lists, now)
+}
+
+fn Ledger.releases(self, division: Str, lists: Lists = anns_lists()) -> Bool {
+  offers_to = @by_graduate()
+  @should_release(ann(division), Candidate(lists, "ann", offers_to["ann"]))
+}
 
 test "an uncertain offer that the service doesn't list keeps its place" {
   var ledger = ledger_of([("Risk", "ann", :uncertain)])
@@ -87,19 +94,19 @@ test "an uncertain offer is withdrawn if it's superseded or off the lists, but n
     ("Markets", "ann", :uncertain),
   ])
   expect ledger.withdraws("Risk", deadline)
-  expect ledger.withdraws("Markets", deadline, is_on_lists: false)
+  expect ledger.withdraws("Markets", deadline, unranked_by("Markets"))
   expect not ledger.withdraws("Markets", deadline + 9000h)
 }
 
 test "an offer that has been delivered stands, even off the lists" {
   ledger = ledger_of([("Risk", "ann", each(Status.open(deadline), Status.accepted))])
-  expect not ledger.withdraws("Risk", deadline, is_on_lists: false)
+  expect not ledger.withdraws("Risk", deadline, unranked_by("Risk"))
 }
 
 test "leaving ends an open or uncertain offer at once, but not an accepted one" {
   status = each(Status.open(deadline), Status.uncertain, Status.accepted, Status.declined)
   ledger = ledger_of([("Risk", "ann", status)])
-  expect ledger.withdraws("Risk", deadline - 24h, has_left: true)
+  expect ledger.withdraws("Risk", deadline - 24h, Lists { ..anns_lists(), left: Set.of(["ann"]) })
     == (status is :open(_) | :uncertain)
 }
 
@@ -121,6 +128,5 @@ test "of two jobs from one round, the lower choice is released, and with no choi
   ledger.offers[ann("Tech")].round = 1
   expect ledger.releases("Risk")
   expect not ledger.releases("Tech")
-  with_no_choices = Graduate { ..ledger.about_ann(), choices: [] }
-  expect not ledger.should_release(ann(each("Risk", "Tech")), with_no_choices)
+  expect not ledger.releases(each("Risk", "Tech"), lists_of([], [("ann", "")]))
 }

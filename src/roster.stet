@@ -1,5 +1,6 @@
 // Says where each graduate stands, and whose outcome is final.
-import ./ledger { Graduate, Ledger, OfferId }
+import ./candidates { Candidate }
+import ./ledger { Ledger, OfferId }
 import ./lists { Lists }
 import ./rounds
 
@@ -187,10 +188,10 @@ pub proof fn stays_final(
     id.graduate != graduate or (saved.offers.get(id) == offer and offer.status is not :uncertain)
   }
 
-  claim every id: OfferId, now: Moment, is_on_lists: Bool, has_left: Bool, them: Graduate {
-    if id.graduate == graduate and later.offers.has(id) {
-      not later.should_withdraw(id, now, is_on_lists, has_left, them)
-        and not later.should_release(id, them)
+  claim every id: OfferId, candidate: Candidate, any_lists: Lists, now: Moment {
+    if id.graduate == graduate and candidate.id == graduate and later.offers.has(id) {
+      not later.should_withdraw(id, candidate, any_lists, now)
+        and not later.should_release(id, candidate)
     }
   }
 }
