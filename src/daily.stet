@@ -1,9 +1,11 @@
 // The daily run, which reads the replies, ends the offers that are over and sends new ones.
 import error
 import ./candidates { Candidate }
+import ./endings
 import ./folder
 import ./ledger { Contradiction, Ledger, Offer, OfferId, Status, holds_place, keeps_acceptances }
 import ./lists { Lists }
+import ./preference
 import ./reasons
 import ./replies {
   has_ending_answers, has_current_time, is_ended_from, is_current, is_in_doubt, is_sent_from,
@@ -46,10 +48,10 @@ pub fn run(service: Service, path: Path, lists: Lists, before: Ledger) -> Run {
   // No offer, new or uncertain, is sent to someone who has left.
   claim before Service.send(_, id, _, _) { not lists.left.has(id.graduate) }
 
-  // An offer is only taken back if the ledger's rules have just said so, going by today's replies,
+  // An offer is only taken back if the rules for that have just said so, going by today's replies,
   // today's lists and the service's clock.
   claim before Service.withdraw(_, id, round) {
-    last Ledger.should_withdraw(asked, id, candidate, judged_by, now) returned true
+    last endings.should_withdraw(judged_by, asked, candidate, id, now) returned true
       and identical(judged_by, lists)
       and describes(candidate, id.graduate, lists, asked)
       and is_current(asked, before)
@@ -59,7 +61,7 @@ pub fn run(service: Service, path: Path, lists: Lists, before: Ledger) -> Run {
   }
 
   claim before Service.release(_, id) {
-    last Ledger.should_release(asked, id, candidate) returned true
+    last endings.should_release(asked, candidate, id) returned true
       and describes(candidate, id.graduate, lists, asked)
       and is_current(asked, before)
   }
@@ -67,7 +69,7 @@ pub fn run(service: Service, path: Path, lists: Lists, before: Ledger) -> Run {
   // Nobody loses a job for one that they rank lower today, unless the ledger's own reasons show
   // that it was offered as the better of the two.
   claim before Service.release(_, id) {
-    last Ledger.should_release(asked, id, candidate) returned _ and any kept: OfferId {
+    last endings.should_release(asked, candidate, id) returned _ and any kept: OfferId {
       kept.graduate == id.graduate
         and kept != id
         and asked.is_accepted(kept)
@@ -79,9 +81,9 @@ pub fn run(service: Service, path: Path, lists: Lists, before: Ledger) -> Run {
   // Nobody loses an offer because someone else has left: it would have gone with no marks at all.
   claim before Service.withdraw(_, id, _) {
     lists.left.has(id.graduate)
-      or (last Ledger.should_withdraw(asked, id, candidate, _, now) returned _
-        and (asked.has_expired(id, now)
-          or asked.keeps_another_job(id, candidate)
+      or (last endings.should_withdraw(_, asked, candidate, id, now) returned _
+        and (endings.has_expired(asked, id, now)
+          or endings.keeps_another_job(asked, candidate, id)
           or (status_in(asked, id) == Status.uncertain
             and not lists.list_each_other(id.division, id.graduate))))
   }
@@ -298,7 +300,8 @@ spec fn has_one_job_each(ledger: Ledger) -> Bool {
 
 // The offer is unanswered, and its deadline has passed or its graduate has left.
 spec fn has_lapsed(lists: Lists, ledger: Ledger, id: OfferId, now: Moment) -> Bool {
-  ledger.has_expired(id, now) or (lists.left.has(id.graduate) and ledger.is_unanswered(id))
+  endings.has_expired(ledger, id, now)
+    or (lists.left.has(id.graduate) and endings.is_unanswered(ledger, id))
 }
 
 // The division is among the choices of someone who hasn't left, and whose withdrawal or release is
@@ -406,8 +409,11 @@ fn Run.end_offers(edit self, service: Service, lists: Lists, now: Moment) {
     spec doubted_at_start = @in_doubt
     if not @ledger.holds(id) or @in_doubt.has(id) { continue }
     candidate = Candidate(lists, id.graduate, offers_to[id.graduate])
-    if @ledger.should_withdraw(id, candidate, lists, now) { @withdraw(service, id, candidate) }
-    if @ledger.should_release(id, candidate) { @release(service, id) }
+    if endings.should_withdraw(lists, @ledger, candidate, id, now) {
+      @withdraw(service, id, candidate)
+    }
+
+    if endings.should_release(@ledger, candidate, id) { @release(service, id) }
 
     // The proof is slow and unsteady without this step.
     prove every other: OfferId {
@@ -524,7 +530,7 @@ fn second_jobs(lists: Lists, ledger: Ledger, in_doubt: Set<OfferId>) -> List<Tex
 
     if jobs.size < 2 { continue }
     candidate = Candidate(lists, graduate, offers)
-    kept = jobs.filter(id => not ledger.is_superseded(id, candidate))
+    kept = jobs.filter(id => not preference.is_superseded(ledger, candidate, id))
     if kept.size > 1 {
       lines.push(
         "{graduate} holds jobs in {divisions_of(kept)}, and the records can't tell which to keep, "
@@ -597,7 +603,7 @@ fn Run.withdraw(edit self, service: Service, id: OfferId, candidate: Candidate) 
   }
 
   @ledger.record(id, status)
-  if status is :withdrawn and @ledger.is_superseded(id, candidate) {
+  if status is :withdrawn and preference.is_superseded(@ledger, candidate, id) {
     @ledger.withdrawn_for_better.add(id)
   }
 }

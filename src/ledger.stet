@@ -1,8 +1,6 @@
 // The record of every offer that has been made, and of what has become of it.
 import json { Json }
 import time
-import ./candidates { Candidate }
-import ./lists { Lists }
 import ./reasons { Reason }
 
 // A division makes a graduate at most one offer, so the two names identify it.
@@ -101,6 +99,21 @@ pub fn Ledger.next_round(self) -> Int {
   claim every _, offer in @offers { offer.round < result }
 
   (@offers.map((_, offer) => offer.round).max() else 0) + 1
+}
+
+pub fn Ledger.oldest_first(self) -> List<OfferId> {
+  claim every id, _ in @offers { result.has(id) }
+
+  @offers.keys().sorted_by(id => @offers[id].round)
+}
+
+pub fn Ledger.by_graduate(self) -> Map<Text, List<OfferId>> {
+  claim every id, _ in @offers { result.has(id.graduate) }
+  claim every name, theirs in result {
+    every id: OfferId { theirs.has(id) == (id.graduate == name and @offers.has(id)) }
+  }
+
+  @offers.keys().group_by(id => id.graduate)
 }
 
 // ## The time
@@ -222,127 +235,4 @@ pub fn Ledger.catch_up(edit self, listed: Map<OfferId, Offer>) {
   for id, offer in listed {
     if @offers.has(id) { @record(id, offer.status) } else { @offers[id] = offer }
   }
-}
-
-// ## Which of two offers is the better
-
-pub fn Ledger.by_graduate(self) -> Map<Text, List<OfferId>> {
-  claim every id, _ in @offers { result.has(id.graduate) }
-  claim every name, theirs in result {
-    every id: OfferId { theirs.has(id) == (id.graduate == name and @offers.has(id)) }
-  }
-
-  @offers.keys().group_by(id => id.graduate)
-}
-
-// Returns whether the graduate is known to prefer one of the offers that they hold to another. If
-// this is false both ways round, the records can't tell.
-//
-// They preferred a later offer when it was made, as long as the ledger that decided it had the
-// earlier one. A lost or restored ledger may not have, so there the choices have to agree.
-pub fn Ledger.prefers(self, candidate: Candidate, better: OfferId, worse: OfferId) -> Bool {
-  require @offers.has(better) and @offers.has(worse)
-
-  (round, worse_round) = (@offers[better].round, @offers[worse].round)
-  (position, worse_position) = (position_of(candidate, better), position_of(candidate, worse))
-  if position == worse_position { return round > worse_round }
-  if round == worse_round or @goes_by_choices(candidate) { return position < worse_position }
-
-  round > worse_round
-    and (position < worse_position
-      or (@reasons.get(better) is some(reason)
-        and (@reasons.has(worse) or reason.upgrade_from == worse.division)))
-}
-
-// A division that they no longer choose comes last.
-fn position_of(candidate: Candidate, id: OfferId) -> Int {
-  candidate.choices.find(id.division) else candidate.choices.size
-}
-
-// Some of the graduate's offers were adopted, so their rounds may be out of order, and the reasons
-// for the rest show the choices as they still are.
-fn Ledger.goes_by_choices(self, candidate: Candidate) -> Bool {
-  candidate.offers.any(id => not @reasons.has(id))
-    and candidate.offers.any(id => @reasons.has(id))
-    and candidate.offers.all(id => {
-      not @reasons.has(id) or @reasons[id].fits(id.division, candidate.choices)
-    })
-}
-
-// Returns whether the graduate has accepted an offer that they prefer to this one.
-pub fn Ledger.is_superseded(self, id: OfferId, candidate: Candidate) -> Bool {
-  require @offers.has(id) and id.graduate == candidate.id
-
-  candidate.offers.any(other => @is_accepted(other) and @prefers(candidate, other, id))
-}
-
-// The graduate has accepted a better offer. So whatever is released, an acceptance stays.
-pub spec fn Ledger.keeps_another_job(self, id: OfferId, candidate: Candidate) -> Bool {
-  @offers.has(id) and any other in candidate.offers {
-    other != id
-      and other.graduate == id.graduate
-      and @is_accepted(other)
-      and @prefers(candidate, other, id)
-  }
-}
-
-// ## What to ask of the service
-
-pub spec fn Ledger.has_expired(self, id: OfferId, now: Moment) -> Bool {
-  @offers.get(id) is some(offer) and offer.status is :open(deadline) and now > deadline
-}
-
-pub spec fn Ledger.is_unanswered(self, id: OfferId) -> Bool {
-  @offers.get(id) is some(offer) and offer.status is :open(_) | :uncertain
-}
-
-// An uncertain offer can't just be forgotten when the two no longer list each other, because it may
-// still arrive.
-pub fn Ledger.should_withdraw(
-  self,
-  id: OfferId,
-  candidate: Candidate,
-  lists: Lists,
-  now: Moment,
-) -> Bool {
-  require @offers.has(id) and id.graduate == candidate.id
-  claim if result { @offers[id].status is :open(_) | :uncertain }
-
-  // Nobody's time to reply is cut short, unless they have a job or have left.
-  claim if result and @offers[id].status is :open(deadline) and now <= deadline {
-    candidate.has_left or @keeps_another_job(id, candidate)
-  }
-
-  // An expired offer is always withdrawn, and so is an unanswered one to someone who has left. An
-  // uncertain one never expires.
-  claim if @has_expired(id, now) or (candidate.has_left and @is_unanswered(id)) { result }
-  claim if @offers[id].status is :uncertain {
-    result
-      == (candidate.has_left
-        or not lists.list_each_other(id.division, id.graduate)
-        or @keeps_another_job(id, candidate))
-  }
-
-  match @offers[id].status {
-    :uncertain => {
-      candidate.has_left
-        or not lists.list_each_other(id.division, id.graduate)
-        or @is_superseded(id, candidate)
-    }
-    :open(deadline) => candidate.has_left or now > deadline or @is_superseded(id, candidate)
-    :accepted | :declined | :withdrawn | :released => false
-  }
-}
-
-pub fn Ledger.should_release(self, id: OfferId, candidate: Candidate) -> Bool {
-  require @offers.has(id) and id.graduate == candidate.id
-  claim result == (@offers[id].status is :accepted and @keeps_another_job(id, candidate))
-
-  @offers[id].status is :accepted and @is_superseded(id, candidate)
-}
-
-pub fn Ledger.oldest_first(self) -> List<OfferId> {
-  claim every id, _ in @offers { result.has(id) }
-
-  @offers.keys().sorted_by(id => @offers[id].round)
 }

@@ -1,4 +1,5 @@
-// Works out why each of a round's offers is made. Nothing here affects who gets one.
+// Works out why each of a round's offers is made, once the round is planned. The reasons are
+// printed, and preference.stet later reads them as evidence of what a graduate had chosen.
 import json { Json }
 import ./ledger { Ledger, OfferId }
 import ./lists { Lists }
@@ -12,13 +13,6 @@ pub data Reason is Json {
   freed_by: Text?,      // the graduate who last had the place
   upgrade_from: Text?,  // the division whose offer this graduate had accepted
   above: Above,
-}
-
-// Returns whether these could be the choices that the division's offer was made from.
-pub fn Reason.fits(self, division: Str, choices: [Text]) -> Bool {
-  choices.find(division) is some(position)
-    and @choice == position + 1
-    and not choices[..position].any(better => @upgrade_from == better)
 }
 
 // How many of those who rank higher weren't eligible, by cause.

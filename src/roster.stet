@@ -1,5 +1,6 @@
 // Says where each graduate stands, and whose outcome is final.
 import ./candidates { Candidate }
+import ./endings
 import ./ledger { Ledger, OfferId }
 import ./lists { Lists }
 import ./rounds
@@ -190,8 +191,8 @@ pub proof fn stays_final(
 
   claim every id: OfferId, candidate: Candidate, any_lists: Lists, now: Moment {
     if id.graduate == graduate and candidate.id == graduate and later.offers.has(id) {
-      not later.should_withdraw(id, candidate, any_lists, now)
-        and not later.should_release(id, candidate)
+      not endings.should_withdraw(any_lists, later, candidate, id, now)
+        and not endings.should_release(later, candidate, id)
     }
   }
 }
