@@ -116,6 +116,12 @@ pub fn Ledger.by_graduate(self) -> Map<Text, List<OfferId>> {
   @offers.keys().group_by(id => id.graduate)
 }
 
+// Returns the accepted offer with the latest round among these. Of two from one round, it returns
+// the one that comes first, so the caller's order breaks a tie.
+pub fn Ledger.newest_job(self, among: [OfferId]) -> OfferId? {
+  among.filter(id => @is_accepted(id)).max_by(id => @offers[id].round)
+}
+
 // ## The time
 
 // Records a time that was read from the service.

@@ -46,7 +46,8 @@ pub fn explain(lists: Lists, before: Ledger, edit planned: Ledger) {
           rank: index + 1,
           choice: position + 1,
           freed_by: last_holders.pop_front(),
-          upgrade_from: newest_job(before, earlier.get(graduate) else []),
+          // A tie goes by the ledger's order here, and by the lists' order in the roster.
+          upgrade_from: before.newest_job(earlier.get(graduate) else [])?.division,
           above,
         }
       }
@@ -61,8 +62,4 @@ pub fn explain(lists: Lists, before: Ledger, edit planned: Ledger) {
       }
     }
   }
-}
-
-fn newest_job(ledger: Ledger, offers: [OfferId]) -> Text? {
-  offers.filter(id => ledger.is_accepted(id)).max_by(id => ledger.offers[id].round)?.division
 }

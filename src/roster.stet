@@ -67,16 +67,10 @@ fn entry_for(lists: Lists, ledger: Ledger, positions: Map<OfferId, Int>, graduat
         == (is_final(lists, ledger, graduate) and not lists.left.has(graduate))
   }
 
-  newest_first = held_newest_first(lists, ledger, graduate)
-  prove every id: OfferId {
-    if id.graduate == graduate and ledger.holds(id) and lists.divisions.has(id.division) {
-      newest_first.has(id.division)
-    }
-  }
-
-  prove every division in newest_first { ledger.holds(OfferId { division, graduate }) }
-  job = first_job(ledger, graduate, newest_first)
-  offers = newest_first.filter(division => job != division)
+  held = held_offers(lists, ledger, graduate)
+  job = ledger.newest_job(held)?.division
+  others = held.filter(id => job != id.division)
+  offers = others.sorted_by(id => -ledger.offers[id].round).map(id => id.division)
   prove every id: OfferId {
     if id.graduate == graduate and ledger.holds(id) and lists.divisions.has(id.division) {
       offers.has(id.division) or (job == id.division and ledger.is_accepted(id))
@@ -95,19 +89,21 @@ fn entry_for(lists: Lists, ledger: Ledger, positions: Map<OfferId, Int>, graduat
   Entry { has_left: lists.left.has(graduate), job, offers, waiting_for }
 }
 
-// Returns the divisions where the graduate holds an offer.
-fn held_newest_first(lists: Lists, ledger: Ledger, graduate: Text) -> List<Text> {
-  held = lists.divisions.keys().filter(division => ledger.holds(OfferId { division, graduate }))
-  held.sorted_by(division => -ledger.offers[OfferId { division, graduate }].round)
-}
+// Returns the offers that the graduate holds, in the order of the lists' divisions. So that order
+// breaks a tie between two jobs here, where a reason's `upgrade_from` goes by the ledger's.
+fn held_offers(lists: Lists, ledger: Ledger, graduate: Text) -> List<OfferId> {
+  var held = List<OfferId>()
+  for division, _ in lists.divisions {
+    id = OfferId { division, graduate }
+    if ledger.holds(id) { held.push(id) }
+  }
 
-fn first_job(ledger: Ledger, graduate: Text, divisions: [Text]) -> Text? {
-  divisions.first_where(division => ledger.is_accepted(OfferId { division, graduate }))
+  held
 }
 
 // Returns the division that the roster shows as the graduate's job.
 pub fn job_of(lists: Lists, ledger: Ledger, graduate: Text) -> Text? {
-  first_job(ledger, graduate, held_newest_first(lists, ledger, graduate))
+  ledger.newest_job(held_offers(lists, ledger, graduate))?.division
 }
 
 pub fn is_complete(lists: Lists, ledger: Ledger) -> Bool {
