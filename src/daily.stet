@@ -199,9 +199,10 @@ pub fn run(service: Service, path: Path, lists: Lists, before: Ledger) -> Run {
 
   today.ledger.catch_up(listing.offers)
   folder.check_still_listed(lists, today.ledger)
-  today.ledger.untraced = vacancies.untraced_after_replies(lists, before, today.ledger)
+  vacancies.note_replies(lists, before, edit today.ledger)
   {
     today.end_offers(service, lists, listing.now)
+    vacancies.note_endings(lists, edit today.ledger)
     paused = today.pause_divisions(lists)
     var planned = rounds.plan(lists, today.ledger, paused)
 

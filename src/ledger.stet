@@ -42,7 +42,7 @@ pub data Ledger {
   // The latest time that any run has read from the service. The closing dates go by this.
   latest_time: Moment? = none,
   // The ended offers whose places may have been cut, or taken by an adopted offer, so that no
-  // reason can name them. This is none in a ledger that was saved before runs kept track.
+  // reason can name them (vacancies.stet). This is none in a ledger from before runs kept track.
   untraced: Set<OfferId>? = none,
 }
 

@@ -30,9 +30,7 @@ pub fn explain(lists: Lists, before: Ledger, edit planned: Ledger) {
   claim planned.latest_time == (old planned).latest_time
 
   earlier = before.by_graduate()
-  untraced = vacancies.untraced_after_endings(lists, before)
-  freed = vacancies.freed(before, untraced)
-  planned.untraced = untraced
+  freed = vacancies.freed(before)
   for name, division in lists.divisions {
     var last_holders = Deque<Text>(), above = Above {}
     for id in freed.get(name) else [] { last_holders.push_back(id.graduate) }
