@@ -1,16 +1,17 @@
 // The daily run, which reads the replies, ends the offers that are over and sends new ones.
 import error
 import ./candidates { Candidate }
+import ./daily_spec {
+  changes_only, describes, has_current_time, has_ending_answers, has_lapsed, has_one_job_each,
+  is_chosen_in_doubt, is_current, is_ended_from, is_in_doubt, is_lower_choice, is_ready_to_send,
+  is_sent_from, keeps_time, may_really_be, round_in, status_in, was_decided_as_better,
+}
 import ./endings
 import ./folder
 import ./ledger { Contradiction, Ledger, Offer, OfferId, Status, holds_place, keeps_acceptances }
 import ./lists { Lists }
 import ./preference
 import ./reasons
-import ./replies {
-  has_ending_answers, has_current_time, is_ended_from, is_current, is_in_doubt, is_sent_from,
-  keeps_time, round_in, status_in,
-}
 import ./rounds
 import ./service { Service }
 import ./vacancies
@@ -266,64 +267,6 @@ fn passes_a_date(lists: Lists, before: Ledger, after: Ledger) -> Bool {
   dates.any(date => after.has_passed(date) and not before.has_passed(date))
 }
 
-// The record has that graduate's id, mark, choices and offers.
-spec fn describes(candidate: Candidate, graduate: Text, lists: Lists, ledger: Ledger) -> Bool {
-  candidate.id == graduate
-    and candidate.has_left == lists.left.has(graduate)
-    and lists.choices.get(graduate) is some(choices)
-    and candidate.choices == choices
-    and every id: OfferId {
-      candidate.offers.has(id) == (id.graduate == graduate and ledger.offers.has(id))
-    }
-}
-
-// `other` is among the choices, and `division` comes after it or isn't.
-spec fn is_lower_choice(choices: [Text], division: Text, other: Text) -> Bool {
-  choices.find(other) is some(position) and not choices[..position + 1].has(division)
-}
-
-// This ledger decided the later offer, and had the earlier one when it did.
-spec fn was_decided_as_better(ledger: Ledger, later: OfferId, earlier: OfferId) -> Bool {
-  ledger.offers.get(later) is some(offer)
-    and ledger.offers.get(earlier) is some(other)
-    and offer.round > other.round
-    and ledger.reasons.get(later) is some(reason)
-    and (ledger.reasons.has(earlier) or reason.upgrade_from == earlier.division)
-}
-
-spec fn has_one_job_each(ledger: Ledger) -> Bool {
-  every id: OfferId, other: OfferId {
-    if id.graduate == other.graduate and ledger.is_accepted(id) and ledger.is_accepted(other) {
-      id == other
-    }
-  }
-}
-
-// The offer is unanswered, and its deadline has passed or its graduate has left.
-spec fn has_lapsed(lists: Lists, ledger: Ledger, id: OfferId, now: Moment) -> Bool {
-  endings.has_expired(ledger, id, now)
-    or (lists.left.has(id.graduate) and endings.is_unanswered(ledger, id))
-}
-
-// The division is among the choices of someone who hasn't left, and whose withdrawal or release is
-// in doubt.
-spec fn is_chosen_in_doubt(lists: Lists, name: Text) -> Bool {
-  any id: OfferId {
-    is_in_doubt(id)
-      and not lists.left.has(id.graduate)
-      and lists.choices.get(id.graduate) is some(choices)
-      and choices.has(name)
-  }
-}
-
-// The two ledgers only differ in the offers of graduates who have one in doubt.
-spec fn may_really_be(ledger: Ledger, real: Ledger) -> Bool {
-  real.latest_time == ledger.latest_time and every id: OfferId {
-    real.offers.get(id) == ledger.offers.get(id)
-      or any doubted: OfferId { is_in_doubt(doubted) and doubted.graduate == id.graduate }
-  }
-}
-
 // Returns the open divisions that make no new offers in this run, and says whom each waits for.
 // Someone whose offer is in doubt would seem to hold it, and so be passed over by their other
 // choices. Someone who has left can't be passed over.
@@ -563,14 +506,6 @@ fn advice_on_cut(ledger: Ledger, division: Str, ranking: [Text]) -> List<Text> {
   ]
 }
 
-// The offer is uncertain and still on the lists, and its graduate hasn't left.
-spec fn is_ready_to_send(lists: Lists, ledger: Ledger, id: OfferId) -> Bool {
-  ledger.offers.get(id) is some(offer)
-    and offer.status is :uncertain
-    and not lists.left.has(id.graduate)
-    and lists.list_each_other(id.division, id.graduate)
-}
-
 // ## One call
 // Each makes a call about one offer, and records the answer. If there's none, the offer stays as it
 // was and keeps its place, since the call may or may not have taken effect.
@@ -670,11 +605,4 @@ fn Run.note_failure(edit self, service: Service, verb: Str, id: OfferId, e: erro
 
   now = service.read_time() else fail Outage { cause: "the service has stopped responding" }
   @ledger.note_time(now)
-}
-
-// At most the status of this one offer differs.
-spec fn changes_only(id: OfferId, before: Ledger, after: Ledger) -> Bool {
-  round_in(after, id) == round_in(before, id) and every other: OfferId {
-    other == id or after.offers.get(other) == before.offers.get(other)
-  }
 }
