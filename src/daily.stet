@@ -1,6 +1,7 @@
 // The daily run, which reads the replies, ends the offers that are over and sends new ones.
 import error
 import ./candidates { Candidate }
+import ./complaints { Outage }
 import ./daily_spec {
   changes_only, describes, has_current_time, has_ending_answers, has_lapsed, has_one_job_each,
   is_chosen_in_doubt, is_current, is_ended_from, is_in_doubt, is_lower_choice, is_ready_to_send,
@@ -24,9 +25,6 @@ pub data Run {
 }
 
 const max_timeouts = 10
-
-// The run has to stop, and make no more calls.
-data Outage { cause: Text }
 
 pub fn run(service: Service, path: Path, lists: Lists, before: Ledger) -> Run {
   // The claims below cover every call that can change something on the service.
@@ -250,9 +248,9 @@ pub fn run(service: Service, path: Path, lists: Lists, before: Ledger) -> Run {
       }
     }
 
-    today.problems.append(second_jobs(lists, today.ledger, today.in_doubt))
+    today.problems.append(complaints.second_jobs(lists, today.ledger, today.in_doubt))
   } catch Outage(outage) {
-    today.problems.push("{outage.cause}, so the rest waits for the next run")
+    today.problems.push(complaints.stopped_early(outage))
   }
 
   prove rounds.plan called or is_current(today.ledger, before)
@@ -298,8 +296,7 @@ fn Run.pause_divisions(edit self, lists: Lists) -> Set<Text> {
     if doubted.is_empty() { continue }
     prove @in_doubt.has(doubted[0]) and lists.still_wants(doubted[0].graduate, name)
     paused.add(name)
-    graduates = Set.of(doubted.map(id => id.graduate)).keys().sorted()
-    @problems.push("{name} makes no new offers, and waits for {graduates.join(", ")}")
+    @problems.push(complaints.paused(name, doubted))
   }
 
   paused
@@ -415,9 +412,8 @@ fn Run.send_offers(edit self, service: Service, lists: Lists) {
     // The places were cut after these offers were made, so sending one could promise too many.
     promised = @ledger.promised(name)
     if promised > division.places {
-      places = division.places.with_noun("place", "places")
-      @problems.push("{name} has {places} but has promised {promised}, so it sends no offers")
-      @problems.append(advice_on_cut(@ledger, name, division.ranking))
+      @problems.push(complaints.over_places(name, division, promised))
+      @problems.append(complaints.advice_on_cut(@ledger, name, division.ranking))
       continue
     }
 
@@ -448,62 +444,6 @@ fn Run.send_offers(edit self, service: Service, lists: Lists) {
       @send(service, id, lists.reply_days)
     }
   }
-}
-
-// Says why anyone still holds two jobs, unless a failed release has said so already.
-fn second_jobs(lists: Lists, ledger: Ledger, in_doubt: Set<OfferId>) -> List<Text> {
-  claim if result.is_empty() and every id: OfferId { not in_doubt.has(id) } {
-    has_one_job_each(ledger)
-  }
-
-  var lines = List<Text>()
-  offers_to = ledger.by_graduate()
-  for graduate, offers in offers_to {
-    invariant if lines.is_empty() and every id: OfferId { not in_doubt.has(id) } {
-      every id: OfferId, other: OfferId {
-        if id.graduate == other.graduate and ledger.is_accepted(id) and ledger.is_accepted(other) {
-          id == other or _rest.has(id.graduate)
-        }
-      }
-    }
-
-    jobs = offers.filter(id => ledger.is_accepted(id))
-    prove every id: OfferId {
-      if id.graduate == graduate and ledger.is_accepted(id) { jobs.has(id) }
-    }
-
-    if jobs.size < 2 { continue }
-    candidate = Candidate(lists, graduate, offers)
-    kept = jobs.filter(id => not preference.is_superseded(ledger, candidate, id))
-    if kept.size > 1 {
-      lines.push(
-        "{graduate} holds jobs in {divisions_of(kept)}, and the records can't tell which to keep, "
-          + "so ask them to decline one"
-      )
-    } else if not jobs.any(id => in_doubt.has(id)) {
-      // The answer to an offer that was sent again has shown that it's accepted.
-      lines.push("{graduate} holds jobs in {divisions_of(jobs)}, so the next run releases one")
-    }
-  }
-
-  lines
-}
-
-fn divisions_of(offers: [OfferId]) -> Text { offers.map(id => id.division).sorted().join(" and ") }
-
-// Uncertain offers never expire, so a division that's over its places may be stuck until its lists
-// are edited. The run withdraws none itself, since the cut may be a typing mistake.
-fn advice_on_cut(ledger: Ledger, division: Str, ranking: [Text]) -> List<Text> {
-  stranded = ranking.reversed().filter(graduate => {
-    ledger.offers.get(OfferId { division, graduate })?.status == Status.uncertain
-  })
-
-  if stranded.is_empty() { return [] }
-  [
-    "{division}'s uncertain offers, lowest ranked first, are to {stranded.join(", ")}",
-    "to let {division} go on, restore the places, or take someone off the ranking, "
-      + "which withdraws their offer for good",
-  ]
 }
 
 // ## One call
@@ -594,15 +534,12 @@ fn Run.send(edit self, service: Service, id: OfferId, reply_days: Int) {
 }
 
 fn Run.note_failure(edit self, service: Service, verb: Str, id: OfferId, e: error.Error) {
-  @problems.push("couldn't {verb} {id}: {e.operator_message()}")
+  @problems.push(complaints.failed_call(verb, id, e))
 
   // One bad offer mustn't hold up the rest, but in an outage each would wait out its timeouts. So
   // would they if the service only hung on writes.
   if e.cause is :timed_out { @timeouts += 1 }
-  if @timeouts >= max_timeouts {
-    fail Outage { cause: "{@timeouts} calls got no response in time" }
-  }
-
-  now = service.read_time() else fail Outage { cause: "the service has stopped responding" }
+  if @timeouts >= max_timeouts { fail Outage.timeouts(@timeouts) }
+  now = service.read_time() else fail Outage.no_list
   @ledger.note_time(now)
 }
