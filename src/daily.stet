@@ -6,9 +6,10 @@ import error
 import ./candidates { Candidate }
 import ./complaints { Outage }
 import ./daily_spec {
-  changes_only, describes, has_current_time, has_ending_answers, has_lapsed, has_one_job_each,
-  is_chosen_in_doubt, is_current, is_ended_from, is_in_doubt, is_lower_choice, is_ready_to_send,
-  is_sent_from, keeps_time, may_really_be, round_in, status_in, was_decided_as_better,
+  changes_only, describes, differs_only_for, has_current_time, has_ending_answers, has_lapsed,
+  has_one_job_each, is_chosen_by_any, is_chosen_in_doubt, is_current, is_ended_from, is_in_doubt,
+  is_lower_choice, is_ready_to_send, is_sent_from, keeps_time, may_really_be, round_in, status_in,
+  was_decided_as_better,
 }
 import ./endings
 import ./folder
@@ -193,6 +194,13 @@ pub fn run(service: Service, path: Path, lists: Lists, before: Ledger) -> Run {
   {
     today.end_offers(service, lists, now)
     today.plan_round(lists)
+    prove every name: Text {
+      if is_chosen_by_any(lists, name, today.in_doubt) { is_chosen_in_doubt(lists, name) }
+    }
+
+    prove every planned: Ledger, real: Ledger {
+      if may_really_be(planned, real) { differs_only_for(planned, real, today.in_doubt) }
+    }
 
     // The offers are saved before any is sent, so that each holds its place whatever happens next.
     folder.save(path, today.ledger)

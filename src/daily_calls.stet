@@ -6,6 +6,7 @@ const max_timeouts = 10
 
 fn Run.withdraw(edit self, service: Service, id: OfferId, candidate: Candidate) {
   require @ledger.offers.has(id)
+  proved require id.graduate == candidate.id
   claim changes_only(id, (old self).ledger, @ledger) and keeps_time((old self).ledger, @ledger)
   claim if Service.withdraw(_, id, _) returned :accepted and (old self).ledger.holds(id) {
     succeeds

@@ -175,3 +175,15 @@ pub spec fn may_really_be(ledger: Ledger, real: Ledger) -> Bool {
       or any doubted: OfferId { is_in_doubt(doubted) and doubted.graduate == id.graduate }
   }
 }
+
+// The same two, for a step that can't see the run's earlier calls, and has `Run.in_doubt` instead.
+pub spec fn is_chosen_by_any(lists: Lists, name: Text, in_doubt: Set<OfferId>) -> Bool {
+  any id in in_doubt { lists.still_wants(id.graduate, name) }
+}
+
+pub spec fn differs_only_for(ledger: Ledger, real: Ledger, in_doubt: Set<OfferId>) -> Bool {
+  real.latest_time == ledger.latest_time and every id: OfferId {
+    real.offers.get(id) == ledger.offers.get(id)
+      or any doubted in in_doubt { doubted.graduate == id.graduate }
+  }
+}

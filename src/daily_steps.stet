@@ -9,6 +9,17 @@ fn Run.read_replies(
   lists: Lists,
   before: Ledger,
 ) -> Moment {
+  proved require identical(@ledger, before)
+  claim if succeeds { last Service.list returned listing and result == listing.now }
+  claim if succeeds {
+    is_current(@ledger, before) and has_current_time(@ledger, before)
+  }
+
+  claim if succeeds { keeps_acceptances(before, @ledger) }
+  claim if succeeds {
+    every id, _ in @ledger.offers { lists.divisions.has(id.division) }
+  }
+
   listing = service.list()
   @ledger.note_time(listing.now)
 
@@ -97,9 +108,50 @@ fn Run.end_offers(edit self, service: Service, lists: Lists, now: Moment) {
 
 // Adds this round's offers to the ledger as uncertain, each with its reason.
 fn Run.plan_round(edit self, lists: Lists) {
+  // No new offer passes anyone over, whatever really became of the offers of those in doubt.
+  claim last rounds.plan(_, planned_from, _) returned planned and every real: Ledger {
+    not differs_only_for(planned, real, @in_doubt) or every id, _ in planned.offers {
+      planned_from.offers.has(id) or rounds.passes_nobody_over(lists, real, id)
+    }
+  }
+
+  // Only a division that one of them chose may leave a place empty while someone is eligible.
+  claim last rounds.plan returned planned and every name, _ in lists.divisions {
+    is_chosen_by_any(lists, name, @in_doubt) or rounds.is_exhausted(lists, planned, name)
+  }
+
+  claim @ledger.latest_time == (old self).ledger.latest_time
+  claim if @problems.is_empty() { (old self).problems.is_empty() }
+  claim every id, offer in (old self).ledger.offers { @ledger.offers.get(id) == offer }
+  claim if every id, _ in (old self).ledger.offers { lists.divisions.has(id.division) } {
+    every rounds.plan(_, planned_from, _) returned planned {
+      rounds.respects_dates(lists, planned_from, planned)
+    }
+  }
+
+  claim last rounds.plan(_, planned_from, _) returned planned
+    and identical(@ledger.offers, planned.offers)
+    and every id, _ in planned.offers {
+      planned_from.offers.has(id) or is_ready_to_send(lists, @ledger, id)
+    }
+
   vacancies.note_endings(lists, edit @ledger)
   paused = @pause_divisions(lists)
   var planned = rounds.plan(lists, @ledger, paused)
+  prove every id, _ in planned.offers {
+    @ledger.offers.has(id) or not is_chosen_by_any(lists, id.division, @in_doubt)
+  }
+
+  prove every real: Ledger, id: OfferId {
+    if differs_only_for(planned, real, @in_doubt)
+        and not is_chosen_by_any(lists, id.division, @in_doubt)
+        and rounds.passes_nobody_over(lists, planned, id) {
+      rounds.passes_nobody_over(lists, real, id)
+    }
+  } by {
+    rounds.others_make_no_difference(lists, planned, real, id)
+  }
+
   reasons.explain(lists, @ledger, edit planned)
   @ledger = planned
 }
@@ -221,5 +273,10 @@ fn Run.send_offers(edit self, service: Service, lists: Lists) {
 }
 
 fn Run.note_second_jobs(edit self, lists: Lists) {
+  claim if @problems.is_empty() { (old self).problems.is_empty() }
+  claim if @problems.is_empty() and every id: OfferId { not @in_doubt.has(id) } {
+    has_one_job_each(@ledger)
+  }
+
   @problems.append(complaints.second_jobs(lists, @ledger, @in_doubt))
 }

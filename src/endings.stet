@@ -1,5 +1,6 @@
 // Decides which offers a run ends: an unanswered one by withdrawing it, and a job by releasing it.
 import ./candidates { Candidate }
+import ./daily_spec { is_lower_choice, was_decided_as_better }
 import ./ledger { Ledger, OfferId }
 import ./lists { Lists }
 import ./preference { is_superseded, prefers }
@@ -48,6 +49,16 @@ pub fn should_release(ledger: Ledger, candidate: Candidate, id: OfferId) -> Bool
   proved require id.graduate == candidate.id
   claim result
     == (ledger.offers[id].status is :accepted and keeps_another_job(ledger, candidate, id))
+
+  // The job that's kept is only a lower choice if the ledger offered it as the better.
+  claim if result {
+    any kept in candidate.offers {
+      kept != id
+        and ledger.is_accepted(kept)
+        and (not is_lower_choice(candidate.choices, kept.division, id.division)
+          or was_decided_as_better(ledger, kept, id))
+    }
+  }
 
   ledger.offers[id].status is :accepted and is_superseded(ledger, candidate, id)
 }

@@ -119,6 +119,12 @@ pub fn Ledger.by_graduate(self) -> Map<Text, List<OfferId>> {
 // Returns the accepted offer with the latest round among these. Of two from one round, it returns
 // the one that comes first, so the caller's order breaks a tie.
 pub fn Ledger.newest_job(self, among: [OfferId]) -> OfferId? {
+  claim if result is some(job) {
+    among.has(job) and @is_accepted(job)
+  } else {
+    every id in among { not @is_accepted(id) }
+  }
+
   among.filter(id => @is_accepted(id)).max_by(id => @offers[id].round)
 }
 

@@ -92,10 +92,22 @@ fn entry_for(lists: Lists, ledger: Ledger, positions: Map<OfferId, Int>, graduat
 // Returns the offers that the graduate holds, in the order of the lists' divisions. So that order
 // breaks a tie between two jobs here, where a reason's `upgrade_from` goes by the ledger's.
 fn held_offers(lists: Lists, ledger: Ledger, graduate: Text) -> List<OfferId> {
+  claim every id: OfferId {
+    result.has(id)
+      == (id.graduate == graduate and ledger.holds(id) and lists.divisions.has(id.division))
+  }
+
   var held = List<OfferId>()
   for division, _ in lists.divisions {
-    id = OfferId { division, graduate }
-    if ledger.holds(id) { held.push(id) }
+    invariant every id: OfferId {
+      held.has(id)
+        == (id.graduate == graduate
+          and ledger.holds(id)
+          and lists.divisions.has(id.division)
+          and not _rest.has(id.division))
+    }
+
+    if ledger.holds(OfferId { division, graduate }) { held.push(OfferId { division, graduate }) }
   }
 
   held

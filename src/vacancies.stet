@@ -18,6 +18,9 @@ pub fn freed(ledger: Ledger) -> Map<Text, List<OfferId>> {
 
 // Takes the first two looks, once the `saved` ledger has caught up with the service.
 pub fn note_replies(lists: Lists, saved: Ledger, edit caught_up: Ledger) {
+  claim identical(caught_up.offers, (old caught_up).offers)
+  claim caught_up.latest_time == (old caught_up).latest_time
+
   // A ledger from before runs kept track has yet to allow for the offers that it had adopted.
   adopted_earlier: List<OfferId> = if saved.untraced is none {
     saved.offers.keys().filter(id => not saved.reasons.has(id))
@@ -35,6 +38,9 @@ pub fn note_replies(lists: Lists, saved: Ledger, edit caught_up: Ledger) {
 
 // Takes the last look, once the run has made its withdrawals and releases.
 pub fn note_endings(lists: Lists, edit ledger: Ledger) {
+  claim identical(ledger.offers, (old ledger).offers)
+  claim ledger.latest_time == (old ledger).latest_time
+
   var untraced = ledger.untraced else Set()
   lose_track(edit untraced, lists, ledger, adopted: [])
   ledger.untraced = untraced
