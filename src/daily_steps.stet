@@ -185,7 +185,6 @@ fn Run.pause_divisions(edit self, lists: Lists) -> Set<Text> {
     if rounds.has_closed(lists, @ledger, name) { continue }
     doubted = @in_doubt.keys().filter(id => lists.still_wants(id.graduate, name))
     if doubted.is_empty() { continue }
-    prove @in_doubt.has(doubted[0]) and lists.still_wants(doubted[0].graduate, name)
     paused.add(name)
     @problems.push(complaints.paused(name, doubted))
   }
