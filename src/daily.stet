@@ -91,8 +91,7 @@ pub fn run(service: Service, path: Path, lists: Lists, before: Ledger) -> Run {
             and not lists.list_each_other(id.division, id.graduate))))
   }
 
-  // A round is planned from today's lists and replies, and only the divisions that have to pause
-  // do.
+  // A round is planned from today's lists and replies, and no division is paused needlessly.
   claim before rounds.plan(planned_for, planned_from, paused) {
     identical(planned_for, lists)
       and is_current(planned_from, before)
@@ -194,13 +193,6 @@ pub fn run(service: Service, path: Path, lists: Lists, before: Ledger) -> Run {
   {
     today.end_offers(service, lists, now)
     today.plan_round(lists)
-    prove every name: Text {
-      if is_chosen_by_any(lists, name, today.in_doubt) { is_chosen_in_doubt(lists, name) }
-    }
-
-    prove every planned: Ledger, real: Ledger {
-      if may_really_be(planned, real) { differs_only_for(planned, real, today.in_doubt) }
-    }
 
     // The offers are saved before any is sent, so that each holds its place whatever happens next.
     folder.save(path, today.ledger)

@@ -65,6 +65,19 @@ fn Run.end_offers(edit self, service: Service, lists: Lists, now: Moment) {
     every id: OfferId { @in_doubt.has(id) or not has_lapsed(lists, @ledger, id, now) }
   }
 
+  // These let the run's claims, which go by its calls, follow from plan_round's.
+  claim if succeeds and every id: OfferId { not (old self).in_doubt.has(id) } {
+    every name: Text {
+      not is_chosen_by_any(lists, name, @in_doubt) or is_chosen_in_doubt(lists, name)
+    }
+  }
+
+  claim if succeeds {
+    every planned: Ledger, real: Ledger {
+      not may_really_be(planned, real) or differs_only_for(planned, real, @in_doubt)
+    }
+  }
+
   offers_to = @ledger.by_graduate()
   newest_first = @ledger.oldest_first().reversed()
   two_passes = newest_first + newest_first
@@ -217,6 +230,14 @@ fn Run.send_offers(edit self, service: Service, lists: Lists) {
   claim if succeeds and @problems.is_empty() {
     (old self).problems.is_empty() and every id: OfferId {
       @in_doubt.has(id) or not is_ready_to_send(lists, @ledger, id)
+    }
+  }
+
+  claim if succeeds and @problems.is_empty() {
+    every id: OfferId {
+      if is_ready_to_send(lists, (old self).ledger, id) and not @in_doubt.has(id) {
+        @ledger.offers.get(id) is some(offer) and offer.status is not :uncertain
+      }
     }
   }
 
