@@ -83,7 +83,7 @@ under the same name. [NOTES.md](NOTES.md) has the finer rules.
 | 2 | An argument, a setting or a file can't be used |
 
 ## When a graduate leaves
-Add `"left": true` to their entry in lists.json, and keep them in the file.
+Mark them by adding `"left": true` to their entry in lists.json, and keep them in the file.
 
     {"id": "di", "choices": ["Risk"], "left": true}
 
@@ -280,3 +280,17 @@ offer, a withdrawal that leaves its offer open or a release that leaves it accep
 - Size is tested with 10,000 graduates, 20 divisions and 2,000 places, where a run takes a second or two
   against a local service. With 10,000 places, a run with slightly too many takes about as long as one
   with too few.
+
+## Changing the program
+A change has to pass `.ci/run`. The code is in src/, and the place to start is `run` in daily.stet.
+
+| Files | What they hold |
+|-|-|
+| main, folder, service | The commands, the folder's files and the service's client |
+| lists, ledger, candidates | The lists, the record of offers, and what those say of one graduate |
+| daily, daily_steps, daily_calls, daily_spec | The daily run, its steps, its calls, and the terms of its claims |
+| rounds, endings, preference | Who gets an offer, which offers end, and which of two is the better |
+| reasons, vacancies | Why an offer went out, and whose place it takes |
+| report, roster, complaints | What's printed |
+| scenes/ | Tests of the whole program, with a file for each subject, and what they share in scenes/helpers/ |
+| model.tests, fake_service.tests | The model and the fake service. Like the spec functions, they must never be merged with the code that they check |
