@@ -147,3 +147,25 @@ test "no division is paused for someone who has left, though their stuck offer k
       == "offer-rounds: couldn't withdraw Markets's offer to ann: the peer refused it: 422\n"
   })
 }
+
+test "a leaver's unconfirmed release keeps its place, and the division's other place goes out" {
+  with_intake(
+    [("Audit", 2, "cy di ann bob"), ("Risk", 1, "ed cy")],
+    [("ann", "Audit"), ("bob", "Audit"), ("cy", "Risk Audit"), ("di", "Audit"), ("ed", "Risk")],
+    () => {
+      _ = run_cleanly()
+      Peers.reply("cy", "accepted", "Audit")
+      Peers.reply("ed", "declined", "Risk")
+      _ = run_cleanly()
+      Peers.reply("cy", "accepted", "Risk")
+      Peers.reply("di", "declined", "Audit")
+      mark("cy")
+      set_peer_behavior("offers", Behavior { path: "/releases", response: :late(20s) })
+      expect run_command("run intake").exit_code == 1
+      wait(1m)
+      expect Peers.summary()
+        == "Audit ann open, Audit cy released, Audit di declined, "
+          + "Risk cy accepted, Risk ed declined"
+    },
+  )
+}

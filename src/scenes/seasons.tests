@@ -162,10 +162,14 @@ fn shake_marks(edit lists: Lists, edit rng: random.Rng) {
 }
 
 // Makes a run in which calls go wrong or the program is killed, and lets its late calls arrive.
-fn run_badly(edit rng: random.Rng) {
+// Returns its complaints, of which a killed run has none.
+fn run_badly(edit rng: random.Rng) -> Text {
+  var stderr = ""
   if rng.below(2) == 0 {
     set_peer("offers", :flaky(40), optional: true)
-    expect run_command("run intake").exit_code <= 1
+    outcome = run_command("run intake")
+    expect outcome.exit_code <= 1
+    stderr = outcome.stderr
   } else {
     set_peer("offers", :slow(1s), optional: true)
     process = start_command("run intake")
@@ -175,6 +179,7 @@ fn run_badly(edit rng: random.Rng) {
 
   wait(1m)
   set_peer("offers", :ok)
+  stderr
 }
 
 // ## Against the model
@@ -236,6 +241,12 @@ fn expect_standings(model: Model, output: Str) {
   expect (from_table.cut_text("\n\n").1 else "").trim_end() == model.closing_lines().join("\n")
 }
 
+fn is_said_to_be_in_doubt(offer: FakeOffer, stderr: Str) -> Bool {
+  ["withdraw", "release"].any(verb => {
+    stderr.contains("couldn't {verb} {offer.division}'s offer to {offer.graduate}: ")
+  })
+}
+
 // A seed gives busier seasons than a generated list of steps does.
 fn play_against_model(seed: u64, has_dates: Bool, has_marks: Bool = false) {
   with_intake(season_divisions, season_graduates, () => {
@@ -251,15 +262,20 @@ fn play_against_model(seed: u64, has_dates: Bool, has_marks: Bool = false) {
       if read_file("intake/ledger.json") is none { on_record = Set() }
       before = observe(lists)
       var model = copy before
-      model.run(now, Peers.accepts_at_last_moment, Peers.unreachable, Peers.stuck)
       if rng.below(4) == 0 {
+        // Bad luck can leave an offer in doubt, just as if it were stuck.
+        stderr = run_badly(edit rng)
+        in_doubt = before.offers.filter(offer => is_said_to_be_in_doubt(offer, stderr))
+        stuck = Peers.stuck + in_doubt.map(offer => offer.label())
+        model.run(now, Peers.accepts_at_last_moment, Peers.unreachable, stuck)
+
         // It saves the model's round whole, or saves no new offer.
-        run_badly(edit rng)
         given_way.add_all(newly_given_way(before))
         offers = observe(lists).offers
         expect offers.size == before.offers.size or offers.size == model.offers.size
         expect offers.all(offer => model.has(offer.division, offer.graduate))
       } else {
+        model.run(now, Peers.accepts_at_last_moment, Peers.unreachable, Peers.stuck)
         delivered_before = Peers.delivered.size
         outcome = run_command("run intake")
         expect observe(lists).summary() == model.summary()
@@ -332,7 +348,7 @@ test "someone who is hired or unplaced stays so, unless they give up the job" (s
       wait([1, 1, 4, 8][rng.below(4)] * day)
       _ = let_clock_slip(edit rng)
       if rng.below(4) == 0 {
-        run_badly(edit rng)
+        _ = run_badly(edit rng)
       } else {
         expect run_command("run intake").exit_code <= 1
       }
